@@ -1,6 +1,7 @@
 // The ducks of one spill, counted place by place as the currents carry them.
 import ./calendar { Day }
 import ./currents { Currents, Place }
+import ./reach { can_reach }
 
 pub data Spill { site: Place, day: Day, ducks: Size }
 
@@ -13,9 +14,18 @@ pub type Flotilla {
   // No duck is ever lost or made.
   claim @counts.sum() == @spill.ducks
 
+// Every duck is somewhere that these currents could have taken it.
+pub spec fn Flotilla.has_followed(self, currents: Currents) -> Bool {
+  @counts.size == currents.place_count() and every place, ducks in @counts {
+    if ducks > 0 { can_reach(currents, @spill.site, 0, place, @day) }
+  }
+}
+
 pub fn Flotilla.new(currents: Currents, spill: Spill) -> Flotilla {
   require spill.site < currents.place_count()
+  claim result.has_followed(currents)
 
+  proof reach.an_early_start_loses_nothing(currents, spill.site, spill.day, spill.site, spill.day)
   var counts: List<Size> = List.filled(currents.place_count(), 0)
   counts[spill.site] = spill.ducks
   Flotilla { spill, day: spill.day, counts }
@@ -25,12 +35,14 @@ pub fn Flotilla.new(currents: Currents, spill: Spill) -> Flotilla {
 pub fn Flotilla.drift(edit self, currents: Currents) {
   require @counts.size == currents.place_count()
   claim @spill == old @spill and @day == old @day + 1 and @counts.size == old @counts.size
+  claim if (old self).has_followed(currents) { @has_followed(currents) }
 
   // A duck that has washed up stays ashore.
   claim every place, station in currents.stations {
     if station.is_beach { @counts[place] >= (old @counts)[place] }
   }
 
+  tomorrow: Day = @day + 1
   var next: List<Size> = List.filled(@counts.size, 0)
   for place, ducks in @counts {
     invariant next.size == @counts.size and next.sum() == @counts[..place].sum()
@@ -38,16 +50,24 @@ pub fn Flotilla.drift(edit self, currents: Currents) {
       if currents.stations[done].is_beach { next[done] >= @counts[done] }
     }
 
+    invariant if @has_followed(currents) {
+      every other, arrived in next {
+        if arrived > 0 { can_reach(currents, @spill.site, 0, other, tomorrow) }
+      }
+    }
+
     if ducks == 0 { continue }
     station = currents.stations[place]
     split = currents.split(place, @day, ducks)
+    proof reach.a_voyage_goes_on(currents, @spill.site, 0, place, @day, place)
+    proof reach.a_voyage_goes_on(currents, @spill.site, 0, place, @day, station.ahead)
+    proof reach.a_voyage_goes_on(currents, @spill.site, 0, place, @day, station.aside)
     next[place] += split.staying
     next[station.ahead] += split.ahead
     next[station.aside] += split.aside
   }
 
-  @counts = next
-  @day += 1
+  (@counts, @day) = (next, tomorrow)
 }
 
 pub data Tally { afloat: Int, ashore: Int }

@@ -66,3 +66,28 @@ pub proof fn an_early_start_loses_nothing(
     an_early_start_loses_nothing(currents, from, start - 1, to, end)
   }
 }
+
+// A voyage can be carried on for one more day.
+pub proof fn a_voyage_goes_on(
+  currents: Currents,
+  from: Place,
+  start: Day,
+  via: Place,
+  end: Day,
+  to: Place,
+) {
+  require start <= end < Size.largest() and to < currents.place_count()
+  claim if can_reach(currents, from, start, via, end) and currents.can_drift(via, to, end) {
+    can_reach(currents, from, start, to, end + 1)
+  }
+
+  if start < end and currents.can_drift(via, to, end) {
+    prove every next in 0..currents.place_count() {
+      if can_reach(currents, next, start + 1, via, end) {
+        can_reach(currents, next, start + 1, to, end + 1)
+      }
+    } by {
+      a_voyage_goes_on(currents, next, start + 1, via, end, to)
+    }
+  }
+}

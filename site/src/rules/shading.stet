@@ -62,15 +62,19 @@ fn Suspect.misfits_after(self, report: Report, chances: [List<F64>]) -> [F64; sp
 // For each day of the spill's season and each place, the chance in average weather that a duck
 // from there lands on the report's beach on just the report's day.
 fn landing_chances(currents: Currents, report: Report) -> List<List<F64>> {
+  claim result.size <= spill_days and result.all(chances => chances.size == currents.place_count())
+
   var chances =
     List.filled_by(currents.place_count(), place => if place == report.beach { 1.0 } else { 0.0 })
-  var by_day = List<List<F64>>()
+  var by_day = List.filled(spill_days, List.filled(currents.place_count(), 0.0))
   for day in reverse 0..report.day {
+    invariant chances.size == currents.place_count() and by_day.size == spill_days
+    invariant by_day.all(row => row.size == currents.place_count())
+
     chances = one_day_earlier(currents, chances, day)
-    if day < spill_days { by_day.push(chances) }
+    if day < spill_days { by_day[day] = chances }
   }
 
-  by_day.reverse()
   by_day
 }
 

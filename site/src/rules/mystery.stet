@@ -1,0 +1,124 @@
+// One case: a spill that nobody saw, the watchers' reports of it, and what can be deduced from
+// them. The spill is private to this module, which gives it out only after a guess.
+import ./calendar { Day }
+import ./currents { Currents, Place }
+import ./flotilla { Flotilla, Spill }
+import ./reach { can_reach }
+import ./shading { Report, Suspect, ducks_spilled, is_alibi, spill_days }
+import ./watchers { Watchers }
+
+pub type Mystery {
+  pub readonly currents: Currents,
+  pub readonly sites: List<Place>,
+  pub readonly reports: List<Report> = [],
+  pub readonly suspects: List<Suspect>,
+  pub readonly guess: Place? = none,
+  pub watchers: Watchers = Watchers(),
+  unseen: Flotilla,
+}
+  claim @unseen.spill.ducks == ducks_spilled and @unseen.has_followed(@currents)
+  claim @suspects.size == @sites.size
+  claim every k, site in @sites { @suspects[k].site == site and site < @currents.place_count() }
+  // The shading is just what someone would get who had only the chart and the reports.
+  claim identical(@suspects, deduced(@currents, @sites, @reports))
+  // A site is ruled out when, and only when, some ducks were seen that it couldn't have sent in
+  // time.
+  claim every suspect in @suspects {
+    suspect.is_ruled_out == (any report in @reports { is_alibi(@currents, report, suspect.site) })
+  }
+  // The player is never steered away from the truth.
+  claim @sites.has(@unseen.spill.site)
+  claim every suspect in @suspects {
+    if suspect.site == @unseen.spill.site { not suspect.is_ruled_out }
+  }
+
+spec fn deduced(currents: Currents, sites: [Place], reports: [Report]) -> List<Suspect> {
+  require sites.all(site => site < currents.place_count())
+  claim result.size == sites.size and every k, site in sites { result[k].site == site }
+
+  latest = reports.last() else return shading.first_suspects(sites)
+  shading.consider(currents, deduced(currents, sites, reports[..reports.size - 1]), latest)
+}
+
+// The search begins on the first day of spring, when the ducks are already adrift.
+pub fn Mystery.new(
+  take currents: Currents,
+  take sites: List<Place>,
+  site: Place,
+  day: Day,
+) -> Mystery {
+  require sites.has(site)
+    and sites.all(other => other < currents.place_count())
+    and day < spill_days
+
+  var unseen = Flotilla(currents, Spill { site, day, ducks: ducks_spilled })
+  while unseen.day < spill_days {
+    invariant unseen.spill == Spill { site, day, ducks: ducks_spilled }
+      and unseen.has_followed(currents)
+
+    unseen.drift(currents)
+  }
+
+  Mystery { suspects: shading.first_suspects(sites), currents, sites, unseen }
+}
+
+pub fn Mystery.day(self) -> Day { @unseen.day }
+
+// The ducks drift for a day, and each watcher reports just how many have washed up since the last.
+pub fn Mystery.pass_a_day(edit self) {
+  claim @day() == old @day() + 1 and @unseen.spill == old @unseen.spill
+  claim @reports == old @reports + arrivals(old @unseen, @unseen, @watchers)
+
+  yesterday = @unseen
+  @unseen.drift(@currents)
+  spec today = @unseen
+  news = arrivals(yesterday, @unseen, @watchers)
+  for k, report in news {
+    invariant identical(@unseen, today)
+      and @watchers == old @watchers
+      and @reports == old @reports + news[..k]
+
+    @file(report)
+  }
+}
+
+fn arrivals(yesterday: Flotilla, today: Flotilla, watchers: Watchers) -> List<Report> {
+  claim result.size == watchers.beaches.size
+  claim every k, beach in watchers.beaches {
+    result[k].beach == beach
+      and result[k].day == today.day
+      and yesterday.counts[beach] + result[k].ducks == today.counts[beach]
+  }
+
+  watchers.beaches.map(beach => Report {
+    beach,
+    day: today.day,
+    ducks: today.counts[beach] - yesterday.counts[beach],
+  })
+}
+
+fn Mystery.file(edit self, report: Report) {
+  proved require not is_alibi(@currents, report, @unseen.spill.site)
+  claim identical(self, Mystery { ..old self, reports: @reports, suspects: @suspects })
+  claim @reports == old @reports + [report]
+
+  @suspects = shading.consider(@currents, @suspects, report)
+  @reports.push(report)
+}
+
+// Only the first guess counts.
+pub fn Mystery.make_guess(edit self, site: Place) {
+  claim @guess == (old @guess else site)
+
+  if @guess is none { @guess = site }
+}
+
+pub fn Mystery.solution(self) -> Spill? {
+  claim (result is none) == (@guess is none)
+
+  @guess.map(_ => @unseen.spill)
+}
+
+pub fn Mystery.reported_at(self, beach: Place) -> Int {
+  @reports.sum(report => if report.beach == beach { Int(report.ducks) } else { 0 })
+}

@@ -1,0 +1,36 @@
+// The few watchers that the player can post on beaches.
+import ./currents { Place }
+
+pub const watcher_count = 3
+
+// The beaches are in the order that they were posted to.
+pub type Watchers { pub readonly beaches: List<Place> }
+  claim @beaches.size <= watcher_count
+  // No beach is watched twice, or its ducks would be counted twice.
+  claim every later in 0..@beaches.size {
+    every earlier in 0..later { @beaches[earlier] != @beaches[later] }
+  }
+
+pub fn Watchers.new() -> Watchers { Watchers { beaches: [] } }
+
+// Posts a watcher, or recalls the one who's there. If nobody is free, whoever has served longest is
+// moved.
+pub fn Watchers.toggle(edit self, beach: Place) {
+  claim @beaches.has(beach) == not (old @beaches).has(beach)
+
+  if @beaches.find(beach) is some(position) {
+    _ = @beaches.remove(position)
+    return
+  }
+
+  if @beaches.size == watcher_count { _ = @beaches.remove(0) }
+  @beaches.push(beach)
+}
+
+test "a fourth posting moves the first watcher, and a second click recalls one" {
+  var watchers = Watchers()
+  for beach in [5, 6, 7, 8] { watchers.toggle(beach) }
+  expect watchers.beaches == [6, 7, 8]
+  watchers.toggle(7)
+  expect watchers.beaches == [6, 8]
+}
