@@ -1,0 +1,41 @@
+import shading { vec2 }
+import ../rules/reach
+
+fn any_ocean() -> Ocean { Ocean(each(0..20), each(vec2(160, 100), vec2(100, 160))) }
+
+test "a seed always gives the same ocean, and the next seed gives another" {
+  expect Ocean(4, vec2(160, 100)) == Ocean(4, vec2(160, 100))
+  expect Ocean(4, vec2(160, 100)).courses != Ocean(5, vec2(160, 100)).courses
+}
+
+test "there are more beaches than watchers, and in time every site can reach each one" {
+  ocean = any_ocean()
+  expect ocean.beaches.size >= 6 and ocean.sites.size >= 50
+  for beach in ocean.beaches {
+    is_origin = reach.origins(ocean.currents, beach.place, 300)
+    expect ocean.sites.all(site => is_origin[site])
+  }
+}
+
+test "beaches are on the coast, and sites are well out at sea" {
+  ocean = any_ocean()
+  inland =
+    ocean.courses.map(course => ocean.islands.map(island => island.inland(course.at)).max() else 0)
+  expect ocean.beaches.all(beach => inland[beach.place].abs() < 1)
+  expect ocean.sites.all(site => inland[site] < -1)
+  expect inland.all(distance => distance < 1)
+}
+
+test "no duck has to jump to its next station" {
+  ocean = any_ocean()
+  for place, station in ocean.currents.stations {
+    expect ocean.miles_between(place, station.ahead) <= 100
+    expect ocean.miles_between(place, station.aside) <= 100
+  }
+}
+
+test "every fork shifts with the seasons" {
+  for lane in any_ocean().lanes {
+    if lane.shares is some(shares) { expect shares.count(share => share == 0) == 1 }
+  }
+}
