@@ -4,7 +4,7 @@ import ./calendar { Day }
 import ./currents { Currents, Place }
 import ./flotilla { Flotilla, Spill }
 import ./reach { can_reach }
-import ./shading { Report, Suspect, ducks_spilled, is_alibi, spill_days }
+import ./deduction { Report, Suspect, ducks_spilled, is_alibi, spill_days }
 import ./watchers { Watchers }
 
 pub type Mystery {
@@ -36,8 +36,8 @@ spec fn deduced(currents: Currents, sites: [Place], reports: [Report]) -> List<S
   require sites.all(site => site < currents.place_count())
   claim result.size == sites.size and every k, site in sites { result[k].site == site }
 
-  latest = reports.last() else return shading.first_suspects(sites)
-  shading.consider(currents, deduced(currents, sites, reports[..reports.size - 1]), latest)
+  latest = reports.last() else return deduction.first_suspects(sites)
+  deduction.consider(currents, deduced(currents, sites, reports[..reports.size - 1]), latest)
 }
 
 // The search begins on the first day of spring, when the ducks are already adrift.
@@ -59,7 +59,7 @@ pub fn Mystery.new(
     unseen.drift(currents)
   }
 
-  Mystery { suspects: shading.first_suspects(sites), currents, sites, unseen }
+  Mystery { suspects: deduction.first_suspects(sites), currents, sites, unseen }
 }
 
 pub fn Mystery.day(self) -> Day { @unseen.day }
@@ -102,7 +102,7 @@ fn Mystery.file(edit self, report: Report) {
   claim identical(self, Mystery { ..old self, reports: @reports, suspects: @suspects })
   claim @reports == old @reports + [report]
 
-  @suspects = shading.consider(@currents, @suspects, report)
+  @suspects = deduction.consider(@currents, @suspects, report)
   @reports.push(report)
 }
 

@@ -14,12 +14,12 @@ test "with nobody watching, nothing is learned" {
   var mystery = Mystery(pond(), sites, 2, 29)
   for _ in 0..40 { mystery.pass_a_day() }
   expect mystery.day() == 70 and mystery.reports.is_empty()
-  expect shading.chances(mystery.suspects) == [0.25, 0.25, 0.25, 0.25]
+  expect deduction.chances(mystery.suspects) == [0.25, 0.25, 0.25, 0.25]
 }
 
 test "the shading comes to favor the true site" {
   k = each(1, 3)
-  expect shading.chances(watched_for(80, sites[k], 29).suspects)[k] > 0.5
+  expect deduction.chances(watched_for(80, sites[k], 29).suspects)[k] > 0.5
 }
 
 test "the spill is kept secret until a guess, which can't be taken back" {
