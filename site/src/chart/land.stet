@@ -17,7 +17,8 @@ pub fn Island.inland(self, at: Vec2) -> F32 {
 
   // Headlands are worn back beyond the radius, or a large island's would reach the lanes.
   wear = max((at - @center).length() - @radius, 0).powi(2) * 0.5
-  (0.42 + bays - local.length()) * @radius - wear + (noise(at * 0.8) - 0.5) * 0.7
+  coves = (noise(at.rotate(vec2(0.22, 0.17))) - 0.6) * min(@radius * 0.55, 6)
+  (0.45 + bays - local.length()) * @radius - wear + coves + (noise(at * 0.8) - 0.5) * 0.8
 }
 
 // Where a straight line from `offshore` to the island's center first meets land. It's none if
@@ -39,6 +40,9 @@ data Plot { at: Vec2, room: F32 }
 // Fills the widest stretch of open water again and again, so the roomiest islands come first.
 pub fn raise(size: Vec2, lanes: [Vec2], gyres: [Gyre], edit rng: Rng) -> List<Island> {
   var plots = survey(size, lanes), islands = List<Island>()
+
+  // The smallest gyre is left empty, for the compass rose.
+  plots.retain(plot => not gyres[gyres.size - 1].contains(plot.at))
   while islands.size < most_islands {
     plot = copy (plots.max_by(plot => plot.room) else break)
     if plot.room < lane_clearance + 1.5 { break }

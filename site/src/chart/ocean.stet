@@ -28,6 +28,7 @@ pub data Ocean {
   islands: List<Island>,
   beaches: List<Beach>,
   sites: List<Place>,
+  compass_rose: Vec2,
 }
 
 pub fn Ocean.new(seed: Int, size: Vec2) -> Ocean {
@@ -47,6 +48,7 @@ pub fn Ocean.new(seed: Int, size: Vec2) -> Ocean {
     lanes: network.lanes,
     islands,
     beaches,
+    compass_rose: circles[circles.size - 1].center,
     sites: loops.flat_map(places => evenly_spaced(places, places.size / days_between_sites)),
   }
 }
