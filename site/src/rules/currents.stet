@@ -62,15 +62,18 @@ pub fn Currents.split(self, place: Place, day: Day, ducks: Size) -> Split {
   claim if @stations[place].share_on(day) == 0 { result.aside == 0 }
 
   var weather = random.stream(@weather_seed, day *% @place_count() +% place)
-  staying = portion(ducks, dawdling_percent, weather.below(100))
-  turning_percent = @stations[place].share_on(day) * weather.between(50, 150) / 100
-  aside = portion(ducks - staying, turning_percent, weather.below(100))
+  staying = portion(ducks, dawdling_percent * 100, weather.below(whole))
+  turning = @stations[place].share_on(day) * weather.between(50, 150)
+  aside = portion(ducks - staying, turning, weather.below(whole))
   Split { staying, ahead: ducks - staying - aside, aside }
 }
 
-fn portion(ducks: Size, percent: Int, rounding: Int) -> Size {
-  require 0 <= percent <= 100 and 0 <= rounding < 100
+// Portions are in hundredths of a percent, since whole percents would shortchange a weak fork.
+const whole = 10_000
+
+fn portion(ducks: Size, parts: Int, rounding: Int) -> Size {
+  require 0 <= parts <= whole and 0 <= rounding < whole
   claim result <= ducks
 
-  (ducks * percent + rounding) / 100
+  (ducks * parts + rounding) / whole
 }

@@ -1,12 +1,12 @@
 // What the reports say about where the ducks fell in. This module is given the currents and the
 // watchers' reports, and never sees the spill.
-import ./calendar { Day, days_per_season }
+import ./calendar { Day }
 import ./currents { Currents, Place, dawdling_percent }
 import ./reach { can_reach }
 
-// Everyone knows this much: so many ducks were lost, on one of the days of the first winter.
+// Everyone knows this much: so many ducks were lost, on some day in the first fortnight of winter.
 pub const ducks_spilled = 100_000
-pub const spill_days = days_per_season
+pub const spill_days = 14
 
 // The number of ducks that washed up on a watched beach in the night before `day`. It may be 0.
 pub data Report { beach: Place, day: Day, ducks: Size }
@@ -59,7 +59,7 @@ fn Suspect.misfits_after(self, report: Report, chances: [List<F64>]) -> [F64; sp
   misfits
 }
 
-// For each day of the spill's season and each place, the chance in average weather that a duck
+// For each day of that fortnight and each place, the chance in average weather that a duck
 // from there lands on the report's beach on just the report's day.
 fn landing_chances(currents: Currents, report: Report) -> List<List<F64>> {
   claim result.size <= spill_days and result.all(chances => chances.size == currents.place_count())
@@ -97,7 +97,7 @@ fn misfit(counted: F64, expected: F64) -> F64 { ((counted + 8.0) / (expected + 8
 
 // Neighboring days share their weather, so their reports are far from independent. These two keep
 // the shading from being surer than it has any right to be.
-const caution = 30.0
+const caution = 20.0
 const sharpness = 4
 
 // Each suspect's chance of being the site. They add up to 1, unless all are ruled out.

@@ -27,17 +27,17 @@ test "a report that nothing could explain leaves no chances, and no NaNs" {
 }
 
 test "working backward agrees with drifting forward, over many kinds of weather" {
-  (beach, day) = each((west_beach, 31), (east_beach, 61), (west_beach, 66))
+  (beach, day) = each((west_beach, 22), (east_beach, 61), (west_beach, 66))
   var landed = 0
-  for weather in 0..200 {
+  for weather in 0..3000 {
     currents = pond(weather)
-    var flotilla = Flotilla(currents, Spill { site: 2, day: 22, ducks: ducks_spilled })
+    var flotilla = Flotilla(currents, Spill { site: 2, day: 13, ducks: ducks_spilled })
     while flotilla.day < day - 1 { flotilla.drift(currents) }
     landed -= flotilla.counts[beach]
     flotilla.drift(currents)
     landed += flotilla.counts[beach]
   }
 
-  expected = landing_chances(pond(), Report { beach, day, ducks: 0 })[22][2] * F64(ducks_spilled)
-  expect 0.95 < F64(landed) / 200.0 / expected < 1.05
+  expected = landing_chances(pond(), Report { beach, day, ducks: 0 })[13][2] * F64(ducks_spilled)
+  expect 0.98 < F64(landed) / 3000.0 / expected < 1.02
 }

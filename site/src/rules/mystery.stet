@@ -40,7 +40,7 @@ spec fn deduced(currents: Currents, sites: [Place], reports: [Report]) -> List<S
   deduction.consider(currents, deduced(currents, sites, reports[..reports.size - 1]), latest)
 }
 
-// The search begins on the first day of spring, when the ducks are already adrift.
+// The search begins after the fortnight of the spill, when the ducks are already adrift.
 pub fn Mystery.new(
   take currents: Currents,
   take sites: List<Place>,

@@ -11,15 +11,15 @@ fn watched_for(days: Int, site: Place, spill_day: Day) -> Mystery {
 }
 
 test "with nobody watching, nothing is learned" {
-  var mystery = Mystery(pond(), sites, 2, 29)
+  var mystery = Mystery(pond(), sites, 2, 13)
   for _ in 0..40 { mystery.pass_a_day() }
-  expect mystery.day() == 70 and mystery.reports.is_empty()
+  expect mystery.day() == 54 and mystery.reports.is_empty()
   expect deduction.chances(mystery.suspects) == [0.25, 0.25, 0.25, 0.25]
 }
 
 test "the shading comes to favor the true site" {
   k = each(1, 3)
-  expect deduction.chances(watched_for(80, sites[k], 29).suspects)[k] > 0.5
+  expect deduction.chances(watched_for(80, sites[k], 13).suspects)[k] > 0.5
 }
 
 test "the spill is kept secret until a guess, which can't be taken back" {
@@ -32,7 +32,7 @@ test "the spill is kept secret until a guess, which can't be taken back" {
 }
 
 test "a replay of the solution lands the very ducks that were reported" {
-  var mystery = watched_for(50, 2, 29)
+  var mystery = watched_for(50, 2, 13)
   mystery.make_guess(0)
   var replay = Flotilla(pond(), mystery.solution() else panic("a guess was made"))
   while replay.day < mystery.day() { replay.drift(pond()) }

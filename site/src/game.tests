@@ -1,0 +1,51 @@
+import shading { vec2 }
+
+fn searching() -> Game {
+  var game = Game(3, vec2(160, 100))
+  game.begin_search()
+  game
+}
+
+fn pass_days(edit game: Game, days: Int) {
+  for _ in 0..days { game.pass_a_day() }
+}
+
+test "the opening plays one spill after another, and uses up none of the search" {
+  var game = Game(3, vec2(160, 100))
+  pass_days(edit game, 230)
+  expect game.stage == :opening and game.day() == 5
+  game.begin_search()
+  expect game.day() == 14 and game.voyages.is_empty()
+}
+
+test "there are three batches of test ducks, and each drifts from the day of its release" {
+  var game = searching()
+  for k in 0..4 {
+    game.release_test_ducks(game.ocean.sites[k])
+    pass_days(edit game, 10)
+  }
+
+  expect game.voyages.map(voyage => (voyage.dye, voyage.flotilla.spill.day, voyage.flotilla.day))
+    == [(:white, 14, 54), (:green, 24, 54), (:violet, 34, 54)]
+}
+
+test "the truth can't be replayed before a guess" {
+  var game = searching()
+  game.replay()
+  expect game.stage == :search and game.voyages.is_empty() and game.verdict() is none
+}
+
+test "the search stops after 180 days, and a right guess then earns half marks" {
+  var peek = searching(), game = searching()
+  peek.guess(0)
+  spill = peek.voyages[0].flotilla.spill
+
+  pass_days(edit game, 200)
+  game.guess(spill.site)
+  expect game.day() == spill.day
+
+  pass_days(edit game, 400)
+  expect game.day() == 300
+  expect game.verdict() == Verdict { miles_out: 0, days_spent: 180 }
+  expect game.verdict()?.points() == 500
+}
