@@ -2,8 +2,7 @@
 import browser
 import gpu
 import graphics
-import shading { vec2 }
-import ./chart/ocean { Ocean }
+import ./play
 import ./scene/scene { Scene }
 
 var screen: HTMLCanvasElement? = none
@@ -25,7 +24,7 @@ task find_gpu {
 task animate {
   run while @has_gpu == true and @screen is some(canvas)
 
-  var scene = Scene(Ocean(3, vec2(160, 100)))
+  var scene = Scene(play.game.ocean)
   var last_frame = await Window.next_frame()
   loop {
     now = await Window.next_frame()
@@ -34,7 +33,8 @@ task animate {
     seconds = F32(min(now - last_frame, 250.0) / 1000.0)
     last_frame = now
     graphics.resize_to_display(canvas)
-    scene.step(seconds)
+    play.pass_time(seconds)
+    scene.follow(play.game, play.hour, seconds)
     scene.draw(canvas)
   }
 }

@@ -1,20 +1,30 @@
-import shading { Vec2 }
-import test_tabs { css, open_blank_tab, wait }
+import test_tabs { wait }
+import ./chart/ocean { landscape }
+import ./game { Game }
+import ./looking { color_at, colors_near, look, open_case }
 
-test "the chart shows land, and lanes that are lighter than the sea beside them" with test_tabs {
-  tab = open_blank_tab()
-  tab.add_gpu()
-  tab.resize(640, 400)
-  tab.visit("/")
-  wait(50ms)
+with test_tabs
 
-  ocean = Ocean(3, vec2(160, 100))
+test "the chart shows land, and lanes that are lighter than the sea beside them" {
+  set_time_limit(2m)
+  (tab, ocean) = (open_case(3), Game(3, landscape).ocean)
   (lane, beach) = (ocean.courses[ocean.sites[0]], ocean.courses[ocean.beaches[0].place])
-  spots: List<Vec2> = [
-    beach.at + beach.heading * 2,
-    lane.at,
-    lane.at + lane.heading.perpendicular() * 3,
-  ]
-  greens = spots.map(at => tab.color_at(css("canvas"), F64(at.x * 4), F64(at.y * 4)).g)
-  expect greens[0] > 120 and greens[1] > greens[2] + 10
+  expect color_at(tab, beach.at + beach.heading * 4).g > 110
+  expect color_at(tab, lane.at).g > color_at(tab, lane.at + lane.heading.perpendicular() * 4).g + 10
+}
+
+test "the opening shows yellow ducks where they're counted, even after the GPU is lost" {
+  set_time_limit(2m)
+  tab = open_case(3)
+  var game = Game(3, landscape)
+  if each(false, true) {
+    tab.lose_gpu(missing_for: 1s)
+    look(tab, 3s)
+  }
+
+  for _ in 0..3 { game.pass_a_day() }
+  counts = game.voyages[0].flotilla.counts
+  sites = game.ocean.sites.sorted_by(site => counts[site]).map(site => game.ocean.position(site))
+  expect colors_near(tab, sites[sites.size - 1]).any(color => color.is_yellow())
+  expect not colors_near(tab, sites[0]).any(color => color.is_yellow())
 }

@@ -1,7 +1,7 @@
-import shading { vec2 }
+import ./chart/ocean { landscape }
 
 fn searching() -> Game {
-  var game = Game(3, vec2(160, 100))
+  var game = Game(3, landscape)
   game.begin_search()
   game
 }
@@ -11,7 +11,7 @@ fn pass_days(edit game: Game, days: Int) {
 }
 
 test "the opening plays one spill after another, and uses up none of the search" {
-  var game = Game(3, vec2(160, 100))
+  var game = Game(3, landscape)
   pass_days(edit game, 230)
   expect game.stage == :opening and game.day() == 5
   game.begin_search()

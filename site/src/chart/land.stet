@@ -4,7 +4,7 @@ import shading { Vec2, noise, vec2 }
 import ./curves
 import ./gyres { Gyre }
 
-const most_islands = 22
+const most_islands = 18
 const lane_clearance: F32 = 4.5
 
 pub data Island { center: Vec2, radius: F32, seed: F32 }
@@ -49,7 +49,7 @@ pub fn raise(size: Vec2, lanes: [Vec2], gyres: [Gyre], edit rng: Rng) -> List<Is
 
     // An island inside a gyre is kept small, so that a lane has room to curl in to it.
     is_encircled = gyres.any(gyre => gyre.contains(plot.at))
-    radius = (plot.room - lane_clearance) * (if is_encircled { 0.62 } else { 0.9 })
+    radius = (plot.room - lane_clearance) * (if is_encircled { 0.55 } else { 0.8 })
     islands.push(Island { center: plot.at, radius, seed: F32(rng.below(200)) })
     for edit other in plots {
       other.room = min(other.room, (other.at - plot.at).length() - radius)

@@ -1,11 +1,15 @@
 // Invents an ocean from a seed: its gyres, the lanes between them, its islands and their beaches.
 import random { Rng }
-import shading { Vec2 }
+import shading { Vec2, vec2 }
 import ../rules/currents { Currents, Place, Share }
 import ./curves { Course }
 import ./gyres
 import ./land { Island }
 import ./network { Lane, Network }
+
+// The two shapes of chart. The gyres are sized to fill either.
+pub const landscape = vec2(160, 110)
+pub const portrait = vec2(110, 160)
 
 const most_beaches = 10
 const days_between_sites = 3

@@ -1,11 +1,10 @@
-import shading { vec2 }
 import ../rules/reach
 
-fn any_ocean() -> Ocean { Ocean(each(0..20), each(vec2(160, 100), vec2(100, 160))) }
+fn any_ocean() -> Ocean { Ocean(each(0..20), each(landscape, portrait)) }
 
 test "a seed always gives the same ocean, and the next seed gives another" {
-  expect Ocean(4, vec2(160, 100)) == Ocean(4, vec2(160, 100))
-  expect Ocean(4, vec2(160, 100)).courses != Ocean(5, vec2(160, 100)).courses
+  expect Ocean(4, landscape) == Ocean(4, landscape)
+  expect Ocean(4, landscape).courses != Ocean(5, landscape).courses
 }
 
 test "there are more beaches than watchers, and in time every site can reach each one" {

@@ -15,8 +15,8 @@ const foam = srgb(0xd5f2ee)
 const ruling = srgb(0x4d8fb0)
 const sand = srgb(0xe3cfa0)
 const snow = srgb(0xe4ecf2)
-const meadows = [srgb(0x8fb0a8), srgb(0x9ccb86), srgb(0xb4c474), srgb(0xd9a866)]
-const woods = [srgb(0x7a9ca6), srgb(0x3f9470), srgb(0x41804f), srgb(0xb25a3c)]
+const meadows = [srgb(0x8fb0a8), srgb(0x9ccb86), srgb(0x9cbc78), srgb(0xa9b573)]
+const woods = [srgb(0x7a9ca6), srgb(0x3f9470), srgb(0x41804f), srgb(0xd0743f)]
 
 // What the texture holds. `inland` and `offshore` are rough distances from the coast, of which the
 // first is good close to it and the second far away.
@@ -91,7 +91,7 @@ fn Ground.land_color(self, meadow: Rgb, wood: Rgb, winter: F32, sight: Sight) ->
   plants = meadow.mix(wood, saturate((terrace - 1) / 3.5))
   upland = plants.mix(snow, saturate((terrace - 1) / 3.5 - (1 - winter) * 2.5))
   shadow = smoothstep(0.7, 1, height - terrace) * 0.13
-  sand.mix(upland, saturate(terrace)) * (0.62 - shadow + @sunlight * saturate(terrace / 4) * 0.2)
+  sand.mix(upland, saturate(terrace)) * (0.52 - shadow + @sunlight * saturate(terrace / 4) * 0.2)
 }
 
 // An eight-pointed star in a ring, with rhumb lines that run out across the whole sea.

@@ -1,0 +1,38 @@
+// Helpers for tests that open the page and look at its picture.
+import shading { Vec2, vec2 }
+import test_tabs { BrowserTab, css, open_blank_tab, wait }
+import ./chart/ocean { landscape }
+
+// Drawing in software is slow, so it's off until a test asks to look.
+pub fn open_case(number: Int) -> BrowserTab {
+  tab = open_blank_tab()
+  tab.add_gpu()
+  tab.resize(1140, 550)
+  tab.set_frame_rate(5)
+  tab.visit("/?case={number}")
+  look(tab)
+  tab
+}
+
+pub fn look(tab: BrowserTab, time: Duration = 400ms) {
+  tab.set_gpu_drawing(true)
+  wait(time)
+  tab.set_gpu_drawing(false)
+}
+
+pub data Color { r: Int, g: Int, b: Int }
+
+pub fn color_at(tab: BrowserTab, at: Vec2) -> Color {
+  box = tab.bounding_box(css("canvas"))
+  scale = min(box.width / F64(landscape.x), box.height / F64(landscape.y))
+  offset = (at - landscape / 2).to_f64() * scale
+  seen = tab.color_at(css("canvas"), box.width / 2.0 + offset.x, box.height / 2.0 + offset.y)
+  Color { r: seen.r, g: seen.g, b: seen.b }
+}
+
+// Nine samples, on a square that reaches this far from its center.
+pub fn colors_near(tab: BrowserTab, at: Vec2, reach: F32 = 1) -> List<Color> {
+  List.filled_by(9, k => color_at(tab, at + vec2(F32(k % 3) - 1, F32(k / 3) - 1) * reach))
+}
+
+pub fn Color.is_yellow(self) -> Bool { @r > 190 and @g > 140 and @b < @r - 70 }

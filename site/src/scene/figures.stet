@@ -1,0 +1,51 @@
+// Little drawings that shaders cut out of a quad. Each is given a point that runs from -1 to 1
+// across it, and a pixel's width in those units.
+import shading { Rgb, Rgba, Vec2, saturate, smoothstep, srgb, vec2 }
+import ../game { Dye }
+
+const ink = srgb(0x1c1a24)
+const beak = srgb(0xff6a1f)
+
+pub const duck_yellow = srgb(0xffd21f)
+
+pub fn color_of(dye: Dye) -> Rgb {
+  match dye {
+    :yellow => duck_yellow
+    :white => srgb(0xf4f8ff)
+    :green => srgb(0x5cf08a)
+    :violet => srgb(0xb592ff)
+  }
+}
+
+// Paints a shape over what's there, given the point's distance outside it. Colors are
+// premultiplied.
+fn paint(under: Rgba, color: Rgb, outside: F32, pixel: F32) -> Rgba {
+  under.mix(color.opaque(), smoothstep(pixel * 0.7, pixel * -0.7, outside))
+}
+
+fn oval(point: Vec2, center: Vec2, radii: Vec2) -> F32 {
+  (((point - center) / radii).length() - 1) * min(radii.x, radii.y)
+}
+
+pub fn rod(point: Vec2, from: Vec2, to: Vec2, radius: F32) -> F32 {
+  along = saturate((point - from).dot(to - from) / max((to - from).length_squared(), 1e-8))
+  (point - from.mix(to, along)).length() - radius
+}
+
+// A bath duck, facing right.
+pub fn duck(point: Vec2, color: Rgb, pixel: F32) -> Rgba {
+  hull = min(
+    oval(point, vec2(-0.08, 0.3), vec2(0.64, 0.4)),
+    rod(point, vec2(-0.5, 0.25), vec2(-0.72, -0.05), 0.13),
+  )
+  body = min(hull, oval(point, vec2(0.24, -0.33), vec2(0.35, 0.35)))
+  bill = oval(point, vec2(0.64, -0.25), vec2(0.24, 0.12))
+  wing = smoothstep(0.03, -0.03, oval(point, vec2(-0.16, 0.3), vec2(0.32, 0.17)))
+  shaded =
+    color.mix(color * color * 0.7, saturate(wing * 0.45 + smoothstep(0.35, 0.75, point.y) * 0.7))
+
+  var picture = paint(shading.transparent, ink, min(body, bill) - 0.08, pixel) * 0.8
+  picture = paint(picture, beak, bill, pixel)
+  picture = paint(picture, shaded, body, pixel)
+  paint(picture, ink, oval(point, vec2(0.35, -0.41), vec2(0.07, 0.07)), pixel)
+}
