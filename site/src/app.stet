@@ -2,8 +2,12 @@
 import browser
 import gpu
 import graphics
+import widgets/toasts
+import widgets/tooltips
 import ./play
 import ./scene/scene { Scene }
+import ./views/logbook { Logbook }
+import ./views/marks { Marks }
 
 var screen: HTMLCanvasElement? = none
 var has_gpu: Bool? = none
@@ -15,6 +19,7 @@ task find_gpu {
     if @has_gpu == true {
       await gpu.lost()
       @has_gpu = none
+      play.set_paused(true)
     }
 
     await sleep(2s)
@@ -28,24 +33,26 @@ task animate {
   var last_frame = await Window.next_frame()
   loop {
     now = await Window.next_frame()
-
-    // A hidden tab gets no frames, so the gap is limited.
-    seconds = F32(min(now - last_frame, 250.0) / 1000.0)
-    last_frame = now
     graphics.resize_to_display(canvas)
-    play.pass_time(seconds)
-    scene.follow(play.game, play.hour, seconds)
+    scene.follow(play.game, play.hour, play.seconds_between(last_frame, now))
     scene.draw(canvas)
+    last_frame = now
   }
 }
 
 view Page() {
-  <main>
-    <canvas
-      role="img"
-      aria-label="A chart of looping ocean currents"
-      on.mount={@screen = element}
-    ></canvas>
-    if @has_gpu == false { <p>"This page needs WebGPU."</p> }
+  <main class="light">
+    <div class="sea">
+      <canvas
+        role="img"
+        aria-label="A chart of looping ocean currents"
+        on.mount={@screen = element}
+      ></canvas>
+      <Marks/>
+      if @has_gpu == false { <p role="alert">"The chart needs a browser with WebGPU."</p> }
+    </div>
+    <Logbook/>
+    <toasts.ToastList/>
+    <tooltips.Tooltips/>
   </main>
 }

@@ -1,13 +1,11 @@
 import test_tabs { wait }
-import ./chart/ocean { landscape }
-import ./game { Game }
-import ./looking { color_at, colors_near, look, open_case }
+import ./looking { color_at, colors_near, look, open_with_gpu, opening }
 
 with test_tabs
 
 test "the chart shows land, and lanes that are lighter than the sea beside them" {
   set_time_limit(2m)
-  (tab, ocean) = (open_case(3), Game(3, landscape).ocean)
+  (tab, ocean) = (open_with_gpu(), opening().ocean)
   (lane, beach) = (ocean.courses[ocean.sites[0]], ocean.courses[ocean.beaches[0].place])
   expect color_at(tab, beach.at + beach.heading * 4).g > 110
   expect color_at(tab, lane.at).g > color_at(tab, lane.at + lane.heading.perpendicular() * 4).g + 10
@@ -15,8 +13,8 @@ test "the chart shows land, and lanes that are lighter than the sea beside them"
 
 test "the opening shows yellow ducks where they're counted, even after the GPU is lost" {
   set_time_limit(2m)
-  tab = open_case(3)
-  var game = Game(3, landscape)
+  tab = open_with_gpu()
+  var game = opening()
   if each(false, true) {
     tab.lose_gpu(missing_for: 1s)
     look(tab, 3s)

@@ -115,3 +115,8 @@ pub fn Game.verdict(self) -> Verdict? {
     days_spent: @mystery.day() - spill_days,
   }
 }
+
+// The yellow ducks that the player knows to be on a beach.
+pub fn Game.known_ashore(self, beach: Place) -> Int {
+  if @stage == :search { @mystery.reported_at(beach) } else { @voyages[0].flotilla.counts[beach] }
+}

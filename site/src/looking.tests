@@ -2,14 +2,39 @@
 import shading { Vec2, vec2 }
 import test_tabs { BrowserTab, css, open_blank_tab, wait }
 import ./chart/ocean { landscape }
+import ./game { Game }
+
+const test_case = 3
+
+// The same case as the page's, played without a page, to say what the page should show.
+pub fn opening() -> Game { Game(test_case, landscape) }
+
+pub fn searched_for(days: Int) -> Game {
+  var game = opening()
+  game.begin_search()
+  for beach in opening().ocean.beaches[..3] { game.toggle_watcher(beach.place) }
+  for _ in 0..days { game.pass_a_day() }
+  game
+}
+
+pub fn post_watchers(tab: BrowserTab) {
+  for beach in opening().ocean.beaches[..3] { tab.click("Watch {beach.name}") }
+}
+
+pub fn open_without_gpu() -> BrowserTab {
+  tab = open_blank_tab()
+  tab.set_frame_rate(20)
+  tab.visit("/?case={test_case}")
+  tab
+}
 
 // Drawing in software is slow, so it's off until a test asks to look.
-pub fn open_case(number: Int) -> BrowserTab {
+pub fn open_with_gpu() -> BrowserTab {
   tab = open_blank_tab()
   tab.add_gpu()
   tab.resize(1140, 550)
   tab.set_frame_rate(5)
-  tab.visit("/?case={number}")
+  tab.visit("/?case={test_case}")
   look(tab)
   tab
 }

@@ -1,8 +1,11 @@
 // The page's state: the case that's being played, and its clock.
 import router
 import shading { Vec2 }
+import widgets/toasts
 import ./chart/ocean { landscape, portrait }
 import ./game { Game, Stage }
+import ./rules/currents { Place }
+import ./rules/watchers { watcher_count }
 
 // The same number always gives the same case, and the address can ask for one, as in `?case=7`.
 pub var case_number: Int = router.query("case")?.to_int() else (1 + Random.below(9999))
@@ -10,11 +13,15 @@ pub var game = Game(@case_number, chart_size())
 
 // How much of the game's day has passed, from 0 to 1.
 pub var hour: F32 = 0
+pub var is_paused = false
+pub var is_hurried = false
 
 fn chart_size() -> Vec2 {
   (width, height) = Window.size()
   if width > height { landscape } else { portrait }
 }
+
+// ## The clock
 
 table days_per_second(stage: Stage) -> F32 {
   :opening => 6
@@ -22,10 +29,56 @@ table days_per_second(stage: Stage) -> F32 {
   :replay  => 8
 }
 
-pub fn pass_time(seconds: F32) {
-  @hour += seconds * days_per_second(@game.stage)
-  while @hour >= 1 {
-    @game.pass_a_day()
-    @hour -= 1
+// Frame times are in milliseconds. A hidden tab gets no frames, so the gap is limited.
+pub fn seconds_between(last_frame: F64, now: F64) -> F32 {
+  F32(min(now - last_frame, 250.0) / 1000.0)
+}
+
+task keep_time {
+  run while not @is_paused and not @game.is_out_of_time()
+
+  var last_frame = await Window.next_frame()
+  loop {
+    now = await Window.next_frame()
+    @hour += seconds_between(last_frame, now) * days_per_second(@game.stage)
+      * (if @is_hurried { 4 } else { 1 })
+    last_frame = now
+    while @hour >= 1 {
+      @hour -= 1
+      @game.pass_a_day()
+      if @game.stage == :search { announce_first_sightings() }
+    }
   }
+}
+
+fn announce_first_sightings() {
+  for beach in @game.ocean.beaches {
+    if @game.mystery.first_sighting(beach.place) == @game.day() {
+      toasts.show("Ducks ashore at {beach.name}!")
+    }
+  }
+}
+
+pub fn set_paused(is_on: Bool) { @is_paused = is_on }
+
+pub fn toggle_hurry() { @is_hurried = not @is_hurried }
+
+// ## The player's moves
+
+// The clock waits, so that there's time to study the chart.
+pub fn begin_search() {
+  @game.begin_search()
+  reset_clock(is_waiting: true)
+}
+
+fn reset_clock(is_waiting: Bool = false) {
+  (@hour, @is_paused, @is_hurried) = (0, is_waiting, false)
+}
+
+pub fn toggle_watcher(beach: Place) {
+  if @game.stage == :opening { begin_search() }
+  @game.toggle_watcher(beach)
+
+  is_ready = @game.mystery.watchers.beaches.size == watcher_count
+  if is_ready and @game.mystery.reports.is_empty() { @is_paused = false }
 }

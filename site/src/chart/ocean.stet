@@ -135,3 +135,10 @@ pub fn Ocean.position(self, place: Place) -> Vec2 { @courses[place].at }
 pub fn Ocean.miles_between(self, a: Place, b: Place) -> Int {
   ((@position(a) - @position(b)).length() * miles_per_unit).round().to_int_clamped()
 }
+
+// A beach has a name of its own, and anywhere else goes by its latitude and longitude.
+pub fn Ocean.name_of(self, place: Place) -> Text {
+  if @beaches.first_where(beach => beach.place == place) is some(beach) { return beach.name }
+  at = @position(place)
+  "{((@size.y - at.y) * 0.4).to_fixed(0)}°N {(at.x * 0.4 + 110).to_fixed(0)}°E"
+}

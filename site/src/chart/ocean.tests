@@ -38,3 +38,8 @@ test "every fork shifts with the seasons" {
     if lane.shares is some(shares) { expect shares.count(share => share == 0) == 1 }
   }
 }
+
+test "no two sites share a name" {
+  ocean = any_ocean()
+  expect Set.of(ocean.sites.map(site => ocean.name_of(site))).size == ocean.sites.size
+}

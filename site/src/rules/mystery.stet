@@ -122,3 +122,7 @@ pub fn Mystery.solution(self) -> Spill? {
 pub fn Mystery.reported_at(self, beach: Place) -> Int {
   @reports.sum(report => if report.beach == beach { Int(report.ducks) } else { 0 })
 }
+
+pub fn Mystery.first_sighting(self, beach: Place) -> Day? {
+  @reports.first_where(report => report.beach == beach and report.ducks > 0)?.day
+}

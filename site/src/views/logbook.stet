@@ -1,0 +1,77 @@
+// The logbook beside the chart, which has a page for each stage of a case.
+import icons { Icon }
+import ../play
+import ../rules/calendar { Season, date_of, days_per_year, season_of }
+import ./search_page { SearchPage }
+
+pub view Logbook() {
+  <aside class="logbook">
+    <header>
+      <small>"Case {play.case_number}"</small>
+      <h1>"Where the Ducks Fell In"</h1>
+    </header>
+    <Calendar/>
+    match play.game.stage {
+      :opening => <OpeningPage/>
+      else => <SearchPage/>
+    }
+  </aside>
+}
+
+view Calendar() {
+  live day = play.game.day()
+  live is_over = play.game.is_out_of_time()
+
+  <div class="calendar">
+    <div class="row">
+      <time>{date_of(@day)}</time>
+      <button class="small end" disabled={@is_over} on.click={play.set_paused(not play.is_paused)}>
+        if play.is_paused {
+          <Icon name={icons.play}/>"Play"
+        } else {
+          <Icon name={icons.pause}/>"Pause"
+        }
+      </button>
+      <button
+        class="small icon"
+        aria-label="Hurry"
+        data-tip="Hurry"
+        aria-pressed={play.is_hurried}
+        disabled={@is_over}
+        on.click={play.toggle_hurry()}
+      >
+        <Icon name={icons.fast_forward}/>
+      </button>
+    </div>
+    <div class="year" aria-hidden="true">
+      for season in Season.all {
+        <span class={season.name} class.now={season == season_of(@day)}>{season.title}</span>
+      }
+      <i style.left="{F64(@day % days_per_year) / F64(days_per_year) * 100.0}%"></i>
+    </div>
+  </div>
+}
+
+view OpeningPage() {
+  <section>
+    <p class="lead">
+      "Somewhere on this chart, in the first fortnight of winter, a hundred thousand bath ducks went overboard. Nobody saw where."
+    </p>
+    <button class="primary" on.click={play.begin_search()}>"Take the case"</button>
+    <ol>
+      <li>
+        <b>"Post three watchers"</b>
+        " on beaches. They count the ducks that wash up, and you can move them at any time."
+      </li>
+      <li>
+        <b>"Release test ducks"</b>
+        " to learn the lanes. The forks shift with the seasons, and a dotted lane is closed."
+      </li>
+      <li>
+        <b>"Name the site."</b>
+        " Each report is traced backward, and the likely sites glow. Be close, and be quick."
+      </li>
+    </ol>
+    <p class="muted">"The chart is showing an earlier spill. Yours will be invisible."</p>
+  </section>
+}

@@ -1,0 +1,45 @@
+// The controls that lie over the chart. They're real buttons, so a keyboard can reach them too.
+import shading { Vec2 }
+import ../chart/ocean { Beach }
+import ../play
+
+pub view Marks() {
+  size = play.game.ocean.size
+
+  <div
+    class="marks"
+    style.width="min(100cqw, {size.x / size.y * 100}cqh)"
+    style.aspect-ratio="{size.x / size.y}"
+  >
+    for beach in play.game.ocean.beaches { <BeachSign beach={beach}/> }
+  </div>
+}
+
+view Pin(at: Vec2, children: view()) {
+  percent = at / play.game.ocean.size * 100
+
+  <div class="pin" style.left="{percent.x}%" style.top="{percent.y}%">children()</div>
+}
+
+view BeachSign(beach: Beach) {
+  live is_watched = play.game.mystery.watchers.beaches.has(beach.place)
+  live ducks = play.game.known_ashore(beach.place)
+
+  at = play.game.ocean.position(beach.place)
+
+  <Pin at={at}>
+    <button
+      class="plain beach"
+      class.west={at.x < 14}
+      class.east={at.x > play.game.ocean.size.x - 14}
+      aria-label="Watch {beach.name}"
+      aria-pressed={@is_watched}
+      disabled={play.game.stage == :replay}
+      on.click={play.toggle_watcher(beach.place)}
+    >
+      <span>
+        {beach.name} if @ducks > 0 { <b>{@ducks.with_commas()}</b> }
+      </span>
+    </button>
+  </Pin>
+}
