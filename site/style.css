@@ -15,7 +15,7 @@
 
 body { margin: 0; background: var(--deep); }
 main { position: fixed; inset: 0; display: grid; grid-template: 100% / minmax(0, 1fr) min(21.25rem, 40%); }
-.toasts { --toasts-inset: auto auto 0.75rem 0.75rem; }
+.toasts { width: 19rem; }
 
 /* The chart */
 
@@ -28,6 +28,8 @@ main { position: fixed; inset: 0; display: grid; grid-template: 100% / minmax(0,
 .pin > button:disabled { cursor: default; }
 .pin > button:enabled:hover, .pin > button:focus-visible, .pin > [aria-expanded="true"] { outline: 2px solid white; background: none; }
 
+.site { width: 5.5cqmin; height: 5.5cqmin; }
+.site-name { display: block; padding: 0.3rem 0.5rem; color: var(--faded-ink); }
 .beach { width: 2rem; height: 2rem; }
 .beach span {
   position: absolute; top: 90%; left: 50%; translate: -50%;
@@ -59,11 +61,22 @@ main { position: fixed; inset: 0; display: grid; grid-template: 100% / minmax(0,
 .logbook ul li > b { flex: 0 0 3.2rem; text-align: end; }
 .logbook .lead { margin-bottom: 0.6rem; font: 1.05rem / 1.45 var(--serif); }
 .advice { flex: none; min-height: 6em; padding-left: 0.7rem; border-left: 3px solid var(--duck); font: italic 0.9rem / 1.45 var(--serif); align-content: center; }
+.logbook h2 span { float: right; }
+.bar { flex: 1; height: 0.5rem; overflow: hidden; border-radius: 1rem; background: #0001; }
+.bar i { display: block; height: 100%; background: var(--suspicion); transition: width 0.3s; }
+.batches div { padding-block: 0.25rem; }
+.batches small { display: block; }
+.dye { flex: none; width: 0.8rem; height: 0.8rem; border: 1px solid var(--ink); border-radius: 50%; }
+.dye.white { background: #f4f8ff; }
+.dye.green { background: #5cf08a; }
+.dye.violet { background: #b592ff; }
 .watchers svg { flex: 1; min-width: 0; height: 1.4rem; fill: #c98a00; }
+
+.logbook button:not(.primary, .plain, .link, th *) { border: 1px solid var(--rule); background: #fffaec; }
 
 .calendar { display: grid; gap: 0.5rem; --gap: 0.3rem; }
 .calendar time { font-weight: 600; }
-.calendar [aria-pressed="true"] { background: var(--duck); }
+.logbook .calendar button[aria-pressed="true"] { background: var(--duck); }
 .year { position: relative; display: flex; font-size: 0.7rem; line-height: 1.25rem; text-align: center; }
 .year span { flex: 1; opacity: 0.55; transition: opacity 0.4s; }
 .year .now { font-weight: 600; opacity: 1; }

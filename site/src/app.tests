@@ -1,5 +1,10 @@
+import shading { sign, vec2 }
 import test_tabs { wait }
-import ./looking { color_at, colors_near, look, open_with_gpu, opening }
+import ./looking {
+  choose, color_at, on_screen, colors_near, skip_ahead, two_frames, open_with_gpu, opening,
+  post_watchers, replayed_to, searched_for, thickest_raft,
+}
+import ./rules/deduction
 
 with test_tabs
 
@@ -17,7 +22,7 @@ test "the opening shows yellow ducks where they're counted, even after the GPU i
   var game = opening()
   if each(false, true) {
     tab.lose_gpu(missing_for: 1s)
-    look(tab, 3s)
+    wait(3s)
   }
 
   for _ in 0..3 { game.pass_a_day() }
@@ -25,4 +30,54 @@ test "the opening shows yellow ducks where they're counted, even after the GPU i
   sites = game.ocean.sites.sorted_by(site => counts[site]).map(site => game.ocean.position(site))
   expect colors_near(tab, sites[sites.size - 1]).any(color => color.is_yellow())
   expect not colors_near(tab, sites[0]).any(color => color.is_yellow())
+}
+
+test "the search shows watchers, their ducks and the shading, but not the ducks at sea" {
+  set_time_limit(3m)
+  (tab, game) = (open_with_gpu(), searched_for(10))
+  (ocean, suspects) = (game.ocean, game.mystery.suspects)
+  tab.click("Take the case")
+  wait(two_frames)
+  post_watchers(tab)
+  skip_ahead(tab, 4200ms)
+  tab.click("Pause")
+  skip_ahead(tab, 6s)
+
+  expect game.mystery.reports.any(report => report.ducks > 0)
+  for k, beach in ocean.beaches[..4] {
+    landing = ocean.courses[beach.place]
+    coat = landing.at + landing.heading * 1.5 + vec2(sign(landing.heading.x) * 1.5, -1.6)
+    expect color_at(tab, coat).is_red() == (k < 3)
+    expect colors_near(tab, landing.at - landing.heading).any(color => color.is_yellow())
+      == (game.known_ashore(beach.place) > 0)
+  }
+
+  chances = deduction.chances(suspects)
+  likeliest = ocean.courses[ocean.sites[chances.find(chances.max() else 0) else 0]]
+  expect color_at(tab, likeliest.at + likeliest.heading.perpendicular() * 2.5).is_pink()
+
+  cleared = ocean.position(suspects.filter(suspect => suspect.is_ruled_out)[0].site)
+  expect color_at(tab, cleared).r > color_at(tab, cleared + vec2(0.7, 0)).r + 30
+  expect not colors_near(tab, cleared, 2.5).any(color => color.is_pink())
+  expect not colors_near(tab, thickest_raft(replayed_to(game.day())))
+    .any(color => color.is_yellow())
+}
+
+test "white test ducks appear at the site whose button was chosen" {
+  set_time_limit(3m)
+  (tab, ocean) = (open_with_gpu(), opening().ocean)
+  site = ocean.sites[20]
+  tab.click("Take the case")
+  wait(two_frames)
+  expect not colors_near(tab, ocean.position(site), 0.5).any(color => color.is_white())
+
+  button = tab.bounding_box(ocean.name_of(site))
+  (x, y) = on_screen(tab, ocean.position(site))
+  expect (button.x + button.width / 2.0 - x).abs() < 1.0
+    and (button.y + button.height / 2.0 - y).abs() < 1.0
+
+  choose(tab, site, "Release test ducks")
+  tab.click("Pause")
+  wait(two_frames)
+  expect colors_near(tab, ocean.position(site), 0.5).any(color => color.is_white())
 }

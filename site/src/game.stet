@@ -120,3 +120,20 @@ pub fn Game.verdict(self) -> Verdict? {
 pub fn Game.known_ashore(self, beach: Place) -> Int {
   if @stage == :search { @mystery.reported_at(beach) } else { @voyages[0].flotilla.counts[beach] }
 }
+
+// A site, and what the reports say of it.
+pub data Lead { key site: Place, chance: F64, is_ruled_out: Bool }
+
+pub fn Game.leads(self) -> List<Lead> {
+  chances = deduction.chances(@mystery.suspects)
+  List.filled_by(chances.size, k => {
+    suspect = @mystery.suspects[k]
+    Lead { site: suspect.site, chance: chances[k], is_ruled_out: suspect.is_ruled_out }
+  })
+}
+
+// A site that's still possible is never shown as 0%.
+pub fn Lead.summary(self) -> Text {
+  if @is_ruled_out { return "Ruled out" }
+  if @chance < 0.01 { "Under 1%" } else { "{(@chance * 100.0).to_fixed(0)}%" }
+}

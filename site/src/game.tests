@@ -49,3 +49,7 @@ test "the search stops after 180 days, and a right guess then earns half marks" 
   expect game.verdict() == Verdict { miles_out: 0, days_spent: 180 }
   expect game.verdict()?.points() == 500
 }
+
+expect Lead { site: 0, chance: 0.0, is_ruled_out: true }.summary() == "Ruled out"
+expect Lead { site: 0, chance: 1e-9, is_ruled_out: false }.summary() == "Under 1%"
+expect Lead { site: 0, chance: 0.426, is_ruled_out: false }.summary() == "43%"

@@ -5,6 +5,7 @@ import ./chart/ocean { landscape }
 import ./game { Game }
 
 const test_case = 3
+pub const two_frames = 400ms
 
 // The same case as the page's, played without a page, to say what the page should show.
 pub fn opening() -> Game { Game(test_case, landscape) }
@@ -17,8 +18,29 @@ pub fn searched_for(days: Int) -> Game {
   game
 }
 
+pub fn true_site() -> Int { replayed_to(0).voyages[0].flotilla.spill.site }
+
+pub fn replayed_to(day: Int) -> Game {
+  var game = searched_for(0)
+  game.guess(0)
+  while game.day() < day { game.pass_a_day() }
+  game
+}
+
+pub fn thickest_raft(game: Game) -> Vec2 {
+  counts = game.voyages[0].flotilla.counts
+  game.ocean.position(
+    game.ocean.sites.max_by(site => counts[site]) else panic("there are no sites")
+  )
+}
+
 pub fn post_watchers(tab: BrowserTab) {
   for beach in opening().ocean.beaches[..3] { tab.click("Watch {beach.name}") }
+}
+
+pub fn choose(tab: BrowserTab, site: Int, item: Str) {
+  tab.click(opening().ocean.name_of(site))
+  tab.click(item)
 }
 
 pub fn open_without_gpu() -> BrowserTab {
@@ -28,30 +50,36 @@ pub fn open_without_gpu() -> BrowserTab {
   tab
 }
 
-// Drawing in software is slow, so it's off until a test asks to look.
 pub fn open_with_gpu() -> BrowserTab {
   tab = open_blank_tab()
   tab.add_gpu()
   tab.resize(1140, 550)
   tab.set_frame_rate(5)
   tab.visit("/?case={test_case}")
-  look(tab)
+  wait(two_frames)
   tab
 }
 
-pub fn look(tab: BrowserTab, time: Duration = 400ms) {
-  tab.set_gpu_drawing(true)
-  wait(time)
+// Drawing in software is slow, so only the last two frames of this wait are drawn.
+pub fn skip_ahead(tab: BrowserTab, time: Duration) {
   tab.set_gpu_drawing(false)
+  wait(time - two_frames)
+  tab.set_gpu_drawing(true)
+  wait(two_frames)
 }
 
 pub data Color { r: Int, g: Int, b: Int }
 
-pub fn color_at(tab: BrowserTab, at: Vec2) -> Color {
+pub fn on_screen(tab: BrowserTab, at: Vec2) -> (F64, F64) {
   box = tab.bounding_box(css("canvas"))
   scale = min(box.width / F64(landscape.x), box.height / F64(landscape.y))
   offset = (at - landscape / 2).to_f64() * scale
-  seen = tab.color_at(css("canvas"), box.width / 2.0 + offset.x, box.height / 2.0 + offset.y)
+  (box.width / 2.0 + offset.x, box.height / 2.0 + offset.y)
+}
+
+pub fn color_at(tab: BrowserTab, at: Vec2) -> Color {
+  (x, y) = on_screen(tab, at)
+  seen = tab.color_at(css("canvas"), x, y)
   Color { r: seen.r, g: seen.g, b: seen.b }
 }
 
@@ -61,3 +89,9 @@ pub fn colors_near(tab: BrowserTab, at: Vec2, reach: F32 = 1) -> List<Color> {
 }
 
 pub fn Color.is_yellow(self) -> Bool { @r > 190 and @g > 140 and @b < @r - 70 }
+
+pub fn Color.is_red(self) -> Bool { @r > 190 and @g < 90 and @b < 70 }
+
+pub fn Color.is_pink(self) -> Bool { @r > @g + 60 and @b > @g }
+
+pub fn Color.is_white(self) -> Bool { min(@r, min(@g, @b)) > 225 }

@@ -10,6 +10,7 @@ import ./rules/watchers { watcher_count }
 // The same number always gives the same case, and the address can ask for one, as in `?case=7`.
 pub var case_number: Int = router.query("case")?.to_int() else (1 + Random.below(9999))
 pub var game = Game(@case_number, chart_size())
+pub live leads = @game.leads()
 
 // How much of the game's day has passed, from 0 to 1.
 pub var hour: F32 = 0
@@ -81,4 +82,9 @@ pub fn toggle_watcher(beach: Place) {
 
   is_ready = @game.mystery.watchers.beaches.size == watcher_count
   if is_ready and @game.mystery.reports.is_empty() { @is_paused = false }
+}
+
+pub fn release_test_ducks(site: Place) {
+  @game.release_test_ducks(site)
+  @is_paused = false
 }

@@ -4,6 +4,8 @@ import shading { Rgb, Rgba, Vec2, saturate, smoothstep, srgb, vec2 }
 import ../game { Dye }
 
 const ink = srgb(0x1c1a24)
+const skin = srgb(0xf0c19a)
+const oilskin = srgb(0xe23a2e)
 const beak = srgb(0xff6a1f)
 
 pub const duck_yellow = srgb(0xffd21f)
@@ -48,4 +50,23 @@ pub fn duck(point: Vec2, color: Rgb, pixel: F32) -> Rgba {
   picture = paint(picture, beak, bill, pixel)
   picture = paint(picture, shaded, body, pixel)
   paint(picture, ink, oval(point, vec2(0.35, -0.41), vec2(0.07, 0.07)), pixel)
+}
+
+// A beachcomber in a red oilskin, with a spyglass raised to the right. `nod` tilts the spyglass.
+pub fn watcher(point: Vec2, nod: F32, pixel: F32) -> Rgba {
+  boots = rod(vec2(point.x.abs(), point.y), vec2(0.12, 0.5), vec2(0.14, 0.82), 0.08)
+  coat = max(oval(point, vec2(0, 0.42), vec2(0.33, 0.7)), point.y - 0.56)
+  head = oval(point, vec2(0, -0.4), vec2(0.2, 0.2))
+  hat = min(
+    oval(point, vec2(-0.02, -0.56), vec2(0.33, 0.07)),
+    max(oval(point, vec2(-0.02, -0.58), vec2(0.2, 0.22)), point.y + 0.56),
+  )
+  arm = rod(point, vec2(0.05, -0.02), vec2(0.38, -0.28), 0.08)
+  spyglass = rod(point, vec2(0.2, -0.39), vec2(0.74, -0.39 + nod), 0.03 + point.x * 0.07)
+
+  outline = min(min(min(boots, coat), min(head, hat)), min(arm, spyglass)) - 0.05
+  var picture = paint(shading.transparent, ink, outline, pixel)
+  picture = paint(picture, skin, head, pixel)
+  picture = paint(picture, oilskin, min(min(coat, arm), hat), pixel)
+  paint(picture, shading.white, spyglass, pixel)
 }

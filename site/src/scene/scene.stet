@@ -4,9 +4,11 @@ import gpu
 import graphics { Frame, Sampler, Texture }
 import shading { vec2 }
 import ../chart/ocean { Ocean }
-import ../game { Game }
+import ../game { Game, Stage }
 import ./ribbons
+import ./shore
 import ./sight { Sight }
+import ./suspicion
 import ./swarm { Swarm, Waypoint }
 import ./terrain
 import ./trails
@@ -20,8 +22,11 @@ pub type Scene {
   ocean: Ocean,
   lanes: gpu.Buffer<ribbons.Piece>,
   route: gpu.Buffer<Waypoint>,
+  buoys: List<suspicion.Buoy>,
+  posts: List<shore.Post>,
   swarms: List<Swarm> = [],
   surveyed: Texture? = none,
+  stage: Stage = :opening,
   time: F64 = 0.0,
   day: F32 = 0,
   unfaded_days: F32 = ages,
@@ -31,6 +36,8 @@ pub fn Scene.new(take ocean: Ocean) -> Scene {
   Scene {
     lanes: gpu.Buffer.of(ocean.lanes.flat_map(ribbons.pieces_of)),
     route: swarm.waypoints(ocean),
+    buoys: suspicion.buoys(ocean),
+    posts: shore.posts(ocean),
     ocean,
   }
 }
@@ -39,12 +46,14 @@ pub fn Scene.new(take ocean: Ocean) -> Scene {
 pub fn Scene.follow(edit self, game: Game, hour: F32, seconds: F32) {
   day = F32(game.day()) + hour
   days = max(day - @day, 0)
-  @day = day
+  (@day, @stage) = (day, game.stage)
   @time += seconds
   @unfaded_days += days
 
   // Ducks go on settling while the game is paused.
   @follow_voyages(game, hour, max(days, seconds))
+  suspicion.follow(edit @buoys, game.mystery.suspects, seconds)
+  for edit post in @posts { post.follow(game.mystery, seconds) }
 }
 
 fn Scene.follow_voyages(edit self, game: Game, hour: F32, days: F32) {
@@ -80,8 +89,14 @@ pub fn Scene.draw(edit self, canvas: HTMLCanvasElement) {
   frame.render_to_screen(shading.black, (edit pass) => {
     pass.camera = sight.camera
     terrain.draw(edit pass, ground, @ocean.compass_rose, sight)
+    if @stage == :search { suspicion.draw_glow(edit pass, @buoys, sight) }
     ribbons.draw(edit pass, @lanes, sight)
     trails.draw(edit pass, wakes, sight)
+    if @stage == :search {
+      suspicion.draw_buoys(edit pass, @buoys, sight)
+      shore.draw(edit pass, @posts, sight)
+    }
+
     for ducks in @swarms { trails.draw_large_ducks(edit pass, ducks, sight) }
   })
 }

@@ -9,7 +9,7 @@ import ../rules/flotilla { Flotilla }
 import ./routing { Berth }
 
 pub const strand_count = 37
-const golden_angle: F32 = 2.39996
+pub const golden_angle: F32 = 2.39996
 
 pub data Waypoint { course: Course, is_beach: Bool }
 

@@ -14,8 +14,8 @@ const lagoon = srgb(0x1f8794)
 const foam = srgb(0xd5f2ee)
 const ruling = srgb(0x4d8fb0)
 const sand = srgb(0xe3cfa0)
-const snow = srgb(0xe4ecf2)
-const meadows = [srgb(0x8fb0a8), srgb(0x9ccb86), srgb(0x9cbc78), srgb(0xa9b573)]
+const snow = srgb(0xd3e8ff) * 1.55
+const meadows = [srgb(0x8fbcc0), srgb(0x9ccb86), srgb(0x9cbc78), srgb(0xa9b573)]
 const woods = [srgb(0x7a9ca6), srgb(0x3f9470), srgb(0x41804f), srgb(0xd0743f)]
 
 // What the texture holds. `inland` and `offshore` are rough distances from the coast, of which the

@@ -1,6 +1,6 @@
 // These read what the page says, which needs no GPU. app.tests looks at the picture.
 import test_tabs { css, wait }
-import ../looking { open_without_gpu, post_watchers, searched_for }
+import ../looking { choose, open_without_gpu, post_watchers, searched_for, true_site }
 
 with test_tabs
 
@@ -32,4 +32,39 @@ test "the logbook and the chart show what each watcher has counted" {
   expect tab.texts(css(".watchers span")) == watched.map(beach => game.ocean.name_of(beach))
   expect tab.texts(css(".watchers b")) == counts
   expect tab.texts(css(".beach b")) == counts.filter(count => count != "0")
+}
+
+test "the likeliest sites are listed, and each leads to its menu" {
+  (tab, game) = (open_without_gpu(), searched_for(10))
+  post_watchers(tab)
+  wait(4200ms)
+  expect tab.is_visible("Ducks ashore at Bubble Reach!")
+
+  best = game.leads().max_by(lead => lead.chance) else panic("there are no sites")
+  cleared = game.mystery.suspects.count(suspect => suspect.is_ruled_out)
+  expect tab.texts(css(".leads button"))[0] == game.ocean.name_of(best.site)
+  expect tab.texts(css(".leads b"))[0] == best.summary()
+  expect tab.is_visible("{cleared} of 66 sites ruled out")
+  expect tab.is_visible("170 days left")
+  tab.click("Show {game.ocean.name_of(best.site)}")
+  expect tab.is_visible("Release test ducks")
+}
+
+test "test ducks are followed to their beaches, until there are none left to release" {
+  tab = open_without_gpu()
+  var game = searched_for(0)
+  name = game.ocean.name_of(true_site())
+  game.release_test_ducks(true_site())
+  for _ in 0..15 { game.pass_a_day() }
+  afloat = game.voyages[0].flotilla.tally(game.ocean.currents).afloat
+
+  tab.click("Take the case")
+  choose(tab, true_site(), "Release test ducks")
+  wait(6200ms)
+  expect tab.has_text(css(".batches"), "{afloat} afloat from {name}")
+  expect tab.texts(css(".batches small")) == ["{500 - afloat} at Bubble Reach"]
+
+  for _ in 0..2 { choose(tab, true_site(), "Release test ducks") }
+  tab.click(name)
+  expect tab.is_disabled("Release test ducks")
 }

@@ -1,6 +1,8 @@
 // The controls that lie over the chart. They're real buttons, so a keyboard can reach them too.
 import shading { Vec2 }
+import widgets/menus
 import ../chart/ocean { Beach }
+import ../game { Lead }
 import ../play
 
 pub view Marks() {
@@ -12,6 +14,9 @@ pub view Marks() {
     style.aspect-ratio="{size.x / size.y}"
   >
     for beach in play.game.ocean.beaches { <BeachSign beach={beach}/> }
+    if play.game.stage == :search {
+      for lead in play.leads { <SiteMenu lead={lead}/> }
+    }
   </div>
 }
 
@@ -41,5 +46,27 @@ view BeachSign(beach: Beach) {
         {beach.name} if @ducks > 0 { <b>{@ducks.with_commas()}</b> }
       </span>
     </button>
+  </Pin>
+}
+
+view SiteMenu(lead: Lead) {
+  name = play.game.ocean.name_of(lead.site)
+
+  <Pin at={play.game.ocean.position(lead.site)}>
+    <menus.Menu
+      id="site-{lead.site}"
+      class="plain site"
+      aria-label={name}
+      data-tip={lead.summary()}
+    >
+      view label() { "" }
+      <small class="site-name">"{name} · {lead.summary()}"</small>
+      <menus.MenuItem
+        disabled={play.game.batches_left() == 0}
+        on.click={play.release_test_ducks(lead.site)}
+      >
+        "Release test ducks"
+      </menus.MenuItem>
+    </menus.Menu>
   </Pin>
 }

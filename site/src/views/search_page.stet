@@ -1,4 +1,6 @@
 // The logbook's page during the search.
+import widgets/menus
+import ../game { Voyage, last_search_day }
 import ../play
 import ../rules/currents { Place }
 import ../rules/deduction { spill_days }
@@ -10,12 +12,16 @@ live watched = play.game.mystery.watchers.beaches
 pub view SearchPage() {
   <p class="advice" role="status">{advice()}</p>
   <section>
-    <h2>"Watchers"</h2>
+    <h2>
+      "Watchers" <span>"{(last_search_day - play.game.day()).with_noun("day", "days")} left"</span>
+    </h2>
     <ul class="watchers">
       for beach in @watched { <Watcher beach={beach}/> }
       for k in @watched.size..watcher_count { <li class="muted">"Waiting for a beach"</li> }
     </ul>
   </section>
+  <Leads/>
+  <TestDucks/>
 }
 
 fn advice() -> Text {
@@ -53,5 +59,62 @@ view Watcher(beach: Place) {
       }
     </svg>
     <b>{play.game.mystery.reported_at(beach).with_commas()}</b>
+  </li>
+}
+
+view Leads() {
+  live open = play.leads.filter(lead => not lead.is_ruled_out).sorted_by(lead => -lead.chance)
+
+  <section>
+    <h2>"Likeliest sites"</h2>
+    <ul class="leads">
+      // Until something stands out, the order would mean nothing.
+      for k, lead in @open[..min(@open.size, 3)].filter(lead => lead.chance > 0.03) key k {
+        <li>
+          <span>
+            <button
+              class="link"
+              aria-label="Show {play.game.ocean.name_of(lead.site)}"
+              on.click={menus.open_menu("site-{lead.site}")}
+            >
+              {play.game.ocean.name_of(lead.site)}
+            </button>
+          </span>
+          <div class="bar"><i style.width="{lead.chance * 100.0}%"></i></div>
+          <b>{lead.summary()}</b>
+        </li>
+      }
+      <li class="muted">"{play.leads.size - @open.size} of {play.leads.size} sites ruled out"</li>
+    </ul>
+  </section>
+}
+
+view TestDucks() {
+  left = play.game.batches_left()
+
+  <section>
+    <h2>"Test ducks"</h2>
+    <ul class="batches">
+      for voyage in play.game.voyages { <Batch voyage={voyage}/> }
+      if left > 0 {
+        <li class="muted">
+          "{left.with_noun("batch", "batches")} left. Choose a site to release one."
+        </li>
+      }
+    </ul>
+  </section>
+}
+
+view Batch(voyage: Voyage) {
+  (ocean, counts) = (play.game.ocean, voyage.flotilla.counts)
+  landings =
+    ocean.beaches.filter(beach => counts[beach.place] > 0).sorted_by(beach => -counts[beach.place])
+
+  <li>
+    <i class="dye {voyage.dye.name}"></i>
+    <div>
+      "{voyage.flotilla.tally(ocean.currents).afloat} afloat from {ocean.name_of(voyage.flotilla.spill.site)}"
+      <small>{landings.map(beach => "{counts[beach.place]} at {beach.name}").join(", ")}</small>
+    </div>
   </li>
 }
