@@ -71,6 +71,15 @@ main { position: fixed; inset: 0; display: grid; grid-template: 100% / minmax(0,
 .dye.green { background: #5cf08a; }
 .dye.violet { background: #b592ff; }
 .watchers svg { flex: 1; min-width: 0; height: 1.4rem; fill: #c98a00; }
+.verdict h3 { margin: 0; font: italic 600 1.7rem var(--serif); color: #a8261c; }
+.score { display: flex; justify-content: space-between; align-items: baseline; }
+.score b { font: 600 1.25rem var(--serif); }
+.ledger { display: grid; grid-template-columns: repeat(3, 1fr); gap: 0; padding-block: 0.5rem; border-block: 1px solid var(--rule); }
+.ledger div { display: block; }
+.ledger dt { font-size: 0.75rem; color: var(--faded-ink); }
+.ledger dd { font: 600 1.2rem var(--serif); }
+.landings { flex: none; --border: var(--rule); }
+.landings :is(th, td) { height: auto; padding: 0.25rem 0.3rem; background: var(--paper); }
 
 .logbook button:not(.primary, .plain, .link, th *) { border: 1px solid var(--rule); background: #fffaec; }
 

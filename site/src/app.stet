@@ -28,6 +28,7 @@ task find_gpu {
 
 task animate {
   run while @has_gpu == true and @screen is some(canvas)
+  restart on play.case_number
 
   var scene = Scene(play.game.ocean)
   var last_frame = await Window.next_frame()

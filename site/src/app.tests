@@ -1,8 +1,8 @@
 import shading { sign, vec2 }
 import test_tabs { wait }
 import ./looking {
-  choose, color_at, on_screen, colors_near, skip_ahead, two_frames, open_with_gpu, opening,
-  post_watchers, replayed_to, searched_for, thickest_raft,
+  choose, color_at, on_screen, colors_near, skip_ahead, true_site, two_frames, open_with_gpu,
+  opening, post_watchers, replayed_to, searched_for, thickest_raft,
 }
 import ./rules/deduction
 
@@ -80,4 +80,19 @@ test "white test ducks appear at the site whose button was chosen" {
   tab.click("Pause")
   wait(two_frames)
   expect colors_near(tab, ocean.position(site), 0.5).any(color => color.is_white())
+}
+
+test "a guess plants a flag, shows the lost container, and replays the voyage from there" {
+  set_time_limit(3m)
+  (tab, ocean) = (open_with_gpu(), opening().ocean)
+  (guess, truth) = (ocean.position(ocean.sites[20]), ocean.position(true_site()))
+  tab.click("Take the case")
+  choose(tab, ocean.sites[20], "They fell in here")
+  wait(3s)
+  expect color_at(tab, guess + vec2(1, -5)).is_white()
+  expect colors_near(tab, truth, 0.4).any(color => color.is_red())
+
+  later = replayed_to(replayed_to(0).day() + 22)
+  expect colors_near(tab, thickest_raft(later)).any(color => color.is_yellow())
+  expect not colors_near(tab, guess).any(color => color.is_yellow())
 }

@@ -118,7 +118,11 @@ pub fn Game.verdict(self) -> Verdict? {
 
 // The yellow ducks that the player knows to be on a beach.
 pub fn Game.known_ashore(self, beach: Place) -> Int {
-  if @stage == :search { @mystery.reported_at(beach) } else { @voyages[0].flotilla.counts[beach] }
+  if @stage == :search {
+    @mystery.reported_at(beach, @day())
+  } else {
+    @voyages[0].flotilla.counts[beach]
+  }
 }
 
 // A site, and what the reports say of it.

@@ -1,16 +1,20 @@
 // The page's state: the case that's being played, and its clock.
 import router
 import shading { Vec2 }
+import storage
 import widgets/toasts
 import ./chart/ocean { landscape, portrait }
 import ./game { Game, Stage }
 import ./rules/currents { Place }
 import ./rules/watchers { watcher_count }
 
+const case_count = 9999
+
 // The same number always gives the same case, and the address can ask for one, as in `?case=7`.
-pub var case_number: Int = router.query("case")?.to_int() else (1 + Random.below(9999))
+pub var case_number: Int = router.query("case")?.to_int() else (1 + Random.below(case_count))
 pub var game = Game(@case_number, chart_size())
 pub live leads = @game.leads()
+pub live best_score = storage.slot("best score", 0)
 
 // How much of the game's day has passed, from 0 to 1.
 pub var hour: F32 = 0
@@ -87,4 +91,24 @@ pub fn toggle_watcher(beach: Place) {
 pub fn release_test_ducks(site: Place) {
   @game.release_test_ducks(site)
   @is_paused = false
+}
+
+pub fn guess(site: Place) {
+  @game.guess(site)
+  reset_clock()
+
+  points = @game.verdict()?.points() else return
+  @best_score.change(best => best = max(best, points))
+}
+
+pub fn replay() {
+  @game.replay()
+  reset_clock()
+}
+
+pub fn next_case() {
+  @case_number = @case_number.floor_mod(case_count) + 1
+  @game = Game(@case_number, chart_size())
+  router.replace("?case={@case_number}")
+  begin_search()
 }

@@ -119,8 +119,13 @@ pub fn Mystery.solution(self) -> Spill? {
   @guess.map(_ => @unseen.spill)
 }
 
-pub fn Mystery.reported_at(self, beach: Place) -> Int {
-  @reports.sum(report => if report.beach == beach { Int(report.ducks) } else { 0 })
+// The ducks that have been reported from a beach, up to and including this day.
+pub fn Mystery.reported_at(self, beach: Place, day: Day) -> Int {
+  @reports.sum(report => if report.beach == beach and report.day <= day {
+    Int(report.ducks)
+  } else {
+    0
+  })
 }
 
 pub fn Mystery.first_sighting(self, beach: Place) -> Day? {

@@ -37,5 +37,5 @@ test "a replay of the solution lands the very ducks that were reported" {
   var replay = Flotilla(pond(), mystery.solution() else panic("a guess was made"))
   while replay.day < mystery.day() { replay.drift(pond()) }
   beach = each(west_beach, east_beach)
-  expect mystery.reported_at(beach) == replay.counts[beach] and replay.counts[beach] > 0
+  expect mystery.reported_at(beach, replay.day) == replay.counts[beach] and replay.counts[beach] > 0
 }

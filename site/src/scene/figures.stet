@@ -70,3 +70,18 @@ pub fn watcher(point: Vec2, nod: F32, pixel: F32) -> Rgba {
   picture = paint(picture, oilskin, min(min(coat, arm), hat), pixel)
   paint(picture, shading.white, spyglass, pixel)
 }
+
+// A ribbed shipping container.
+pub fn container(point: Vec2, pixel: F32) -> Rgba {
+  outside = max(point.x.abs() - 0.85, point.y.abs() - 0.45)
+  steel = oilskin * (0.8 + 0.3 * (point.x * 22).cos())
+  paint(paint(shading.transparent, ink, outside - 0.08, pixel), steel, outside, pixel)
+}
+
+// A pennant that flutters on a pole, whose foot is at (0, 0.9).
+pub fn flag(point: Vec2, time: F32, pixel: F32) -> Rgba {
+  flutter = (point.x * 6 - time * 5).sin() * point.x * 0.09
+  cloth = max(-point.x, (point.y + 0.52 + flutter).abs() - (1 - point.x) * 0.32)
+  outside = min(cloth, rod(point, vec2(0, -0.85), vec2(0, 0.9), 0.05))
+  paint(paint(shading.transparent, ink, outside - 0.06, pixel), shading.white, outside, pixel)
+}

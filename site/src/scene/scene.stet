@@ -5,6 +5,7 @@ import graphics { Frame, Sampler, Texture }
 import shading { vec2 }
 import ../chart/ocean { Ocean }
 import ../game { Game, Stage }
+import ./outcome { Outcome, outcome_of }
 import ./ribbons
 import ./shore
 import ./sight { Sight }
@@ -27,6 +28,7 @@ pub type Scene {
   swarms: List<Swarm> = [],
   surveyed: Texture? = none,
   stage: Stage = :opening,
+  outcome: Outcome? = none,
   time: F64 = 0.0,
   day: F32 = 0,
   unfaded_days: F32 = ages,
@@ -46,7 +48,7 @@ pub fn Scene.new(take ocean: Ocean) -> Scene {
 pub fn Scene.follow(edit self, game: Game, hour: F32, seconds: F32) {
   day = F32(game.day()) + hour
   days = max(day - @day, 0)
-  (@day, @stage) = (day, game.stage)
+  (@day, @stage, @outcome) = (day, game.stage, outcome_of(game))
   @time += seconds
   @unfaded_days += days
 
@@ -98,6 +100,7 @@ pub fn Scene.draw(edit self, canvas: HTMLCanvasElement) {
     }
 
     for ducks in @swarms { trails.draw_large_ducks(edit pass, ducks, sight) }
+    if @outcome is some(settled) { settled.draw(edit pass, sight) }
   })
 }
 

@@ -24,7 +24,7 @@ pub fn Post.follow(edit self, mystery: Mystery, seconds: F32) {
   is_watched = mystery.watchers.beaches.has(@beach)
   @presence = mix(@presence, if is_watched { 1 } else { 0 }, 1 - exp(seconds * -9))
 
-  reported = F32(mystery.reported_at(@beach))
+  reported = F32(mystery.reported_at(@beach, mystery.day()))
   @heap = min(@heap + seconds * 3, min(reported, (ln(1 + reported) * 1.3).ceil()))
 }
 

@@ -2,6 +2,7 @@
 import icons { Icon }
 import ../play
 import ../rules/calendar { Season, date_of, days_per_year, season_of }
+import ./replay_page { Ledger, ReplayPage }
 import ./search_page { SearchPage }
 
 pub view Logbook() {
@@ -13,7 +14,8 @@ pub view Logbook() {
     <Calendar/>
     match play.game.stage {
       :opening => <OpeningPage/>
-      else => <SearchPage/>
+      :search => <SearchPage/>
+      :replay => <ReplayPage/>
     }
   </aside>
 }
@@ -74,4 +76,5 @@ view OpeningPage() {
     </ol>
     <p class="muted">"The chart is showing an earlier spill. Yours will be invisible."</p>
   </section>
+  <Ledger/>
 }

@@ -1,6 +1,6 @@
 // These read what the page says, which needs no GPU. app.tests looks at the picture.
 import test_tabs { css, wait }
-import ../looking { choose, open_without_gpu, post_watchers, searched_for, true_site }
+import ../looking { choose, open_without_gpu, post_watchers, replayed_to, searched_for, true_site }
 
 with test_tabs
 
@@ -27,7 +27,7 @@ test "the logbook and the chart show what each watcher has counted" {
   wait(24_200ms)
 
   watched = game.mystery.watchers.beaches
-  counts = watched.map(beach => game.mystery.reported_at(beach).with_commas())
+  counts = watched.map(beach => game.known_ashore(beach).with_commas())
   expect counts.any(count => count != "0")
   expect tab.texts(css(".watchers span")) == watched.map(beach => game.ocean.name_of(beach))
   expect tab.texts(css(".watchers b")) == counts
@@ -67,4 +67,50 @@ test "test ducks are followed to their beaches, until there are none left to rel
   for _ in 0..2 { choose(tab, true_site(), "Release test ducks") }
   tab.click(name)
   expect tab.is_disabled("Release test ducks")
+}
+
+test "a guess is scored, and the replay's ledger adds up" {
+  (tab, ocean) = (open_without_gpu(), searched_for(0).ocean)
+  post_watchers(tab)
+  wait(7400ms)
+  choose(tab, true_site(), "They fell in here")
+  expect tab.is_visible("Spot on!") and tab.is_visible("950 points")
+  expect tab.has_text(css(".verdict"), "They fell in at {ocean.name_of(true_site())} on Winter")
+  expect tab.has_text(css(".verdict"), "You found it after 18 days.")
+
+  wait(1m)
+  ended = replayed_to(300)
+  ashore = ocean.beaches.sum(beach => ended.known_ashore(beach.place))
+  expect tab.texts(css(".ledger dd"))
+    == [(100_000 - ashore).with_commas(), ashore.with_commas(), "100,000"]
+
+  busiest = ocean.beaches[2].place
+  figures = [ended, searched_for(18)].map(game => game.known_ashore(busiest).with_commas())
+  expect tab.texts(css(".landings td"))[..3] == ["Bubble Reach", figures[0], figures[1]]
+
+  tab.click("Watch again")
+  expect tab.texts(css(".ledger dd")) == ["100,000", "0", "100,000"]
+}
+
+test "a wild guess scores nothing, the best score is kept, and the next case starts afresh" {
+  (tab, ocean) = (open_without_gpu(), searched_for(0).ocean)
+  for site in [true_site(), ocean.sites[20]] {
+    tab.reload()
+    tab.click("Take the case")
+    choose(tab, site, "They fell in here")
+  }
+
+  miles = ocean.miles_between(true_site(), ocean.sites[20])
+  expect tab.has_text(css(".verdict"), "You were {miles.with_commas()} miles out after 0 days.")
+  expect tab.is_visible("A wild duck chase") and tab.is_visible("0 points")
+  expect tab.is_visible("Your best: 1,000")
+
+  tab.click("Next case")
+  expect tab.is_visible("Case 4") and tab.is_visible("180 days left")
+  expect tab.address() == "/?case=4"
+}
+
+test "clicking at random breaks nothing" {
+  set_time_limit(2m)
+  open_without_gpu().run_random_steps(60)
 }

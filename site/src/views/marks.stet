@@ -67,6 +67,7 @@ view SiteMenu(lead: Lead) {
       >
         "Release test ducks"
       </menus.MenuItem>
+      <menus.MenuItem on.click={play.guess(lead.site)}><b>"They fell in here"</b></menus.MenuItem>
     </menus.Menu>
   </Pin>
 }

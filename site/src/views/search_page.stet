@@ -58,7 +58,7 @@ view Watcher(beach: Place) {
         <rect x={report.day} y={20.0 - height} width="1.3" height={height}/>
       }
     </svg>
-    <b>{play.game.mystery.reported_at(beach).with_commas()}</b>
+    <b>{play.game.known_ashore(beach).with_commas()}</b>
   </li>
 }
 
