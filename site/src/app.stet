@@ -30,7 +30,7 @@ task animate {
   run while @has_gpu == true and @screen is some(canvas)
   restart on play.case_number
 
-  var scene = Scene(play.game.ocean)
+  var scene = Scene(play.game)
   var last_frame = await Window.next_frame()
   loop {
     now = await Window.next_frame()

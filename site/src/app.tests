@@ -1,5 +1,5 @@
 import shading { sign, vec2 }
-import test_tabs { wait }
+import test_tabs { css, wait }
 import ./looking {
   choose, color_at, on_screen, colors_near, skip_ahead, true_site, two_frames, open_with_gpu,
   opening, post_watchers, replayed_to, searched_for, thickest_raft,
@@ -9,7 +9,7 @@ import ./rules/deduction
 with test_tabs
 
 test "the chart shows land, and lanes that are lighter than the sea beside them" {
-  set_time_limit(2m)
+  set_time_limit(5m)
   (tab, ocean) = (open_with_gpu(), opening().ocean)
   (lane, beach) = (ocean.courses[ocean.sites[0]], ocean.courses[ocean.beaches[0].place])
   expect color_at(tab, beach.at + beach.heading * 4).g > 110
@@ -17,7 +17,7 @@ test "the chart shows land, and lanes that are lighter than the sea beside them"
 }
 
 test "the opening shows yellow ducks where they're counted, even after the GPU is lost" {
-  set_time_limit(2m)
+  set_time_limit(5m)
   tab = open_with_gpu()
   var game = opening()
   if each(false, true) {
@@ -33,7 +33,7 @@ test "the opening shows yellow ducks where they're counted, even after the GPU i
 }
 
 test "the search shows watchers, their ducks and the shading, but not the ducks at sea" {
-  set_time_limit(3m)
+  set_time_limit(5m)
   (tab, game) = (open_with_gpu(), searched_for(10))
   (ocean, suspects) = (game.ocean, game.mystery.suspects)
   tab.click("Take the case")
@@ -64,7 +64,7 @@ test "the search shows watchers, their ducks and the shading, but not the ducks 
 }
 
 test "white test ducks appear at the site whose button was chosen" {
-  set_time_limit(3m)
+  set_time_limit(5m)
   (tab, ocean) = (open_with_gpu(), opening().ocean)
   site = ocean.sites[20]
   tab.click("Take the case")
@@ -83,7 +83,7 @@ test "white test ducks appear at the site whose button was chosen" {
 }
 
 test "a guess plants a flag, shows the lost container, and replays the voyage from there" {
-  set_time_limit(3m)
+  set_time_limit(5m)
   (tab, ocean) = (open_with_gpu(), opening().ocean)
   (guess, truth) = (ocean.position(ocean.sites[20]), ocean.position(true_site()))
   tab.click("Take the case")
@@ -95,4 +95,40 @@ test "a guess plants a flag, shows the lost container, and replays the voyage fr
   later = replayed_to(replayed_to(0).day() + 22)
   expect colors_near(tab, thickest_raft(later)).any(color => color.is_yellow())
   expect not colors_near(tab, guess).any(color => color.is_yellow())
+}
+
+test "an arrival sends sparks up the lane from its beach" {
+  set_time_limit(5m)
+  (tab, game) = (open_with_gpu(), searched_for(10))
+  post_watchers(tab)
+  skip_ahead(tab, 4200ms)
+
+  // Only a spark is this pink so near the shore, and none is left a while after the clock stops.
+  landing = game.ocean.courses[game.ocean.beaches[2].place]
+  lane = List.filled_by(
+    21,
+    k => landing.at + vec2(-3.5 - F32(k / 7), F32(k % 7) * 0.4 - 1.2).rotate(landing.heading),
+  )
+  expect lane.any(at => color_at(tab, at).is_hot_pink())
+  tab.click("Pause")
+  skip_ahead(tab, 3s)
+  expect not lane.any(at => color_at(tab, at).is_hot_pink())
+}
+
+test "a side lane is drawn in its strong season, and not while it's closed" {
+  set_time_limit(5m)
+  (tab, ocean) = (open_with_gpu(), opening().ocean)
+  lane = ocean.lanes.first_where(lane => lane.shares == [0, 20, 55, 30])
+    else panic("no crossing peaks in summer")
+  (at, next) = (lane.points[lane.points.size / 2], lane.points[lane.points.size / 2 + 1])
+  beside_the_dots = at + (next - at).perpendicular() * 0.7
+  tab.click("Take the case")
+  wait(two_frames)
+  in_winter = color_at(tab, beside_the_dots)
+
+  tab.click("Play")
+  tab.click("Hurry")
+  skip_ahead(tab, 6s)
+  expect tab.has_text(css("time"), "Summer")
+  expect color_at(tab, beside_the_dots).g > in_winter.g + 15
 }

@@ -95,3 +95,5 @@ pub fn Color.is_red(self) -> Bool { @r > 190 and @g < 90 and @b < 70 }
 pub fn Color.is_pink(self) -> Bool { @r > @g + 60 and @b > @g }
 
 pub fn Color.is_white(self) -> Bool { min(@r, min(@g, @b)) > 225 }
+
+pub fn Color.is_hot_pink(self) -> Bool { @r > 200 and @b > @g + 10 }

@@ -5,6 +5,7 @@ import graphics { Frame, Sampler, Texture }
 import shading { vec2 }
 import ../chart/ocean { Ocean }
 import ../game { Game, Stage }
+import ./echoes { Echoes }
 import ./outcome { Outcome, outcome_of }
 import ./ribbons
 import ./shore
@@ -25,6 +26,7 @@ pub type Scene {
   route: gpu.Buffer<Waypoint>,
   buoys: List<suspicion.Buoy>,
   posts: List<shore.Post>,
+  echoes: Echoes,
   swarms: List<Swarm> = [],
   surveyed: Texture? = none,
   stage: Stage = :opening,
@@ -34,12 +36,14 @@ pub type Scene {
   unfaded_days: F32 = ages,
 }
 
-pub fn Scene.new(take ocean: Ocean) -> Scene {
+pub fn Scene.new(game: Game) -> Scene {
+  ocean = game.ocean
   Scene {
     lanes: gpu.Buffer.of(ocean.lanes.flat_map(ribbons.pieces_of)),
     route: swarm.waypoints(ocean),
     buoys: suspicion.buoys(ocean),
     posts: shore.posts(ocean),
+    echoes: Echoes(game.mystery.reports.size),
     ocean,
   }
 }
@@ -56,6 +60,7 @@ pub fn Scene.follow(edit self, game: Game, hour: F32, seconds: F32) {
   @follow_voyages(game, hour, max(days, seconds))
   suspicion.follow(edit @buoys, game.mystery.suspects, seconds)
   for edit post in @posts { post.follow(game.mystery, seconds) }
+  @echoes.follow(@ocean, game.mystery.reports, seconds)
 }
 
 fn Scene.follow_voyages(edit self, game: Game, hour: F32, days: F32) {
@@ -95,6 +100,7 @@ pub fn Scene.draw(edit self, canvas: HTMLCanvasElement) {
     ribbons.draw(edit pass, @lanes, sight)
     trails.draw(edit pass, wakes, sight)
     if @stage == :search {
+      @echoes.draw(edit pass, sight)
       suspicion.draw_buoys(edit pass, @buoys, sight)
       shore.draw(edit pass, @posts, sight)
     }
