@@ -22,7 +22,7 @@ main { position: fixed; inset: 0; display: grid; grid-template: 100% / minmax(0,
 .sea { position: relative; container-type: size; display: grid; place-content: center; overflow: clip; }
 .sea canvas { position: absolute; inset: 0; width: 100%; height: 100%; }
 .sea > p { position: absolute; inset: 0 0 auto; margin: 0; padding: 1rem; text-align: center; color: var(--ink); background: var(--duck); }
-.marks { position: relative; }
+.marks { position: relative; container-type: size; }
 .pin { position: absolute; display: grid; place-content: center; width: 0; height: 0; }
 .pin > button { position: relative; min-height: 0; padding: 0; border-radius: 50%; opacity: 1; cursor: pointer; }
 .pin > button:disabled { cursor: default; }
@@ -30,15 +30,16 @@ main { position: fixed; inset: 0; display: grid; grid-template: 100% / minmax(0,
 
 .site { width: 5.5cqmin; height: 5.5cqmin; }
 .site-name { display: block; padding: 0.3rem 0.5rem; color: var(--faded-ink); }
-.beach { width: 2rem; height: 2rem; }
+.beach { width: max(4.5cqmin, 1.5rem); height: max(4.5cqmin, 1.5rem); }
 .beach span {
-  position: absolute; top: 90%; left: 50%; translate: -50%;
+  position: absolute; top: 50%; left: 50%;
   padding: 0.1em 0.6em; border: 1px solid #f3ead355; border-radius: 1em;
   font: italic clamp(10px, 1.7cqmin, 15px) / 1.3 var(--serif); white-space: nowrap;
   color: var(--paper); background: #071c33d0;
 }
-.beach.west span { left: 0; translate: none; }
-.beach.east span { left: auto; right: 0; translate: none; }
+.beach:enabled:not([aria-pressed="true"], :has(b))::before {
+  content: ""; position: absolute; inset: 36%; border: 1px solid var(--ink); rotate: 45deg; background: var(--paper);
+}
 .beach b { margin-left: 0.5em; font-family: var(--font-sans); font-style: normal; color: var(--duck); }
 .beach[aria-pressed="true"] span { color: var(--ink); background: var(--paper); }
 .beach[aria-pressed="true"] b { color: inherit; }

@@ -49,7 +49,7 @@ view Page() {
         aria-label="A chart of looping ocean currents"
         on.mount={@screen = element}
       ></canvas>
-      <Marks/>
+      <Marks key={play.case_number}/>
       if @has_gpu == false { <p role="alert">"The chart needs a browser with WebGPU."</p> }
     </div>
     <Logbook/>

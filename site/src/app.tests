@@ -1,8 +1,8 @@
 import shading { sign, vec2 }
 import test_tabs { css, wait }
 import ./looking {
-  choose, color_at, on_screen, colors_near, skip_ahead, true_site, two_frames, open_with_gpu,
-  opening, post_watchers, replayed_to, searched_for, thickest_raft,
+  choose, color_at, on_screen, colors_near, open_without_gpu, skip_ahead, true_site, two_frames,
+  open_with_gpu, opening, post_watchers, replayed_to, searched_for, thickest_raft,
 }
 import ./rules/deduction
 
@@ -71,11 +71,6 @@ test "white test ducks appear at the site whose button was chosen" {
   wait(two_frames)
   expect not colors_near(tab, ocean.position(site), 0.5).any(color => color.is_white())
 
-  button = tab.bounding_box(ocean.name_of(site))
-  (x, y) = on_screen(tab, ocean.position(site))
-  expect (button.x + button.width / 2.0 - x).abs() < 1.0
-    and (button.y + button.height / 2.0 - y).abs() < 1.0
-
   choose(tab, site, "Release test ducks")
   tab.click("Pause")
   wait(two_frames)
@@ -95,6 +90,10 @@ test "a guess plants a flag, shows the lost container, and replays the voyage fr
   later = replayed_to(replayed_to(0).day() + 22)
   expect colors_near(tab, thickest_raft(later)).any(color => color.is_yellow())
   expect not colors_near(tab, guess).any(color => color.is_yellow())
+
+  tab.click("Next case")
+  wait(two_frames * 2)
+  expect not colors_near(tab, truth).any(color => color.is_red() or color.is_yellow())
 }
 
 test "an arrival sends sparks up the lane from its beach" {
@@ -131,4 +130,31 @@ test "a side lane is drawn in its strong season, and not while it's closed" {
   skip_ahead(tab, 6s)
   expect tab.has_text(css("time"), "Summer")
   expect color_at(tab, beside_the_dots).g > in_winter.g + 15
+}
+
+test "the buttons for sites and beaches lie just where those are drawn" {
+  set_time_limit(5m)
+  (tab, ocean) = (open_without_gpu(), opening().ocean)
+  (site, beach) = (ocean.sites[20], ocean.beaches[2])
+  tab.click("Take the case")
+  for (label, place) in [(ocean.name_of(site), site), ("Watch {beach.name}", beach.place)] {
+    button = tab.bounding_box(label)
+    (x, y) = on_screen(tab, ocean.position(place))
+    expect (button.x + button.width / 2.0 - x).abs() < 1.0
+    expect (button.y + button.height / 2.0 - y).abs() < 1.0
+  }
+}
+
+test "test ducks leave a trail behind them" {
+  set_time_limit(5m)
+  (tab, ocean) = (open_with_gpu(), opening().ocean)
+  tab.click("Take the case")
+  choose(tab, ocean.sites[0], "Release test ducks")
+  choose(tab, ocean.sites[20], "Release test ducks")
+  wait(5s)
+
+  // The second batch is green, and by now it's well past the next site.
+  passed = ocean.position(ocean.sites[21])
+  expect colors_near(tab, passed, 1.5)
+    .any(color => color.g > 150 and color.g > color.r + 40 and color.g > color.b)
 }

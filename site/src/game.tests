@@ -53,3 +53,25 @@ test "the search stops after 180 days, and a right guess then earns half marks" 
 expect Lead { site: 0, chance: 0.0, is_ruled_out: true }.summary() == "Ruled out"
 expect Lead { site: 0, chance: 1e-9, is_ruled_out: false }.summary() == "Under 1%"
 expect Lead { site: 0, chance: 0.426, is_ruled_out: false }.summary() == "43%"
+
+test "with three watchers who never move, the brightest site is usually near the truth" {
+  set_time_limit(5m)
+  var close_calls = 0
+  for seed in 0..12 {
+    var game = Game(seed, landscape)
+    game.begin_search()
+    for k in 0..3 { game.toggle_watcher(copy game.ocean.beaches[k].place) }
+    pass_days(edit game, 120)
+    game.guess(game.leads().sorted_by(lead => -lead.chance)[0].site)
+    if game.verdict() is some(verdict) and verdict.miles_out <= 500 { close_calls += 1 }
+  }
+
+  expect close_calls >= 8
+}
+
+test "any number in the address makes a playable case" {
+  var game = Game(each(0, -1, Int.max_value(), Int.min_value()), landscape)
+  game.begin_search()
+  pass_days(edit game, 2)
+  expect game.day() == 16
+}

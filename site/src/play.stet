@@ -52,6 +52,7 @@ task keep_time {
       @hour -= 1
       @game.pass_a_day()
       if @game.stage == :search { announce_first_sightings() }
+      if @game.is_out_of_time() { @hour = 0 }
     }
   }
 }

@@ -89,7 +89,7 @@ fn Ground.land_color(self, meadow: Rgb, wood: Rgb, winter: F32, sight: Sight) ->
   height = max(@inland, 0).sqrt() * (0.4 + @roughness * 2)
   terrace = height.floor() + smoothstep(1 - sight.pixel, 1, fract(height))
   plants = meadow.mix(wood, saturate((terrace - 1) / 3.5))
-  upland = plants.mix(snow, saturate((terrace - 1) / 3.5 - (1 - winter) * 2.5))
+  upland = plants.mix(snow, saturate(min((terrace - 1) / 3.5, 1) - (1 - winter) * 1.5))
   shadow = smoothstep(0.7, 1, height - terrace) * 0.13
   sand.mix(upland, saturate(terrace)) * (0.52 - shadow + @sunlight * saturate(terrace / 4) * 0.2)
 }

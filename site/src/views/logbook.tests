@@ -1,5 +1,5 @@
 // These read what the page says, which needs no GPU. app.tests looks at the picture.
-import test_tabs { css, wait }
+import test_tabs { css, open_blank_tab, wait }
 import ../looking { choose, open_without_gpu, post_watchers, replayed_to, searched_for, true_site }
 
 with test_tabs
@@ -70,6 +70,7 @@ test "test ducks are followed to their beaches, until there are none left to rel
 }
 
 test "a guess is scored, and the replay's ledger adds up" {
+  set_time_limit(2m)
   (tab, ocean) = (open_without_gpu(), searched_for(0).ocean)
   post_watchers(tab)
   wait(7400ms)
@@ -113,4 +114,35 @@ test "a wild guess scores nothing, the best score is kept, and the next case sta
 test "clicking at random breaks nothing" {
   set_time_limit(2m)
   open_without_gpu().run_random_steps(60)
+}
+
+test "when time runs out the clock stops, and a guess can still be made" {
+  set_time_limit(2m)
+  tab = open_without_gpu()
+  post_watchers(tab)
+  tab.click("Hurry")
+  wait(25s)
+  expect tab.is_visible("0 days left") and tab.is_disabled("Pause")
+  expect tab.has_text(css(".advice"), "The watchers have gone home.")
+
+  choose(tab, true_site(), "They fell in here")
+  wait(5s)
+  expect tab.is_visible("500 points") and tab.has_text(css("time"), "Spring")
+}
+
+test "on a phone, every beach's sign stays on the chart" {
+  set_time_limit(2m)
+  tab = open_blank_tab()
+  tab.resize(390, 800)
+  tab.visit("/?case={each(1..=3)}")
+  chart = tab.bounding_box(css(".sea"))
+  for k in 1..=tab.count(css(".beach")) {
+    sign = tab.bounding_box(css(".pin:nth-child({k}) span"))
+    expect sign.x >= 0.0 and sign.x + sign.width <= chart.width
+    expect sign.y >= 0.0 and sign.y + sign.height <= chart.height
+  }
+}
+
+test "a browser with no GPU is told what it needs" {
+  expect open_without_gpu().is_visible("The chart needs a browser with WebGPU.")
 }

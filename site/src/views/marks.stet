@@ -4,6 +4,7 @@ import widgets/menus
 import ../chart/ocean { Beach }
 import ../game { Lead }
 import ../play
+import ./signs
 
 pub view Marks() {
   size = play.game.ocean.size
@@ -27,22 +28,25 @@ view Pin(at: Vec2, children: view()) {
 }
 
 view BeachSign(beach: Beach) {
+  var spot = signs.best_spot(play.game.ocean, beach.place)
   live is_watched = play.game.mystery.watchers.beaches.has(beach.place)
   live ducks = play.game.known_ashore(beach.place)
 
-  at = play.game.ocean.position(beach.place)
+  offset = @spot.offset / play.game.ocean.size.x * 100
 
-  <Pin at={at}>
+  <Pin at={play.game.ocean.position(beach.place)}>
     <button
       class="plain beach"
-      class.west={at.x < 14}
-      class.east={at.x > play.game.ocean.size.x - 14}
       aria-label="Watch {beach.name}"
       aria-pressed={@is_watched}
       disabled={play.game.stage == :replay}
       on.click={play.toggle_watcher(beach.place)}
     >
-      <span>
+      <span
+        style.margin-left="{offset.x}cqw"
+        style.margin-top="{offset.y}cqw"
+        style.translate="{@spot.grip * -100}% -50%"
+      >
         {beach.name} if @ducks > 0 { <b>{@ducks.with_commas()}</b> }
       </span>
     </button>
