@@ -69,7 +69,6 @@ fn landing_chances(currents: Currents, report: Report) -> List<List<F64>> {
   var by_day = List.filled(spill_days, List.filled(currents.place_count(), 0.0))
   for day in reverse 0..report.day {
     invariant chances.size == currents.place_count() and by_day.size == spill_days
-    invariant by_day.all(row => row.size == currents.place_count())
 
     chances = one_day_earlier(currents, chances, day)
     if day < spill_days { by_day[day] = chances }

@@ -23,7 +23,7 @@ pub spec fn Flotilla.has_followed(self, currents: Currents) -> Bool {
 
 pub fn Flotilla.new(currents: Currents, spill: Spill) -> Flotilla {
   require spill.site < currents.place_count()
-  claim result.has_followed(currents)
+  claim result.spill == spill and result.has_followed(currents)
 
   proof reach.an_early_start_loses_nothing(currents, spill.site, spill.day, spill.site, spill.day)
   var counts: List<Size> = List.filled(currents.place_count(), 0)
@@ -46,19 +46,12 @@ pub fn Flotilla.drift(edit self, currents: Currents) {
   var next: List<Size> = List.filled(@counts.size, 0)
   for place, ducks in @counts {
     invariant next.size == @counts.size and next.sum() == @counts[..place].sum()
-    invariant every done in 0..place {
-      if currents.stations[done].is_beach { next[done] >= @counts[done] }
-    }
-
-    invariant if @has_followed(currents) {
-      every other, arrived in next {
-        if arrived > 0 { can_reach(currents, @spill.site, 0, other, tomorrow) }
-      }
-    }
 
     if ducks == 0 { continue }
     station = currents.stations[place]
     split = currents.split(place, @day, ducks)
+
+    // Each of the three groups carries on a voyage that could have brought it here.
     proof reach.a_voyage_goes_on(currents, @spill.site, 0, place, @day, place)
     proof reach.a_voyage_goes_on(currents, @spill.site, 0, place, @day, station.ahead)
     proof reach.a_voyage_goes_on(currents, @spill.site, 0, place, @day, station.aside)

@@ -52,12 +52,7 @@ pub fn Mystery.new(
     and day < spill_days
 
   var unseen = Flotilla(currents, Spill { site, day, ducks: ducks_spilled })
-  while unseen.day < spill_days {
-    invariant unseen.spill == Spill { site, day, ducks: ducks_spilled }
-      and unseen.has_followed(currents)
-
-    unseen.drift(currents)
-  }
+  while unseen.day < spill_days { unseen.drift(currents) }
 
   Mystery { suspects: deduction.first_suspects(sites), currents, sites, unseen }
 }
@@ -71,15 +66,8 @@ pub fn Mystery.pass_a_day(edit self) {
 
   yesterday = @unseen
   @unseen.drift(@currents)
-  spec today = @unseen
   news = arrivals(yesterday, @unseen, @watchers)
-  for k, report in news {
-    invariant identical(@unseen, today)
-      and @watchers == old @watchers
-      and @reports == old @reports + news[..k]
-
-    @file(report)
-  }
+  for report in news { @file(report) }
 }
 
 fn arrivals(yesterday: Flotilla, today: Flotilla, watchers: Watchers) -> List<Report> {

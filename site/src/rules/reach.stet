@@ -22,6 +22,8 @@ pub fn origins(currents: Currents, beach: Place, deadline: Day) -> List<Bool> {
   var day = deadline
   while day > 0 {
     invariant day <= deadline and in_time.size == currents.place_count()
+
+    // The question has been answered for ducks that set out on `day`, which is wound back to 0.
     invariant every place, is_in_time in in_time {
       is_in_time == can_reach(currents, place, day, beach, deadline)
     }
@@ -62,7 +64,6 @@ pub proof fn an_early_start_loses_nothing(
   claim can_reach(currents, from, 0, to, end)
 
   if start > 0 {
-    prove currents.can_drift(from, from, start - 1)
     an_early_start_loses_nothing(currents, from, start - 1, to, end)
   }
 }
