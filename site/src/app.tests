@@ -1,5 +1,7 @@
 import shading { sign, vec2 }
 import test_tabs { css, wait }
+import ./chart/curves
+import ./chart/ocean { Ocean }
 import ./looking {
   choose, color_at, on_screen, colors_near, open_without_gpu, skip_ahead, true_site, two_frames,
   open_with_gpu, opening, post_watchers, replayed_to, searched_for, thickest_raft,
@@ -94,6 +96,14 @@ test "a guess plants a flag, shows the lost container, and replays the voyage fr
   tab.click("Next case")
   wait(two_frames * 2)
   expect not colors_near(tab, truth).any(color => color.is_red() or color.is_yellow())
+
+  // The next ocean has an island where this one had a lane.
+  island = Ocean(4, ocean.size).islands
+    .filter(island => island.radius > 5)
+    .sorted_by(
+      island => curves.distance_to(ocean.courses.map(course => course.at), island.center)
+    )[0]
+  expect color_at(tab, island.center).r > 100
 }
 
 test "an arrival sends sparks up the lane from its beach" {
@@ -157,4 +167,12 @@ test "test ducks leave a trail behind them" {
   passed = ocean.position(ocean.sites[21])
   expect colors_near(tab, passed, 1.5)
     .any(color => color.g > 150 and color.g > color.r + 40 and color.g > color.b)
+}
+
+test "a raft is a solid crowd, and not just the few ducks that are drawn large" {
+  set_time_limit(5m)
+  tab = open_with_gpu()
+  var game = opening()
+  game.pass_a_day()
+  expect colors_near(tab, thickest_raft(game), 1.2).all(color => color.r > color.b + 40)
 }
