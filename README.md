@@ -23,7 +23,7 @@ These are **proved**, for any network of currents:
 - The evidence for and against each site is exactly what you'd get from the chart and those reports alone. Releasing test ducks changes none of it.
 - A site is ruled out when, and only when, ducks were reported on a beach that no voyage from that site could have reached by then, however early it set out.
 - The true site is never ruled out.
-- The solution isn't given out before a guess, and a guess can't be changed.
+- Asking for the solution gets nothing until you've guessed, and a second guess doesn't replace the first.
 
 These are **only tested**:
 
