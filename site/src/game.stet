@@ -80,7 +80,7 @@ pub fn Game.begin_search(edit self) {
 }
 
 pub fn Game.toggle_watcher(edit self, beach: Place) {
-  if @stage == :search { @mystery.watchers.toggle(beach) }
+  if @stage == :search { @mystery.toggle_watcher(beach) }
 }
 
 pub fn Game.batches_left(self) -> Int {

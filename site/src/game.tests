@@ -29,6 +29,16 @@ test "there are three batches of test ducks, and each drifts from the day of its
     == [(:white, 14, 54), (:green, 24, 54), (:violet, 34, 54)]
 }
 
+// Place 0 is this case's true site, whose count falls as the ducks drift away.
+test "a watcher can't be posted at sea or off the chart, and nobody is moved by the attempt" {
+  var game = searching()
+  beaches = game.ocean.beaches[..3].map(beach => beach.place)
+  for beach in beaches { game.toggle_watcher(beach) }
+  game.toggle_watcher(each(0, 1, 99_999))
+  pass_days(edit game, 40)
+  expect game.mystery.watchers.beaches == beaches and game.mystery.reports.size == 120
+}
+
 test "the truth can't be replayed before a guess" {
   var game = searching()
   game.replay()

@@ -43,3 +43,13 @@ test "no two sites share a name" {
   ocean = any_ocean()
   expect Set.of(ocean.sites.map(site => ocean.name_of(site))).size == ocean.sites.size
 }
+
+test "the beaches with names are just the places that keep their ducks, and none is a site" {
+  ocean = any_ocean()
+  for place in 0..ocean.currents.place_count() {
+    named = ocean.beaches.count(beach => beach.place == place)
+    expect named == if ocean.currents.is_beach(place) { 1 } else { 0 }
+  }
+
+  expect not ocean.sites.any(site => ocean.currents.is_beach(site))
+}

@@ -45,6 +45,8 @@ pub fn Currents.of(take stations: List<Station>, weather_seed: Int) -> Currents?
 
 pub fn Currents.place_count(self) -> Size { @stations.size }
 
+pub fn Currents.is_beach(self, place: Place) -> Bool { @stations.get(place)?.is_beach else false }
+
 // Whether a duck that's at `from` on this day could be at `to` on the next.
 pub fn Currents.can_drift(self, from: Place, to: Place, day: Day) -> Bool {
   station = @stations.get(from) else return false

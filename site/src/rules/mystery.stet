@@ -13,10 +13,12 @@ pub type Mystery {
   pub readonly reports: List<Report> = [],
   pub readonly suspects: List<Suspect>,
   pub readonly guess: Place? = none,
-  pub watchers: Watchers = Watchers(),
+  pub readonly watchers: Watchers = Watchers(),
   unseen: Flotilla,
 }
   claim @unseen.spill.ducks == ducks_spilled and @unseen.has_followed(@currents)
+  // Only a beach keeps its ducks. Anywhere else, a day's count could be less than none.
+  claim every beach in @watchers.beaches { @currents.is_beach(beach) }
   claim @suspects.size == @sites.size
   claim every k, site in @sites { @suspects[k].site == site and site < @currents.place_count() }
   // The shading is just what someone would get who had only the chart and the reports.
@@ -59,10 +61,25 @@ pub fn Mystery.new(
 
 pub fn Mystery.day(self) -> Day { @unseen.day }
 
+// Posts or recalls a watcher, and does nothing for a place that isn't a beach.
+pub fn Mystery.toggle_watcher(edit self, place: Place) {
+  claim identical(self, Mystery { ..old self, watchers: @watchers })
+  claim @watchers
+    == if @currents.is_beach(place) { (old @watchers).toggled(place) } else { old @watchers }
+
+  if @currents.is_beach(place) { @watchers.toggle(place) }
+}
+
 // The ducks drift for a day, and each watcher reports just how many have washed up since the last.
 pub fn Mystery.pass_a_day(edit self) {
   claim @day() == old @day() + 1 and @unseen.spill == old @unseen.spill
   claim @reports == old @reports + arrivals(old @unseen, @unseen, @watchers)
+  claim identical(self, Mystery {
+    ..old self,
+    reports: @reports,
+    suspects: @suspects,
+    unseen: @unseen,
+  })
 
   yesterday = @unseen
   @unseen.drift(@currents)
@@ -71,6 +88,12 @@ pub fn Mystery.pass_a_day(edit self) {
 }
 
 fn arrivals(yesterday: Flotilla, today: Flotilla, watchers: Watchers) -> List<Report> {
+  proved require yesterday.counts.size == today.counts.size
+  proved require every beach in watchers.beaches {
+    beach < today.counts.size and yesterday.counts[beach] <= today.counts[beach]
+  }
+
+  claim never panics
   claim result.size == watchers.beaches.size
   claim every k, beach in watchers.beaches {
     result[k].beach == beach

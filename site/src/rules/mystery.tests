@@ -4,8 +4,8 @@ const sites: List<Place> = [0, 2, 4, 9]
 
 fn watched_for(days: Int, site: Place, spill_day: Day) -> Mystery {
   var mystery = Mystery(pond(), sites, site, spill_day)
-  mystery.watchers.toggle(west_beach)
-  mystery.watchers.toggle(east_beach)
+  mystery.toggle_watcher(west_beach)
+  mystery.toggle_watcher(east_beach)
   for _ in 0..days { mystery.pass_a_day() }
   mystery
 }

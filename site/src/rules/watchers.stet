@@ -18,6 +18,16 @@ pub fn Watchers.new() -> Watchers { Watchers { beaches: [] } }
 pub fn Watchers.toggle(edit self, beach: Place) {
   claim @beaches.has(beach) == not (old @beaches).has(beach)
 
+  // Nobody else moves.
+  spec posted = old @beaches
+  claim every k, other in posted {
+    if other == beach { @beaches == posted[..k] + posted[k + 1..] }
+  }
+
+  claim if not posted.has(beach) {
+    @beaches == posted[if posted.size == watcher_count { 1 } else { 0 }..] + [beach]
+  }
+
   if @beaches.find(beach) is some(position) {
     _ = @beaches.remove(position)
     return
@@ -25,6 +35,13 @@ pub fn Watchers.toggle(edit self, beach: Place) {
 
   if @beaches.size == watcher_count { _ = @beaches.remove(0) }
   @beaches.push(beach)
+}
+
+// For claims, which can't call a method that edits.
+pub spec fn Watchers.toggled(self, beach: Place) -> Watchers {
+  var watchers = self
+  watchers.toggle(beach)
+  watchers
 }
 
 test "a fourth posting moves the first watcher, and a second click recalls one" {
