@@ -21,9 +21,28 @@ pub spec fn Flotilla.has_followed(self, currents: Currents) -> Bool {
   }
 }
 
+// A spill has just one voyage, and this is where its ducks are on a day, whoever follows them.
+pub spec fn voyage_of(currents: Currents, spill: Spill, day: Day) -> Flotilla? {
+  claim if result is some(flotilla) { flotilla.counts.size == currents.place_count() }
+
+  if day < spill.day or spill.site >= currents.place_count() { return none }
+  if day == spill.day { return Flotilla(currents, spill) }
+  next_day(currents, try voyage_of(currents, spill, day - 1))
+}
+
+// A recursive spec can only call code that might panic if its result is optional.
+fn next_day(currents: Currents, flotilla: Flotilla) -> Flotilla? { flotilla.a_day_later(currents) }
+
+pub spec fn Flotilla.is_on_course(self, currents: Currents) -> Bool {
+  voyage_of(currents, @spill, @day) == some(self)
+}
+
 pub fn Flotilla.new(currents: Currents, spill: Spill) -> Flotilla {
   require spill.site < currents.place_count()
-  claim result.spill == spill and result.has_followed(currents)
+  claim result.spill == spill
+    and result.day == spill.day
+    and result.counts[spill.site] == spill.ducks
+  claim result.has_followed(currents)
 
   proof reach.an_early_start_loses_nothing(currents, spill.site, spill.day, spill.site, spill.day)
   var counts: List<Size> = List.filled(currents.place_count(), 0)
@@ -34,12 +53,20 @@ pub fn Flotilla.new(currents: Currents, spill: Spill) -> Flotilla {
 // Moves every duck on by a day.
 pub fn Flotilla.drift(edit self, currents: Currents) {
   require @counts.size == currents.place_count()
-  claim @spill == old @spill and @day == old @day + 1 and @counts.size == old @counts.size
-  claim if (old self).has_followed(currents) { @has_followed(currents) }
+  claim self == (old self).a_day_later(currents)
+  claim if (old self).is_on_course(currents) { @is_on_course(currents) }
+
+  self = @a_day_later(currents)
+}
+
+fn Flotilla.a_day_later(self, currents: Currents) -> Flotilla {
+  require @counts.size == currents.place_count()
+  claim result.spill == @spill and result.day == @day + 1 and result.counts.size == @counts.size
+  claim if @has_followed(currents) { result.has_followed(currents) }
 
   // A duck that has washed up stays ashore.
   claim every place, station in currents.stations {
-    if station.is_beach { @counts[place] >= (old @counts)[place] }
+    if station.is_beach { result.counts[place] >= @counts[place] }
   }
 
   tomorrow: Day = @day + 1
@@ -60,7 +87,7 @@ pub fn Flotilla.drift(edit self, currents: Currents) {
     next[station.aside] += split.aside
   }
 
-  (@counts, @day) = (next, tomorrow)
+  Flotilla { spill: @spill, day: tomorrow, counts: next }
 }
 
 pub data Tally { afloat: Int, ashore: Int }
@@ -70,13 +97,19 @@ pub fn Flotilla.tally(self, currents: Currents) -> Tally {
   require @counts.size == currents.place_count()
   claim result.afloat + result.ashore == @spill.ducks
   claim result.afloat >= 0 and result.ashore >= 0
+  claim result.ashore == range_list(0, @counts.size).sum(place => @ashore_at(currents, place))
 
   var afloat = 0, ashore = 0
   for place, ducks in @counts {
     invariant afloat + ashore == @counts[..place].sum()
+    invariant ashore == range_list(0, place).sum(earlier => @ashore_at(currents, earlier))
 
     if currents.stations[place].is_beach { ashore += ducks } else { afloat += ducks }
   }
 
   Tally { afloat, ashore }
+}
+
+spec fn Flotilla.ashore_at(self, currents: Currents, place: Int) -> Int {
+  if 0 <= place < @counts.size and currents.is_beach(place) { @counts[place] } else { 0 }
 }

@@ -2,7 +2,7 @@
 // them. The spill is private to this module, which gives it out only after a guess.
 import ./calendar { Day }
 import ./currents { Currents, Place }
-import ./flotilla { Flotilla, Spill }
+import ./flotilla { Flotilla, Spill, voyage_of }
 import ./reach { can_reach }
 import ./deduction { Report, Suspect, ducks_spilled, is_alibi, spill_days }
 import ./watchers { Watchers }
@@ -17,6 +17,11 @@ pub type Mystery {
   unseen: Flotilla,
 }
   claim @unseen.spill.ducks == ducks_spilled and @unseen.has_followed(@currents)
+  claim @unseen.is_on_course(@currents)
+  // Every report is true, however the watchers have been moved since.
+  claim every report in @reports {
+    report.day <= @unseen.day and is_true_of(@currents, @unseen.spill, report)
+  }
   // Only a beach keeps its ducks. Anywhere else, a day's count could be less than none.
   claim every beach in @watchers.beaches { @currents.is_beach(beach) }
   claim @suspects.size == @sites.size
@@ -33,6 +38,14 @@ pub type Mystery {
   claim every suspect in @suspects {
     if suspect.site == @unseen.spill.site { not suspect.is_ruled_out }
   }
+
+// Whether just this many of the spill's ducks wash up on that beach, in the night before that day.
+pub spec fn is_true_of(currents: Currents, spill: Spill, report: Report) -> Bool {
+  if report.day == 0 or not currents.is_beach(report.beach) { return false }
+  before = voyage_of(currents, spill, report.day - 1)?.counts.get(report.beach) else return false
+  after = voyage_of(currents, spill, report.day)?.counts.get(report.beach) else return false
+  before + report.ducks == after
+}
 
 spec fn deduced(currents: Currents, sites: [Place], reports: [Report]) -> List<Suspect> {
   require sites.all(site => site < currents.place_count())
@@ -109,6 +122,7 @@ fn arrivals(yesterday: Flotilla, today: Flotilla, watchers: Watchers) -> List<Re
 }
 
 fn Mystery.file(edit self, report: Report) {
+  proved require report.day == @day() and is_true_of(@currents, @unseen.spill, report)
   proved require not is_alibi(@currents, report, @unseen.spill.site)
   claim identical(self, Mystery { ..old self, reports: @reports, suspects: @suspects })
   claim @reports == old @reports + [report]
@@ -126,6 +140,7 @@ pub fn Mystery.make_guess(edit self, site: Place) {
 
 pub fn Mystery.solution(self) -> Spill? {
   claim (result is none) == (@guess is none)
+  claim if result is some(spill) { spill == @unseen.spill }
 
   @guess.map(_ => @unseen.spill)
 }
