@@ -4,7 +4,7 @@ import random
 import shading { Vec2 }
 import ./chart/ocean { Ocean }
 import ./rules/calendar { Day }
-import ./rules/currents { Place }
+import ./rules/currents { Currents, Place }
 import ./rules/deduction { ducks_spilled, spill_days }
 import ./rules/flotilla { Flotilla, Spill }
 import ./rules/mystery { Mystery }
@@ -30,28 +30,45 @@ pub type Game {
   pub readonly ocean: Ocean,
   pub readonly mystery: Mystery,
   pub readonly stage: Stage = :opening,
-  pub readonly voyages: List<Voyage> = [],
+  pub readonly voyages: List<Voyage>,
   rng: random.Rng,
 }
+  // The mystery is set on the chart that the player sees.
+  claim @mystery.currents == @ocean.currents and @mystery.sites == @ocean.sites
+  claim spill_days <= @mystery.day() <= last_search_day
+  claim every voyage in @voyages { voyage.flotilla.is_on_course(@ocean.currents) }
+  // During the search, the only ducks in sight are the player's own.
+  claim if @stage == :search {
+    @voyages.size <= test_dyes.size and every voyage in @voyages {
+      voyage.dye != :yellow
+        and voyage.flotilla.spill.ducks == batch_size
+        and voyage.flotilla.day == @mystery.day()
+    }
+  } else {
+    @voyages.size == 1 and @voyages[0].flotilla.spill.ducks == ducks_spilled
+  }
+  // The replay comes with the guess, and is of the true spill.
+  claim @mystery.solution()
+    == if @stage == :replay { some(@voyages[0].flotilla.spill) } else { none }
 
 pub fn Game.new(seed: Int, size: Vec2) -> Game {
   ocean = Ocean(seed, size)
   var rng = random.stream(seed, -1)
   site = ocean.sites[rng.below(ocean.sites.size)]
   mystery = Mystery(ocean.currents, ocean.sites, site, rng.below(spill_days))
-  var game = Game { ocean, mystery, rng }
-  game.show_an_earlier_spill()
+  voyages: List<Voyage> = [earlier_spill(ocean, edit rng)]
+  var game = Game { ocean, mystery, voyages, rng }
   for _ in 0..opening_day { game.pass_a_day() }
   game
 }
 
-fn Game.show_an_earlier_spill(edit self) {
-  site = @ocean.sites[@rng.below(@ocean.sites.size)]
-  @show(Spill { site, day: 0, ducks: ducks_spilled })
+fn earlier_spill(ocean: Ocean, edit rng: random.Rng) -> Voyage {
+  site = ocean.sites[rng.below(ocean.sites.size)]
+  lost_ducks(ocean, Spill { site, day: 0, ducks: ducks_spilled })
 }
 
-fn Game.show(edit self, spill: Spill) {
-  @voyages = [Voyage { dye: :yellow, flotilla: Flotilla(@ocean.currents, spill) }]
+fn lost_ducks(ocean: Ocean, spill: Spill) -> Voyage {
+  Voyage { dye: :yellow, flotilla: Flotilla(ocean.currents, spill) }
 }
 
 pub fn Game.day(self) -> Day {
@@ -67,10 +84,39 @@ pub fn Game.is_out_of_time(self) -> Bool {
 }
 
 pub fn Game.pass_a_day(edit self) {
+  spec is_running = not (old self).is_out_of_time()
+  claim @stage == old @stage
+  claim if is_running and @stage != :opening { @day() == old @day() + 1 }
+  claim if not is_running or @stage != :search { identical(@mystery, old @mystery) }
+
+  // Day by day, the replay lands the very ducks that were reported.
+  claim if is_running and @stage == :replay {
+    every report in @mystery.reports {
+      if report.day == @day() {
+        @known_ashore(report.beach) == (old self).known_ashore(report.beach) + report.ducks
+      }
+    }
+  }
+
   if @is_out_of_time() { return }
-  for edit voyage in @voyages { voyage.flotilla.drift(@ocean.currents) }
+  drift_all(edit @voyages, @ocean.currents)
   if @stage == :search { @mystery.pass_a_day() }
-  if @stage == :opening and @day() >= last_replay_day { @show_an_earlier_spill() }
+  if @stage == :opening and @day() >= last_replay_day {
+    @voyages = [earlier_spill(@ocean, edit @rng)]
+  }
+}
+
+fn drift_all(edit voyages: List<Voyage>, currents: Currents) {
+  proved require every voyage in voyages { voyage.flotilla.is_on_course(currents) }
+  claim voyages.size == (old voyages).size
+  claim every k, voyage in old voyages {
+    voyages[k].dye == voyage.dye
+      and voyages[k].flotilla.spill == voyage.flotilla.spill
+      and voyages[k].flotilla.day == voyage.flotilla.day + 1
+      and voyages[k].flotilla.is_on_course(currents)
+  }
+
+  for edit voyage in voyages { voyage.flotilla.drift(currents) }
 }
 
 pub fn Game.begin_search(edit self) {
@@ -91,21 +137,34 @@ pub fn Game.release_test_ducks(edit self, site: Place) {
   // Test ducks teach the player, but they never get into the reports or the shading.
   claim identical(@mystery, old @mystery)
 
-  if @batches_left() == 0 { return }
+  if @batches_left() == 0 or not @ocean.sites.has(site) { return }
   flotilla = Flotilla(@ocean.currents, Spill { site, day: @day(), ducks: batch_size })
   @voyages.push(Voyage { dye: test_dyes[@voyages.size], flotilla })
 }
 
 pub fn Game.guess(edit self, site: Place) {
-  if @stage != :search { return }
+  claim if old @stage == :search and @ocean.sites.has(site) {
+    @mystery.guess == some(site) and some(@day()) == @mystery.solution()?.day
+  } else {
+    identical(self, old self)
+  }
+
+  if @stage != :search or not @ocean.sites.has(site) { return }
   @mystery.make_guess(site)
-  @replay()
+  @voyages = [lost_ducks(@ocean, @mystery.solution() else panic("a guess was just made"))]
+  @stage = :replay
 }
 
-// Starts the true voyage from the day of the spill, if a guess has been made.
+// Starts the true voyage again from the day of the spill, if a guess has been made.
 pub fn Game.replay(edit self) {
-  @show(@mystery.solution() else return)
-  @stage = :replay
+  claim identical(@mystery, old @mystery)
+  claim if @mystery.solution() is some(spill) {
+    @day() == spill.day
+  } else {
+    identical(self, old self)
+  }
+
+  @voyages = [lost_ducks(@ocean, @mystery.solution() else return)]
 }
 
 pub fn Game.verdict(self) -> Verdict? {

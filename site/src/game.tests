@@ -45,6 +45,51 @@ test "the truth can't be replayed before a guess" {
   expect game.stage == :search and game.voyages.is_empty() and game.verdict() is none
 }
 
+test "test ducks and guesses are ignored anywhere but at a marked site" {
+  var game = searching()
+  place = each(1, game.ocean.beaches[0].place, 99_999)
+  game.release_test_ducks(place)
+  game.guess(place)
+  expect game.stage == :search and game.voyages.is_empty() and game.verdict() is none
+}
+
+test "day by day, the replay after a wrong guess lands just what each watcher reported" {
+  var game = Game(each(3, 7), landscape)
+  beaches = game.ocean.beaches.map(beach => beach.place)
+  game.begin_search()
+  for k in 0..20 {
+    game.toggle_watcher(beaches[k % beaches.size])
+    pass_days(edit game, 9)
+  }
+
+  reports = game.mystery.reports
+  expect reports.count(report => report.ducks > 0) > 50
+  guess = game.ocean.sites[20]
+  game.guess(guess)
+  expect game.mystery.solution()?.site != guess
+
+  // The second showing is the one after "Watch again".
+  for _ in 0..2 {
+    var replayed = List<deduction.Report>()
+    while not game.is_out_of_time() {
+      before = game.voyages[0].flotilla.counts
+      game.pass_a_day()
+      for report in reports.filter(report => report.day == game.day()) {
+        ducks = game.known_ashore(report.beach) - before[report.beach]
+        replayed.push(deduction.Report { ..report, ducks })
+      }
+
+      for beach in beaches {
+        so_far = replayed.filter(report => report.beach == beach).sum(report => Int(report.ducks))
+        expect game.mystery.reported_at(beach, game.day()) == so_far
+      }
+    }
+
+    expect replayed == reports
+    game.replay()
+  }
+}
+
 test "the search stops after 180 days, and a right guess then earns half marks" {
   var peek = searching(), game = searching()
   peek.guess(0)

@@ -65,6 +65,9 @@ pub fn Mystery.new(
   require sites.has(site)
     and sites.all(other => other < currents.place_count())
     and day < spill_days
+  claim result.currents == currents and result.sites == sites and result.day() == spill_days
+  claim result.unseen.spill == Spill { site, day, ducks: ducks_spilled }
+  claim result.reports.is_empty() and result.watchers.beaches.is_empty() and result.guess is none
 
   var unseen = Flotilla(currents, Spill { site, day, ducks: ducks_spilled })
   while unseen.day < spill_days { unseen.drift(currents) }
@@ -134,6 +137,7 @@ fn Mystery.file(edit self, report: Report) {
 // Only the first guess counts.
 pub fn Mystery.make_guess(edit self, site: Place) {
   claim @guess == (old @guess else site)
+  claim identical(self, Mystery { ..old self, guess: @guess })
 
   if @guess is none { @guess = site }
 }
