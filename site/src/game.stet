@@ -7,7 +7,7 @@ import ./rules/calendar { Day }
 import ./rules/currents { Currents, Place }
 import ./rules/deduction { ducks_spilled, spill_days }
 import ./rules/flotilla { Flotilla, Spill }
-import ./rules/mystery { Mystery }
+import ./rules/mystery { Mystery, total_from }
 import ./rules/verdict { Verdict, search_days }
 
 pub const last_search_day = spill_days + search_days
@@ -126,6 +126,15 @@ pub fn Game.begin_search(edit self) {
 }
 
 pub fn Game.toggle_watcher(edit self, beach: Place) {
+  claim identical(self, Game { ..old self, mystery: @mystery })
+  claim @mystery.reports == old @mystery.reports
+  claim @mystery.watchers
+    == if @stage == :search and @ocean.currents.is_beach(beach) {
+      (old @mystery.watchers).toggled(beach)
+    } else {
+      old @mystery.watchers
+    }
+
   if @stage == :search { @mystery.toggle_watcher(beach) }
 }
 
@@ -177,6 +186,8 @@ pub fn Game.verdict(self) -> Verdict? {
 
 // The yellow ducks that the player knows to be on a beach.
 pub fn Game.known_ashore(self, beach: Place) -> Int {
+  claim if @stage == :search { result == total_from(@mystery.reports, beach) }
+
   if @stage == :search {
     @mystery.reported_at(beach, @day())
   } else {

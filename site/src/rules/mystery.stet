@@ -22,6 +22,8 @@ pub type Mystery {
   claim every report in @reports {
     report.day <= @unseen.day and is_true_of(@currents, @unseen.spill, report)
   }
+  // No duck is counted twice, so a beach's reports never add up to more than have washed up there.
+  claim every place, ducks in @unseen.counts { total_from(@reports, place) <= ducks }
   // Only a beach keeps its ducks. Anywhere else, a day's count could be less than none.
   claim every beach in @watchers.beaches { @currents.is_beach(beach) }
   claim @suspects.size == @sites.size
@@ -45,6 +47,11 @@ pub spec fn is_true_of(currents: Currents, spill: Spill, report: Report) -> Bool
   before = voyage_of(currents, spill, report.day - 1)?.counts.get(report.beach) else return false
   after = voyage_of(currents, spill, report.day)?.counts.get(report.beach) else return false
   before + report.ducks == after
+}
+
+// All the ducks that these reports count on one beach.
+pub spec fn total_from(reports: [Report], beach: Int) -> Int {
+  reports.sum(report => if report.beach == beach { Int(report.ducks) } else { 0 })
 }
 
 spec fn deduced(currents: Currents, sites: [Place], reports: [Report]) -> List<Suspect> {
@@ -100,7 +107,13 @@ pub fn Mystery.pass_a_day(edit self) {
   yesterday = @unseen
   @unseen.drift(@currents)
   news = arrivals(yesterday, @unseen, @watchers)
-  for report in news { @file(report) }
+  for at, report in news {
+    invariant every k in at..news.size {
+      total_from(@reports, news[k].beach) <= yesterday.counts[news[k].beach]
+    }
+
+    @file(report)
+  }
 }
 
 fn arrivals(yesterday: Flotilla, today: Flotilla, watchers: Watchers) -> List<Report> {
@@ -126,6 +139,7 @@ fn arrivals(yesterday: Flotilla, today: Flotilla, watchers: Watchers) -> List<Re
 
 fn Mystery.file(edit self, report: Report) {
   proved require report.day == @day() and is_true_of(@currents, @unseen.spill, report)
+  proved require total_from(@reports, report.beach) + report.ducks <= @unseen.counts[report.beach]
   proved require not is_alibi(@currents, report, @unseen.spill.site)
   claim identical(self, Mystery { ..old self, reports: @reports, suspects: @suspects })
   claim @reports == old @reports + [report]
@@ -151,6 +165,9 @@ pub fn Mystery.solution(self) -> Spill? {
 
 // The ducks that have been reported from a beach, up to and including this day.
 pub fn Mystery.reported_at(self, beach: Place, day: Day) -> Int {
+  claim result == total_from(@reports.filter(report => report.day <= day), beach)
+  claim if day >= @day() { result == total_from(@reports, beach) }
+
   @reports.sum(report => if report.beach == beach and report.day <= day {
     Int(report.ducks)
   } else {
@@ -159,5 +176,8 @@ pub fn Mystery.reported_at(self, beach: Place, day: Day) -> Int {
 }
 
 pub fn Mystery.first_sighting(self, beach: Place) -> Day? {
+  claim (result is none)
+    == (every report in @reports { report.beach != beach or report.ducks == 0 })
+
   @reports.first_where(report => report.beach == beach and report.ducks > 0)?.day
 }

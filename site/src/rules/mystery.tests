@@ -1,3 +1,4 @@
+import ./currents { Station }
 import ./pond { east_beach, pond, west_beach }
 
 const sites: List<Place> = [0, 2, 4, 9]
@@ -15,6 +16,21 @@ test "with nobody watching, nothing is learned" {
   for _ in 0..40 { mystery.pass_a_day() }
   expect mystery.day() == 54 and mystery.reports.is_empty()
   expect deduction.chances(mystery.suspects) == [0.25, 0.25, 0.25, 0.25]
+}
+
+// In a straight channel 0 → 1 → 2, the days 15 and 16 land 56,250 and 28,125 ducks.
+test "a watcher counts no ducks that washed up before the posting, or after the recall" {
+  stations: List<Station> = [Station.leading_to(1), Station.leading_to(2), Station.beach_at(2)]
+  var mystery = Mystery(Currents.of(stations, 0) else panic("the channel is miswired"), [0], 0, 13)
+  for _ in 0..2 {
+    mystery.pass_a_day()
+    mystery.toggle_watcher(2)
+  }
+
+  mystery.pass_a_day()
+  expect mystery.reports == [Report { beach: 2, day: 16, ducks: 28_125 }]
+  expect [15, 16, 17].map(day => mystery.reported_at(2, day)) == [0, 28_125, 28_125]
+  expect mystery.first_sighting(2) == 16
 }
 
 test "the shading comes to favor the true site" {
