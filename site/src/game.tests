@@ -1,4 +1,5 @@
-import ./chart/ocean { landscape }
+import ./chart/ocean { landscape, portrait }
+import ./onlooker { Onlooker }
 
 fn searching() -> Game {
   var game = Game(3, landscape)
@@ -129,4 +130,62 @@ test "any number in the address makes a playable case" {
   game.begin_search()
   pass_days(edit game, 2)
   expect game.day() == 16
+}
+
+fn spill_of(game: Game) -> Spill {
+  var peek = game
+  peek.begin_search()
+  peek.guess(game.ocean.sites[0])
+  peek.mystery.solution() else panic("a guess was made")
+}
+
+// A click on one of the first six beaches, perhaps some test ducks, and then a wait.
+data Turn { beach: BeachNumber, days: FewDays, has_test_ducks: Bool = false }
+type BeachNumber = Int where 0 <= it < 6
+type FewDays = Int where 0 <= it <= 15
+type Turns = List<Turn> where it.size <= 8
+
+fn compare_with_an_onlooker(take game: Game, turns: [Turn]) -> Onlooker {
+  ocean = copy game.ocean
+  var onlooker = Onlooker(ocean, spill_of(game))
+  game.begin_search()
+  for turn in turns {
+    game.toggle_watcher(ocean.beaches[turn.beach].place)
+    onlooker.click(ocean.beaches[turn.beach].place)
+    if turn.has_test_ducks { game.release_test_ducks(spill_of(game).site) }
+    pass_days(edit game, turn.days)
+    onlooker.wait(turn.days)
+
+    expect game.mystery.watchers.beaches == onlooker.watched
+    expect game.mystery.reports == onlooker.reports
+    expect ocean.beaches.map(beach => game.known_ashore(beach.place))
+      == ocean.beaches.map(beach => onlooker.counted_at(beach.place))
+    expect game.leads().map(lead => (lead.site, lead.is_ruled_out))
+      == ocean.sites.map(site => (site, onlooker.rules_out(site)))
+  }
+
+  chances = onlooker.chances()
+  for k, lead in game.leads() {
+    expect (lead.chance - chances[k]).abs() <= chances[k] * 1e-9
+    expect (lead.chance > 0.0) == not lead.is_ruled_out
+  }
+
+  onlooker
+}
+
+test "however the watchers are moved, the counts and the shading agree with an onlooker's" (
+  seed: u8,
+  is_tall: Bool,
+  turns: Turns,
+) {
+  set_time_limit(5m)
+  _ = compare_with_an_onlooker(Game(seed, if is_tall { portrait } else { landscape }), turns)
+}
+
+test "they still agree when watchers are moved, recalled and sent back until time runs out" {
+  set_time_limit(5m)
+  turns = [2, 0, 1, 3, 3, 2, 4, 5, 2, 0, 0, 1, 3, 2].map(beach => Turn { beach, days: 15 })
+  onlooker = compare_with_an_onlooker(Game(each(3, 7), landscape), turns)
+  expect onlooker.reports.last()?.day == 194
+  expect onlooker.reports.count(report => report.ducks > 0) > 50
 }
