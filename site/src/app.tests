@@ -4,7 +4,7 @@ import ./chart/curves
 import ./chart/ocean { Ocean }
 import ./looking {
   choose, color_at, on_screen, colors_near, open_without_gpu, skip_ahead, true_site, two_frames,
-  open_with_gpu, opening, post_watchers, replayed_to, searched_for, thickest_raft,
+  onlooker_after, open_with_gpu, opening, post_watchers, replayed_to, searched_for, thickest_raft,
 }
 import ./rules/deduction
 
@@ -51,7 +51,7 @@ test "the search shows watchers, their ducks and the shading, but not the ducks 
     coat = landing.at + landing.heading * 1.5 + vec2(sign(landing.heading.x) * 1.5, -1.6)
     expect color_at(tab, coat).is_red() == (k < 3)
     expect colors_near(tab, landing.at - landing.heading).any(color => color.is_yellow())
-      == (game.known_ashore(beach.place) > 0)
+      == (onlooker_after(10).counted_at(beach.place) > 0)
   }
 
   chances = deduction.chances(suspects)

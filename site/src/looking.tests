@@ -3,6 +3,7 @@ import shading { Vec2, vec2 }
 import test_tabs { BrowserTab, css, open_blank_tab, wait }
 import ./chart/ocean { landscape }
 import ./game { Game }
+import ./onlooker { Onlooker }
 
 const test_case = 3
 pub const two_frames = 400ms
@@ -16,6 +17,14 @@ pub fn searched_for(days: Int) -> Game {
   for beach in opening().ocean.beaches[..3] { game.toggle_watcher(beach.place) }
   for _ in 0..days { game.pass_a_day() }
   game
+}
+
+// The same search in the plain model, whose figures owe nothing to the code that the page shows.
+pub fn onlooker_after(days: Int) -> Onlooker {
+  var onlooker = Onlooker(opening().ocean, replayed_to(0).voyages[0].flotilla.spill)
+  for beach in opening().ocean.beaches[..3] { onlooker.click(beach.place) }
+  onlooker.wait(days)
+  onlooker
 }
 
 pub fn true_site() -> Int { replayed_to(0).voyages[0].flotilla.spill.site }

@@ -1,6 +1,9 @@
 // These read what the page says, which needs no GPU. app.tests looks at the picture.
-import test_tabs { css, open_blank_tab, wait }
-import ../looking { choose, open_without_gpu, post_watchers, replayed_to, searched_for, true_site }
+import test_tabs { BrowserTab, css, open_blank_tab, wait }
+import ../looking {
+  choose, onlooker_after, open_without_gpu, post_watchers, searched_for, true_site,
+}
+import ../onlooker { Onlooker }
 
 with test_tabs
 
@@ -22,16 +25,82 @@ test "the clock waits for three watchers, and can then be hurried or paused" {
 }
 
 test "the logbook and the chart show what each watcher has counted" {
-  (tab, game) = (open_without_gpu(), searched_for(60))
+  (tab, onlooker) = (open_without_gpu(), onlooker_after(60))
   post_watchers(tab)
   wait(24_200ms)
 
-  watched = game.mystery.watchers.beaches
-  counts = watched.map(beach => game.known_ashore(beach).with_commas())
+  watched = onlooker.watched
+  counts = watched.map(beach => onlooker.counted_at(beach).with_commas())
   expect counts.any(count => count != "0")
-  expect tab.texts(css(".watchers span")) == watched.map(beach => game.ocean.name_of(beach))
+  expect tab.texts(css(".watchers span")) == watched.map(beach => onlooker.ocean.name_of(beach))
   expect tab.texts(css(".watchers b")) == counts
   expect tab.texts(css(".beach b")) == counts.filter(count => count != "0")
+}
+
+test "the counts and the shading follow watchers who are moved, recalled and sent back" {
+  set_time_limit(5m)
+  tab = open_without_gpu()
+  var onlooker = onlooker_after(5)
+  post_watchers(tab)
+  wait(2200ms)
+
+  // Beach 2 is left for five days while its ducks are coming in. Each later click moves whoever has
+  // served longest, and beaches 8 and 6 are only watched after their first ducks have landed.
+  for k in [2, 2, 4, 8, 6] {
+    beach = copy onlooker.ocean.beaches[k]
+    tab.click("Watch {beach.name}")
+    onlooker.click(beach.place)
+    wait(2s)
+    onlooker.wait(5)
+    expect_counts(tab, onlooker)
+    expect_shading(tab, onlooker)
+  }
+
+  for beach in [2, 8, 6].map(k => onlooker.ocean.beaches[k].place) {
+    expect 0 < onlooker.counted_at(beach) < onlooker.ducks[beach]
+  }
+}
+
+fn expect_counts(tab: BrowserTab, onlooker: Onlooker) {
+  (ocean, watched) = (onlooker.ocean, onlooker.watched)
+  expect tab.texts(css(".watchers span")) == watched.map(beach => ocean.name_of(beach))
+  expect tab.texts(css(".watchers b"))
+    == watched.map(beach => onlooker.counted_at(beach).with_commas())
+  expect tab.count(css(".watchers rect"))
+    == onlooker.reports.count(report => watched.has(report.beach))
+
+  // A sign keeps its figure after its watcher has left.
+  for beach in ocean.beaches {
+    (label, ducks) = ("Watch {beach.name}", onlooker.counted_at(beach.place))
+    expect tab.attribute(label, "aria-pressed") == "{watched.has(beach.place)}"
+    expect tab.texts(css("[aria-label=\"{label}\"] b")).join("")
+      == if ducks > 0 { ducks.with_commas() } else { "" }
+  }
+}
+
+fn expect_shading(tab: BrowserTab, onlooker: Onlooker) {
+  (ocean, chances) = (onlooker.ocean, onlooker.chances())
+  var likely = List<(F64, Text, Text)>()
+  for k, site in ocean.sites {
+    words = if onlooker.rules_out(site) {
+      "Ruled out"
+    } else if chances[k] < 0.01 {
+      "Under 1%"
+    } else {
+      "{(chances[k] * 100.0).to_fixed(0)}%"
+    }
+
+    expect tab.attribute(css(".site[aria-label=\"{ocean.name_of(site)}\"]"), "data-tip") == words
+    if chances[k] > 0.03 { likely.push((chances[k], ocean.name_of(site), words)) }
+  }
+
+  likely.sort_by(lead => -lead.0)
+  likely.truncate(3)
+  expect tab.texts(css(".leads button")) == likely.map(lead => lead.1)
+  expect tab.texts(css(".leads b")) == likely.map(lead => lead.2)
+  expect tab.is_visible(
+    "{ocean.sites.count(site => onlooker.rules_out(site))} of 66 sites ruled out"
+  )
 }
 
 test "the likeliest sites are listed, and each leads to its menu" {
@@ -80,13 +149,14 @@ test "a guess is scored, and the replay's ledger adds up" {
   expect tab.has_text(css(".verdict"), "You found it after 18 days.")
 
   wait(1m)
-  ended = replayed_to(300)
-  ashore = ocean.beaches.sum(beach => ended.known_ashore(beach.place))
+  ended = onlooker_after(300 - 14)
+  ashore = ocean.beaches.sum(beach => ended.ducks[beach.place])
   expect tab.texts(css(".ledger dd"))
     == [(100_000 - ashore).with_commas(), ashore.with_commas(), "100,000"]
 
   busiest = ocean.beaches[2].place
-  figures = [ended, searched_for(18)].map(game => game.known_ashore(busiest).with_commas())
+  figures =
+    [ended.ducks[busiest], onlooker_after(18).counted_at(busiest)].map(ducks => ducks.with_commas())
   expect tab.texts(css(".landings td"))[..3] == ["Bubble Reach", figures[0], figures[1]]
 
   tab.click("Watch again")
