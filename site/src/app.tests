@@ -1,4 +1,4 @@
-import shading { sign, vec2 }
+import shading { Vec2, sign, vec2 }
 import test_tabs { css, wait }
 import ./chart/curves
 import ./chart/ocean { Ocean }
@@ -48,8 +48,7 @@ test "the search shows watchers, their ducks and the shading, but not the ducks 
   expect game.mystery.reports.any(report => report.ducks > 0)
   for k, beach in ocean.beaches[..4] {
     landing = ocean.courses[beach.place]
-    coat = landing.at + landing.heading * 1.5 + vec2(sign(landing.heading.x) * 1.5, -1.6)
-    expect color_at(tab, coat).is_red() == (k < 3)
+    expect color_at(tab, watchers_coat(ocean, beach.place)).is_red() == (k < 3)
     expect colors_near(tab, landing.at - landing.heading).any(color => color.is_yellow())
       == (onlooker_after(10).counted_at(beach.place) > 0)
   }
@@ -63,6 +62,31 @@ test "the search shows watchers, their ducks and the shading, but not the ducks 
   expect not colors_near(tab, cleared, 2.5).any(color => color.is_pink())
   expect not colors_near(tab, thickest_raft(replayed_to(game.day())))
     .any(color => color.is_yellow())
+}
+
+test "a cross is drawn on just the sites that are ruled out, and stays when its watcher is moved" {
+  set_time_limit(5m)
+  (tab, onlooker) = (open_with_gpu(), onlooker_after(10))
+  ocean = onlooker.ocean
+  tab.click("Take the case")
+  wait(two_frames)  // The opening's trails are only wiped by a frame that's drawn.
+  tab.set_gpu_drawing(false)
+  post_watchers(tab)
+  wait(4200ms)
+  tab.click("Pause")
+  for beach in ocean.beaches[2..4] { tab.click("Watch {beach.name}") }
+  skip_ahead(tab, 4s)
+
+  expect 0 < ocean.sites.count(site => onlooker.rules_out(site)) < ocean.sites.size - 1
+  expect ocean.sites.filter(site => color_at(tab, ocean.position(site)).is_slate())
+    == ocean.sites.filter(site => onlooker.rules_out(site))
+  expect ocean.beaches[..4].map(beach => color_at(tab, watchers_coat(ocean, beach.place)).is_red())
+    == [true, true, false, true]
+}
+
+fn watchers_coat(ocean: Ocean, beach: Int) -> Vec2 {
+  landing = ocean.courses[beach]
+  landing.at + landing.heading * 1.5 + vec2(sign(landing.heading.x) * 1.5, -1.6)
 }
 
 test "white test ducks appear at the site whose button was chosen" {
@@ -145,9 +169,10 @@ test "a side lane is drawn in its strong season, and not while it's closed" {
 test "the buttons for sites and beaches lie just where those are drawn" {
   set_time_limit(5m)
   (tab, ocean) = (open_without_gpu(), opening().ocean)
-  (site, beach) = (ocean.sites[20], ocean.beaches[2])
+  sites = ocean.sites.map(site => (ocean.name_of(site), site))
+  beaches = ocean.beaches.map(beach => ("Watch {beach.name}", beach.place))
   tab.click("Take the case")
-  for (label, place) in [(ocean.name_of(site), site), ("Watch {beach.name}", beach.place)] {
+  for (label, place) in sites + beaches {
     button = tab.bounding_box(label)
     (x, y) = on_screen(tab, ocean.position(place))
     expect (button.x + button.width / 2.0 - x).abs() < 1.0

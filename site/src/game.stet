@@ -5,9 +5,9 @@ import shading { Vec2 }
 import ./chart/ocean { Ocean }
 import ./rules/calendar { Day }
 import ./rules/currents { Currents, Place }
-import ./rules/deduction { ducks_spilled, spill_days }
+import ./rules/deduction { ducks_spilled, is_alibi, spill_days }
 import ./rules/flotilla { Flotilla, Spill }
-import ./rules/mystery { Mystery, total_from }
+import ./rules/mystery { Mystery, deduced, total_from }
 import ./rules/verdict { Verdict, search_days }
 
 pub const last_search_day = spill_days + search_days
@@ -198,7 +198,29 @@ pub fn Game.known_ashore(self, beach: Place) -> Int {
 // A site, and what the reports say of it.
 pub data Lead { key site: Place, chance: F64, is_ruled_out: Bool }
 
+// Whether some ducks were reported that this site couldn't have sent in time.
+pub spec fn Game.has_alibi(self, site: Place) -> Bool {
+  any report in @mystery.reports { is_alibi(@ocean.currents, report, site) }
+}
+
 pub fn Game.leads(self) -> List<Lead> {
+  claim result.size == @ocean.sites.size
+  claim every k, lead in result {
+    lead.site == @ocean.sites[k] and lead.is_ruled_out == @has_alibi(lead.site)
+  }
+
+  // Each chance is just what someone would get who had only the chart and the reports.
+  claim every k, chance in deduction.chances(
+    deduced(@ocean.currents, @ocean.sites, @mystery.reports)
+  ) {
+    identical(result[k].chance, chance)
+  }
+
+  // The player is never drawn to an impossible site, or warned off the true one.
+  claim every lead in result {
+    if lead.is_ruled_out { lead.chance == 0.0 and lead.site != @mystery.truth().site }
+  }
+
   chances = deduction.chances(@mystery.suspects)
   List.filled_by(chances.size, k => {
     suspect = @mystery.suspects[k]
@@ -208,6 +230,8 @@ pub fn Game.leads(self) -> List<Lead> {
 
 // A site that's still possible is never shown as 0%.
 pub fn Lead.summary(self) -> Text {
+  claim (result == "Ruled out") == @is_ruled_out
+
   if @is_ruled_out { return "Ruled out" }
   if @chance < 0.01 { "Under 1%" } else { "{(@chance * 100.0).to_fixed(0)}%" }
 }

@@ -106,3 +106,5 @@ pub fn Color.is_pink(self) -> Bool { @r > @g + 60 and @b > @g }
 pub fn Color.is_white(self) -> Bool { min(@r, min(@g, @b)) > 225 }
 
 pub fn Color.is_hot_pink(self) -> Bool { @r > 200 and @b > @g + 10 }
+
+pub fn Color.is_slate(self) -> Bool { 90 < @r < @g < @b }

@@ -101,6 +101,11 @@ const sharpness = 4
 
 // Each suspect's chance of being the site. They add up to 1, unless all are ruled out.
 pub fn chances(suspects: [Suspect]) -> List<F64> {
+  claim result.size == suspects.size
+  claim every k, suspect in suspects {
+    if suspect.is_ruled_out { result[k] == 0.0 }
+  }
+
   weights = suspects.map(suspect => suspect.weight())
   total = weights.sum()
   weights.map(weight => if weight == 0.0 { 0.0 } else { weight / total })

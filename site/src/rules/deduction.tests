@@ -26,6 +26,17 @@ test "a report that nothing could explain leaves no chances, and no NaNs" {
   expect chances_after(Report { beach: east_beach, day: 40, ducks: 5 }) == [0.0, 0.0, 0.0, 0.0]
 }
 
+test "a site that's still possible keeps some chance, however badly a whole search fits it" {
+  var suspects = first_suspects(sites)
+  for _ in 0..3 * 180 {
+    suspects =
+      consider(pond(), suspects, Report { beach: west_beach, day: 60, ducks: ducks_spilled })
+  }
+
+  expect chances(suspects).map(chance => chance > 0.0) == [true, true, true, false]
+  expect (chances(suspects).sum() - 1.0).abs() < 1e-9
+}
+
 test "working backward agrees with drifting forward, over many kinds of weather" {
   (beach, day) = each((west_beach, 22), (east_beach, 61), (west_beach, 66))
   var landed = 0

@@ -54,7 +54,7 @@ pub spec fn total_from(reports: [Report], beach: Int) -> Int {
   reports.sum(report => if report.beach == beach { Int(report.ducks) } else { 0 })
 }
 
-spec fn deduced(currents: Currents, sites: [Place], reports: [Report]) -> List<Suspect> {
+pub spec fn deduced(currents: Currents, sites: [Place], reports: [Report]) -> List<Suspect> {
   require sites.all(site => site < currents.place_count())
   claim result.size == sites.size and every k, site in sites { result[k].site == site }
 
@@ -81,6 +81,9 @@ pub fn Mystery.new(
 
   Mystery { suspects: deduction.first_suspects(sites), currents, sites, unseen }
 }
+
+// Claims may name the spill. This is never built, so no code can.
+pub spec fn Mystery.truth(self) -> Spill { @unseen.spill }
 
 pub fn Mystery.day(self) -> Day { @unseen.day }
 

@@ -58,7 +58,7 @@ pub fn Scene.follow(edit self, game: Game, hour: F32, seconds: F32) {
 
   // Ducks go on settling while the game is paused.
   @follow_voyages(game, hour, max(days, seconds))
-  suspicion.follow(edit @buoys, game.mystery.suspects, seconds)
+  suspicion.follow(edit @buoys, game, seconds)
   for edit post in @posts { post.follow(game.mystery, seconds) }
   @echoes.follow(@ocean, game.mystery.reports, seconds)
 }

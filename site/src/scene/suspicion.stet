@@ -4,7 +4,7 @@ import graphics { RenderPass }
 import shading { Quad, Rgba, Vec2, exp, mix, noise, saturate, smoothstep, srgb, vec2 }
 import ../chart/curves { Course }
 import ../chart/ocean { Ocean }
-import ../rules/deduction { Suspect }
+import ../game { Game }
 import ./sight { Sight }
 
 const ember = srgb(0xb02a8c)
@@ -19,13 +19,32 @@ pub fn buoys(ocean: Ocean) -> List<Buoy> {
   ocean.sites.map(site => Buoy { course: ocean.courses[site] })
 }
 
-pub fn follow(edit buoys: List<Buoy>, suspects: [Suspect], seconds: F32) {
-  (chances, pull) = (deduction.chances(suspects), 1 - exp(seconds * -3))
-  for k, suspect in suspects {
-    edit buoy = buoys[k]
-    buoy.heat = mix(buoy.heat, saturate(F32(chances[k]) / 0.35).pow(0.55), pull)
-    buoy.crossed = mix(buoy.crossed, if suspect.is_ruled_out { 1 } else { 0 }, pull)
+pub fn follow(edit buoys: List<Buoy>, game: Game, seconds: F32) {
+  pull = 1 - exp(seconds * -3)
+  for k, goal in settled_buoys(game) {
+    buoys[k] = Buoy {
+      course: goal.course,
+      heat: mix(buoys[k].heat, goal.heat, pull),
+      crossed: mix(buoys[k].crossed, goal.crossed, pull),
+    }
   }
+}
+
+// What the buoys ease toward.
+fn settled_buoys(game: Game) -> List<Buoy> {
+  // There's a cross just where a site has been ruled out, and so never where the ducks fell in.
+  claim result.size == game.ocean.sites.size
+  claim every k, site in game.ocean.sites {
+    identical(some(result[k].course), game.ocean.courses.get(site))
+      and result[k].crossed == (if game.has_alibi(site) { 1 } else { 0 })
+      and (site != game.mystery.truth().site or result[k].crossed == 0)
+  }
+
+  game.leads().map(lead => Buoy {
+    course: game.ocean.courses[lead.site],
+    heat: saturate(F32(lead.chance) / 0.35).pow(0.55),
+    crossed: if lead.is_ruled_out { 1 } else { 0 },
+  })
 }
 
 // Each glow is stretched along its lane, so that neighbors run together.

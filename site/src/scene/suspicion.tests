@@ -1,0 +1,22 @@
+import ../looking { onlooker_after, searched_for }
+
+test "the buoys settle into a dark cross on each site that's ruled out, and a glow on the rest" {
+  days = each(0, 10, 60)
+  (game, onlooker) = (searched_for(days), onlooker_after(days))
+  var shown = buoys(game.ocean)
+  for _ in 0..30 { follow(edit shown, game, 0.2) }
+
+  chances = onlooker.chances()
+  for k, site in game.ocean.sites {
+    expect shown[k].course.at == game.ocean.position(site)
+    if onlooker.rules_out(site) {
+      expect shown[k].crossed > 0.999 and shown[k].heat == 0
+    } else {
+      expect shown[k].crossed == 0 and shown[k].heat > 0
+    }
+
+    for other, chance in chances {
+      if chance < chances[k] * 0.99 and chance < 0.35 { expect shown[other].heat < shown[k].heat }
+    }
+  }
+}
