@@ -1,5 +1,7 @@
 // One case from start to finish. It opens on the voyage of an earlier spill, goes on to the search,
 // and ends by replaying the truth.
+part secrecy
+
 import random
 import shading { Vec2 }
 import ./chart/ocean { Ocean }
@@ -50,21 +52,33 @@ pub type Game {
   // The replay comes with the guess, and is of the true spill.
   claim @mystery.solution()
     == if @stage == :replay { some(@voyages[0].flotilla.spill) } else { none }
+  // The spill never moves, and no other move makes a guess.
+  claim every method { @mystery.truth() == (old @mystery).truth() }
+  claim every method except [guess] { @mystery.guess == old @mystery.guess }
 
-pub fn Game.new(seed: Int, size: Vec2) -> Game {
+// The seed chooses the chart, and the spill's site and day too unless one is planted.
+pub fn Game.new(seed: Int, size: Vec2, planted: Spill? = none) -> Game {
   ocean = Ocean(seed, size)
   var rng = random.stream(seed, -1)
-  site = ocean.sites[rng.below(ocean.sites.size)]
-  mystery = Mystery(ocean.currents, ocean.sites, site, rng.below(spill_days))
-  voyages: List<Voyage> = [earlier_spill(ocean, edit rng)]
-  var game = Game { ocean, mystery, voyages, rng }
-  for _ in 0..opening_day { game.pass_a_day() }
-  game
+  (site, day) = (ocean.sites[rng.below(ocean.sites.size)], rng.below(spill_days))
+  Game.hiding(planted?.site else site, planted?.day else day, ocean, rng)
 }
 
-fn earlier_spill(ocean: Ocean, edit rng: random.Rng) -> Voyage {
+// `rng` chooses the earlier spills that the opening shows.
+fn Game.hiding(site: Place, day: Day, take ocean: Ocean, take rng: random.Rng) -> Game {
+  mystery = Mystery(ocean.currents, ocean.sites, site, day)
+  voyage = earlier_spill(ocean, opening_day, edit rng)
+  Game { ocean, mystery, voyages: [voyage], rng }
+}
+
+fn earlier_spill(ocean: Ocean, days_ago: Day, edit rng: random.Rng) -> Voyage {
+  claim result.flotilla.spill.ducks == ducks_spilled
+    and result.flotilla.is_on_course(ocean.currents)
+
   site = ocean.sites[rng.below(ocean.sites.size)]
-  lost_ducks(ocean, Spill { site, day: 0, ducks: ducks_spilled })
+  var voyage = lost_ducks(ocean, Spill { site, day: 0, ducks: ducks_spilled })
+  for _ in 0..days_ago { voyage.flotilla.drift(ocean.currents) }
+  voyage
 }
 
 fn lost_ducks(ocean: Ocean, spill: Spill) -> Voyage {
@@ -102,7 +116,7 @@ pub fn Game.pass_a_day(edit self) {
   drift_all(edit @voyages, @ocean.currents)
   if @stage == :search { @mystery.pass_a_day() }
   if @stage == :opening and @day() >= last_replay_day {
-    @voyages = [earlier_spill(@ocean, edit @rng)]
+    @voyages = [earlier_spill(@ocean, 0, edit @rng)]
   }
 }
 

@@ -189,3 +189,23 @@ test "they still agree when watchers are moved, recalled and sent back until tim
   expect onlooker.reports.last()?.day == 194
   expect onlooker.reports.count(report => report.ducks > 0) > 50
 }
+
+// The opening and the spill are drawn from one seed, which is where secrecy.stet's proof stops.
+test "the spill may be anywhere, and the opening's earlier spill is no clue to it" {
+  set_time_limit(5m)
+  var spills = List<Spill>(), gaps = List<Int>()
+  for seed in 1..=60 {
+    game = Game(seed, landscape)
+    spill = spill_of(game)
+    gaps.push(spill.site - game.voyages[0].flotilla.spill.site)
+    spills.push(spill)
+  }
+
+  expect Set.of(spills.map(spill => spill.site)).size > 30
+  expect Set.of(spills.map(spill => spill.day)).size > 10
+  expect gaps.all(gap => gaps.count(other => other == gap) <= 5)
+}
+
+test "a case number keeps its spill" {
+  expect spill_of(Game(3, landscape)) == Spill { site: 0, day: 9, ducks: 100_000 }
+}

@@ -85,6 +85,10 @@ pub fn Mystery.new(
 // Claims may name the spill. This is never built, so no code can.
 pub spec fn Mystery.truth(self) -> Spill { @unseen.spill }
 
+pub spec fn Mystery.looks_like(self, other: Mystery) -> Bool {
+  @day() == other.day() and identical(self, Mystery { ..other, unseen: @unseen })
+}
+
 pub fn Mystery.day(self) -> Day { @unseen.day }
 
 // Posts or recalls a watcher, and does nothing for a place that isn't a beach.

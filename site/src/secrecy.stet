@@ -1,0 +1,56 @@
+// Proves that nothing but the reports gives the spill away before a guess. Take two games on one
+// chart, with any two spills. They start out alike, the same moves keep them alike for as long as
+// their reports agree, and while they're alike they answer every question in the same way.
+//
+// Nothing calls this code. Add to it when Game or Mystery gets a new move or a new question.
+part of game
+
+// Everything is the same, apart from the unseen ducks. That covers a field that's added later.
+pub spec fn Game.looks_like(self, other: Game) -> Bool {
+  @mystery.looks_like(other.mystery) and identical(self, Game { ..other, mystery: @mystery })
+}
+
+pub proof fn any_two_spills_start_alike(a: Spill, b: Spill, ocean: Ocean, rng: random.Rng) {
+  claim if Game.hiding(a.site, a.day, ocean, rng) returns one
+      and Game.hiding(b.site, b.day, ocean, rng) returns other {
+    one.looks_like(other) and one.mystery.guess is none
+  }
+}
+
+// Every move but a guess.
+pub type Move =
+  | begin_search
+  | pass_a_day
+  | toggle_watcher(Place)
+  | release_test_ducks(Place)
+  | replay
+
+fn Game.make(edit self, move: Move) {
+  match move {
+    :begin_search => @begin_search()
+    :pass_a_day => @pass_a_day()
+    :toggle_watcher(place) => @toggle_watcher(place)
+    :release_test_ducks(place) => @release_test_ducks(place)
+    :replay => @replay()
+  }
+}
+
+pub fn only_a_report_tells_them_apart(edit one: Game, edit other: Game, move: Move) {
+  claim if (old one).looks_like(old other) and one.mystery.reports == other.mystery.reports {
+    one.looks_like(other)
+  }
+
+  one.make(move)
+  other.make(move)
+}
+
+pub proof fn alike_games_answer_alike(one: Game, other: Game, beach: Place, day: Day) {
+  require one.looks_like(other) and one.mystery.guess is none
+  claim one.mystery.solution() is none and one.verdict() is none
+  claim one.day() == other.day() and one.is_out_of_time() == other.is_out_of_time()
+  claim one.batches_left() == other.batches_left()
+  claim one.known_ashore(beach) == other.known_ashore(beach)
+  claim one.mystery.reported_at(beach, day) == other.mystery.reported_at(beach, day)
+  claim one.mystery.first_sighting(beach) == other.mystery.first_sighting(beach)
+  claim identical(one.leads(), other.leads())
+}
