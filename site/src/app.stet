@@ -5,9 +5,13 @@ import graphics
 import widgets/toasts
 import widgets/tooltips
 import ./play
+import ./rules/mystery
 import ./scene/scene { Scene }
 import ./views/logbook { Logbook }
 import ./views/marks { Marks }
+
+// The only guess is the player's own, so no code learns the spill by guessing on a copy.
+claim never uses mystery.Mystery.make_guess except [play.guess]
 
 var screen: HTMLCanvasElement? = none
 var has_gpu: Bool? = none
