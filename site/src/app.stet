@@ -10,6 +10,8 @@ import ./scene/scene { Scene }
 import ./views/logbook { Logbook }
 import ./views/marks { Marks }
 
+with play.Spills = play.NothingPlanted {}
+
 // The only guess is the player's own, so no code learns the spill by guessing on a copy.
 claim never uses mystery.Mystery.make_guess except [play.guess]
 

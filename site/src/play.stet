@@ -6,13 +6,25 @@ import widgets/toasts
 import ./chart/ocean { landscape, portrait }
 import ./game { Game, Stage }
 import ./rules/currents { Place }
+import ./rules/flotilla { Spill }
 import ./rules/watchers { watcher_count }
 
 const case_count = 9999
 
+// A test can plant another spill on the same chart, to check that the page looks no different.
+pub port Spills {
+  planted() -> Spill?
+}
+
+pub data NothingPlanted {}
+
+pub NothingPlanted is Spills {
+  fn planted(self) -> Spill? { none }
+}
+
 // The same number always gives the same case, and the address can ask for one, as in `?case=7`.
 pub var case_number: Int = router.query("case")?.to_int() else (1 + Random.below(case_count))
-pub var game = Game(@case_number, chart_size())
+pub var game = open_case(@case_number)
 pub live leads = @game.leads()
 pub live best_score = storage.slot("best score", 0)
 
@@ -20,6 +32,8 @@ pub live best_score = storage.slot("best score", 0)
 pub var hour: F32 = 0
 pub var is_paused = false
 pub var is_hurried = false
+
+fn open_case(number: Int) -> Game { Game(number, chart_size(), Spills.planted()) }
 
 fn chart_size() -> Vec2 {
   (width, height) = Window.size()
@@ -109,7 +123,7 @@ pub fn replay() {
 
 pub fn next_case() {
   @case_number = @case_number.floor_mod(case_count) + 1
-  @game = Game(@case_number, chart_size())
+  @game = open_case(@case_number)
   router.replace("?case={@case_number}")
   begin_search()
 }
