@@ -52,9 +52,11 @@ pub type Game {
   // The replay comes with the guess, and is of the true spill.
   claim @mystery.solution()
     == if @stage == :replay { some(@voyages[0].flotilla.spill) } else { none }
-  // The spill never moves, and no other move makes a guess.
+  // The spill never moves, and each other part of the mystery is changed by just one move.
   claim every method { @mystery.truth() == (old @mystery).truth() }
   claim every method except [guess] { @mystery.guess == old @mystery.guess }
+  claim every method except [toggle_watcher] { @mystery.watchers == old @mystery.watchers }
+  claim every method except [pass_a_day] { @mystery.reports == old @mystery.reports }
 
 // The seed chooses the chart, and the spill's site and day too unless one is planted.
 pub fn Game.new(seed: Int, size: Vec2, planted: Spill? = none) -> Game {
@@ -141,7 +143,6 @@ pub fn Game.begin_search(edit self) {
 
 pub fn Game.toggle_watcher(edit self, beach: Place) {
   claim identical(self, Game { ..old self, mystery: @mystery })
-  claim @mystery.reports == old @mystery.reports
   claim @mystery.watchers
     == if @stage == :search and @ocean.currents.is_beach(beach) {
       (old @mystery.watchers).toggled(beach)

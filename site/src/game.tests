@@ -164,6 +164,11 @@ fn compare_with_an_onlooker(take game: Game, turns: [Turn]) -> Onlooker {
       == ocean.sites.map(site => (site, onlooker.rules_out(site)))
   }
 
+  for beach in ocean.beaches {
+    sightings = onlooker.reports.filter(report => report.beach == beach.place and report.ducks > 0)
+    expect game.mystery.first_sighting(beach.place) == sightings.map(report => report.day).min()
+  }
+
   chances = onlooker.chances()
   for k, lead in game.leads() {
     expect (lead.chance - chances[k]).abs() <= chances[k] * 1e-9

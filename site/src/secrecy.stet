@@ -17,31 +17,32 @@ pub proof fn any_two_spills_start_alike(a: Spill, b: Spill, ocean: Ocean, rng: r
   }
 }
 
-// Every move but a guess.
-pub type Move =
-  | begin_search
-  | pass_a_day
-  | toggle_watcher(Place)
-  | release_test_ducks(Place)
-  | replay
-
-fn Game.make(edit self, move: Move) {
-  match move {
-    :begin_search => @begin_search()
-    :pass_a_day => @pass_a_day()
-    :toggle_watcher(place) => @toggle_watcher(place)
-    :release_test_ducks(place) => @release_test_ducks(place)
-    :replay => @replay()
-  }
-}
-
-pub fn only_a_report_tells_them_apart(edit one: Game, edit other: Game, move: Move) {
+pub fn only_a_report_tells_them_apart(edit one: Game, edit other: Game) {
   claim if (old one).looks_like(old other) and one.mystery.reports == other.mystery.reports {
     one.looks_like(other)
   }
 
-  one.make(move)
-  other.make(move)
+  one.pass_a_day()
+  other.pass_a_day()
+}
+
+// All that the player can do, short of a guess.
+pub type Move = begin_search | toggle_watcher(Place) | release_test_ducks(Place) | replay
+
+fn make(move: Move, edit game: Game) {
+  match move {
+    :begin_search => game.begin_search()
+    :toggle_watcher(place) => game.toggle_watcher(place)
+    :release_test_ducks(place) => game.release_test_ducks(place)
+    :replay => game.replay()
+  }
+}
+
+pub fn no_move_tells_them_apart(edit one: Game, edit other: Game, move: Move) {
+  claim if (old one).looks_like(old other) { one.looks_like(other) }
+
+  make(move, edit one)
+  make(move, edit other)
 }
 
 pub proof fn alike_games_answer_alike(one: Game, other: Game, beach: Place, day: Day) {

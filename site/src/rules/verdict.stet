@@ -17,6 +17,11 @@ pub fn Verdict.points(self) -> Int {
   max(hopeless_miles - @miles_out, 0) * (2 * search_days - @days_spent) / (2 * search_days)
 }
 
+pub proof fn closer_and_quicker_never_scores_less(better: Verdict, worse: Verdict) {
+  require better.miles_out <= worse.miles_out and better.days_spent <= worse.days_spent
+  claim better.points() >= worse.points()
+}
+
 pub table headline(miles_out: Size) -> Str {
   0         => "Spot on!"
   1..=300   => "Within a quack"
