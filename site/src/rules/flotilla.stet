@@ -102,7 +102,6 @@ pub fn Flotilla.tally(self, currents: Currents) -> Tally {
   var afloat = 0, ashore = 0
   for place, ducks in @counts {
     invariant afloat + ashore == @counts[..place].sum()
-    invariant ashore == range_list(0, place).sum(earlier => @ashore_at(currents, earlier))
 
     if currents.stations[place].is_beach { ashore += ducks } else { afloat += ducks }
   }

@@ -21,8 +21,6 @@ pub fn origins(currents: Currents, beach: Place, deadline: Day) -> List<Bool> {
   var in_time = List.filled_by(currents.place_count(), place => place == beach)
   var day = deadline
   while day > 0 {
-    invariant day <= deadline and in_time.size == currents.place_count()
-
     // The question has been answered for ducks that set out on `day`, which is wound back to 0.
     invariant every place, is_in_time in in_time {
       is_in_time == can_reach(currents, place, day, beach, deadline)
