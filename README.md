@@ -16,22 +16,33 @@ Each case has its own ocean, and `?case=7` in the address asks for one. A tall w
 
 Each day a duck dawdles where it is, drifts one place along its lane, or takes a side lane that's open in that season.
 
-These are **proved**, for any network of currents:
+These are **proved**, for any network of currents. The proofs are about the game's values, and none says what the page draws from them.
 
-- The ducks afloat and ashore always add up to the number spilled, for test ducks too. A beach's count never falls.
-- Each day adds one report for each watched beach, of exactly the ducks that have just washed up there, and no other report.
-- The evidence for and against each site is exactly what you'd get from the chart and those reports alone. Releasing test ducks changes none of it.
-- A site is ruled out when, and only when, ducks were reported on a beach that no voyage from that site could have reached by then, however early it set out.
-- The true site is never ruled out.
-- Asking for the solution gets nothing until you've guessed, and a second guess doesn't replace the first.
+| What's proved | Where the proof stops |
+|-|-|
+| The ducks afloat and ashore always add up to the number spilled, for test ducks too. Those ashore are just those on beaches, and a beach's count never falls. | The calendar, and the shares of ducks that dawdle or turn off, are only tested. |
+| There are at most three watchers, each on a different beach. Posting one anywhere else does nothing. Posting or recalling one moves no other, except that a fourth posting moves whoever has served longest. | That the chart's named beaches are the rules' beaches is only tested. |
+| Each day adds one report for each watched beach, of exactly the ducks that have just washed up there, and no other report. No move changes a report. | |
+| In the search, a beach's figure is the sum of its reports, even after its watcher has left. It's never more than have really washed up there. | |
+| Each site's chance is exactly what you'd get from the chart and the reports alone. Releasing test ducks changes none of it. | The arithmetic is only tested, including that the chances add up to 100%, and that a possible site keeps some. They're cautious estimates, and not exact odds. |
+| A site is ruled out when, and only when, ducks were reported on a beach that no voyage from that site could have reached by then, however early it set out. The true site is never ruled out. | |
+| A site that's ruled out has no chance. Just those sites are described as "Ruled out", and just those are due a cross, each at its own position. | Fading a cross in, and drawing it, are only tested. |
+| Until a guess, any two spills on one chart give the same game, as long as the moves and the reports are the same: the same figures, chances and ducks in sight, and no solution or score. In the search, only test ducks are in sight. | It covers the moves and questions that secrecy.stet lists. The case number chooses the spill, so anyone who has played that case knows it. That the opening's earlier spill is chosen independently of it is only tested. |
+| The spill never moves. A guess has to be at a marked site, and a second guess doesn't replace the first. | |
+| The replay is of the true spill, from its first day. Day by day, it lands just as many ducks on a beach as were reported there. | That the GPU's ducks follow those counts one for one is only tested. |
+| A score is from 0 to 1,000, and a closer, quicker guess never scores less. | Measuring the miles and the days is only tested. |
 
-These are **only tested**:
+The **compiler checks** that the page guesses only through `play.guess`, so no view or scene can learn the spill by guessing on a copy. Tests may still do that. package.stet also limits which modules may make a game or a mystery.
 
-- Turning that evidence into percentages, and that they tend to point near the truth. They're cautious estimates, and not exact odds.
-- The calendar, and the shares of ducks that dawdle or turn off.
+These are **checked at run time**, and no proof covers a call that panics: that a new chart's lanes and sites are all on it, and any index or sum that the compiler couldn't show to be safe.
+
+These are **only tested**, as well as those in the table:
+
+- While watchers are moved, recalled and sent back, the reports, figures and chances agree with a plain model, in the game and on the page. The model works forward from each site, and shares only the chart and each day's split of the ducks with the game.
+- The likeliest site tends to be near the truth.
 - In the oceans that were tried, every site can reach every beach, and beaches lie on the coast.
-- The GPU's ducks follow the counts one for one, and the replay lands the very ducks that were reported.
-- All that the page shows. Tests read the logbook, and look in the picture for land, lanes, ducks, trails, watchers, shading, sparks and the marks of a guess. They use a software GPU, so the frame rate on a real one hasn't been measured.
+- The page gives nothing away. For one pair of far-apart spills with the same reports, it has the same words, and the same color at every place in the lanes.
+- All else that the page shows. Tests read the logbook, and look in the picture for land, lanes, ducks, trails, watchers, shading, each site's cross, sparks and the marks of a guess. They use a software GPU, so the frame rate on a real one hasn't been measured.
 
 ## The code
 
@@ -42,6 +53,8 @@ It's all in site/src.
 | rules/ | The currents, the ducks and the deduction, with their claims. Start with mystery.stet. |
 | chart/ | Invents an ocean from a seed. |
 | game.stet, play.stet | A case from start to finish, and the page's state and clock. |
+| secrecy.stet, two_spills.tests | The proof, and the page's tests, that only the reports give the spill away. |
+| onlooker.tests | The plain model. Keep it apart from the code that it checks. |
 | scene/ | What the GPU moves and draws. routing.stet turns counts into single ducks. |
 | app.stet, views/ | The page, the logbook, and the buttons over the chart. |
 
