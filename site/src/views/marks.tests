@@ -1,5 +1,5 @@
 // These measure the signs as a browser lays them out. The opening puts figures on them.
-import test_tabs { BrowserTab, css, open_blank_tab }
+import test_tabs { BoundingBox, BrowserTab, css, open_blank_tab }
 
 with test_tabs
 
@@ -27,4 +27,48 @@ test "on a phone that's held sideways, a figure isn't cut off by the edge of the
   tab = open_in_window(3, 700, 400)
   sign = tab.bounding_box(sign_of("Bubble Reach"))
   expect sign.x + sign.width <= tab.bounding_box(css(".sea")).width
+}
+
+type CaseNumber = Int where 1 <= it <= 9999
+type Pixels = Int where 280 <= it <= 1600
+
+test "in any case and window, each sign is whole and clear of the other beaches and their signs" (
+  case_number: CaseNumber,
+  width: Pixels,
+  height: Pixels,
+) {
+  set_time_limit(5m)
+  tab = open_in_window(case_number, width, height)
+  expect_clear_signs(tab)
+
+  // A phone that's turned keeps its chart, which then has far less room.
+  tab.resize(height, width)
+  expect_clear_signs(tab)
+}
+
+fn expect_clear_signs(tab: BrowserTab) {
+  sea = tab.bounding_box(css(".sea"))
+  (signs, beaches) = (tab.bounding_boxes(css(".beach span")), tab.bounding_boxes(css(".beach")))
+  expect signs.size == beaches.size
+  expect not tab.overflows_horizontally(css(".beach span, .beach span *"))
+  for k, sign in signs {
+    expect 0.0 <= sign.x and sign.x + sign.width <= sea.width
+    expect 0.0 <= sign.y and sign.y + sign.height <= sea.height
+    for other in 0..signs.size {
+      if other == k { continue }
+      expect not sign.overlaps(signs[other])
+      expect not sign.overlaps(middle_of(beaches[other], 0.28))  // That's the beach's marker.
+      expect not middle_of(sign, 0.05).overlaps(beaches[other])
+    }
+  }
+}
+
+fn middle_of(box: BoundingBox, share: F64) -> BoundingBox {
+  (width, height) = (box.width * share, box.height * share)
+  BoundingBox {
+    x: box.x + (box.width - width) / 2.0,
+    y: box.y + (box.height - height) / 2.0,
+    width,
+    height,
+  }
 }
