@@ -22,7 +22,7 @@ main { position: fixed; inset: 0; display: grid; grid-template: 100% / minmax(0,
 .sea { position: relative; container-type: size; display: grid; place-content: center; overflow: clip; }
 .sea canvas { position: absolute; inset: 0; width: 100%; height: 100%; }
 .sea > p { position: absolute; inset: 0 0 auto; margin: 0; padding: 1rem; text-align: center; color: var(--ink); background: var(--duck); }
-.marks { position: relative; container-type: size; }
+.marks { position: relative; container-type: size; isolation: isolate; }
 .pin { position: absolute; display: grid; place-content: center; width: 0; height: 0; }
 .pin > button { position: relative; min-height: 0; padding: 0; border-radius: 50%; opacity: 1; cursor: pointer; }
 .pin > button:disabled { cursor: default; }
@@ -30,17 +30,23 @@ main { position: fixed; inset: 0; display: grid; grid-template: 100% / minmax(0,
 
 .site { width: 5.5cqmin; height: 5.5cqmin; }
 .site-name { display: block; padding: 0.3rem 0.5rem; color: var(--faded-ink); }
-.beach { width: max(4.5cqmin, 1.5rem); height: max(4.5cqmin, 1.5rem); }
+.beach { --size: clamp(4.5cqmin, 1.5rem, 8cqmin); width: var(--size); height: var(--size); }
+
+/* signs.stet leaves room for 12 by 1.7em, of a font that's at most 3.15cqmin on a small chart and
+   2cqmin on a large one. Signs lie under the other buttons. */
 .beach span {
-  position: absolute; top: 50%; left: 50%;
-  padding: 0.1em 0.6em; border: 1px solid #f3ead355; border-radius: 1em;
-  font: italic clamp(10px, 1.7cqmin, 15px) / 1.3 var(--serif); white-space: nowrap;
+  position: absolute; top: 50%; left: 50%; z-index: -1; translate: var(--small-spot);
+  display: flex; align-items: baseline; width: max-content; max-width: 12em; max-height: 1.7em;
+  padding: 0.2em 0.7em; border-radius: 1em; box-shadow: inset 0 0 0 1px #f3ead355;
+  font: italic min(clamp(10px, 1.7cqmin, 15px), 3.15cqmin) / 1.3 var(--serif); white-space: nowrap;
   color: var(--paper); background: #071c33d0;
 }
+@container (min-width: 500px) and (min-height: 500px) { .beach span { translate: var(--large-spot); } }
+.beach i { padding-right: 0.1em; overflow: hidden; text-overflow: ellipsis; }
 .beach:enabled:not([aria-pressed="true"], :has(b))::before {
   content: ""; position: absolute; inset: 36%; border: 1px solid var(--ink); rotate: 45deg; background: var(--paper);
 }
-.beach b { margin-left: 0.5em; font-family: var(--font-sans); font-style: normal; color: var(--duck); }
+.beach b { margin-left: 0.4em; font-family: var(--font-sans); font-style: normal; color: var(--duck); }
 .beach[aria-pressed="true"] span { color: var(--ink); background: var(--paper); }
 .beach[aria-pressed="true"] b { color: inherit; }
 

@@ -7,6 +7,9 @@ import ../play
 import ./signs
 
 pub view Marks() {
+  var when_small = signs.arrange(play.game.ocean, :small)
+  var when_large = signs.arrange(play.game.ocean, :large)
+
   size = play.game.ocean.size
 
   <div
@@ -14,7 +17,9 @@ pub view Marks() {
     style.width="min(100cqw, {size.x / size.y * 100}cqh)"
     style.aspect-ratio="{size.x / size.y}"
   >
-    for beach in play.game.ocean.beaches { <BeachSign beach={beach}/> }
+    for k, beach in play.game.ocean.beaches {
+      <BeachSign beach={beach} when_small={@when_small[k]} when_large={@when_large[k]}/>
+    }
     if play.game.stage == :search {
       for lead in play.leads { <SiteMenu lead={lead}/> }
     }
@@ -27,12 +32,13 @@ view Pin(at: Vec2, children: view()) {
   <div class="pin" style.left="{percent.x}%" style.top="{percent.y}%">children()</div>
 }
 
-view BeachSign(beach: Beach) {
-  var spot = signs.best_spot(play.game.ocean, beach.place)
+// style.css chooses between the two spots, so a sign follows the window as it's resized.
+view BeachSign(beach: Beach, when_small: signs.Spot, when_large: signs.Spot) {
   live is_watched = play.game.mystery.watchers.beaches.has(beach.place)
   live ducks = play.game.known_ashore(beach.place)
 
-  offset = @spot.offset / play.game.ocean.size.x * 100
+  percent = 100 / play.game.ocean.size.x
+  (small, large) = (when_small.offset * percent, when_large.offset * percent)
 
   <Pin at={play.game.ocean.position(beach.place)}>
     <button
@@ -43,11 +49,10 @@ view BeachSign(beach: Beach) {
       on.click={play.toggle_watcher(beach.place)}
     >
       <span
-        style.margin-left="{offset.x}cqw"
-        style.margin-top="{offset.y}cqw"
-        style.translate="{@spot.grip * -100}% -50%"
+        style.--small-spot="calc({small.x}cqw - {when_small.grip * 100}%) calc({small.y}cqw - 50%)"
+        style.--large-spot="calc({large.x}cqw - {when_large.grip * 100}%) calc({large.y}cqw - 50%)"
       >
-        {beach.name} if @ducks > 0 { <b>{@ducks.with_commas()}</b> }
+        <i>{beach.name}</i> if @ducks > 0 { <b>{@ducks.with_commas()}</b> }
       </span>
     </button>
   </Pin>

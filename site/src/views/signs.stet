@@ -1,38 +1,94 @@
-// Finds a spot for each beach's sign, where it hides as little as it can.
+// Finds a spot for each beach's sign, where it can be read and hides as little as it can.
+import random
 import shading { Vec2, vec2 }
-import ../chart/ocean { Ocean, portrait }
-import ../rules/currents { Place }
+import ../chart/ocean { Ocean }
 
 // `offset` goes from the beach to a point on the sign. `grip` says which point, from 0 for its left
 // end to 1 for its right.
 pub data Spot { offset: Vec2, grip: F32 }
 
 // These are in order of preference, and all leave room for a watcher and a heap of ducks.
-const spots = [
-  Spot { offset: vec2(0, 5), grip: 0.5 },
-  Spot { offset: vec2(0, 5), grip: 0.05 },
-  Spot { offset: vec2(0, 5), grip: 0.95 },
-  Spot { offset: vec2(4.5, 0), grip: 0 },
-  Spot { offset: vec2(-4.5, 0), grip: 1 },
-  Spot { offset: vec2(0, -9), grip: 0.5 },
-  Spot { offset: vec2(0, -9), grip: 0.15 },
-  Spot { offset: vec2(0, -9), grip: 0.85 },
-]
+const spots = in_row(5)
+  + [Spot { offset: vec2(4.5, 0), grip: 0 }, Spot { offset: vec2(-4.5, 0), grip: 1 }]
+  + in_row(7)
+  + in_row(-7)
+  + in_row(-9)
 
-pub fn best_spot(ocean: Ocean, beach: Place) -> Spot {
-  spots.sorted_by(spot => spot.nuisance(ocean, ocean.position(beach)))[0]
+// On a crowded coast, a sign may have to hide part of its watcher, or stand a little further off.
+const spare_rows: [F32; _] = [-5.0, 3.0, -3.0, 9.5, 11.5, -11.5]
+const spare_spots = spare_rows.flat_map(in_row)
+
+fn in_row(y: F32) -> List<Spot> {
+  grips: [F32; _] = [0.5, 0.35, 0.65, 0.2, 0.8, 0.1, 0.9, 0.0, 1.0]
+  grips.map(grip => Spot { offset: vec2(0, y), grip })
 }
 
-// Leaving the chart is worse than hiding a site, and that's worse than hiding a stretch of lane.
-fn Spot.nuisance(self, ocean: Ocean, beach: Vec2) -> (Bool, Int, Int) {
-  // Text has a least size, so a sign takes up more of a phone's chart.
-  half = if ocean.size == portrait { vec2(17, 2.7) } else { vec2(10, 1.8) }
-  center = beach + @offset + vec2(half.x * (1 - 2 * @grip), 0)
+// Text has a least size, so a sign takes up more of a chart that's shown small. `largest` is half
+// the size that style.css holds a sign to, whatever the font and the figure.
+pub table Screen | largest: Vec2 | usual: Vec2 {
+  small          | vec2(21, 3)   | vec2(17, 2.7)
+  large          | vec2(13.5, 2) | vec2(10, 1.8)
+}
+
+const beach_clearance: F32 = 1.5
+const rounds = 100
+
+// There's an entry for each of the ocean's beaches. In each round, every sign moves to the best
+// spot that's free. If none is, it takes one of the least bad by chance, and a neighbor may make
+// way.
+pub fn arrange(ocean: Ocean, screen: Screen) -> List<Spot> {
+  beaches = ocean.beaches.map(beach => ocean.position(beach.place))
+  choices = beaches.map(at => best_first(ocean, at, screen))
+  var chosen = choices.map(ranked => ranked[0]), rng = random.new(0)
+  for _ in 0..rounds {
+    for k, ranked in choices {
+      if ranked.first_where(
+        spot => spot.clashes(k, beaches, chosen, ocean.size, screen.largest) == 0
+      ) is some(free) {
+        chosen[k] = free
+        continue
+      }
+
+      clashes = ranked.map(spot => spot.clashes(k, beaches, chosen, ocean.size, screen.largest))
+      least = clashes.min()
+      least_bad = List.filled_by(ranked.size, j => j).filter(j => clashes[j] == least)
+      chosen[k] = ranked[least_bad[rng.below(least_bad.size)]]
+    }
+  }
+
+  chosen
+}
+
+// How badly the sign of beach `k` could clash here. Other signs count for least, since they can
+// make way, which the chart's edge and the other beaches can't.
+fn Spot.clashes(self, k: Int, beaches: [Vec2], chosen: [Spot], chart: Vec2, largest: Vec2) -> Int {
+  center = @center(beaches[k], largest)
+  var total = if is_within(center - chart / 2, chart / 2 - largest) { 0 } else { 10 }
+  for other, at in beaches {
+    if other == k { continue }
+    if is_within(at - center, largest + beach_clearance) { total += 10 }
+    if is_within(chosen[other].center(at, largest) - center, largest * 2) { total += 1 }
+  }
+
+  total
+}
+
+fn best_first(ocean: Ocean, beach: Vec2, screen: Screen) -> List<Spot> {
+  spots.sorted_by(spot => spot.nuisance(ocean, beach, screen.usual))
+    + spare_spots.sorted_by(spot => spot.nuisance(ocean, beach, screen.usual))
+}
+
+// Hiding a site is worse than hiding a stretch of lane.
+fn Spot.nuisance(self, ocean: Ocean, beach: Vec2, half: Vec2) -> (Int, Int) {
+  center = @center(beach, half)
   (
-    not is_within(center - ocean.size / 2, ocean.size / 2 - half),
     ocean.sites.count(site => is_within(ocean.position(site) - center, half + 2)),
     ocean.courses.count(course => is_within(course.at - center, half + 1)),
   )
+}
+
+fn Spot.center(self, beach: Vec2, half: Vec2) -> Vec2 {
+  beach + @offset + vec2(half.x * (1 - 2 * @grip), 0)
 }
 
 fn is_within(offset: Vec2, half: Vec2) -> Bool {
