@@ -110,6 +110,20 @@ expect Lead { site: 0, chance: 0.0, is_ruled_out: true }.summary() == "Ruled out
 expect Lead { site: 0, chance: 1e-9, is_ruled_out: false }.summary() == "Under 1%"
 expect Lead { site: 0, chance: 0.426, is_ruled_out: false }.summary() == "43%"
 
+// The summaries of the sites that are still possible, after 40 days of watching three beaches.
+fn possibilities_in(case_number: Int) -> List<Text> {
+  var game = Game(case_number, landscape)
+  game.begin_search()
+  for k in 5..8 { game.toggle_watcher(copy game.ocean.beaches[k].place) }
+  pass_days(edit game, 40)
+  game.leads().filter(lead => not lead.is_ruled_out).map(lead => lead.summary())
+}
+
+test "a site is only shown as 100% once every other is ruled out" {
+  expect possibilities_in(1235) == ["100%"]
+  expect possibilities_in(135) == ["99%", "Under 1%", "Under 1%"]
+}
+
 test "with three watchers who never move, the brightest site is usually near the truth" {
   set_time_limit(5m)
   var close_calls = 0
