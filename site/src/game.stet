@@ -236,6 +236,11 @@ pub fn Game.leads(self) -> List<Lead> {
     if lead.is_ruled_out { lead.chance == 0.0 and lead.site != @mystery.truth().site }
   }
 
+  // Nor are they promised a site that could turn out to be wrong.
+  claim every lead in result {
+    if lead.summary() == "100%" { lead.site == @mystery.truth().site }
+  }
+
   chances = deduction.chances(@mystery.suspects)
   List.filled_by(chances.size, k => {
     suspect = @mystery.suspects[k]
