@@ -210,8 +210,8 @@ pub fn Game.known_ashore(self, beach: Place) -> Int {
   }
 }
 
-// A site, and what the reports say of it.
-pub data Lead { key site: Place, chance: F64, is_ruled_out: Bool }
+// A site, and what the reports say of it. It's certain once every other site is ruled out.
+pub data Lead { key site: Place, chance: F64, is_ruled_out: Bool, is_certain: Bool = false }
 
 // Whether some ducks were reported that this site couldn't have sent in time.
 pub spec fn Game.has_alibi(self, site: Place) -> Bool {
@@ -244,14 +244,21 @@ pub fn Game.leads(self) -> List<Lead> {
   chances = deduction.chances(@mystery.suspects)
   List.filled_by(chances.size, k => {
     suspect = @mystery.suspects[k]
-    Lead { site: suspect.site, chance: chances[k], is_ruled_out: suspect.is_ruled_out }
+    Lead {
+      site: suspect.site,
+      chance: chances[k],
+      is_ruled_out: suspect.is_ruled_out,
+      is_certain: @mystery.suspects.all(other => other.is_ruled_out or other.site == suspect.site),
+    }
   })
 }
 
-// A site that's still possible is never shown as 0%.
+// Rounding never makes a site look impossible, or certain.
 pub fn Lead.summary(self) -> Text {
   claim (result == "Ruled out") == @is_ruled_out
+  claim (result == "100%") == (@is_certain and not @is_ruled_out)
 
   if @is_ruled_out { return "Ruled out" }
-  if @chance < 0.01 { "Under 1%" } else { "{(@chance * 100.0).to_fixed(0)}%" }
+  if @is_certain { return "100%" }
+  if @chance < 0.01 { "Under 1%" } else { "{(@chance * 100.0).round().to_int_clamped(1, 99)}%" }
 }
