@@ -9,4 +9,8 @@ limits site
   only site/src/play may use site/src/game.Game.guess, site/src/game.Game.new
   only site/src/game may use site/src/rules/mystery.stet except site/src/rules/mystery.Mystery.day, site/src/rules/mystery.Mystery.reported_at, site/src/rules/mystery.Mystery.first_sighting, site/src/rules/mystery.Mystery.solution
 
+  // Nor can the page use any other move or question of a game. Add a new one to secrecy.stet's
+  // proof before you list it here.
+  only site/src/game may use site/src/game.stet except site/src/game.Game.new, site/src/game.Game.guess, site/src/game.Game.begin_search, site/src/game.Game.toggle_watcher, site/src/game.Game.release_test_ducks, site/src/game.Game.replay, site/src/game.Game.pass_a_day, site/src/game.Game.day, site/src/game.Game.is_out_of_time, site/src/game.Game.batches_left, site/src/game.Game.known_ashore, site/src/game.Game.leads, site/src/game.Game.verdict, site/src/game.Lead.summary
+
 ui site/

@@ -15,6 +15,9 @@ with play.Spills = play.NothingPlanted {}
 // The only guess is the player's own, so no code learns the spill by guessing on a copy.
 claim never uses mystery.Mystery.make_guess except [play.guess]
 
+// Only the clock moves the spill on, so no code reads reports that haven't been made, from a copy.
+claim never uses mystery.Mystery.pass_a_day except [play.pass_a_day]
+
 var screen: HTMLCanvasElement? = none
 var has_gpu: Bool? = none
 

@@ -64,11 +64,15 @@ task keep_time {
     last_frame = now
     while @hour >= 1 {
       @hour -= 1
-      @game.pass_a_day()
-      if @game.stage == :search { announce_first_sightings() }
-      if @game.is_out_of_time() { @hour = 0 }
+      pass_a_day()
     }
   }
+}
+
+fn pass_a_day() {
+  @game.pass_a_day()
+  if @game.stage == :search { announce_first_sightings() }
+  if @game.is_out_of_time() { @hour = 0 }
 }
 
 fn announce_first_sightings() {
