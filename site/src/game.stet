@@ -161,6 +161,15 @@ pub fn Game.release_test_ducks(edit self, site: Place) {
   // Test ducks teach the player, but they never get into the reports or the shading.
   claim identical(@mystery, old @mystery)
 
+  // A batch sets out from the chosen site, today, and no other batch is disturbed.
+  claim if (old self).batches_left() > 0 and @ocean.sites.has(site) {
+    @voyages.size == (old @voyages).size + 1
+      and @voyages[..@voyages.size - 1] == old @voyages
+      and @voyages.last()?.flotilla.spill == some(Spill { site, day: @day(), ducks: batch_size })
+  } else {
+    identical(self, old self)
+  }
+
   if @batches_left() == 0 or not @ocean.sites.has(site) { return }
   flotilla = Flotilla(@ocean.currents, Spill { site, day: @day(), ducks: batch_size })
   @voyages.push(Voyage { dye: test_dyes[@voyages.size], flotilla })
@@ -192,6 +201,13 @@ pub fn Game.replay(edit self) {
 }
 
 pub fn Game.verdict(self) -> Verdict? {
+  // Every guess is judged, against the true site, and by the days that the search took.
+  claim (result is not none) == (@stage == :replay)
+  claim if result is some(verdict) and @mystery.guess is some(guess) {
+    verdict.miles_out == @ocean.miles_between(guess, @mystery.truth().site)
+      and spill_days + verdict.days_spent == @mystery.day()
+  }
+
   (guess, spill) = (try @mystery.guess, try @mystery.solution())
   Verdict {
     miles_out: @ocean.miles_between(guess, spill.site),

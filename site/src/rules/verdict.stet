@@ -13,6 +13,8 @@ pub data Verdict { miles_out: Size, days_spent: DaysSpent }
 pub fn Verdict.points(self) -> Int {
   claim 0 <= result <= 1000
   claim if @miles_out == 0 { result >= 500 }
+  claim (result == 1000) == (@miles_out == 0 and @days_spent == 0)
+  claim if @miles_out >= 1000 { result == 0 }
 
   max(hopeless_miles - @miles_out, 0) * (2 * search_days - @days_spent) / (2 * search_days)
 }
