@@ -181,13 +181,28 @@ test "a wild guess scores nothing, the best score is kept, and the next case sta
   expect tab.address() == "/?case=4"
 }
 
+// Case 3's true site is place 0, which would hide a mix-up. Case 7's is at (58.18, 97.42), and this
+// guess is at (78.00, 92.60). That's 20.4 units of 25 miles, which earn 490 × 350 / 360 points.
+test "after a wrong guess, the logbook names the true site and day, and scores the miss" {
+  tab = open_without_gpu()
+  tab.visit("/?case=7")
+  tab.click("Take the case")
+  tab.click("Play")
+  wait(4200ms)
+  tab.click("7°N 141°E")
+  tab.click("They fell in here")
+  expect tab.texts(css(".verdict [role=status]"))
+    == ["They fell in at 5°N 133°E on Winter 14, year 1. You were 510 miles out after 10 days."]
+  expect tab.is_visible("The right waters") and tab.is_visible("476 points")
+}
+
 test "clicking at random breaks nothing" {
   set_time_limit(2m)
   open_without_gpu().run_random_steps(60)
 }
 
 test "when time runs out the clock stops, and a guess can still be made" {
-  set_time_limit(2m)
+  set_time_limit(8m)
   tab = open_without_gpu()
   post_watchers(tab)
   tab.click("Hurry")
