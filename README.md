@@ -12,6 +12,13 @@ Each case has its own ocean, and `?case=7` in the address asks for one. A tall w
     stet prove    # proves the claims
     stet test     # runs the tests, which takes a few minutes, since some draw in software
 
+## Open questions
+
+The spec doesn't settle these, so they're for the owner.
+
+- **Should a case keep its spill?** Today the case number chooses it, so a link shares a puzzle. But a player can guess, reload, and name the true site at once for a best score of 1,000. Page code that repeated the draw would know the spill too, and no check refuses that. The alternative is a fresh spill on each visit, on the same chart.
+- **Should a search outlast a reload?** Today only the best score is saved. A reload starts the case again, or draws another if the address has no `?case=`. The alternative is to save the moves, and play them back.
+
 ## Its rules
 
 Each day a duck dawdles where it is, drifts one place along its lane, or takes a side lane that's open in that season.
@@ -26,13 +33,15 @@ These are **proved**, for any network of currents. The proofs are about the game
 | In the search, a beach's figure is the sum of its reports, even after its watcher has left. It's never more than have really washed up there. | |
 | Each site's chance is exactly what you'd get from the chart and the reports alone. Releasing test ducks changes none of it. | The arithmetic is only tested, including that the chances add up to 100%, and that a possible site keeps some. They're cautious estimates, and not exact odds. |
 | A site is ruled out when, and only when, ducks were reported on a beach that no voyage from that site could have reached by then, however early it set out. The true site is never ruled out. | |
+| Only the true site is ever described as "100%". | That a site stops at 99% while another is possible, and gets "100%" once none is, is only tested. |
 | A site that's ruled out has no chance. Just those sites are described as "Ruled out", and just those are due a cross, each at its own position. | Fading a cross in, and drawing it, are only tested. |
 | Until a guess, any two spills on one chart give the same game, as long as the moves and the reports are the same: the same figures, chances and ducks in sight, and no solution or score. In the search, only test ducks are in sight. | It covers the moves and questions that secrecy.stet lists. The case number chooses the spill, so anyone who has played that case knows it. That the opening's earlier spill is chosen independently of it is only tested. |
+| While a batch of test ducks is left, releasing it starts 500 ducks from the chosen site, on that day, and disturbs no other batch. | That three batches are offered is only tested. |
 | The spill never moves. A guess has to be at a marked site, and a second guess doesn't replace the first. | |
 | The replay is of the true spill, from its first day. Day by day, it lands just as many ducks on a beach as were reported there. | That the GPU's ducks follow those counts one for one is only tested. |
-| A score is from 0 to 1,000, and a closer, quicker guess never scores less. | Measuring the miles and the days is only tested. |
+| Every guess is judged against the true site, and by the days that the search took. A score is from 0 to 1,000, and a closer, quicker guess never scores less. Only a right guess on the first day gets 1,000, and one that's 1,000 miles out gets nothing. | Measuring the miles between two sites is only tested, and so is the exact score. |
 
-The **compiler checks** that the page guesses only through `play.guess`, so no view or scene can learn the spill by guessing on a copy. Tests may still do that. package.stet also limits which modules may make a game or a mystery.
+The **compiler checks** that the page guesses only through `play.guess`, so no view or scene can learn the spill by guessing on a copy. In the same way, a day of the search passes only through `play.pass_a_day`, so none can play ahead on a copy. Tests may still do both. package.stet limits which modules may make a game or a mystery, and lists the moves and questions that the page may use, so a new one is refused until it's listed. Nothing checks that list against secrecy.stet, or stops play.stet from putting back an earlier game.
 
 These are **checked at run time**, and no proof covers a call that panics: that a new chart's lanes and sites are all on it, and any index or sum that the compiler couldn't show to be safe.
 
@@ -40,8 +49,9 @@ These are **only tested**, as well as those in the table:
 
 - While watchers are moved, recalled and sent back, the reports, figures and chances agree with a plain model, in the game and on the page. The model works forward from each site, and shares only the chart and each day's split of the ducks with the game.
 - The likeliest site tends to be near the truth.
-- In the oceans that were tried, every site can reach every beach, and beaches lie on the coast.
+- In the oceans that were tried, every site can reach every beach within 300 days, though not always within the search, and beaches lie on the coast.
 - The page gives nothing away. For one pair of far-apart spills with the same reports, it has the same words, and the same color at every place in the lanes.
+- In the cases and windows that were tried, each beach's sign is whole, and clear of the other signs and beaches. A sign may still lie over a site, and a tap there opens the site's menu.
 - All else that the page shows. Tests read the logbook, and look in the picture for land, lanes, ducks, trails, watchers, shading, each site's cross, sparks and the marks of a guess. They use a software GPU, so the frame rate on a real one hasn't been measured.
 
 ## The code
