@@ -1,6 +1,6 @@
 // Helpers for tests that open the page and look at its picture.
 import shading { Vec2, vec2 }
-import test_tabs { BrowserTab, css, open_blank_tab, wait }
+import test_tabs { BrowserTab, becomes_true, css, open_blank_tab, wait }
 import ./chart/ocean { landscape }
 import ./game { Game }
 import ./onlooker { Onlooker }
@@ -57,6 +57,23 @@ pub fn open_without_gpu() -> BrowserTab {
   tab.set_frame_rate(20)
   tab.visit("/?case={test_case}")
   tab
+}
+
+// Tabs share their storage unless they name different browsers.
+pub fn open_in_window(case_number: Int, width: Int, height: Int, browser: Str = "tab") -> BrowserTab {
+  tab = open_blank_tab(browser: browser)
+  tab.set_frame_rate(4)
+  tab.resize(width, height)
+  tab.visit("/?case={case_number}")
+  tab
+}
+
+pub fn watch(tab: BrowserTab, beaches: [Str]) {
+  for beach in beaches { tab.click("Watch {beach}") }
+}
+
+pub fn wait_for(tab: BrowserTab, words: Str) {
+  expect becomes_true(2m, () => tab.is_visible(words))
 }
 
 pub fn open_with_gpu() -> BrowserTab {

@@ -1,15 +1,8 @@
 // These measure the signs as a browser lays them out. The opening puts figures on them.
-import test_tabs { BoundingBox, BrowserTab, css, open_blank_tab }
+import test_tabs { BoundingBox, BrowserTab, css }
+import ../looking { open_in_window }
 
 with test_tabs
-
-fn open_in_window(case_number: Int, width: Int, height: Int) -> BrowserTab {
-  tab = open_blank_tab()
-  tab.set_frame_rate(1)
-  tab.resize(width, height)
-  tab.visit("/?case={case_number}")
-  tab
-}
 
 fn sign_of(beach: Str) -> Text { css("[aria-label=\"Watch {beach}\"] span") }
 
