@@ -1,5 +1,5 @@
 // A link shares a puzzle, so these play one case in windows of different shapes.
-import test_tabs { css }
+import test_tabs { BrowserTab, css }
 import ./looking { open_in_window, wait_for, watch }
 
 with test_tabs
@@ -11,4 +11,41 @@ test "case 7 is the same puzzle on a laptop and on a phone" {
   watch(tab, ["Teal Haven", "Gull Sands", "Eider Ness"])
   wait_for(tab, "128 days left")
   expect tab.texts(css(".watchers b")) == ["0", "981", "833"]
+}
+
+type CaseNumber = Int where 1 <= it <= 9999
+type Pixels = Int where 280 <= it <= 1600
+type SiteNumber = Int where 0 <= it < 50
+
+// All that the page says after a short search, and then its verdict. The moves are chosen by the
+// names on the page, and made by keyboard, so they don't depend on where anything is drawn.
+fn read_through(tab: BrowserTab, site: SiteNumber) -> List<Text> {
+  beaches = tab.texts(css(".beach i"))
+  for beach in beaches[..3] { tab.press_in("Watch {beach}", "enter") }
+  wait_for(tab, "177 days left")
+  tab.click("Pause")
+
+  var words: List<Text> = [tab.screen()]
+  for k in beaches.size + 1..=tab.count(css(".pin")) {
+    for name in ["aria-label", "data-tip"] {
+      words.push(tab.attribute(css(".pin:nth-child({k}) .site"), name) else "")
+    }
+  }
+
+  tab.press_in(css(".pin:nth-child({beaches.size + 1 + site}) .site"), "enter")
+  tab.click("They fell in here")
+  words.extend(tab.texts(css(".verdict")))
+  tab.close()
+  words
+}
+
+test "any case has the same names, reports, shading and score in any window as on a laptop" (
+  case_number: CaseNumber,
+  width: Pixels,
+  height: Pixels,
+  site: SiteNumber,
+) {
+  set_time_limit(5m)
+  expect read_through(open_in_window(case_number, width, height, browser: "other"), site)
+    == read_through(open_in_window(case_number, 1366, 768), site)
 }
