@@ -6,7 +6,7 @@ Somewhere in an invented ocean, in the first fortnight of winter, a hundred thou
 - **Watch the shading.** Each report is traced backward through the currents. Likely sites glow pink, and impossible ones are crossed off. An empty beach is a clue too.
 - **Click a site** to release one of three batches of test ducks, or to make your guess. A close, quick guess scores most, and then the true voyage is replayed in yellow trails.
 
-Each case has its own ocean, and `?case=7` in the address asks for one. A tall window gets a different chart from a wide one. The page needs a browser with WebGPU.
+Each case has its own ocean and spill, and `?case=7` in the address asks for one. It's the same puzzle in every window. One that's tall when the case opens shows the chart turned a quarter, with north on the right, as the compass rose's pale point shows. The page needs a browser with WebGPU.
 
     stet run      # serves it at http://127.0.0.1:8080
     stet prove    # proves the claims
@@ -51,6 +51,7 @@ These are **only tested**, as well as those in the table:
 - The likeliest site tends to be near the truth.
 - In the oceans that were tried, every site can reach every beach within 300 days, though not always within the search, and beaches lie on the coast.
 - The page gives nothing away. For one pair of far-apart spills with the same reports, it has the same words, and the same color at every place in the lanes.
+- In the cases and windows that were tried, the same moves give the same names, reports, shading and score. The game is never told the window's size.
 - In the cases and windows that were tried, each beach's sign is whole, and clear of the other signs and beaches. A sign may still lie over a site, and a tap there opens the site's menu.
 - All else that the page shows. Tests read the logbook, and look in the picture for land, lanes, ducks, trails, watchers, shading, each site's cross, sparks and the marks of a guess. They use a software GPU, so the frame rate on a real one hasn't been measured.
 

@@ -39,7 +39,7 @@ task animate {
   run while @has_gpu == true and @screen is some(canvas)
   restart on play.case_number
 
-  var scene = Scene(play.game)
+  var scene = Scene(play.game, play.turn)
   var last_frame = await Window.next_frame()
   loop {
     now = await Window.next_frame()

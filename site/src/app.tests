@@ -1,6 +1,6 @@
 import shading { Vec2, sign, vec2 }
 import test_tabs { css, wait }
-import ./chart/curves
+import ./chart/curves { Course }
 import ./chart/ocean { Ocean }
 import ./looking {
   choose, color_at, on_screen, colors_near, open_without_gpu, skip_ahead, true_site, two_frames,
@@ -16,6 +16,9 @@ test "the chart shows land, and lanes that are lighter than the sea beside them"
   (lane, beach) = (ocean.courses[ocean.sites[0]], ocean.courses[ocean.beaches[0].place])
   expect color_at(tab, beach.at + beach.heading * 4).g > 110
   expect color_at(tab, lane.at).g > color_at(tab, lane.at + lane.heading.perpendicular() * 4).g + 10
+
+  rose = ocean.compass_rose
+  expect color_at(tab, rose + vec2(0, -2)).r > color_at(tab, rose + vec2(2, 0)).r + 60
 }
 
 test "the opening shows yellow ducks where they're counted, even after the GPU is lost" {
@@ -48,7 +51,7 @@ test "the search shows watchers, their ducks and the shading, but not the ducks 
   expect game.mystery.reports.any(report => report.ducks > 0)
   for k, beach in ocean.beaches[..4] {
     landing = ocean.courses[beach.place]
-    expect color_at(tab, watchers_coat(ocean, beach.place)).is_red() == (k < 3)
+    expect color_at(tab, watchers_coat(ocean.courses[beach.place])).is_red() == (k < 3)
     expect colors_near(tab, landing.at - landing.heading).any(color => color.is_yellow())
       == (onlooker_after(10).counted_at(beach.place) > 0)
   }
@@ -80,12 +83,12 @@ test "a cross is drawn on just the sites that are ruled out, and stays when its 
   expect 0 < ocean.sites.count(site => onlooker.rules_out(site)) < ocean.sites.size - 1
   expect ocean.sites.filter(site => color_at(tab, ocean.position(site)).is_slate())
     == ocean.sites.filter(site => onlooker.rules_out(site))
-  expect ocean.beaches[..4].map(beach => color_at(tab, watchers_coat(ocean, beach.place)).is_red())
-    == [true, true, false, true]
+  expect ocean.beaches[..4].map(
+    beach => color_at(tab, watchers_coat(ocean.courses[beach.place])).is_red()
+  ) == [true, true, false, true]
 }
 
-fn watchers_coat(ocean: Ocean, beach: Int) -> Vec2 {
-  landing = ocean.courses[beach]
+fn watchers_coat(landing: Course) -> Vec2 {
   landing.at + landing.heading * 1.5 + vec2(sign(landing.heading.x) * 1.5, -1.6)
 }
 
@@ -122,7 +125,7 @@ test "a guess plants a flag, shows the lost container, and replays the voyage fr
   expect not colors_near(tab, truth).any(color => color.is_red() or color.is_yellow())
 
   // The next ocean has an island where this one had a lane.
-  island = Ocean(4, ocean.size).islands
+  island = Ocean(4).islands
     .filter(island => island.radius > 5)
     .sorted_by(
       island => curves.distance_to(ocean.courses.map(course => course.at), island.center)
@@ -171,13 +174,57 @@ test "the buttons for sites and beaches lie just where those are drawn" {
   (tab, ocean) = (open_without_gpu(), opening().ocean)
   sites = ocean.sites.map(site => (ocean.name_of(site), site))
   beaches = ocean.beaches.map(beach => ("Watch {beach.name}", beach.place))
+  is_tall = each(false, true)
+  if is_tall {
+    tab.resize(390, 800)
+    tab.reload()
+  }
+
   tab.click("Take the case")
   for (label, place) in sites + beaches {
-    button = tab.bounding_box(label)
-    (x, y) = on_screen(tab, ocean.position(place))
+    (button, at) = (tab.bounding_box(label), ocean.position(place))
+    (x, y) = on_screen(tab, if is_tall { turned(at) } else { at })
     expect (button.x + button.width / 2.0 - x).abs() < 1.0
     expect (button.y + button.height / 2.0 - y).abs() < 1.0
   }
+}
+
+fn turned(at: Vec2) -> Vec2 { vec2(110 - at.y, at.x) }
+
+test "a tall window turns the land, the lanes and the compass rose, but not the watchers" {
+  set_time_limit(5m)
+  (tab, onlooker) = (open_with_gpu(550, 1200), onlooker_after(10))
+  ocean = onlooker.ocean
+  tab.click("Take the case")
+  wait(two_frames)
+  tab.set_gpu_drawing(false)
+  post_watchers(tab)
+  wait(4200ms)
+  tab.click("Pause")
+  skip_ahead(tab, 4s)
+
+  expect ocean.sites.filter(site => color_at(tab, turned(ocean.position(site))).is_slate())
+    == ocean.sites.filter(site => onlooker.rules_out(site))
+  for beach in ocean.beaches[..3] {
+    landing = ocean.courses[beach.place]
+    at = turned(landing.at)
+    heading = turned(landing.at + landing.heading) - at
+    expect color_at(tab, watchers_coat(Course { at, heading })).is_red()
+  }
+
+  (lane, beach) = (ocean.courses[ocean.sites[20]], ocean.courses[ocean.beaches[3].place])
+  on_lane = lane.at + lane.heading * 2
+  expect color_at(tab, turned(beach.at + beach.heading * 3)).g > 110
+  expect color_at(tab, turned(on_lane)).g
+    > color_at(tab, turned(on_lane + lane.heading.perpendicular() * 4)).g + 10
+
+  rose = turned(ocean.compass_rose)
+  expect color_at(tab, rose + vec2(2, 0)).r > color_at(tab, rose + vec2(0, -2)).r + 60
+
+  choose(tab, true_site(), "Release test ducks")
+  tab.click("Pause")
+  wait(two_frames)
+  expect colors_near(tab, turned(ocean.position(true_site())), 0.5).any(color => color.is_white())
 }
 
 test "test ducks leave a trail behind them" {

@@ -3,7 +3,6 @@
 part secrecy
 
 import random
-import shading { Vec2 }
 import ./chart/ocean { Ocean }
 import ./rules/calendar { Day }
 import ./rules/currents { Currents, Place }
@@ -59,8 +58,8 @@ pub type Game {
   claim every method except [pass_a_day] { @mystery.reports == old @mystery.reports }
 
 // The seed chooses the chart, and the spill's site and day too unless one is planted.
-pub fn Game.new(seed: Int, size: Vec2, planted: Spill? = none) -> Game {
-  ocean = Ocean(seed, size)
+pub fn Game.new(seed: Int, planted: Spill? = none) -> Game {
+  ocean = Ocean(seed)
   var rng = random.stream(seed, -1)
   (site, day) = (ocean.sites[rng.below(ocean.sites.size)], rng.below(spill_days))
   Game.hiding(planted?.site else site, planted?.day else day, ocean, rng)

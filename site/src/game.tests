@@ -1,8 +1,7 @@
-import ./chart/ocean { landscape, portrait }
 import ./onlooker { Onlooker }
 
 fn searching() -> Game {
-  var game = Game(3, landscape)
+  var game = Game(3)
   game.begin_search()
   game
 }
@@ -12,7 +11,7 @@ fn pass_days(edit game: Game, days: Int) {
 }
 
 test "the opening plays one spill after another, and uses up none of the search" {
-  var game = Game(3, landscape)
+  var game = Game(3)
   pass_days(edit game, 230)
   expect game.stage == :opening and game.day() == 5
   game.begin_search()
@@ -55,7 +54,7 @@ test "test ducks and guesses are ignored anywhere but at a marked site" {
 }
 
 test "day by day, the replay after a wrong guess lands just what each watcher reported" {
-  var game = Game(each(3, 7), landscape)
+  var game = Game(each(3, 7))
   beaches = game.ocean.beaches.map(beach => beach.place)
   game.begin_search()
   for k in 0..20 {
@@ -112,7 +111,7 @@ expect Lead { site: 0, chance: 0.426, is_ruled_out: false }.summary() == "43%"
 
 // The summaries of the sites that are still possible, after 40 days of watching three beaches.
 fn possibilities_in(case_number: Int) -> List<Text> {
-  var game = Game(case_number, landscape)
+  var game = Game(case_number)
   game.begin_search()
   for k in 5..8 { game.toggle_watcher(copy game.ocean.beaches[k].place) }
   pass_days(edit game, 40)
@@ -128,7 +127,7 @@ test "with three watchers who never move, the brightest site is usually near the
   set_time_limit(5m)
   var close_calls = 0
   for seed in 0..12 {
-    var game = Game(seed, landscape)
+    var game = Game(seed)
     game.begin_search()
     for k in 0..3 { game.toggle_watcher(copy game.ocean.beaches[k].place) }
     pass_days(edit game, 120)
@@ -140,7 +139,7 @@ test "with three watchers who never move, the brightest site is usually near the
 }
 
 test "any number in the address makes a playable case" {
-  var game = Game(each(0, -1, Int.max_value(), Int.min_value()), landscape)
+  var game = Game(each(0, -1, Int.max_value(), Int.min_value()))
   game.begin_search()
   pass_days(edit game, 2)
   expect game.day() == 16
@@ -194,17 +193,16 @@ fn compare_with_an_onlooker(take game: Game, turns: [Turn]) -> Onlooker {
 
 test "however the watchers are moved, the counts and the shading agree with an onlooker's" (
   seed: u8,
-  is_tall: Bool,
   turns: Turns,
 ) {
   set_time_limit(5m)
-  _ = compare_with_an_onlooker(Game(seed, if is_tall { portrait } else { landscape }), turns)
+  _ = compare_with_an_onlooker(Game(seed), turns)
 }
 
 test "they still agree when watchers are moved, recalled and sent back until time runs out" {
   set_time_limit(5m)
   turns = [2, 0, 1, 3, 3, 2, 4, 5, 2, 0, 0, 1, 3, 2].map(beach => Turn { beach, days: 15 })
-  onlooker = compare_with_an_onlooker(Game(each(3, 7), landscape), turns)
+  onlooker = compare_with_an_onlooker(Game(each(3, 7)), turns)
   expect onlooker.reports.last()?.day == 194
   expect onlooker.reports.count(report => report.ducks > 0) > 50
 }
@@ -214,7 +212,7 @@ test "the spill may be anywhere, and the opening's earlier spill is no clue to i
   set_time_limit(5m)
   var spills = List<Spill>(), gaps = List<Int>()
   for seed in 1..=60 {
-    game = Game(seed, landscape)
+    game = Game(seed)
     spill = spill_of(game)
     gaps.push(spill.site - game.voyages[0].flotilla.spill.site)
     spills.push(spill)
@@ -226,5 +224,5 @@ test "the spill may be anywhere, and the opening's earlier spill is no clue to i
 }
 
 test "a case number keeps its spill" {
-  expect spill_of(Game(3, landscape)) == Spill { site: 0, day: 9, ducks: 100_000 }
+  expect spill_of(Game(3)) == Spill { site: 0, day: 9, ducks: 100_000 }
 }

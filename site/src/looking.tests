@@ -1,7 +1,7 @@
 // Helpers for tests that open the page and look at its picture.
 import shading { Vec2, vec2 }
 import test_tabs { BrowserTab, becomes_true, css, open_blank_tab, wait }
-import ./chart/ocean { landscape }
+import ./chart/turn { tall, wide }
 import ./game { Game }
 import ./onlooker { Onlooker }
 
@@ -9,7 +9,7 @@ const test_case = 3
 pub const two_frames = 400ms
 
 // The same case as the page's, played without a page, to say what the page should show.
-pub fn opening() -> Game { Game(test_case, landscape) }
+pub fn opening() -> Game { Game(test_case) }
 
 pub fn searched_for(days: Int) -> Game {
   var game = opening()
@@ -60,7 +60,12 @@ pub fn open_without_gpu() -> BrowserTab {
 }
 
 // Tabs share their storage unless they name different browsers.
-pub fn open_in_window(case_number: Int, width: Int, height: Int, browser: Str = "tab") -> BrowserTab {
+pub fn open_in_window(
+  case_number: Int,
+  width: Int,
+  height: Int,
+  browser: Str = "tab",
+) -> BrowserTab {
   tab = open_blank_tab(browser: browser)
   tab.set_frame_rate(4)
   tab.resize(width, height)
@@ -76,10 +81,10 @@ pub fn wait_for(tab: BrowserTab, words: Str) {
   expect becomes_true(2m, () => tab.is_visible(words))
 }
 
-pub fn open_with_gpu() -> BrowserTab {
+pub fn open_with_gpu(width: Int = 1140, height: Int = 550) -> BrowserTab {
   tab = open_blank_tab()
   tab.add_gpu()
-  tab.resize(1140, 550)
+  tab.resize(width, height)
   tab.set_frame_rate(5)
   tab.visit("/?case={test_case}")
   wait(two_frames)
@@ -96,10 +101,12 @@ pub fn skip_ahead(tab: BrowserTab, time: Duration) {
 
 pub data Color { r: Int, g: Int, b: Int }
 
+// `at` is in the chart's units, from its top left corner as it's shown.
 pub fn on_screen(tab: BrowserTab, at: Vec2) -> (F64, F64) {
   box = tab.bounding_box(css("canvas"))
-  scale = min(box.width / F64(landscape.x), box.height / F64(landscape.y))
-  offset = (at - landscape / 2).to_f64() * scale
+  size = if box.width > box.height { wide.size() } else { tall.size() }
+  scale = min(box.width / F64(size.x), box.height / F64(size.y))
+  offset = (at - size / 2).to_f64() * scale
   (box.width / 2.0 + offset.x, box.height / 2.0 + offset.y)
 }
 

@@ -1,9 +1,8 @@
 // The page's state: the case that's being played, and its clock.
 import router
-import shading { Vec2 }
 import storage
 import widgets/toasts
-import ./chart/ocean { landscape, portrait }
+import ./chart/turn { Turn, tall, wide }
 import ./game { Game, Stage }
 import ./rules/currents { Place }
 import ./rules/flotilla { Spill }
@@ -25,6 +24,7 @@ pub NothingPlanted is Spills {
 // The same number always gives the same case, and the address can ask for one, as in `?case=7`.
 pub var case_number: Int = router.query("case")?.to_int() else (1 + Random.below(case_count))
 pub var game = open_case(@case_number)
+pub var turn = turn_for_window()
 pub live leads = @game.leads()
 pub live best_score = storage.slot("best score", 0)
 
@@ -33,11 +33,11 @@ pub var hour: F32 = 0
 pub var is_paused = false
 pub var is_hurried = false
 
-fn open_case(number: Int) -> Game { Game(number, chart_size(), Spills.planted()) }
+fn open_case(number: Int) -> Game { Game(number, Spills.planted()) }
 
-fn chart_size() -> Vec2 {
+fn turn_for_window() -> Turn {
   (width, height) = Window.size()
-  if width > height { landscape } else { portrait }
+  if width > height { wide } else { tall }
 }
 
 // ## The clock
@@ -128,6 +128,7 @@ pub fn replay() {
 pub fn next_case() {
   @case_number = @case_number.floor_mod(case_count) + 1
   @game = open_case(@case_number)
+  @turn = turn_for_window()
   router.replace("?case={@case_number}")
   begin_search()
 }

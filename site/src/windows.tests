@@ -1,4 +1,5 @@
 // A link shares a puzzle, so these play one case in windows of different shapes.
+import random
 import test_tabs { BrowserTab, css }
 import ./looking { open_in_window, wait_for, watch }
 
@@ -13,13 +14,9 @@ test "case 7 is the same puzzle on a laptop and on a phone" {
   expect tab.texts(css(".watchers b")) == ["0", "981", "833"]
 }
 
-type CaseNumber = Int where 1 <= it <= 9999
-type Pixels = Int where 280 <= it <= 1600
-type SiteNumber = Int where 0 <= it < 50
-
 // All that the page says after a short search, and then its verdict. The moves are chosen by the
 // names on the page, and made by keyboard, so they don't depend on where anything is drawn.
-fn read_through(tab: BrowserTab, site: SiteNumber) -> List<Text> {
+fn read_through(tab: BrowserTab, site: Int) -> List<Text> {
   beaches = tab.texts(css(".beach i"))
   for beach in beaches[..3] { tab.press_in("Watch {beach}", "enter") }
   wait_for(tab, "177 days left")
@@ -39,13 +36,12 @@ fn read_through(tab: BrowserTab, site: SiteNumber) -> List<Text> {
   words
 }
 
-test "any case has the same names, reports, shading and score in any window as on a laptop" (
-  case_number: CaseNumber,
-  width: Pixels,
-  height: Pixels,
-  site: SiteNumber,
-) {
+// Each run takes seconds, so this draws a dozen cases for itself.
+test "any case has the same names, reports, shading and score in any window as on a laptop" {
   set_time_limit(5m)
+  var rng = random.new(each(0..12))
+  (case_number, site) = (rng.between(1, 9999), rng.below(50))
+  (width, height) = (rng.between(280, 1600), rng.between(280, 1600))
   expect read_through(open_in_window(case_number, width, height, browser: "other"), site)
     == read_through(open_in_window(case_number, 1366, 768), site)
 }

@@ -7,9 +7,8 @@ import ./gyres
 import ./land { Island }
 import ./network { Lane, Network }
 
-// The two shapes of chart. The gyres are sized to fill either.
-pub const landscape = vec2(160, 110)
-pub const portrait = vec2(110, 160)
+// The gyres are sized to fill this.
+pub const chart_size = vec2(160, 110)
 
 const most_beaches = 10
 const days_between_sites = 3
@@ -25,7 +24,6 @@ pub data Beach { key place: Place, name: Text }
 
 // `courses` has an entry for each place of `currents`. `sites` are where the spill could have been.
 pub data Ocean {
-  size: Vec2,
   currents: Currents,
   courses: List<Course>,
   lanes: List<Lane>,
@@ -35,18 +33,17 @@ pub data Ocean {
   compass_rose: Vec2,
 }
 
-pub fn Ocean.new(seed: Int, size: Vec2) -> Ocean {
+pub fn Ocean.new(seed: Int) -> Ocean {
   var rng = random.new(seed), network = Network {}
-  circles = gyres.scatter(size, edit rng)
+  circles = gyres.scatter(chart_size, edit rng)
   loops = circles.map(gyre => network.add_loop(gyre.outline()))
   for (from, to) in gyres.crossings(circles, edit rng) {
     add_crossing(edit network, loops[from], loops[to], edit rng)
   }
 
-  islands = land.raise(size, network.courses.map(course => course.at), circles, edit rng)
-  beaches = add_beaches(edit network, loops.flat_map(places => places), islands, size, edit rng)
+  islands = land.raise(chart_size, network.courses.map(course => course.at), circles, edit rng)
+  beaches = add_beaches(edit network, loops.flat_map(places => places), islands, edit rng)
   Ocean {
-    size,
     currents: Currents.of(network.stations, seed) else panic("a lane leads off the chart"),
     courses: network.courses,
     lanes: network.lanes,
@@ -80,14 +77,13 @@ fn add_beaches(
   edit network: Network,
   offshore: [Place],
   islands: [Island],
-  size: Vec2,
   edit rng: Rng,
 ) -> List<Beach> {
   names = rng.sample(beach_names, most_beaches)
   var beaches = List<Beach>()
   for island in islands {
     if beaches.size == most_beaches { break }
-    (fork, landing) = easiest_landing(network, offshore, island, islands, size) else continue
+    (fork, landing) = easiest_landing(network, offshore, island, islands) else continue
     if island.radius < 3
         or beaches.any(beach => is_crowding(network.courses[beach.place], landing)) {
       continue
@@ -109,7 +105,6 @@ fn easiest_landing(
   offshore: [Place],
   island: Island,
   islands: [Island],
-  size: Vec2,
 ) -> (Place, Course)? {
   var choices = List<(Place, Course)>()
   for fork in offshore {
@@ -122,7 +117,9 @@ fn easiest_landing(
 
     // Islands can run together, and where they do there's no coast.
     if islands.any(other => other != island and other.inland(at) > -2) { continue }
-    if 6 < at.x < size.x - 6 and 5 < at.y < size.y - 5 and (at - start.at).length() > 8 {
+    if 6 < at.x < chart_size.x - 6
+        and 5 < at.y < chart_size.y - 5
+        and (at - start.at).length() > 8 {
       choices.push((fork, Course { at, heading: (island.center - at).normalize_or_zero() }))
     }
   }
@@ -140,5 +137,5 @@ pub fn Ocean.miles_between(self, a: Place, b: Place) -> Int {
 pub fn Ocean.name_of(self, place: Place) -> Text {
   if @beaches.first_where(beach => beach.place == place) is some(beach) { return beach.name }
   at = @position(place)
-  "{((@size.y - at.y) * 0.4).to_fixed(0)}°N {(at.x * 0.4 + 110).to_fixed(0)}°E"
+  "{((chart_size.y - at.y) * 0.4).to_fixed(0)}°N {(at.x * 0.4 + 110).to_fixed(0)}°E"
 }

@@ -1,10 +1,10 @@
 import ../rules/reach
 
-fn any_ocean() -> Ocean { Ocean(each(0..20), each(landscape, portrait)) }
+fn any_ocean() -> Ocean { Ocean(each(0..40)) }
 
 test "a seed always gives the same ocean, and the next seed gives another" {
-  expect Ocean(4, landscape) == Ocean(4, landscape)
-  expect Ocean(4, landscape).courses != Ocean(5, landscape).courses
+  expect Ocean(4) == Ocean(4)
+  expect Ocean(4).courses != Ocean(5).courses
 }
 
 test "there are more beaches than watchers, and in time every site can reach each one" {

@@ -84,10 +84,10 @@ pub fn Echoes.draw(self, edit pass: RenderPass, sight: Sight) {
   pass.draw_quads(
     gpu.Buffer.of(@sparks.flat_map(spark => spark.dashes())),
     :alpha,
-    dash => Quad.stroke(dash.from, dash.to, 0.3 + sight.pixel),
+    dash => Quad.stroke(sight.turn.point(dash.from), sight.turn.point(dash.to), 0.3 + sight.pixel),
     (pixel, dash) => {
       ink = sight.line(
-        figures.rod(pixel.position_2d(), dash.from, dash.to, 0),
+        figures.rod(sight.turn.back(pixel.position_2d()), dash.from, dash.to, 0),
         dash.brightness.powi(2) * 0.42,
       )
       tail_color.mix(head_color, dash.brightness.powi(6)).with_alpha(ink)

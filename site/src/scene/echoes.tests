@@ -1,4 +1,3 @@
-import ../chart/ocean { landscape }
 import ../rules/pond { pond, west_beach }
 
 test "a spark runs upstream from its beach, and keeps out of a lane that was closed" {
@@ -8,7 +7,7 @@ test "a spark runs upstream from its beach, and keeps out of a lane that was clo
 }
 
 test "each arrival makes one spark, which dies away" {
-  ocean = Ocean(3, landscape)
+  ocean = Ocean(3)
   reports = [0, 12].map(ducks => Report { beach: ocean.beaches[0].place, day: 40, ducks })
   var echoes = Echoes(0)
   for _ in 0..2 { echoes.follow(ocean, reports, 0.01) }

@@ -16,7 +16,7 @@ pub fn outcome_of(game: Game) -> Outcome? {
 
 pub fn Outcome.draw(self, edit pass: RenderPass, sight: Sight) {
   pass.draw_quads(
-    gpu.Buffer.of([self]),
+    gpu.Buffer.of([Outcome { guess: sight.turn.point(@guess), truth: sight.turn.point(@truth) }]),
     :premultiplied,
     outcome => Quad.rectangle(
       outcome.guess.mix(outcome.truth, 0.5),

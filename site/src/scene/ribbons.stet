@@ -61,7 +61,8 @@ pub fn draw(edit pass: RenderPass, pieces: gpu.Buffer<Piece>, sight: Sight) {
       piece = try pieces.items().get(k)
       rib = if corner < 2 { piece.from } else { piece.to }
       across = if corner % 2 == 0 { -widest } else { widest }
-      (sight.camera.project(rib.at + rib.sideways * across), vec2(rib.along, across))
+      at = sight.turn.point(rib.at + rib.sideways * across)
+      (sight.camera.project(at), vec2(rib.along, across))
     },
     (_, spot, k) => {
       piece = try pieces.items().get(k)

@@ -4,6 +4,7 @@ import gpu
 import graphics { Frame, Sampler, Texture }
 import shading { vec2 }
 import ../chart/ocean { Ocean }
+import ../chart/turn { Turn }
 import ../game { Game, Stage }
 import ./echoes { Echoes }
 import ./outcome { Outcome, outcome_of }
@@ -22,6 +23,7 @@ const ages: F32 = 1000
 // are owed.
 pub type Scene {
   ocean: Ocean,
+  turn: Turn,
   lanes: gpu.Buffer<ribbons.Piece>,
   route: gpu.Buffer<Waypoint>,
   buoys: List<suspicion.Buoy>,
@@ -36,15 +38,16 @@ pub type Scene {
   unfaded_days: F32 = ages,
 }
 
-pub fn Scene.new(game: Game) -> Scene {
+pub fn Scene.new(game: Game, turn: Turn) -> Scene {
   ocean = game.ocean
   Scene {
     lanes: gpu.Buffer.of(ocean.lanes.flat_map(ribbons.pieces_of)),
-    route: swarm.waypoints(ocean),
+    route: swarm.waypoints(ocean, turn),
     buoys: suspicion.buoys(ocean),
     posts: shore.posts(ocean),
     echoes: Echoes(game.mystery.reports.size),
     ocean,
+    turn,
   }
 }
 
@@ -80,7 +83,7 @@ fn Scene.follow_voyages(edit self, game: Game, hour: F32, days: F32) {
 
 pub fn Scene.draw(edit self, canvas: HTMLCanvasElement) {
   var frame = Frame.new(canvas)
-  sight = Sight(@ocean.size, vec2(F32(frame.width), F32(frame.height)), F32(@time), @day)
+  sight = Sight(@turn, vec2(F32(frame.width), F32(frame.height)), F32(@time), @day)
   ground = @ground(frame, sight)
 
   // A texture's 16 bits would round a tiny fade away, so it's saved up.

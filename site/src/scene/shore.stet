@@ -28,7 +28,8 @@ pub fn Post.follow(edit self, mystery: Mystery, seconds: F32) {
   @heap = min(@heap + seconds * 3, min(reported, (ln(1 + reported) * 1.3).ceil()))
 }
 
-pub fn draw(edit pass: RenderPass, posts: [Post], sight: Sight) {
+pub fn draw(edit pass: RenderPass, charted: [Post], sight: Sight) {
+  posts = charted.map(post => Post { ..post, course: sight.turn.course(post.course) })
   watched = gpu.Buffer.of(posts.filter(post => post.presence > 0.01))
   draw_lamps(edit pass, watched, sight)
   draw_heaps(edit pass, posts, sight)

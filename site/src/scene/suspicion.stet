@@ -47,10 +47,14 @@ fn settled_buoys(game: Game) -> List<Buoy> {
   })
 }
 
+fn turned(buoys: [Buoy], sight: Sight) -> gpu.Buffer<Buoy> {
+  gpu.Buffer.of(buoys.map(buoy => Buoy { ..buoy, course: sight.turn.course(buoy.course) }))
+}
+
 // Each glow is stretched along its lane, so that neighbors run together.
 pub fn draw_glow(edit pass: RenderPass, buoys: [Buoy], sight: Sight) {
   pass.draw_quads(
-    gpu.Buffer.of(buoys.filter(buoy => buoy.heat > 0.01)),
+    turned(buoys.filter(buoy => buoy.heat > 0.01), sight),
     :alpha,
     buoy => Quad {
       center: buoy.course.at,
@@ -68,7 +72,7 @@ pub fn draw_glow(edit pass: RenderPass, buoys: [Buoy], sight: Sight) {
 
 pub fn draw_buoys(edit pass: RenderPass, buoys: [Buoy], sight: Sight) {
   pass.draw_quads(
-    gpu.Buffer.of(buoys),
+    turned(buoys, sight),
     :premultiplied,
     buoy => Quad.square(buoy.course.at, 2.2),
     (pixel, buoy) => buoy.color_at(pixel.position_2d() - buoy.course.at, sight),

@@ -4,6 +4,7 @@ import shading { Vec2, direction, exp, noise, random, vec2 }
 import ../chart/curves { Course }
 import ../chart/network { days_drift }
 import ../chart/ocean { Ocean }
+import ../chart/turn { Turn }
 import ../game { Dye, Voyage }
 import ../rules/flotilla { Flotilla }
 import ./routing { Berth }
@@ -11,12 +12,13 @@ import ./routing { Berth }
 pub const strand_count = 37
 pub const golden_angle: F32 = 2.39996
 
-pub data Waypoint { course: Course, is_beach: Bool }
+pub data Waypoint { course: Course, is_beach: Bool, runs_left: Bool }
 
-pub fn waypoints(ocean: Ocean) -> gpu.Buffer<Waypoint> {
+pub fn waypoints(ocean: Ocean, turn: Turn) -> gpu.Buffer<Waypoint> {
   gpu.Buffer.of(List.filled_by(ocean.courses.size, place => Waypoint {
     course: ocean.courses[place],
     is_beach: ocean.currents.stations[place].is_beach,
+    runs_left: turn.course(ocean.courses[place]).heading.x < 0,
   }))
 }
 
@@ -29,7 +31,7 @@ pub data Duck {
   lure: Vec2,
   at: Vec2,
   was: Vec2,
-  is_facing_west: Bool = false,
+  is_facing_left: Bool = false,
   is_ashore: Bool = false,
 }
 
@@ -94,7 +96,7 @@ pub fn Swarm.glide(edit self, route: gpu.Buffer<Waypoint>, hour: F32, days: F32)
     moved = duck.at.mix(duck.lure, pull)
     duck.was = if is_jump { moved } else { duck.at }
     duck.at = moved
-    duck.is_facing_west = to.course.heading.x < 0
+    duck.is_facing_left = to.runs_left
     duck.is_ashore = from.is_beach
   })
 }

@@ -31,7 +31,7 @@ pub fn survey(islands: [Island], sight: Sight, width: Extent, height: Extent) ->
     (edit pass) => {
       pass.camera = sight.camera
       pass.fill_with_alpha(:replace, pixel => {
-        ground = ground_at(on_gpu.items(), pixel.position_2d())
+        ground = ground_at(on_gpu.items(), sight.turn.back(pixel.position_2d()))
         rgba(ground.inland, ground.offshore, ground.sunlight, ground.roughness)
       })
     },
@@ -75,8 +75,8 @@ pub fn draw(edit pass: RenderPass, surveyed: Texture, compass_rose: Vec2, sight:
   pass.fill(pixel => {
     texel = pixel.sample(surveyed, pixel.uv)
     ground = Ground { inland: texel.r, offshore: texel.g, sunlight: texel.b, roughness: texel.a }
-    ground.land_color(meadow, wood, seasons.x, sight)
-      .mix(ground.sea_color(pixel.position_2d(), compass_rose, sight), sight.cover(ground.inland))
+    sea = ground.sea_color(sight.turn.back(pixel.position_2d()), compass_rose, sight)
+    ground.land_color(meadow, wood, seasons.x, sight).mix(sea, sight.cover(ground.inland))
   })
 }
 
@@ -110,6 +110,12 @@ fn compass_ink(from_center: Vec2, sight: Sight) -> F32 {
   max(star * facet * 0.6, ring * 0.4) + sight.line(min(folded.y, diagonal.y), 0.07) * 0.1
 }
 
+// The star looks the same after a quarter turn, so its north point is picked out.
+fn north_ink(from_center: Vec2, sight: Sight) -> F32 {
+  (across, north) = (from_center.x.abs(), -from_center.y)
+  sight.cover(max(across - (6.2 - north) * 0.17, across - north)) * 0.7
+}
+
 fn Ground.sea_color(self, at: Vec2, compass_rose: Vec2, sight: Sight) -> Rgb {
   // The depths are tinted in bands with a line between them, as on a printed chart.
   band = (@offshore / 3.5).floor()
@@ -122,5 +128,7 @@ fn Ground.sea_color(self, at: Vec2, compass_rose: Vec2, sight: Sight) -> Rgb {
   swell = sin(@inland * 6 - sight.time * 1.3 + @roughness * 7)
   surf = smoothstep(0.75, 1, swell) * smoothstep(-2.2, 0, @inland) * 0.22
     + smoothstep(-0.3, 0, @inland) * 0.5
-  ruled.mix(ruling, compass_ink(at - compass_rose, sight)).mix(foam, surf)
+  ruled
+    .mix(ruling, compass_ink(at - compass_rose, sight))
+    .mix(foam, max(surf, north_ink(at - compass_rose, sight)))
 }

@@ -21,7 +21,7 @@ pub fn lay(edit pass: RenderPass, before: Texture, swarms: [Swarm], faded_days: 
     add_streaks(edit pass, swarm, sight)
     if swarm.dye == :yellow {
       speck = rgba(0, 0, 0, 1 / sight.pixel.powi(2))
-      pass.draw_points(swarm.ducks, :sum, duck => (duck.at, speck))
+      pass.draw_points(swarm.ducks, :sum, duck => (sight.turn.point(duck.at), speck))
     }
   }
 }
@@ -31,9 +31,16 @@ fn add_streaks(edit pass: RenderPass, swarm: Swarm, sight: Sight) {
   pass.draw_quads(
     swarm.sample(if swarm.dye == :yellow { 480 } else { 40 }),
     :max,
-    duck => Quad.stroke(duck.was, duck.at, 0.1 + sight.pixel * 2),
+    duck => Quad.stroke(
+      sight.turn.point(duck.was),
+      sight.turn.point(duck.at),
+      0.1 + sight.pixel * 2,
+    ),
     (pixel, duck) => {
-      ink = sight.line(figures.rod(pixel.position_2d(), duck.was, duck.at, 0), 0.13)
+      ink = sight.line(
+        figures.rod(sight.turn.back(pixel.position_2d()), duck.was, duck.at, 0),
+        0.13,
+      )
       (color * (ink * (0.3 + 0.7 * random(duck.number % strand_count).powi(2)))).with_alpha(0)
     },
   )
@@ -71,7 +78,8 @@ pub fn draw_large_ducks(edit pass: RenderPass, swarm: Swarm, sight: Sight) {
     :premultiplied,
     duck => {
       rocking = sin(F32(duck.number) + (if duck.is_ashore { 0 } else { sight.time * 3 })) * 0.2
-      Quad.rectangle(duck.at, vec2(if duck.is_facing_west { -2 } else { 2 }, 2) * radius, rocking)
+      size = vec2(if duck.is_facing_left { -2 } else { 2 }, 2) * radius
+      Quad.rectangle(sight.turn.point(duck.at), size, rocking)
     },
     (pixel, _) => figures.duck(pixel.uv * 2 - 1, color, sight.pixel / radius),
   )

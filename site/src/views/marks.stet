@@ -7,10 +7,10 @@ import ../play
 import ./signs
 
 pub view Marks() {
-  var when_small = signs.arrange(play.game.ocean, :small)
-  var when_large = signs.arrange(play.game.ocean, :large)
+  var when_small = signs.arrange(play.game.ocean, play.turn, :small)
+  var when_large = signs.arrange(play.game.ocean, play.turn, :large)
 
-  size = play.game.ocean.size
+  size = play.turn.size()
 
   <div
     class="marks"
@@ -27,7 +27,7 @@ pub view Marks() {
 }
 
 view Pin(at: Vec2, children: view()) {
-  percent = at / play.game.ocean.size * 100
+  percent = play.turn.point(at) / play.turn.size() * 100
 
   <div class="pin" style.left="{percent.x}%" style.top="{percent.y}%">children()</div>
 }
@@ -37,7 +37,7 @@ view BeachSign(beach: Beach, when_small: signs.Spot, when_large: signs.Spot) {
   live is_watched = play.game.mystery.watchers.beaches.has(beach.place)
   live ducks = play.game.known_ashore(beach.place)
 
-  percent = 100 / play.game.ocean.size.x
+  percent = 100 / play.turn.size().x
   (small, large) = (when_small.offset * percent, when_large.offset * percent)
 
   <Pin at={play.game.ocean.position(beach.place)}>

@@ -2,6 +2,7 @@
 import random
 import shading { Vec2, vec2 }
 import ../chart/ocean { Ocean }
+import ../chart/turn { Turn }
 
 // `offset` goes from the beach to a point on the sign. `grip` says which point, from 0 for its left
 // end to 1 for its right.
@@ -30,26 +31,37 @@ pub table Screen | largest: Vec2 | usual: Vec2 {
   large          | vec2(13.5, 2) | vec2(10, 1.8)
 }
 
+// Where things are shown, once the chart has been turned.
+data Chart { size: Vec2, beaches: List<Vec2>, sites: List<Vec2>, lanes: List<Vec2> }
+
+fn Chart.new(ocean: Ocean, turn: Turn) -> Chart {
+  lanes = ocean.courses.map(course => turn.point(course.at))
+  Chart {
+    size: turn.size(),
+    beaches: ocean.beaches.map(beach => lanes[beach.place]),
+    sites: ocean.sites.map(site => lanes[site]),
+    lanes,
+  }
+}
+
 const beach_clearance: F32 = 1.5
 const rounds = 100
 
 // There's an entry for each of the ocean's beaches. In each round, every sign moves to the best
 // spot that's free. If none is, it takes one of the least bad by chance, and a neighbor may make
 // way.
-pub fn arrange(ocean: Ocean, screen: Screen) -> List<Spot> {
-  beaches = ocean.beaches.map(beach => ocean.position(beach.place))
-  choices = beaches.map(at => best_first(ocean, at, screen))
+pub fn arrange(ocean: Ocean, turn: Turn, screen: Screen) -> List<Spot> {
+  chart = Chart(ocean, turn)
+  choices = chart.beaches.map(at => best_first(chart, at, screen))
   var chosen = choices.map(ranked => ranked[0]), rng = random.new(0)
   for _ in 0..rounds {
     for k, ranked in choices {
-      if ranked.first_where(
-        spot => spot.clashes(k, beaches, chosen, ocean.size, screen.largest) == 0
-      ) is some(free) {
+      if ranked.first_where(spot => spot.clashes(k, chart, chosen, screen) == 0) is some(free) {
         chosen[k] = free
         continue
       }
 
-      clashes = ranked.map(spot => spot.clashes(k, beaches, chosen, ocean.size, screen.largest))
+      clashes = ranked.map(spot => spot.clashes(k, chart, chosen, screen))
       least = clashes.min()
       least_bad = List.filled_by(ranked.size, j => j).filter(j => clashes[j] == least)
       chosen[k] = ranked[least_bad[rng.below(least_bad.size)]]
@@ -61,10 +73,11 @@ pub fn arrange(ocean: Ocean, screen: Screen) -> List<Spot> {
 
 // How badly the sign of beach `k` could clash here. Other signs count for least, since they can
 // make way, which the chart's edge and the other beaches can't.
-fn Spot.clashes(self, k: Int, beaches: [Vec2], chosen: [Spot], chart: Vec2, largest: Vec2) -> Int {
-  center = @center(beaches[k], largest)
-  var total = if is_within(center - chart / 2, chart / 2 - largest) { 0 } else { 10 }
-  for other, at in beaches {
+fn Spot.clashes(self, k: Int, chart: Chart, chosen: [Spot], screen: Screen) -> Int {
+  largest = screen.largest
+  center = @center(chart.beaches[k], largest)
+  var total = if is_within(center - chart.size / 2, chart.size / 2 - largest) { 0 } else { 10 }
+  for other, at in chart.beaches {
     if other == k { continue }
     if is_within(at - center, largest + beach_clearance) { total += 10 }
     if is_within(chosen[other].center(at, largest) - center, largest * 2) { total += 1 }
@@ -73,17 +86,17 @@ fn Spot.clashes(self, k: Int, beaches: [Vec2], chosen: [Spot], chart: Vec2, larg
   total
 }
 
-fn best_first(ocean: Ocean, beach: Vec2, screen: Screen) -> List<Spot> {
-  spots.sorted_by(spot => spot.nuisance(ocean, beach, screen.usual))
-    + spare_spots.sorted_by(spot => spot.nuisance(ocean, beach, screen.usual))
+fn best_first(chart: Chart, beach: Vec2, screen: Screen) -> List<Spot> {
+  spots.sorted_by(spot => spot.nuisance(chart, beach, screen.usual))
+    + spare_spots.sorted_by(spot => spot.nuisance(chart, beach, screen.usual))
 }
 
 // Hiding a site is worse than hiding a stretch of lane.
-fn Spot.nuisance(self, ocean: Ocean, beach: Vec2, half: Vec2) -> (Int, Int) {
+fn Spot.nuisance(self, chart: Chart, beach: Vec2, half: Vec2) -> (Int, Int) {
   center = @center(beach, half)
   (
-    ocean.sites.count(site => is_within(ocean.position(site) - center, half + 2)),
-    ocean.courses.count(course => is_within(course.at - center, half + 1)),
+    chart.sites.count(at => is_within(at - center, half + 2)),
+    chart.lanes.count(at => is_within(at - center, half + 1)),
   )
 }
 

@@ -1,29 +1,18 @@
 // marks.tests measures real signs. These try far more charts, with every sign at its largest.
-import ../chart/ocean { landscape, portrait }
+import ../chart/turn { tall, wide }
 
-fn expect_no_clashes(ocean: Ocean) {
+fn expect_no_clashes(ocean: Ocean, turn: Turn) {
   screen = each(Screen.all)
-  (beaches, chosen) =
-    (ocean.beaches.map(beach => ocean.position(beach.place)), arrange(ocean, screen))
-  for k, spot in chosen {
-    expect spot.clashes(k, beaches, chosen, ocean.size, screen.largest) == 0
-  }
+  (chart, chosen) = (Chart(ocean, turn), arrange(ocean, turn, screen))
+  for k, spot in chosen { expect spot.clashes(k, chart, chosen, screen) == 0 }
 }
 
 type CaseNumber = Int where 1 <= it <= 9999
 
-test "there's room for every sign" (case_number: CaseNumber, is_tall: Bool) {
-  expect_no_clashes(Ocean(case_number, if is_tall { portrait } else { landscape }))
+test "there's room for every sign" (case_number: CaseNumber, turn: Turn) {
+  expect_no_clashes(Ocean(case_number), turn)
 }
 
 test "there's room even on the charts with the most crowded corners" {
-  (seed, size) = each(
-    (5108, landscape),
-    (6485, landscape),
-    (6886, landscape),
-    (6790, portrait),
-    (6880, portrait),
-    (8967, portrait),
-  )
-  expect_no_clashes(Ocean(seed, size))
+  expect_no_clashes(Ocean(each(5108, 6485, 6886, 6790, 6880, 8967)), each(wide, tall))
 }
