@@ -9,10 +9,29 @@ fn sign_of(beach: Str) -> Text { css("[aria-label=\"Watch {beach}\"] span") }
 test "on a phone, a tap on a sign posts a watcher on that beach, and not on its neighbor" {
   set_time_limit(2m)
   tab = open_in_window(5, 390, 664)
-  sign = tab.bounding_box(sign_of("Eider Ness"))
-  tab.finger_down(css("main"), sign.x + sign.width / 2.0, sign.y + sign.height / 2.0)
-  tab.finger_up()
+  tap_middle(tab, sign_of("Eider Ness"))
   expect tab.texts(css(".watchers span")) == ["Eider Ness"]
+}
+
+// The tap goes to whatever is on top there.
+fn tap_middle(tab: BrowserTab, target: Str) {
+  box = tab.bounding_box(target)
+  tab.finger_down(css("main"), box.x + box.width / 2.0, box.y + box.height / 2.0)
+  tab.finger_up()
+}
+
+test "the middle of a sign posts and recalls its watcher, and a site beside it opens its menu" {
+  set_time_limit(2m)
+  (case_number, beach, site) =
+    each((8, "Cape Loofah", "39°N 168°E"), (3, "Sponge Bank", "38°N 115°E"))
+  tab = open_in_window(case_number, 1366, 768)
+  tab.click("Take the case")
+  tap_middle(tab, sign_of(beach))
+  expect tab.texts(css(".watchers span")) == [beach]
+  tap_middle(tab, sign_of(beach))
+  expect tab.count(css(".watchers span")) == 0
+  tap_middle(tab, site)
+  expect tab.has_text(css(".site-name"), site)
 }
 
 test "on a phone that's held sideways, a figure isn't cut off by the edge of the chart" {
