@@ -1,4 +1,5 @@
 // These measure the signs as a browser lays them out. The opening puts figures on them.
+import random
 import test_tabs { BoundingBox, BrowserTab, css }
 import ../looking { open_in_window }
 
@@ -56,6 +57,45 @@ test "in any case and window, each sign is whole and clear of the other beaches 
   // A phone that's turned keeps its chart, which then has far less room.
   tab.resize(height, width)
   expect_clear_signs(tab)
+}
+
+test "in any case and window, a tap on the middle of a sign or a site reaches it" {
+  set_time_limit(5m)
+  var rng = random.new(each(0..20))
+  (width, height) = (rng.between(280, 1600), rng.between(280, 1600))
+  expect_clear_middles(open_in_window(rng.between(1, 9999), width, height))
+}
+
+test "so it does in the first twenty cases, on a laptop and on a phone" {
+  set_time_limit(5m)
+  (width, height) = each((1366, 768), (390, 800))
+  expect_clear_middles(open_in_window(each(1..=20), width, height))
+}
+
+// A sign's middle moves as its figure grows, so the opening's wider signs are measured too.
+fn expect_clear_middles(tab: BrowserTab) {
+  with_figures = tab.bounding_boxes(css(".beach span"))
+  tab.click("Take the case")
+  (signs, sites) = (tab.bounding_boxes(css(".beach span")), tab.bounding_boxes(css(".site")))
+  for sign in signs + with_figures { expect not sites.any(site => is_middle_in(sign, site)) }
+  for site in sites { expect sites.count(other => is_middle_in(site, other)) == 1 }
+
+  // These fail if anything else is on top. A site could only be hidden by a sign or a beach.
+  for k, sign in signs {
+    tab.point_at(css(".pin:nth-child({k + 1}) span"), sign.width / 2.0, sign.height / 2.0)
+  }
+
+  others = signs + tab.bounding_boxes(css(".beach"))
+  for k, site in sites {
+    if not others.any(other => other.overlaps(middle_of(site, 0.05))) { continue }
+    button = css(".pin:nth-child({signs.size + k + 1}) .site")
+    tab.point_at(button, site.width / 2.0, site.height / 2.0)
+  }
+}
+
+fn is_middle_in(box: BoundingBox, circle: BoundingBox) -> Bool {
+  (middle, center) = (middle_of(box, 0.0), middle_of(circle, 0.0))
+  (middle.x - center.x).hypot(middle.y - center.y) <= circle.width / 2.0
 }
 
 fn expect_clear_signs(tab: BrowserTab) {
