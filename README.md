@@ -8,6 +8,8 @@ Somewhere in an invented ocean, in the first fortnight of winter, a hundred thou
 
 Each case has its own ocean and spill, and `?case=7` in the address asks for one. It's the same puzzle in every window. One that's tall when the case opens shows the chart turned a quarter, with north on the right, as the compass rose's pale point shows. The page needs a browser with WebGPU.
 
+A tap on the middle of a sign posts or recalls its watcher, and one on the middle of a site opens its menu. Where a sign and a site overlap, the site gets the tap. That can reach a sign's middle only on a chart whose shorter side is under 500 pixels, and then for one sign in 19 of the 9,999 cases, which signs.tests lists. The beach's own marker still works there.
+
     stet run      # serves it at http://127.0.0.1:8080
     stet prove    # proves the claims
     stet test     # runs the tests, which takes a few minutes, since some draw in software
@@ -52,7 +54,7 @@ These are **only tested**, as well as those in the table:
 - In the oceans that were tried, every site can reach every beach within 300 days, though not always within the search, and beaches lie on the coast.
 - The page gives nothing away. For one pair of far-apart spills with the same reports, it has the same words, and the same color at every place in the lanes.
 - In the cases and windows that were tried, the same moves give the same names, reports, shading and score. The game is never told the window's size.
-- In the cases and windows that were tried, each beach's sign is whole, and clear of the other signs and beaches. A sign may still lie over a site, and a tap there opens the site's menu.
+- In the cases and windows that were tried, each beach's sign is whole, and clear of the other signs and beaches. A tap on the middle of a sign or a site reaches it, within the limit above.
 - All else that the page shows. Tests read the logbook, and look in the picture for land, lanes, ducks, trails, watchers, shading, each site's cross, sparks and the marks of a guess. They use a software GPU, so the frame rate on a real one hasn't been measured.
 
 ## The code

@@ -21,7 +21,7 @@ main { position: fixed; inset: 0; display: grid; grid-template: 100% / minmax(0,
 
 .sea { position: relative; container-type: size; display: grid; place-content: center; overflow: clip; }
 .sea canvas { position: absolute; inset: 0; width: 100%; height: 100%; }
-.sea > p { position: absolute; inset: 0 0 auto; margin: 0; padding: 1rem; text-align: center; color: var(--ink); background: var(--duck); }
+.sea > p { position: absolute; inset: 0 0 auto; margin: 0; padding: 1rem; text-align: center; color: var(--ink); background: var(--duck); pointer-events: none; }
 .marks { position: relative; container-type: size; isolation: isolate; }
 .pin { position: absolute; display: grid; place-content: center; width: 0; height: 0; }
 .pin > button { position: relative; min-height: 0; padding: 0; border-radius: 50%; opacity: 1; cursor: pointer; }

@@ -81,11 +81,13 @@ fn expect_clear_middles(tab: BrowserTab) {
   for site in sites { expect sites.count(other => is_middle_in(site, other)) == 1 }
 
   // These fail if anything else is on top. A site could only be hidden by a sign or a beach.
-  for k, sign in signs {
-    tab.point_at(css(".pin:nth-child({k + 1}) span"), sign.width / 2.0, sign.height / 2.0)
+  beaches = tab.bounding_boxes(css(".beach"))
+  for k, beach in beaches {
+    middle = middle_of(signs[k], 0.0)
+    tab.point_at(css(".pin:nth-child({k + 1}) .beach"), middle.x - beach.x, middle.y - beach.y)
   }
 
-  others = signs + tab.bounding_boxes(css(".beach"))
+  others = signs + beaches
   for k, site in sites {
     if not others.any(other => other.overlaps(middle_of(site, 0.05))) { continue }
     button = css(".pin:nth-child({signs.size + k + 1}) .site")

@@ -19,16 +19,27 @@ const spots = in_row(5)
 const spare_rows: [F32; _] = [-5.0, 3.0, -3.0, 9.5, 11.5, -11.5]
 const spare_spots = spare_rows.flat_map(in_row)
 
+// Failing those, it's held by its middle, which then stays put as its figure grows, and so can fit
+// between two sites.
+const last_rows: [F32; _] = [3.0, -3.0, 5.0, -5.0, 7.0, -7.0, 9.5, -9.0, 11.5, -11.5]
+const last_columns: [F32; _] = [4.0, 7.0, 10.0, 13.0, 16.0, 18.0]
+
+const last_spots = last_rows
+  .flat_map(y => last_columns.flat_map(x => [vec2(x, y), vec2(-x, y)]))
+  .sorted_by(offset => offset.length())
+  .map(offset => Spot { offset, grip: 0.5 })
+
 fn in_row(y: F32) -> List<Spot> {
   grips: [F32; _] = [0.5, 0.35, 0.65, 0.2, 0.8, 0.1, 0.9, 0.0, 1.0]
   grips.map(grip => Spot { offset: vec2(0, y), grip })
 }
 
 // Text has a least size, so a sign takes up more of a chart that's shown small. `largest` is half
-// the size that style.css holds a sign to, whatever the font and the figure.
-pub table Screen | largest: Vec2 | usual: Vec2 {
-  small          | vec2(21, 3)   | vec2(17, 2.7)
-  large          | vec2(13.5, 2) | vec2(10, 1.8)
+// the size that style.css holds a sign to, whatever the font and the figure. `narrowest` is half a
+// width that no sign falls below.
+pub table Screen | largest: Vec2 | usual: Vec2   | narrowest: F32 {
+  small          | vec2(21, 3)   | vec2(17, 2.7) | 4
+  large          | vec2(13.5, 2) | vec2(10, 1.8) | 0
 }
 
 // Where things are shown, once the chart has been turned.
@@ -45,23 +56,26 @@ fn Chart.new(ocean: Ocean, turn: Turn) -> Chart {
 }
 
 const beach_clearance: F32 = 1.5
+const site_clearance: F32 = 3.3  // style.css gives a site's button a radius of 3.025.
 const rounds = 100
 
 // There's an entry for each of the ocean's beaches. In each round, every sign moves to the best
 // spot that's free. If none is, it takes one of the least bad by chance, and a neighbor may make
-// way.
+// way. If half the rounds haven't made room, it lies under a site sooner than over another sign.
 pub fn arrange(ocean: Ocean, turn: Turn, screen: Screen) -> List<Spot> {
   chart = Chart(ocean, turn)
   choices = chart.beaches.map(at => best_first(chart, at, screen))
   var chosen = choices.map(ranked => ranked[0]), rng = random.new(0)
-  for _ in 0..rounds {
+  for round in 0..rounds {
+    site_cost = if round < rounds / 2 { 5 } else { 1 }
     for k, ranked in choices {
-      if ranked.first_where(spot => spot.clashes(k, chart, chosen, screen) == 0) is some(free) {
+      if ranked.first_where(spot => spot.clashes(k, chart, chosen, screen, site_cost) == 0)
+          is some(free) {
         chosen[k] = free
         continue
       }
 
-      clashes = ranked.map(spot => spot.clashes(k, chart, chosen, screen))
+      clashes = ranked.map(spot => spot.clashes(k, chart, chosen, screen, site_cost))
       least = clashes.min()
       least_bad = List.filled_by(ranked.size, j => j).filter(j => clashes[j] == least)
       chosen[k] = ranked[least_bad[rng.below(least_bad.size)]]
@@ -71,24 +85,32 @@ pub fn arrange(ocean: Ocean, turn: Turn, screen: Screen) -> List<Spot> {
   chosen
 }
 
-// How badly the sign of beach `k` could clash here. Other signs count for least, since they can
+// How badly the sign of beach `k` could clash here. Other signs count for little, since they can
 // make way, which the chart's edge and the other beaches can't.
-fn Spot.clashes(self, k: Int, chart: Chart, chosen: [Spot], screen: Screen) -> Int {
+fn Spot.clashes(self, k: Int, chart: Chart, chosen: [Spot], screen: Screen, site_cost: Int) -> Int {
   largest = screen.largest
   center = @center(chart.beaches[k], largest)
-  var total = if is_within(center - chart.size / 2, chart.size / 2 - largest) { 0 } else { 10 }
+  var total = if is_within(center - chart.size / 2, chart.size / 2 - largest) { 0 } else { 20 }
+  if @is_under_a_site(chart, chart.beaches[k], screen) { total += site_cost }
   for other, at in chart.beaches {
     if other == k { continue }
-    if is_within(at - center, largest + beach_clearance) { total += 10 }
-    if is_within(chosen[other].center(at, largest) - center, largest * 2) { total += 1 }
+    if is_within(at - center, largest + beach_clearance) { total += 20 }
+    if is_within(chosen[other].center(at, largest) - center, largest * 2) { total += 2 }
   }
 
   total
 }
 
+// Whether a site's button could take a tap on the sign's middle, which moves as the sign widens.
+fn Spot.is_under_a_site(self, chart: Chart, beach: Vec2, screen: Screen) -> Bool {
+  (a, b) = (@center(beach, vec2(screen.narrowest, 0)), @center(beach, screen.largest))
+  chart.sites.any(site => (site - site.max(a.min(b)).min(a.max(b))).length() < site_clearance)
+}
+
 fn best_first(chart: Chart, beach: Vec2, screen: Screen) -> List<Spot> {
   spots.sorted_by(spot => spot.nuisance(chart, beach, screen.usual))
     + spare_spots.sorted_by(spot => spot.nuisance(chart, beach, screen.usual))
+    + last_spots
 }
 
 // Hiding a site is worse than hiding a stretch of lane.
