@@ -1,0 +1,75 @@
+// A search's day never goes back, and no report is shown before its day.
+import random
+import test_tabs { BrowserTab, css, wait }
+import ./looking { open_in_window, opening, onlooker_after, wait_for, watch }
+import ./onlooker { Onlooker }
+
+with test_tabs, Spills = NothingPlanted {}
+
+test "hurrying a clock that waits shows nothing early, and the first sighting comes on its day" {
+  set_time_limit(2m)
+  tab = open_in_window(7, 1366, 768)
+  tab.click("Take the case")
+  watch(tab, ["Gull Sands"])
+  tab.click("Hurry")
+  wait(1s)
+  expect tab.texts(css("time")) == ["Winter 15, year 1"] and tab.texts(css(".watchers b")) == ["0"]
+  expect not tab.has_text(css("main"), "Ducks ashore")
+
+  tab.set_frame_rate(20)
+  tab.click("Play")
+  wait_for(tab, "Ducks ashore at Gull Sands!")
+  expect tab.texts(css("time")) == ["Spring 29, year 1"]
+}
+
+// Uses one of the search's controls, or waits. The onlooker is only told of the watchers.
+fn take_a_step(tab: BrowserTab, edit onlooker: Onlooker, edit rng: random.Rng) {
+  ocean = copy onlooker.ocean
+  match rng.below(8) {
+    0 => tab.click("Hurry")
+    1 => tab.click(if tab.is_visible("Play") { "Play" } else { "Pause" })
+    2 | 3 => {
+      beach = ocean.beaches[rng.below(5)]
+      tab.click("Watch {beach.name}")
+      onlooker.click(beach.place)
+    }
+    4 => {
+      tab.click(ocean.name_of(ocean.sites[rng.below(ocean.sites.size)]))
+      if tab.is_disabled("Release test ducks") {
+        tab.press("escape")
+      } else {
+        tab.click("Release test ducks")
+      }
+    }
+    else => {
+      // Days pass only now, and then only if the clock is running.
+      is_running = tab.is_visible("Pause")
+      wait(750ms)
+      days = day_shown(tab) - onlooker.day
+      expect if is_running { 1 <= days <= 8 } else { days == 0 }
+      onlooker.wait(days)
+    }
+  }
+}
+
+fn day_shown(tab: BrowserTab) -> Int {
+  194 - (tab.texts(css("h2 span"))[0].cut(' ').0.to_int() else panic("no days are shown"))
+}
+
+test "whatever is pressed, the day only goes on with the clock, and the page knows no more than it should" {
+  set_time_limit(5m)
+  var rng = random.new(each(0..8)), onlooker = onlooker_after(0)
+  tab = open_in_window(3, 1366, 768)
+  watch(tab, opening().ocean.beaches[..3].map(beach => beach.name[..]))
+  tab.click("Pause")
+  for _ in 0..40 {
+    take_a_step(tab, edit onlooker, edit rng)
+    expect day_shown(tab) == onlooker.day
+    for beach in onlooker.ocean.beaches {
+      ducks = onlooker.counted_at(beach.place)
+      expect tab.texts(css("[aria-label=\"Watch {beach.name}\"] b")).join("")
+        == if ducks > 0 { ducks.with_commas() } else { "" }
+      expect ducks > 0 or not tab.is_visible("Ducks ashore at {beach.name}!")
+    }
+  }
+}
