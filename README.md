@@ -43,7 +43,7 @@ These are **proved**, for any network of currents. The proofs are about the game
 | The replay is of the true spill, from its first day. Day by day, it lands just as many ducks on a beach as were reported there. | That the GPU's ducks follow those counts one for one is only tested. |
 | Every guess is judged against the true site, and by the days that the search took. A score is from 0 to 1,000, and a closer, quicker guess never scores less. Only a right guess on the first day gets 1,000, and one that's 1,000 miles out gets nothing. | Measuring the miles between two sites is only tested, and so is the exact score. |
 
-The **compiler checks** that the page guesses only through `play.guess`, so no view or scene can learn the spill by guessing on a copy. In the same way, a day of the search passes only through `play.pass_a_day`, so none can play ahead on a copy. Tests may still do both. package.stet limits which modules may make a game or a mystery, and lists the moves and questions that the page may use, so a new one is refused until it's listed. Nothing checks that list against secrecy.stet, or stops play.stet from putting back an earlier game.
+The **compiler checks** that the page guesses only through `play.guess`, so no view or scene can learn the spill by guessing on a copy. In the same way, only the clock passes a day, and only on the game that desk.stet holds, which no other file can replace. So none can play ahead on a copy, or put back an earlier game. Tests may still guess and play ahead. package.stet limits which modules may make a game or a mystery, and lists the moves and questions that the page may use, so a new one is refused until it's listed. Nothing checks that list against secrecy.stet. That desk.stet itself puts back no earlier game is only tested.
 
 These are **checked at run time**, and no proof covers a call that panics: that a new chart's lanes and sites are all on it, and any index or sum that the compiler couldn't show to be safe.
 
@@ -65,7 +65,8 @@ It's all in site/src.
 |-|-|
 | rules/ | The currents, the ducks and the deduction, with their claims. Start with mystery.stet. |
 | chart/ | Invents an ocean from a seed. |
-| game.stet, play.stet | A case from start to finish, and the page's state and clock. |
+| game.stet | A case from start to finish. |
+| desk.stet, play.stet | The case that's open, and the player's moves and the clock. |
 | secrecy.stet, two_spills.tests | The proof, and the page's tests, that only the reports give the spill away. |
 | onlooker.tests | The plain model. Keep it apart from the code that it checks. |
 | scene/ | What the GPU moves and draws. routing.stet turns counts into single ducks. |

@@ -4,13 +4,16 @@ stet 56 sha384:658c0ceddce032c2ec93ad0d6c2df790ca35b82e3f3ce2910de0543e517042ed5
 limits site
   may connect to self
 
-  // A guess on a copy would give the spill away, and so would making a twin to compare with. Only
-  // the module above may do either, and the page asks a mystery just what secrecy.stet covers.
-  only site/src/play may use site/src/game.Game.guess, site/src/game.Game.new
+  // A guess or a day on a copy would give the spill away, and so would a twin to compare with. Only
+  // the module above may do those, and the page asks a mystery just what secrecy.stet covers.
+  only site/src/desk may use site/src/game.Game.guess, site/src/game.Game.new, site/src/game.Game.pass_a_day, site/src/game.make
   only site/src/game may use site/src/rules/mystery.stet except site/src/rules/mystery.Mystery.day, site/src/rules/mystery.Mystery.reported_at, site/src/rules/mystery.Mystery.first_sighting, site/src/rules/mystery.Mystery.solution
 
   // Nor can the page use any other move or question of a game. Add a new one to secrecy.stet's
   // proof before you list it here.
-  only site/src/game may use site/src/game.stet except site/src/game.Game.new, site/src/game.Game.guess, site/src/game.Game.begin_search, site/src/game.Game.toggle_watcher, site/src/game.Game.release_test_ducks, site/src/game.Game.replay, site/src/game.Game.pass_a_day, site/src/game.Game.day, site/src/game.Game.is_out_of_time, site/src/game.Game.batches_left, site/src/game.Game.known_ashore, site/src/game.Game.leads, site/src/game.Game.verdict, site/src/game.Lead.summary
+  only site/src/game may use site/src/game.stet except site/src/game.Game.new, site/src/game.Game.guess, site/src/game.make, site/src/game.Game.pass_a_day, site/src/game.Game.day, site/src/game.Game.is_out_of_time, site/src/game.Game.batches_left, site/src/game.Game.known_ashore, site/src/game.Game.leads, site/src/game.Game.verdict, site/src/game.Lead.summary
+
+  // Views and scenes only read the desk.
+  only site/src/play may use site/src/desk.open_next_case, site/src/desk.make, site/src/desk.pass_a_day, site/src/desk.guess
 
 ui site/

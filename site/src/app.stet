@@ -4,19 +4,22 @@ import gpu
 import graphics
 import widgets/toasts
 import widgets/tooltips
+import ./desk
 import ./play
 import ./rules/mystery
 import ./scene/scene { Scene }
 import ./views/logbook { Logbook }
 import ./views/marks { Marks }
 
-with play.Spills = play.NothingPlanted {}
+with desk.Spills = desk.NothingPlanted {}
 
 // The only guess is the player's own, so no code learns the spill by guessing on a copy.
 claim never uses mystery.Mystery.make_guess except [play.guess]
 
-// Only the clock moves the spill on, so no code reads reports that haven't been made, from a copy.
-claim never uses mystery.Mystery.pass_a_day except [play.pass_a_day]
+// Only the clock moves the spill on, a day at a time and on the desk, where it can't be undone. So
+// no code reads reports that haven't been made.
+claim never uses mystery.Mystery.pass_a_day except [desk.pass_a_day]
+claim never uses desk.pass_a_day except [play.keep_time]
 
 var screen: HTMLCanvasElement? = none
 var has_gpu: Bool? = none

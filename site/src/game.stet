@@ -53,9 +53,12 @@ pub type Game {
     == if @stage == :replay { some(@voyages[0].flotilla.spill) } else { none }
   // The spill never moves, and each other part of the mystery is changed by just one move.
   claim every method { @mystery.truth() == (old @mystery).truth() }
+  claim every method except [pass_a_day] { @mystery.day() == (old @mystery).day() }
   claim every method except [guess] { @mystery.guess == old @mystery.guess }
   claim every method except [toggle_watcher] { @mystery.watchers == old @mystery.watchers }
   claim every method except [pass_a_day] { @mystery.reports == old @mystery.reports }
+  // The search's day never goes back.
+  claim every method { @mystery.day() >= (old @mystery).day() }
 
 // The seed chooses the chart, and the spill's site and day too unless one is planted.
 pub fn Game.new(seed: Int, planted: Spill? = none) -> Game {
@@ -197,6 +200,18 @@ pub fn Game.replay(edit self) {
   }
 
   @voyages = [lost_ducks(@ocean, @mystery.solution() else return)]
+}
+
+// All that the player can do, short of a guess.
+pub type Move = begin_search | toggle_watcher(Place) | release_test_ducks(Place) | replay
+
+pub fn make(move: Move, edit game: Game) {
+  match move {
+    :begin_search => game.begin_search()
+    :toggle_watcher(place) => game.toggle_watcher(place)
+    :release_test_ducks(place) => game.release_test_ducks(place)
+    :replay => game.replay()
+  }
 }
 
 pub fn Game.verdict(self) -> Verdict? {

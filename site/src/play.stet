@@ -1,29 +1,14 @@
-// The page's state: the case that's being played, and its clock.
-import router
+// The player's moves, and the clock. The case itself is desk.stet's.
 import storage
 import widgets/toasts
 import ./chart/turn { Turn, tall, wide }
-import ./game { Game, Stage }
+import ./desk
+import ./game { Stage }
 import ./rules/currents { Place }
-import ./rules/flotilla { Spill }
 import ./rules/watchers { watcher_count }
 
-const case_count = 9999
-
-// A test can plant another spill on the same chart, to check that the page looks no different.
-pub port Spills {
-  planted() -> Spill?
-}
-
-pub data NothingPlanted {}
-
-pub NothingPlanted is Spills {
-  fn planted(self) -> Spill? { none }
-}
-
-// The same number always gives the same case, and the address can ask for one, as in `?case=7`.
-pub var case_number: Int = router.query("case")?.to_int() else (1 + Random.below(case_count))
-pub var game = open_case(@case_number)
+pub live case_number = desk.case_number
+pub live game = desk.game
 pub var turn = turn_for_window()
 pub live leads = @game.leads()
 pub live best_score = storage.slot("best score", 0)
@@ -32,8 +17,6 @@ pub live best_score = storage.slot("best score", 0)
 pub var hour: F32 = 0
 pub var is_paused = false
 pub var is_hurried = false
-
-fn open_case(number: Int) -> Game { Game(number, Spills.planted()) }
 
 fn turn_for_window() -> Turn {
   (width, height) = Window.size()
@@ -70,7 +53,7 @@ task keep_time {
 }
 
 fn pass_a_day() {
-  @game.pass_a_day()
+  desk.pass_a_day()
   if @game.stage == :search { announce_first_sightings() }
   if @game.is_out_of_time() { @hour = 0 }
 }
@@ -91,7 +74,7 @@ pub fn toggle_hurry() { @is_hurried = not @is_hurried }
 
 // The clock waits, so that there's time to study the chart.
 pub fn begin_search() {
-  @game.begin_search()
+  desk.make(:begin_search)
   reset_clock(is_waiting: true)
 }
 
@@ -101,19 +84,19 @@ fn reset_clock(is_waiting: Bool = false) {
 
 pub fn toggle_watcher(beach: Place) {
   if @game.stage == :opening { begin_search() }
-  @game.toggle_watcher(beach)
+  desk.make(:toggle_watcher(beach))
 
   is_ready = @game.mystery.watchers.beaches.size == watcher_count
   if is_ready and @game.mystery.reports.is_empty() { @is_paused = false }
 }
 
 pub fn release_test_ducks(site: Place) {
-  @game.release_test_ducks(site)
+  desk.make(:release_test_ducks(site))
   @is_paused = false
 }
 
 pub fn guess(site: Place) {
-  @game.guess(site)
+  desk.guess(site)
   reset_clock()
 
   points = @game.verdict()?.points() else return
@@ -121,14 +104,12 @@ pub fn guess(site: Place) {
 }
 
 pub fn replay() {
-  @game.replay()
+  desk.make(:replay)
   reset_clock()
 }
 
 pub fn next_case() {
-  @case_number = @case_number.floor_mod(case_count) + 1
-  @game = open_case(@case_number)
+  desk.open_next_case()
   @turn = turn_for_window()
-  router.replace("?case={@case_number}")
   begin_search()
 }

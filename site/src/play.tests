@@ -4,7 +4,7 @@ import test_tabs { BrowserTab, css, wait }
 import ./looking { open_in_window, opening, onlooker_after, wait_for, watch }
 import ./onlooker { Onlooker }
 
-with test_tabs, Spills = NothingPlanted {}
+with test_tabs
 
 test "hurrying a clock that waits shows nothing early, and the first sighting comes on its day" {
   set_time_limit(2m)

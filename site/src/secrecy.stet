@@ -26,18 +26,6 @@ pub fn only_a_report_tells_them_apart(edit one: Game, edit other: Game) {
   other.pass_a_day()
 }
 
-// All that the player can do, short of a guess.
-pub type Move = begin_search | toggle_watcher(Place) | release_test_ducks(Place) | replay
-
-fn make(move: Move, edit game: Game) {
-  match move {
-    :begin_search => game.begin_search()
-    :toggle_watcher(place) => game.toggle_watcher(place)
-    :release_test_ducks(place) => game.release_test_ducks(place)
-    :replay => game.replay()
-  }
-}
-
 pub fn no_move_tells_them_apart(edit one: Game, edit other: Game, move: Move) {
   claim if (old one).looks_like(old other) { one.looks_like(other) }
 

@@ -1,10 +1,10 @@
 // secrecy.stet's proof stops at the game. These play the page twice, with different spills, and
 // compare what it shows.
 import test_tabs { BrowserTab, css, wait }
+import ./desk { NothingPlanted, Spills }
 import ./looking {
   Color, choose, color_at, open_with_gpu, open_without_gpu, opening, skip_ahead, two_frames,
 }
-import ./play { NothingPlanted, Spills }
 import ./rules/flotilla { Spill }
 
 with test_tabs, Spills = NothingPlanted {}
