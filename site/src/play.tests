@@ -1,7 +1,7 @@
 // A search's day never goes back, and no report is shown before its day.
 import random
 import test_tabs { BrowserTab, css, wait }
-import ./looking { open_in_window, opening, onlooker_after, wait_for, watch }
+import ./looking { open_in_window, onlooker_after, post_watchers, wait_for, watch }
 import ./onlooker { Onlooker }
 
 with test_tabs
@@ -52,6 +52,18 @@ fn take_a_step(tab: BrowserTab, edit onlooker: Onlooker, edit rng: random.Rng) {
   }
 }
 
+fn expect_the_same_search(tab: BrowserTab, onlooker: Onlooker) {
+  expect day_shown(tab) == onlooker.day
+  expect tab.texts(css(".watchers span"))
+    == onlooker.watched.map(beach => onlooker.ocean.name_of(beach))
+  for beach in onlooker.ocean.beaches {
+    ducks = onlooker.counted_at(beach.place)
+    expect tab.texts(css("[aria-label=\"Watch {beach.name}\"] b")).join("")
+      == if ducks > 0 { ducks.with_commas() } else { "" }
+    expect ducks > 0 or not tab.is_visible("Ducks ashore at {beach.name}!")
+  }
+}
+
 fn day_shown(tab: BrowserTab) -> Int {
   194 - (tab.texts(css("h2 span"))[0].cut(' ').0.to_int() else panic("no days are shown"))
 }
@@ -60,16 +72,38 @@ test "whatever is pressed, the day only goes on with the clock, and the page kno
   set_time_limit(5m)
   var rng = random.new(each(0..8)), onlooker = onlooker_after(0)
   tab = open_in_window(3, 1366, 768)
-  watch(tab, opening().ocean.beaches[..3].map(beach => beach.name[..]))
+  post_watchers(tab)
   tab.click("Pause")
   for _ in 0..40 {
     take_a_step(tab, edit onlooker, edit rng)
-    expect day_shown(tab) == onlooker.day
-    for beach in onlooker.ocean.beaches {
-      ducks = onlooker.counted_at(beach.place)
-      expect tab.texts(css("[aria-label=\"Watch {beach.name}\"] b")).join("")
-        == if ducks > 0 { ducks.with_commas() } else { "" }
-      expect ducks > 0 or not tab.is_visible("Ducks ashore at {beach.name}!")
+    expect_the_same_search(tab, onlooker)
+  }
+}
+
+test "whenever and however a search is left, it reopens paused, with nothing lost or given back" {
+  set_time_limit(5m)
+  var rng = random.new(each(100..106)), onlooker = onlooker_after(0)
+  var tab = open_in_window(3, 1366, 768)
+  post_watchers(tab)
+  for _ in 0..5 {
+    for _ in 0..rng.below(10) { take_a_step(tab, edit onlooker, edit rng) }
+    logbook = tab.texts(css(".logbook section"))
+    match rng.below(4) {
+      0 => tab.reload()
+      1 => tab.visit("/")
+      2 => {
+        tab.close()
+        tab = open_in_window(3, rng.between(280, 1600), rng.between(280, 1600))
+      }
+      else => {
+        tab.visit("/?case=4")
+        tab.click(css(".pin:nth-child(1) .beach"))
+        tab.visit("/?case=3")
+      }
     }
+
+    expect tab.texts(css(".logbook section")) == logbook
+    expect tab.is_visible("Play") and not tab.has_text(css("main"), "Ducks ashore")
+    expect_the_same_search(tab, onlooker)
   }
 }
