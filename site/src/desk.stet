@@ -1,7 +1,8 @@
 // The case that's open. No other file can change it, and nothing here hands out a way to put back
 // an earlier game. So keep this file small, and leave the clock and the notices to play.stet.
 import router
-import ./game as games { Game, Move }
+import ./casefile { Casefile }
+import ./game { Move }
 import ./rules/currents { Place }
 import ./rules/flotilla { Spill }
 
@@ -19,23 +20,21 @@ pub NothingPlanted is Spills {
 }
 
 // The same number always gives the same case, and the address can ask for one, as in `?case=7`.
-pub var case_number: Int = router.query("case")?.to_int() else (1 + Random.below(case_count))
-pub var game = open_case(@case_number)
+pub var file = open_case(router.query("case")?.to_int() else (1 + Random.below(case_count)))
 
-fn open_case(number: Int) -> Game { Game(number, Spills.planted()) }
+fn open_case(number: Int) -> Casefile { Casefile(number, Spills.planted()) }
 
 pub fn open_next_case() {
-  @case_number = @case_number.floor_mod(case_count) + 1
-  @game = open_case(@case_number)
-  router.replace("?case={@case_number}")
+  @file = open_case(@file.number.floor_mod(case_count) + 1)
+  router.replace("?case={@file.number}")
 }
 
-pub fn make(move: Move) { games.make(move, edit @game) }
+pub fn make(move: Move) { @file.make(move) }
 
 pub fn pass_a_day() {
-  claim Game.pass_a_day.calls.size <= 1
+  claim Casefile.pass_a_day.calls.size <= 1
 
-  @game.pass_a_day()
+  @file.pass_a_day()
 }
 
-pub fn guess(site: Place) { @game.guess(site) }
+pub fn guess(site: Place) { @file.guess(site) }

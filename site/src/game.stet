@@ -2,6 +2,7 @@
 // and ends by replaying the truth.
 part secrecy
 
+import json { Json }
 import random
 import ./chart/ocean { Ocean }
 import ./rules/calendar { Day }
@@ -87,6 +88,14 @@ fn earlier_spill(ocean: Ocean, days_ago: Day, edit rng: random.Rng) -> Voyage {
 
 fn lost_ducks(ocean: Ocean, spill: Spill) -> Voyage {
   Voyage { dye: :yellow, flotilla: Flotilla(ocean.currents, spill) }
+}
+
+// The two may differ only in how far their opening or their replay has run.
+pub spec fn Game.has_same_search(self, other: Game) -> Bool {
+  @stage == other.stage
+    and identical(@ocean, other.ocean)
+    and identical(@mystery, other.mystery)
+    and (@stage != :search or identical(@voyages, other.voyages))
 }
 
 pub fn Game.day(self) -> Day {
@@ -204,6 +213,7 @@ pub fn Game.replay(edit self) {
 
 // All that the player can do, short of a guess.
 pub type Move = begin_search | toggle_watcher(Place) | release_test_ducks(Place) | replay
+pub Move is Json
 
 pub fn make(move: Move, edit game: Game) {
   match move {

@@ -7,8 +7,8 @@ import ./game { Stage }
 import ./rules/currents { Place }
 import ./rules/watchers { watcher_count }
 
-pub live case_number = desk.case_number
-pub live game = desk.game
+pub live case_number = desk.file.number
+pub live game = desk.file.game
 pub var turn = turn_for_window()
 pub live leads = @game.leads()
 pub live best_score = storage.slot("best score", 0)

@@ -1,0 +1,135 @@
+// A game, with a record of all that has happened in its search. A case always plays out in the same
+// way, so the record is all that has to be saved.
+import json { Json }
+import ./game as games { Game, Move }
+import ./rules/currents { Place }
+import ./rules/deduction { spill_days }
+import ./rules/flotilla { Spill }
+
+pub type Entry = move(Move) | day | guess(Place)
+pub Entry is Json
+
+pub data Record { entries: List<Entry> }
+pub Record is Json { is_saved = true }
+
+pub type Casefile {
+  pub readonly number: Int,
+  pub readonly game: Game,
+  pub readonly record: Record = Record { entries: [] },
+  unopened: Game,
+}
+  // The record leaves nothing out: playing it gives this very search.
+  claim played(@unopened, @record.entries) is some(again) and again.has_same_search(@game)
+  claim @unopened.stage == :opening and @unopened.mystery.day() == spill_days
+  claim every method { @is_as_far_on_as(old self) }
+  claim every method {
+    @number == old @number and identical(@unopened, old @unopened)
+  }
+  // What has happened stays in the record.
+  claim every method except [catch_up] { @record.entries.starts_with(old @record.entries) }
+
+// A search never goes back a day, and a guess is never replaced or taken back.
+pub spec fn Casefile.is_as_far_on_as(self, earlier: Casefile) -> Bool {
+  match earlier.game.stage {
+    :opening => true
+    :search =>
+      @game.stage == :replay or (@game.stage == :search and @game.day() >= earlier.game.day())
+    :replay => identical(@game.mystery, earlier.game.mystery)
+  }
+}
+
+pub fn Casefile.new(number: Int, planted: Spill? = none) -> Casefile {
+  game = Game(number, planted)
+  Casefile { number, unopened: game, game }
+}
+
+pub fn Casefile.make(edit self, move: Move) {
+  proof a_move_keeps_them_alike(played(@unopened, @record.entries) else @game, @game, move)
+  if counts(:move(move), @game) { @record.entries.push(:move(move)) }
+  games.make(move, edit @game)
+}
+
+pub fn Casefile.pass_a_day(edit self) {
+  claim @game.mystery.day() <= (old @game).mystery.day() + 1
+
+  if counts(:day, @game) { @record.entries.push(:day) }
+  @game.pass_a_day()
+}
+
+pub fn Casefile.guess(edit self, site: Place) {
+  if counts(:guess(site), @game) { @record.entries.push(:guess(site)) }
+  @game.guess(site)
+}
+
+// Whether it would change the search. The opening's days and the replay's don't.
+fn counts(entry: Entry, game: Game) -> Bool {
+  match entry {
+    :move(:begin_search) => game.stage == :opening
+    :move(:toggle_watcher(beach)) => game.stage == :search and game.ocean.currents.is_beach(beach)
+    :move(:release_test_ducks(site)) => game.batches_left() > 0 and game.ocean.sites.has(site)
+    :move(:replay) => false
+    :day => game.stage == :search and not game.is_out_of_time()
+    :guess(site) => game.stage == :search and game.ocean.sites.has(site)
+  }
+}
+
+// Takes up a saved record in place of its own, unless that one is damaged or isn't as far on.
+// Returns whether it did.
+pub fn Casefile.catch_up(edit self, saved: Record) -> Bool {
+  claim if result { @record == saved } else { identical(self, old self) }
+
+  if @game.stage == :replay or @record.entries.starts_with(saved.entries) { return false }
+  game = play_through(@unopened, saved.entries) else return false
+  if game.stage != :replay and game.mystery.day() < @game.mystery.day() { return false }
+  @game = game
+  @record = saved
+  true
+}
+
+// It's none if some entry couldn't have been made.
+fn play_through(unopened: Game, entries: [Entry]) -> Game? {
+  claim identical(result, played(unopened, entries))
+
+  var game = unopened
+  for entry in entries { game = try after(entry, game) }
+  game
+}
+
+spec fn played(unopened: Game, entries: [Entry]) -> Game? {
+  latest = entries.last() else return unopened
+  after(latest, try played(unopened, entries[..entries.size - 1]))
+}
+
+fn after(entry: Entry, take game: Game) -> Game? {
+  if not counts(entry, game) { return none }
+  match entry {
+    :move(move) => games.make(move, edit game)
+    :day => game.pass_a_day()
+    :guess(site) => game.guess(site)
+  }
+
+  game
+}
+
+proof fn a_move_keeps_them_alike(one: Game, other: Game, move: Move) {
+  require one.has_same_search(other)
+  claim counts(:move(move), one) == counts(:move(move), other)
+  claim if after(:move(move), one) returns some(next)
+      and after(:move(move), other) returns some(twin) {
+    next.has_same_search(twin)
+  }
+}
+
+// Nothing calls this. A fresh copy of a case that's given the record of another has just its
+// day, watchers, reports, shading, test ducks and guess.
+pub fn reopening_loses_nothing(left: Casefile, edit fresh: Casefile) {
+  claim if identical(fresh.unopened, left.unopened) and (old fresh).record.entries.is_empty() {
+    fresh.game.has_same_search(left.game)
+  }
+
+  _ = fresh.catch_up(left.record)
+}
+
+pub proof fn a_record_reads_back(record: Record) {
+  claim json.try_decode<Record>(json.encode(record)) == record
+}

@@ -1,0 +1,75 @@
+// A click on a beach or a site, or some days. Any other number is a place that's neither.
+type Step = begin | watch(Few) | release(Few) | wait(Few) | guess(Few) | replay
+type Few = Int where 0 <= it <= 12
+type Steps = List<Step> where it.size <= 12
+
+fn after_steps(steps: [Step]) -> Casefile {
+  var file = Casefile(7)
+  (beaches, sites) = (
+    file.game.ocean.beaches.map(beach => beach.place),
+    file.game.ocean.sites[..10].map(site => site),
+  )
+  for step in steps {
+    match step {
+      :begin => file.make(:begin_search)
+      :watch(k) => file.make(:toggle_watcher(beaches.get(k) else 1))
+      :release(k) => file.make(:release_test_ducks(sites.get(k) else 1))
+      :wait(days) => for _ in 0..days { file.pass_a_day() }
+      :guess(k) => file.guess(sites.get(k) else 1)
+      :replay => file.make(:replay)
+    }
+  }
+
+  file
+}
+
+test "the saved text of any search gives that search again" (early: Steps, late: Steps) {
+  left = after_steps(early + [:begin] + late)
+  var fresh = Casefile(7)
+  expect fresh.catch_up(json.decode<Record>(json.encode(left.record)))
+  expect fresh.game.mystery == left.game.mystery and fresh.game.verdict() == left.game.verdict()
+  expect fresh.game.stage == :replay or fresh.game.voyages == left.game.voyages
+}
+
+test "a record that this version saved still opens" {
+  var file = Casefile(7)
+  entries = `{"move":"begin_search"},{"move":{"toggle_watcher":283}},"day","day",`
+    + `{"move":{"release_test_ducks":0}},{"guess":0}`
+  expect file.catch_up(json.decode<Record>(`{"entries":[` + entries + "]}"))
+  expect file.game.mystery.watchers.beaches.map(beach => file.game.ocean.name_of(beach))
+    == ["Teal Haven"]
+  expect file.game.mystery.guess.map(site => file.game.ocean.name_of(site)) == "33°N 147°E"
+  expect file.game.verdict()?.days_spent == 2
+}
+
+test "a record of what couldn't have happened is refused whole" {
+  var file = Casefile(7)
+  (beach, site) = (file.game.ocean.beaches[0].place, file.game.ocean.sites[0])
+  begin = Entry.move(:begin_search)
+  entries = each<List<Entry>>(
+    [:day],
+    [begin, begin],
+    [begin, :day, :move(:toggle_watcher(site))],
+    [begin, :move(:release_test_ducks(beach))],
+    [begin, :guess(99_999)],
+    [begin, :guess(site), :guess(site)],
+    [begin] + List.filled(4, Entry.move(:release_test_ducks(site))),
+    [begin] + List.filled(181, Entry.day),
+  )
+  expect not file.catch_up(Record { entries })
+  expect file.game.stage == :opening and file.record.entries.is_empty()
+}
+
+test "of two searches that have parted, one that has guessed or has reached a later day wins" {
+  (ours, theirs, is_taken_up) = each<(List<Step>, List<Step>, Bool)>(
+    ([:wait(5)], [:wait(5)], false),
+    ([:wait(5), :watch(0)], [:wait(5)], false),
+    ([:wait(5)], [:wait(5), :release(0)], true),
+    ([:wait(5)], [:watch(0), :wait(4)], false),
+    ([:wait(5)], [:watch(0), :wait(6)], true),
+    ([:wait(5)], [:guess(0)], true),
+    ([:guess(1)], [:wait(5), :guess(0)], false),
+  )
+  var file = after_steps([Step.begin] + ours)
+  expect file.catch_up(after_steps([Step.begin] + theirs).record) == is_taken_up
+}
