@@ -14,12 +14,16 @@ A tap on the middle of a sign posts or recalls its watcher, and one on the middl
     stet prove    # proves the claims
     stet test     # runs the tests, which takes a few minutes, since some draw in software
 
-## Open questions
+## What the browser keeps
 
-The spec doesn't settle these, so they're for the owner.
+Each case keeps its own search, from when it's taken. It reopens paused, on the day that it had reached. An address with no case reopens the search that was last played, if that's unfinished, and else draws a case. Playing means taking a case, making a move or letting a day pass, and not just opening it.
 
-- **Should a case keep its spill?** Today the case number chooses it, so a link shares a puzzle. But a player can guess, reload, and name the true site at once for a best score of 1,000. Page code that repeated the draw would know the spill too, and no check refuses that. The alternative is a fresh spill on each visit, on the same chart.
-- **Should a search outlast a reload?** Today only the best score is saved. A reload starts the case again, or draws another if the address has no `?case=`. The alternative is to save the moves, and play them back.
+- **Two tabs share one search.** A tab that has fallen behind catches up and pauses, in place of its next move or day, and says so. A browser has no lock on its storage, so of two moves that are made within a few milliseconds, one may be lost.
+- **If storage is full or refused,** play goes on, and the logbook says that the search isn't being kept. A reload then goes back to what was last kept. A browser that's killed, and not closed, may also lose the last minute.
+- **A damaged record** starts that case afresh, and harms no other.
+- **Clearing the browser's data** starts every case afresh. A search that's still open in a tab is saved again at its next move or day.
+
+A record is a list of moves and days, which is played again when its case opens. So a change to the chart or the currents would change the searches that are already saved.
 
 ## Its rules
 
@@ -66,7 +70,8 @@ It's all in site/src.
 | rules/ | The currents, the ducks and the deduction, with their claims. Start with mystery.stet. |
 | chart/ | Invents an ocean from a seed. |
 | game.stet | A case from start to finish. |
-| desk.stet, play.stet | The case that's open, and the player's moves and the clock. |
+| casefile.stet | A game with the record of its search, and the proof that the record gives it back. |
+| desk.stet, play.stet | The case that's open and its storage, and the player's moves and the clock. |
 | secrecy.stet, two_spills.tests | The proof, and the page's tests, that only the reports give the spill away. |
 | onlooker.tests | The plain model. Keep it apart from the code that it checks. |
 | scene/ | What the GPU moves and draws. routing.stet turns counts into single ducks. |

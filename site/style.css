@@ -68,6 +68,7 @@ main { position: fixed; inset: 0; display: grid; grid-template: 100% / minmax(0,
 .logbook ul li > b { flex: 0 0 3.2rem; text-align: end; }
 .logbook .lead { margin-bottom: 0.6rem; font: 1.05rem / 1.45 var(--serif); }
 .advice { flex: none; min-height: 6em; padding-left: 0.7rem; border-left: 3px solid var(--duck); font: italic 0.9rem / 1.45 var(--serif); align-content: center; }
+.unkept { font-size: 0.85rem; color: #a8261c; }
 .logbook h2 span { float: right; }
 .bar { flex: 1; height: 0.5rem; overflow: hidden; border-radius: 1rem; background: #0001; }
 .bar i { display: block; height: 100%; background: var(--suspicion); transition: width 0.3s; }

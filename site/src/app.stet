@@ -13,13 +13,17 @@ import ./views/marks { Marks }
 
 with desk.Spills = desk.NothingPlanted {}
 
-// The only guess is the player's own, so no code learns the spill by guessing on a copy.
-claim never uses mystery.Mystery.make_guess except [play.guess]
+// The only guess is the player's own, so no code learns the spill by guessing on a copy. Here and
+// below, catching up only repeats what the browser had kept.
+claim never uses mystery.Mystery.make_guess except [play.guess, desk.catch_up]
 
 // Only the clock moves the spill on, a day at a time and on the desk, where it can't be undone. So
 // no code reads reports that haven't been made.
-claim never uses mystery.Mystery.pass_a_day except [desk.pass_a_day]
+claim never uses mystery.Mystery.pass_a_day except [desk.pass_a_day, desk.catch_up]
 claim never uses desk.pass_a_day except [play.keep_time]
+
+// No tab saves over what another has done without first looking at it.
+claim before desk.keep() { desk.catch_up returned false }
 
 var screen: HTMLCanvasElement? = none
 var has_gpu: Bool? = none
@@ -40,7 +44,7 @@ task find_gpu {
 
 task animate {
   run while @has_gpu == true and @screen is some(canvas)
-  restart on play.case_number
+  restart on play.case_number, play.catch_ups
 
   var scene = Scene(play.game, play.turn)
   var last_frame = await Window.next_frame()

@@ -1,5 +1,5 @@
 // What the browser keeps of each case, as a player would find it.
-import test_tabs { BrowserTab, css, wait }
+import test_tabs { BrowserTab, css, open_blank_tab, wait }
 import ./looking { open_in_window, wait_for, watch }
 
 with test_tabs
@@ -51,4 +51,119 @@ test "a search reopens paused where it was, and goes on just as it would have" {
   choose(tab, "10°N 133°E", "They fell in here")
   expect tab.has_text(css(".verdict"), "You were 296 miles out after 72 days.")
   expect tab.is_visible("563 points")
+}
+
+fn is_chart_tall(tab: BrowserTab) -> Bool {
+  chart = tab.bounding_box(css(".marks"))
+  chart.height > chart.width
+}
+
+test "a search that was begun on a phone reopens in a wide window" {
+  set_time_limit(2m)
+  tab = search_case_7(390, 800)
+  tab.click("Pause")
+  for _ in 0..tab.count("Dismiss") { tab.click(css(".toasts > :first-child button")) }
+  expect is_chart_tall(tab)
+  expect_case_7_as_it_was_left(tab)
+
+  tab.resize(1366, 768)
+  tab.reload()
+  expect not is_chart_tall(tab)
+  expect_case_7_as_it_was_left(tab)
+}
+
+test "each case keeps its own search, and an address with no case reopens the last one played" {
+  set_time_limit(2m)
+  tab = search_case_7()
+  tab.visit("/?case=8")
+  tab.click("Take the case")
+  watch(tab, ["Cold Tap"])
+
+  tab.visit("/")
+  expect tab.is_visible("Case 8") and tab.texts(css(".watchers span")) == ["Cold Tap"]
+  expect tab.address() == "/?case=8"
+  tab.visit("/?case=7")
+  expect_case_7_as_it_was_left(tab)
+}
+
+test "with no search to reopen, a case is drawn, and the address names it" {
+  tab = open_blank_tab()
+  if each<Str?>(none, "7", "seven") is some(last) { tab.store(:local, "last played", last) }
+  tab.visit(each("/", "/?case=ducks"))
+  expect tab.is_visible("Take the case") and not tab.is_visible("Case 7")
+  expect tab.texts(css(".logbook header small")) == [tab.address().replace("/?case=", "Case ")]
+}
+
+test "play goes on while storage is full, and the logbook says so until there's room" {
+  set_time_limit(2m)
+  warning = "This search isn't being kept, because the browser's storage is full or turned off."
+  tab = open_in_window(7, 1366, 768)
+  tab.set_storage_full(true)
+  watch(tab, ["Teal Haven", "Gull Sands", "Eider Ness"])
+  wait_for(tab, "175 days left")
+  expect tab.is_visible(warning)
+
+  tab.set_storage_full(false)
+  wait_for(tab, "174 days left")
+  expect not tab.is_visible(warning)
+  tab.reload()
+  expect tab.is_visible("174 days left") and tab.count(css(".watchers rect")) == 18
+}
+
+test "a damaged record starts its case afresh, and harms no other" {
+  set_time_limit(2m)
+  tab = open_in_window(8, 1366, 768)
+  watch(tab, ["Cold Tap"])
+  tab.visit("/?case=7")
+  watch(tab, ["Gull Sands"])
+  whole = tab.stored(:local, "case 7") else panic("nothing was kept")
+  tab.store(
+    :local,
+    "case 7",
+    each<Text>(whole.first_bytes(30), "\{}", whole.replace("]", `,{"guess":1}]`)),
+  )
+
+  tab.reload()
+  tab.click("Take the case")
+  expect tab.count(css(".watchers span")) == 0
+  watch(tab, ["Teal Haven"])
+  tab.reload()
+  expect tab.texts(css(".watchers span")) == ["Teal Haven"]
+  tab.visit("/?case=8")
+  expect tab.texts(css(".watchers span")) == ["Cold Tap"]
+}
+
+test "a tab that has fallen behind catches up and pauses, in place of its next move" {
+  set_time_limit(2m)
+  behind = open_in_window(7, 1366, 768)
+  if each(true, false) { watch(behind, ["Teal Haven"]) }
+  ahead = open_in_window(7, 1366, 768)
+  if ahead.count(css(".watchers span")) == 0 { watch(ahead, ["Teal Haven"]) }
+  watch(ahead, ["Gull Sands", "Eider Ness"])
+  choose(ahead, "33°N 147°E", "Release test ducks")
+  wait_for(ahead, "175 days left")
+  ahead.click("Pause")
+  logbook = ahead.texts(css(".logbook section"))
+
+  watch(behind, ["Cold Tap"])
+  expect behind.is_visible("This case has moved on in another tab.") and behind.is_visible("Play")
+  expect behind.texts(css(".logbook section")) == logbook
+  ahead.reload()
+  expect ahead.texts(css(".logbook section")) == logbook
+}
+
+test "when two tabs run the clock at once, one pauses, and no day is given back" {
+  set_time_limit(2m)
+  one = open_in_window(7, 1366, 768)
+  watch(one, ["Teal Haven", "Gull Sands", "Eider Ness"])
+  other = open_in_window(7, 1366, 768)
+  other.click("Play")
+  other.click("Hurry")
+  wait(3s)
+  expect one.is_visible("Play") != other.is_visible("Play")
+
+  logbook = (if one.is_visible("Play") { other } else { one }).texts(css(".logbook section"))
+  expect not logbook[0].contains("180 days left")
+  one.reload()
+  expect one.texts(css(".logbook section")) == logbook
 }

@@ -3,19 +3,22 @@ import storage
 import widgets/toasts
 import ./chart/turn { Turn, tall, wide }
 import ./desk
-import ./game { Stage }
+import ./game { Move, Stage }
 import ./rules/currents { Place }
 import ./rules/watchers { watcher_count }
 
 pub live case_number = desk.file.number
 pub live game = desk.file.game
 pub var turn = turn_for_window()
+
+// How many times this tab has had to catch up with another.
+pub var catch_ups = 0
 pub live leads = @game.leads()
 pub live best_score = storage.slot("best score", 0)
 
 // How much of the game's day has passed, from 0 to 1.
 pub var hour: F32 = 0
-pub var is_paused = false
+pub var is_paused = @game.stage == :search
 pub var is_hurried = false
 
 fn turn_for_window() -> Turn {
@@ -53,7 +56,7 @@ task keep_time {
 }
 
 fn pass_a_day() {
-  desk.pass_a_day()
+  if not desk.pass_a_day() { return show_other_tabs_play() }
   if @game.stage == :search { announce_first_sightings() }
   if @game.is_out_of_time() { @hour = 0 }
 }
@@ -72,31 +75,46 @@ pub fn toggle_hurry() { @is_hurried = not @is_hurried }
 
 // ## The player's moves
 
-// The clock waits, so that there's time to study the chart.
-pub fn begin_search() {
-  desk.make(:begin_search)
-  reset_clock(is_waiting: true)
+// Returns false if the move wasn't made.
+fn make(move: Move) -> Bool {
+  is_made = desk.make(move)
+  if not is_made { show_other_tabs_play() }
+  is_made
 }
 
-fn reset_clock(is_waiting: Bool = false) {
-  (@hour, @is_paused, @is_hurried) = (0, is_waiting, false)
+fn show_other_tabs_play() {
+  @catch_ups += 1
+  reset_clock()
+  toasts.show("This case has moved on in another tab.")
+}
+
+// In a search the clock waits, so that there's time to study the chart.
+fn reset_clock() {
+  (@hour, @is_paused, @is_hurried) = (0, @game.stage == :search, false)
+}
+
+pub fn begin_search() {
+  if make(:begin_search) { reset_clock() }
 }
 
 pub fn toggle_watcher(beach: Place) {
-  if @game.stage == :opening { begin_search() }
-  desk.make(:toggle_watcher(beach))
+  if @game.stage == :opening {
+    if not make(:begin_search) { return }
+    reset_clock()
+  }
+
+  if not make(:toggle_watcher(beach)) { return }
 
   is_ready = @game.mystery.watchers.beaches.size == watcher_count
   if is_ready and @game.mystery.reports.is_empty() { @is_paused = false }
 }
 
 pub fn release_test_ducks(site: Place) {
-  desk.make(:release_test_ducks(site))
-  @is_paused = false
+  if make(:release_test_ducks(site)) { @is_paused = false }
 }
 
 pub fn guess(site: Place) {
-  desk.guess(site)
+  if not desk.guess(site) { return show_other_tabs_play() }
   reset_clock()
 
   points = @game.verdict()?.points() else return
@@ -104,8 +122,7 @@ pub fn guess(site: Place) {
 }
 
 pub fn replay() {
-  desk.make(:replay)
-  reset_clock()
+  if make(:replay) { reset_clock() }
 }
 
 pub fn next_case() {

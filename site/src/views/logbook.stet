@@ -1,5 +1,6 @@
 // The logbook beside the chart, which has a page for each stage of a case.
 import icons { Icon }
+import ../desk
 import ../play
 import ../rules/calendar { Season, date_of, days_per_year, season_of }
 import ./replay_page { Ledger, ReplayPage }
@@ -11,6 +12,11 @@ pub view Logbook() {
       <small>"Case {play.case_number}"</small>
       <h1>"Where the Ducks Fell In"</h1>
     </header>
+    if not desk.is_kept {
+      <p class="unkept" role="alert">
+        "This search isn't being kept, because the browser's storage is full or turned off."
+      </p>
+    }
     <Calendar/>
     match play.game.stage {
       :opening => <OpeningPage/>
