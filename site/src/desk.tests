@@ -167,3 +167,33 @@ test "when two tabs run the clock at once, one pauses, and no day is given back"
   one.reload()
   expect one.texts(css(".logbook section")) == logbook
 }
+
+// ## One guess
+
+// The true site of case 7 is 5°N 133°E, and this one is too far from it to score.
+fn guess_wildly(tab: BrowserTab) {
+  choose(tab, "17°N 159°E", "They fell in here")
+  expect tab.is_visible("0 points") and tab.is_visible("Your best: 0")
+}
+
+test "a reload doesn't give a second guess" {
+  set_time_limit(2m)
+  tab = open_in_window(7, 1366, 768)
+  tab.click("Take the case")
+  guess_wildly(tab)
+  tab.reload()
+  expect tab.is_visible("0 points") and tab.is_visible("Your best: 0")
+  expect tab.count(css(".site")) == 0 and not tab.is_visible("Take the case")
+}
+
+test "nor does a second tab" {
+  set_time_limit(2m)
+  (first, second) = (open_in_window(7, 1366, 768), open_in_window(7, 1366, 768))
+  for tab in [first, second] { tab.click("Take the case") }
+  guess_wildly(first)
+  choose(second, "5°N 133°E", "They fell in here")
+  for _ in 0..2 {
+    expect second.is_visible("0 points") and second.is_visible("Your best: 0")
+    second.reload()
+  }
+}
