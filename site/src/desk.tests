@@ -1,5 +1,7 @@
 // What the browser keeps of each case, as a player would find it.
+import random
 import test_tabs { BrowserTab, css, open_blank_tab, wait }
+import ./game { Game }
 import ./looking { open_in_window, wait_for, watch }
 
 with test_tabs
@@ -196,4 +198,51 @@ test "nor does a second tab" {
     expect second.is_visible("0 points") and second.is_visible("Your best: 0")
     second.reload()
   }
+}
+
+// What a guess on the first day scores, and a site's name, for the site that's so many places down
+// the list from the best.
+fn nth_best_guess(case_number: Int, n: Int) -> (Int, Text) {
+  var game = Game(case_number)
+  game.begin_search()
+  guesses = game.ocean.sites.map(site => {
+    var guessed = copy game
+    guessed.guess(site)
+    (guessed.verdict()?.points() else panic("a guess was made"), game.ocean.name_of(site))
+  })
+
+  guesses.sorted_by(guess => -guess.0)[n]
+}
+
+test "however tabs move between cases, each case shows its first guess, and only those count" {
+  set_time_limit(5m)
+  var rng = random.new(each(0..6)), firsts = Map<Int, Int>()
+  tabs = [open_in_window(6, 1366, 768), open_in_window(6, 1366, 768)]
+  for tab in tabs { tab.click("Take the case") }
+  for step in 0..10 {
+    tab = tabs[rng.below(2)]
+    if tab.is_visible("Next case") and tab.is_visible("Case 6") and rng.chance(0.5) {
+      tab.click("Next case")
+    } else if tab.is_visible("Next case") or rng.chance(0.3) {
+      tab.visit("/?case={rng.between(6, 7)}")
+      if tab.is_visible("Take the case") { tab.click("Take the case") }
+    } else {
+      // Each guess is better than the last, so any that's wrongly counted will show.
+      (points, site) = nth_best_guess(case_shown(tab), 9 - step)
+      choose(tab, site, "They fell in here")
+      _ = firsts.get_or_insert(case_shown(tab), points)
+    }
+
+    expect tab.texts(css(".score > *")) == match firsts.get(case_shown(tab)) {
+      some(points) => [
+        points.with_noun("point", "points"),
+        "Your best: {(firsts.values().max() else 0).with_commas()}",
+      ]
+      none => []
+    }
+  }
+}
+
+fn case_shown(tab: BrowserTab) -> Int {
+  if tab.is_visible("Case 6") { 6 } else { 7 }
 }
