@@ -18,6 +18,7 @@ A tap on the middle of a sign posts or recalls its watcher, and one on the middl
 
 Each case keeps its own search, from when it's taken. It reopens paused, on the day that it had reached. An address with no case reopens the search that was last played, if that's unfinished, and else draws a case. Playing means taking a case, making a move or letting a day pass, and not just opening it.
 
+- **A case has one guess.** After that it reopens on its verdict and replay. Only that guess can raise the best score, and only if the browser has kept it.
 - **Two tabs share one search.** A tab that has fallen behind catches up and pauses, in place of its next move or day, and says so. A browser has no lock on its storage, so of two moves that are made within a few milliseconds, one may be lost.
 - **If storage is full or refused,** play goes on, and the logbook says that the search isn't being kept. A reload then goes back to what was last kept. A browser that's killed, and not closed, may also lose the last minute.
 - **A damaged record** starts that case afresh, and harms no other.

@@ -17,4 +17,7 @@ limits site
   // Views and scenes only read the desk.
   only site/src/play may use site/src/desk.open_next_case, site/src/desk.make, site/src/desk.pass_a_day, site/src/desk.guess
 
+  // A forged record would pass days too, or take back a guess.
+  only site/src/desk may use Storage
+
 ui site/

@@ -25,6 +25,9 @@ claim never uses desk.pass_a_day except [play.keep_time]
 // No tab saves over what another has done without first looking at it.
 claim before desk.keep() { desk.catch_up returned false }
 
+// A score only counts once the browser has kept its guess, so that the case can't be guessed again.
+claim before desk.raise_best_score(_) { desk.keep returned true }
+
 var screen: HTMLCanvasElement? = none
 var has_gpu: Bool? = none
 

@@ -3,6 +3,7 @@
 // clock and the notices to play.stet.
 import json
 import router
+import storage
 import ./casefile { Casefile, Record }
 import ./game { Move }
 import ./rules/currents { Place }
@@ -25,6 +26,9 @@ pub var file = first_case()
 
 // Whether the browser took the record when it was last offered.
 pub var is_kept = true
+
+live best = storage.slot("best score", 0)
+pub live best_score = @best.value
 
 // The same number always gives the same case, and the address can ask for one, as in `?case=7`.
 fn first_case() -> Casefile {
@@ -61,7 +65,7 @@ pub fn open_next_case() { @file = open_case(@file.number.floor_mod(case_count) +
 pub fn make(move: Move) -> Bool {
   if catch_up(edit @file) { return false }
   @file.make(move)
-  if @file.game.stage == :search { keep() }
+  if @file.game.stage == :search { _ = keep() }
   true
 }
 
@@ -71,13 +75,17 @@ pub fn pass_a_day() -> Bool {
   is_searching = @file.game.stage == :search
   if is_searching and catch_up(edit @file) { return false }
   @file.pass_a_day()
-  if is_searching { keep() }
+  if is_searching { _ = keep() }
   true
 }
 
 pub fn guess(site: Place) -> Bool {
   if catch_up(edit @file) { return false }
+  if @file.game.stage != :search { return true }
   @file.guess(site)
+
+  // A guess that isn't kept could be made again after a reload, so it can't count.
+  if keep() and @file.game.verdict() is some(verdict) { raise_best_score(verdict.points()) }
   true
 }
 
@@ -100,7 +108,10 @@ fn catch_up(edit behind: Casefile) -> Bool {
   behind.catch_up(saved_record(behind.number) else return false)
 }
 
-fn keep() {
+fn keep() -> Bool {
   @is_kept = Storage.set(:local, key_of(@file.number), json.encode(@file.record))
   _ = Storage.set(:local, last_played_key, "{@file.number}")
+  @is_kept
 }
+
+fn raise_best_score(points: Int) { @best.change(score => score = max(score, points)) }

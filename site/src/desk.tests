@@ -53,6 +53,16 @@ test "a search reopens paused where it was, and goes on just as it would have" {
   choose(tab, "10°N 133°E", "They fell in here")
   expect tab.has_text(css(".verdict"), "You were 296 miles out after 72 days.")
   expect tab.is_visible("563 points")
+
+  // However it's reached, the case now shows that verdict, and plays its replay.
+  tab.visit("/?case=6")
+  tab.click("Take the case")
+  tab.click(css(".pin:last-child .site"))
+  tab.click("They fell in here")
+  tab.click("Next case")
+  expect tab.is_visible("Case 7") and tab.is_visible("563 points") and tab.count(css(".site")) == 0
+  expect tab.texts(css("time")) == ["Winter 14, year 1"]
+  wait_for(tab, "Winter 20, year 1")
 }
 
 fn is_chart_tall(tab: BrowserTab) -> Bool {
@@ -198,6 +208,27 @@ test "nor does a second tab" {
     expect second.is_visible("0 points") and second.is_visible("Your best: 0")
     second.reload()
   }
+}
+
+test "a finished case isn't reopened by an address with no case" {
+  tab = open_in_window(7, 1366, 768)
+  tab.click("Take the case")
+  guess_wildly(tab)
+  tab.visit("/")
+  expect tab.is_visible("Take the case") and not tab.is_visible("Case 7")
+}
+
+test "a best score that's already saved stays, and a guess that can't be kept doesn't raise it" {
+  tab = open_blank_tab()
+  tab.store(:local, "best score", "640")
+  tab.visit("/?case=7")
+  tab.click("Take the case")
+  is_full = each(false, true)
+  tab.set_storage_full(is_full)
+  choose(tab, if is_full { "5°N 133°E" } else { "17°N 159°E" }, "They fell in here")
+  expect tab.is_visible(if is_full { "1,000 points" } else { "0 points" })
+  expect tab.is_visible("Your best: 640") and tab.stored(:local, "best score") == "640"
+  expect tab.has_text(css(".logbook"), "This search isn't being kept") == is_full
 }
 
 // What a guess on the first day scores, and a site's name, for the site that's so many places down

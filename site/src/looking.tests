@@ -52,8 +52,8 @@ pub fn choose(tab: BrowserTab, site: Int, item: Str) {
   tab.click(item)
 }
 
-pub fn open_without_gpu() -> BrowserTab {
-  tab = open_blank_tab()
+pub fn open_without_gpu(browser: Str = "tab") -> BrowserTab {
+  tab = open_blank_tab(browser: browser)
   tab.set_frame_rate(20)
   tab.visit("/?case={test_case}")
   tab
@@ -81,8 +81,8 @@ pub fn wait_for(tab: BrowserTab, words: Str) {
   expect becomes_true(2m, () => tab.is_visible(words))
 }
 
-pub fn open_with_gpu(width: Int = 1140, height: Int = 550) -> BrowserTab {
-  tab = open_blank_tab()
+pub fn open_with_gpu(width: Int = 1140, height: Int = 550, browser: Str = "tab") -> BrowserTab {
+  tab = open_blank_tab(browser: browser)
   tab.add_gpu()
   tab.resize(width, height)
   tab.set_frame_rate(5)

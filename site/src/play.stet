@@ -1,5 +1,4 @@
 // The player's moves, and the clock. The case itself is desk.stet's.
-import storage
 import widgets/toasts
 import ./chart/turn { Turn, tall, wide }
 import ./desk
@@ -14,7 +13,6 @@ pub var turn = turn_for_window()
 // How many times this tab has had to catch up with another.
 pub var catch_ups = 0
 pub live leads = @game.leads()
-pub live best_score = storage.slot("best score", 0)
 
 // How much of the game's day has passed, from 0 to 1.
 pub var hour: F32 = 0
@@ -116,9 +114,6 @@ pub fn release_test_ducks(site: Place) {
 pub fn guess(site: Place) {
   if not desk.guess(site) { return show_other_tabs_play() }
   reset_clock()
-
-  points = @game.verdict()?.points() else return
-  @best_score.change(best => best = max(best, points))
 }
 
 pub fn replay() {

@@ -1,5 +1,6 @@
 // secrecy.stet's proof stops at the game. These play the page twice, with different spills, and
-// compare what it shows.
+// compare what it shows. Each has a browser of its own, so that it doesn't reopen the other's
+// search.
 import test_tabs { BrowserTab, css, wait }
 import ./desk { NothingPlanted, Spills }
 import ./looking {
@@ -34,7 +35,7 @@ fn words_on(tab: BrowserTab) -> List<Text> {
 
 fn read_through(spill: Spill) -> Seen<List<Text>> {
   Spills.planted.answer_next(spill)
-  tab = open_without_gpu()
+  tab = open_without_gpu(browser: "{spill.site}")
   var alike: List<List<Text>> = [words_on(tab)]
   for beach in beaches { tab.click("Watch {beach}") }
   choose(tab, spills[0].site, "Release test ducks")
@@ -72,7 +73,7 @@ fn picture_on(tab: BrowserTab) -> List<Color> {
 
 fn look_through(spill: Spill) -> Seen<List<Color>> {
   Spills.planted.answer_next(spill)
-  tab = open_with_gpu()
+  tab = open_with_gpu(browser: "{spill.site}")
   var alike: List<List<Color>> = [picture_on(tab)]
   for beach in beaches { tab.click("Watch {beach}") }
   wait(two_frames)

@@ -165,11 +165,14 @@ test "a guess is scored, and the replay's ledger adds up" {
 
 test "a wild guess scores nothing, the best score is kept, and the next case starts afresh" {
   (tab, ocean) = (open_without_gpu(), searched_for(0).ocean)
-  for site in [true_site(), ocean.sites[20]] {
-    tab.reload()
-    tab.click("Take the case")
-    choose(tab, site, "They fell in here")
-  }
+  tab.visit("/?case=7")
+  tab.click("Take the case")
+  tab.click("5°N 133°E")
+  tab.click("They fell in here")
+
+  tab.visit("/?case=3")
+  tab.click("Take the case")
+  choose(tab, ocean.sites[20], "They fell in here")
 
   miles = ocean.miles_between(true_site(), ocean.sites[20])
   expect tab.has_text(css(".verdict"), "You were {miles.with_commas()} miles out after 0 days.")

@@ -1,6 +1,7 @@
 // The logbook's page after a guess.
 import fields
 import extra/data_table
+import ../desk
 import ../play
 import ../rules/calendar { date_of }
 import ../rules/verdict { headline }
@@ -22,7 +23,7 @@ pub view ReplayPage() {
     </p>
     <p class="score">
       <b>{verdict.points().with_noun("point", "points")}</b>
-      <small>"Your best: {play.best_score.value.with_commas()}"</small>
+      <small>"Your best: {desk.best_score.with_commas()}"</small>
     </p>
     <div class="row">
       <button class="primary" on.click={play.next_case()}>"Next case"</button>
