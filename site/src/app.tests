@@ -88,6 +88,25 @@ test "a cross is drawn on just the sites that are ruled out, and stays when its 
   ) == [true, true, false, true]
 }
 
+test "a search that's reopened is drawn with its crosses and its watchers" {
+  set_time_limit(5m)
+  (tab, onlooker) = (open_with_gpu(), onlooker_after(10))
+  ocean = onlooker.ocean
+  tab.set_gpu_drawing(false)
+  post_watchers(tab)
+  wait(4200ms)
+  tab.set_gpu_drawing(true)  // The terrain is only drawn once, as the page opens.
+  tab.reload()
+  wait(two_frames)
+  skip_ahead(tab, 4s)
+
+  expect ocean.sites.filter(site => color_at(tab, ocean.position(site)).is_slate())
+    == ocean.sites.filter(site => onlooker.rules_out(site))
+  expect ocean.beaches[..4].map(
+    beach => color_at(tab, watchers_coat(ocean.courses[beach.place])).is_red()
+  ) == [true, true, true, false]
+}
+
 fn watchers_coat(landing: Course) -> Vec2 {
   landing.at + landing.heading * 1.5 + vec2(sign(landing.heading.x) * 1.5, -1.6)
 }
