@@ -41,7 +41,14 @@ main { position: fixed; inset: 0; display: grid; grid-template: 100% / minmax(0,
   font: italic min(clamp(10px, 1.7cqmin, 15px), 3.15cqmin) / 1.3 var(--serif); white-space: nowrap;
   color: var(--paper); background: #071c33d0;
 }
-@container (min-width: 500px) and (min-height: 500px) { .beach span { translate: var(--large-spot); } }
+.pin > hr {
+  position: absolute; z-index: -2; width: var(--small-length); height: 1px; margin: 0; border: 0;
+  rotate: var(--small-angle); transform-origin: 0; background: var(--paper); pointer-events: none;
+}
+@container (min-width: 500px) and (min-height: 500px) {
+  .beach span { translate: var(--large-spot); }
+  .pin > hr { width: var(--large-length); rotate: var(--large-angle); }
+}
 .beach i { padding-right: 0.1em; overflow: hidden; text-overflow: ellipsis; }
 .beach:enabled:not([aria-pressed="true"], :has(b))::before {
   content: ""; position: absolute; inset: 36%; border: 1px solid var(--ink); rotate: 45deg; background: var(--paper);

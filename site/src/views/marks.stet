@@ -39,6 +39,7 @@ view BeachSign(beach: Beach, when_small: signs.Spot, when_large: signs.Spot) {
 
   percent = 100 / play.turn.size().x
   (small, large) = (when_small.offset * percent, when_large.offset * percent)
+  (small_line, large_line) = (when_small.tether() * percent, when_large.tether() * percent)
 
   <Pin at={play.game.ocean.position(beach.place)}>
     <button
@@ -55,6 +56,13 @@ view BeachSign(beach: Beach, when_small: signs.Spot, when_large: signs.Spot) {
         <i>{beach.name}</i> if @ducks > 0 { <b>{@ducks.with_commas()}</b> }
       </span>
     </button>
+    <hr
+      aria-hidden="true"
+      style.--small-length="{small_line.length()}cqw"
+      style.--small-angle="{small_line.y.atan2(small_line.x)}rad"
+      style.--large-length="{large_line.length()}cqw"
+      style.--large-angle="{large_line.y.atan2(large_line.x)}rad"
+    />
   </Pin>
 }
 

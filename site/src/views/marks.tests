@@ -42,6 +42,15 @@ test "on a phone that's held sideways, a figure isn't cut off by the edge of the
   expect sign.x + sign.width <= tab.bounding_box(css(".sea")).width
 }
 
+test "a sign that has had to stand aside has a line from its beach" {
+  set_time_limit(2m)
+  tab = open_in_window(10, 390, 800)
+  line = tab.bounding_box(css("[aria-label=\"Watch Cold Tap\"] + hr"))
+  expect line.overlaps(middle_of(tab.bounding_box("Watch Cold Tap"), 0.1))
+  expect line.overlaps(middle_of(tab.bounding_box(sign_of("Cold Tap")), 0.1))
+  expect tab.bounding_box(css("[aria-label=\"Watch Gull Sands\"] + hr")).width == 0.0
+}
+
 type CaseNumber = Int where 1 <= it <= 9999
 type Pixels = Int where 280 <= it <= 1600
 
