@@ -8,11 +8,11 @@ Somewhere in an invented ocean, in the first fortnight of winter, a hundred thou
 
 Each case has its own ocean and spill, and `?case=7` in the address asks for one. It's the same puzzle in every window. One that's tall when the case opens shows the chart turned a quarter, with north on the right, as the compass rose's pale point shows. The page needs a browser with WebGPU.
 
-A tap on the middle of a sign posts or recalls its watcher, and one on the middle of a site opens its menu. Where a sign and a site overlap, the site gets the tap. That can reach a sign's middle only on a chart whose shorter side is under 500 pixels, and then for one sign in 19 of the 9,999 cases, which signs.tests lists. The beach's own marker still works there.
+A tap on the middle of a sign posts or recalls its watcher, and one on the middle of a site opens its menu. Where a sign and a site overlap, the site gets the tap. That can reach a sign's middle only on a chart whose shorter side is under 500 pixels, and then for one sign in 19 of the 9,999 cases, which signs.tests lists. The beach's own marker still works there. A sign that has to stand well aside has a line from its beach.
 
     stet run      # serves it at http://127.0.0.1:8080
     stet prove    # proves the claims
-    stet test     # runs the tests, which takes a few minutes, since some draw in software
+    stet test     # runs the tests, which takes about ten minutes, since some draw in software
 
 ## What the browser keeps
 
@@ -47,14 +47,18 @@ These are **proved**, for any network of currents. The proofs are about the game
 | The spill never moves. A guess has to be at a marked site, and a second guess doesn't replace the first. | |
 | The replay is of the true spill, from its first day. Day by day, it lands just as many ducks on a beach as were reported there. | That the GPU's ducks follow those counts one for one is only tested. |
 | Every guess is judged against the true site, and by the days that the search took. A score is from 0 to 1,000, and a closer, quicker guess never scores less. Only a right guess on the first day gets 1,000, and one that's 1,000 miles out gets nothing. | Measuring the miles between two sites is only tested, and so is the exact score. |
+| A search's record reads back from the text that's saved. Given to a fresh copy of the case, it gives the same day, watchers, reports, shading, test ducks and guess. | That the page saves after each move and day, and under the right case, is only tested. So is what it does with a damaged record or full storage. |
+| No move, day or catching up with a saved record turns a search's day back, or replaces its guess. | It's about one open case. That desk.stet never swaps that for an earlier copy is only tested. |
+| A tab only saves a search after looking for a saved record to catch up with, and only raises the best score after the browser has kept a record. | That the later of two tabs' searches wins, and that the best score is the best of the first guesses, are only tested. |
 
-The **compiler checks** that the page guesses only through `play.guess`, so no view or scene can learn the spill by guessing on a copy. In the same way, only the clock passes a day, and only on the game that desk.stet holds, which no other file can replace. So none can play ahead on a copy, or put back an earlier game. Tests may still guess and play ahead. package.stet limits which modules may make a game or a mystery, and lists the moves and questions that the page may use, so a new one is refused until it's listed. Nothing checks that list against secrecy.stet. That desk.stet itself puts back no earlier game is only tested.
+The **compiler checks** that the page guesses only through `play.guess`, so no view or scene can learn the spill by guessing on a copy. In the same way, only the clock passes a day, and only on the game that desk.stet holds, which no other file can replace. So none can play ahead on a copy, or put back an earlier game. The one other way is to repeat a saved record, and only desk.stet may use storage. Tests may still guess and play ahead, and a player can still read or edit their own browser's data. package.stet limits which modules may make a game or a mystery, and lists the moves and questions that the page may use, so a new one is refused until it's listed. Nothing checks that list against secrecy.stet.
 
 These are **checked at run time**, and no proof covers a call that panics: that a new chart's lanes and sites are all on it, and any index or sum that the compiler couldn't show to be safe.
 
 These are **only tested**, as well as those in the table:
 
 - While watchers are moved, recalled and sent back, the reports, figures and chances agree with a plain model, in the game and on the page. The model works forward from each site, and shares only the chart and each day's split of the ducks with the game.
+- Whatever controls are pressed, days pass only while the clock runs, and no figure or sighting is shown before its day.
 - The likeliest site tends to be near the truth.
 - In the oceans that were tried, every site can reach every beach within 300 days, though not always within the search, and beaches lie on the coast.
 - The page gives nothing away. For one pair of far-apart spills with the same reports, it has the same words, and the same color at every place in the lanes.

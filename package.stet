@@ -5,7 +5,7 @@ limits site
   may connect to self
 
   // A guess or a day on a copy would give the spill away, and so would a twin to compare with. Only
-  // the module above may do those, and the page asks a mystery just what secrecy.stet covers.
+  // the module above each may do those, and the page asks a mystery just what secrecy.stet covers.
   only site/src/desk may use site/src/casefile.stet
   only site/src/casefile may use site/src/game.Game.guess, site/src/game.Game.new, site/src/game.Game.pass_a_day, site/src/game.make
   only site/src/game may use site/src/rules/mystery.stet except site/src/rules/mystery.Mystery.day, site/src/rules/mystery.Mystery.reported_at, site/src/rules/mystery.Mystery.first_sighting, site/src/rules/mystery.Mystery.solution

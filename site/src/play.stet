@@ -8,11 +8,11 @@ import ./rules/watchers { watcher_count }
 
 pub live case_number = desk.file.number
 pub live game = desk.file.game
+pub live leads = @game.leads()
 pub var turn = turn_for_window()
 
-// How many times this tab has had to catch up with another.
+// How many times this tab has had to catch up with another. The scene starts over each time.
 pub var catch_ups = 0
-pub live leads = @game.leads()
 
 // How much of the game's day has passed, from 0 to 1.
 pub var hour: F32 = 0

@@ -30,7 +30,9 @@ const last_spots = last_rows
   .map(offset => Spot { offset, grip: 0.5 })
 
 // A sign that stands that far aside could be taken for another beach's, so a line leads to it.
-pub fn Spot.tether(self) -> Vec2 { if last_spots.has(self) { @offset } else { vec2(0, 0) } }
+pub fn Spot.tether(self) -> Vec2 {
+  if last_spots.has(self) { @offset } else { vec2(0, 0) }
+}
 
 fn in_row(y: F32) -> List<Spot> {
   grips: [F32; _] = [0.5, 0.35, 0.65, 0.2, 0.8, 0.1, 0.9, 0.0, 1.0]
