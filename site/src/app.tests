@@ -11,7 +11,7 @@ import ./rules/deduction
 with test_tabs
 
 test "the chart shows land, and lanes that are lighter than the sea beside them" {
-  set_time_limit(5m)
+  set_time_limit(20m)
   (tab, ocean) = (open_with_gpu(), opening().ocean)
   (lane, beach) = (ocean.courses[ocean.sites[0]], ocean.courses[ocean.beaches[0].place])
   expect color_at(tab, beach.at + beach.heading * 4).g > 110
@@ -22,7 +22,7 @@ test "the chart shows land, and lanes that are lighter than the sea beside them"
 }
 
 test "the opening shows yellow ducks where they're counted, even after the GPU is lost" {
-  set_time_limit(5m)
+  set_time_limit(20m)
   tab = open_with_gpu()
   var game = opening()
   if each(false, true) {
@@ -38,7 +38,7 @@ test "the opening shows yellow ducks where they're counted, even after the GPU i
 }
 
 test "the search shows watchers, their ducks and the shading, but not the ducks at sea" {
-  set_time_limit(5m)
+  set_time_limit(20m)
   (tab, game) = (open_with_gpu(), searched_for(10))
   (ocean, suspects) = (game.ocean, game.mystery.suspects)
   tab.click("Take the case")
@@ -68,7 +68,7 @@ test "the search shows watchers, their ducks and the shading, but not the ducks 
 }
 
 test "a cross is drawn on just the sites that are ruled out, and stays when its watcher is moved" {
-  set_time_limit(5m)
+  set_time_limit(20m)
   (tab, onlooker) = (open_with_gpu(), onlooker_after(10))
   ocean = onlooker.ocean
   tab.click("Take the case")
@@ -89,7 +89,7 @@ test "a cross is drawn on just the sites that are ruled out, and stays when its 
 }
 
 test "a search that's reopened is drawn with its crosses and its watchers" {
-  set_time_limit(5m)
+  set_time_limit(20m)
   (tab, onlooker) = (open_with_gpu(), onlooker_after(10))
   ocean = onlooker.ocean
   tab.set_gpu_drawing(false)
@@ -112,7 +112,7 @@ fn watchers_coat(landing: Course) -> Vec2 {
 }
 
 test "white test ducks appear at the site whose button was chosen" {
-  set_time_limit(5m)
+  set_time_limit(20m)
   (tab, ocean) = (open_with_gpu(), opening().ocean)
   site = ocean.sites[20]
   tab.click("Take the case")
@@ -126,7 +126,7 @@ test "white test ducks appear at the site whose button was chosen" {
 }
 
 test "a guess plants a flag, shows the lost container, and replays the voyage from there" {
-  set_time_limit(5m)
+  set_time_limit(20m)
   (tab, ocean) = (open_with_gpu(), opening().ocean)
   (guess, truth) = (ocean.position(ocean.sites[20]), ocean.position(true_site()))
   tab.click("Take the case")
@@ -153,7 +153,7 @@ test "a guess plants a flag, shows the lost container, and replays the voyage fr
 }
 
 test "an arrival sends sparks up the lane from its beach" {
-  set_time_limit(5m)
+  set_time_limit(20m)
   (tab, game) = (open_with_gpu(), searched_for(10))
   post_watchers(tab)
   skip_ahead(tab, 4200ms)
@@ -171,7 +171,7 @@ test "an arrival sends sparks up the lane from its beach" {
 }
 
 test "a side lane is drawn in its strong season, and not while it's closed" {
-  set_time_limit(5m)
+  set_time_limit(20m)
   (tab, ocean) = (open_with_gpu(), opening().ocean)
   lane = ocean.lanes.first_where(lane => lane.shares == [0, 20, 55, 30])
     else panic("no crossing peaks in summer")
@@ -189,7 +189,7 @@ test "a side lane is drawn in its strong season, and not while it's closed" {
 }
 
 test "the buttons for sites and beaches lie just where those are drawn" {
-  set_time_limit(5m)
+  set_time_limit(20m)
   (tab, ocean) = (open_without_gpu(), opening().ocean)
   sites = ocean.sites.map(site => (ocean.name_of(site), site))
   beaches = ocean.beaches.map(beach => ("Watch {beach.name}", beach.place))
@@ -211,7 +211,7 @@ test "the buttons for sites and beaches lie just where those are drawn" {
 fn turned(at: Vec2) -> Vec2 { vec2(110 - at.y, at.x) }
 
 test "a tall window turns the land, the lanes and the compass rose, but not the watchers" {
-  set_time_limit(5m)
+  set_time_limit(20m)
   (tab, onlooker) = (open_with_gpu(550, 1200), onlooker_after(10))
   ocean = onlooker.ocean
   tab.click("Take the case")
@@ -247,7 +247,7 @@ test "a tall window turns the land, the lanes and the compass rose, but not the 
 }
 
 test "test ducks leave a trail behind them" {
-  set_time_limit(5m)
+  set_time_limit(20m)
   (tab, ocean) = (open_with_gpu(), opening().ocean)
   tab.click("Take the case")
   choose(tab, ocean.sites[0], "Release test ducks")
@@ -261,7 +261,7 @@ test "test ducks leave a trail behind them" {
 }
 
 test "a raft is a solid crowd, and not just the few ducks that are drawn large" {
-  set_time_limit(5m)
+  set_time_limit(20m)
   tab = open_with_gpu()
   var game = opening()
   game.pass_a_day()

@@ -99,6 +99,7 @@ test "each case keeps its own search, and an address with no case reopens the la
 }
 
 test "with no search to reopen, a case is drawn, and the address names it" {
+  set_time_limit(2m)
   tab = open_blank_tab()
   if each<Str?>(none, "7", "seven") is some(last) { tab.store(:local, "last played", last) }
   tab.visit(each("/", "/?case=ducks"))
@@ -211,6 +212,7 @@ test "nor does a second tab" {
 }
 
 test "a finished case isn't reopened by an address with no case" {
+  set_time_limit(2m)
   tab = open_in_window(7, 1366, 768)
   tab.click("Take the case")
   guess_wildly(tab)
@@ -219,6 +221,7 @@ test "a finished case isn't reopened by an address with no case" {
 }
 
 test "a best score that's already saved stays, and a guess that can't be kept doesn't raise it" {
+  set_time_limit(2m)
   tab = open_blank_tab()
   tab.store(:local, "best score", "640")
   tab.visit("/?case=7")

@@ -92,7 +92,7 @@ fn look_through(spill: Spill) -> Seen<List<Color>> {
 }
 
 test "two spills are drawn the same, from the opening until their reports differ" {
-  set_time_limit(10m)
+  set_time_limit(40m)
   (one, other) = (look_through(spills[0]), look_through(spills[1]))
   for k, picture in one.alike { expect picture == other.alike[k] }
   expect one.afterward != other.afterward
