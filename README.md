@@ -4,7 +4,7 @@ Somewhere in an invented ocean, in the first fortnight of winter, a hundred thou
 
 - **Click a beach** to post one of your three watchers, who counts the ducks that wash up there. You can move them at any time.
 - **Watch the shading.** Each report is traced backward through the currents. Likely sites glow pink, and impossible ones are crossed off. An empty beach is a clue too.
-- **Click a site** to release one of three batches of test ducks, or to make your guess. A close, quick guess scores most, and then the true voyage is replayed in yellow trails.
+- **Click a site** to release one of three batches of test ducks, to try a theory, or to make your guess. A close, quick guess scores most, and then the true voyage is replayed in yellow trails.
 
 Each case has its own ocean and spill, and `?case=7` in the address asks for one. It's the same puzzle in every window. One that's tall when the case opens shows the chart turned a quarter, with north on the right, as the compass rose's pale point shows. The page needs a browser with WebGPU.
 
@@ -14,11 +14,24 @@ A tap on the middle of a sign posts or recalls its watcher, and one on the middl
     stet prove    # proves the claims
     stet test     # runs the tests, which takes about ten minutes, since some draw in software
 
+## Theories and evidence
+
+A theory says that the ducks fell in at one site, on a day from Winter 1 to Winter 14 of year 1. It predicts every report, in the case's own winds, and says nothing of an unwatched beach or a day to come. It fits so far while it matches them all exactly, and else it fails, and names the first that it gets wrong.
+
+- **A case has five,** and each takes 10 points off the score, which stops at 0. They can be tried until the guess, even once the days have run out. Asking for one pauses the clock, which stays paused, and backing out is free.
+- **A site that's ruled out offers none.** Its menu names the first report that it couldn't have sent in time. A site and day can be tried once.
+- **Every beach that has been watched keeps a graph,** even after the guess. A watcher who's recalled before reporting leaves none. The graphs share their dates, and each has its own scale. Point at a day, touch it, or use the arrow keys or buttons, and every graph reads that day.
+- **One theory is laid over the graphs.** It's the newest, until the player chooses another. That choice lasts until the next theory or reload. Each graph says how early or late the theory's first ducks and busiest day come.
+- **Ties.** The busiest day is the earliest of those that tie, and with no ducks there's none. Of two reports on one date, the first is the one whose beach comes first in the alphabet.
+
+The logbook also gives the season in which each beach's lane is closed. The date, the clock's buttons and the likeliest sites stay in sight as it scrolls. The chart numbers the theories' sites, has latitude and longitude along its edges, and has a scale of miles.
+
 ## What the browser keeps
 
 Each case keeps its own search, from when it's taken. It reopens paused, on the day that it had reached. An address with no case reopens the search that was last played, if that's unfinished, and else draws a case. Playing means taking a case, making a move or letting a day pass, and not just opening it.
 
 - **A case has one guess.** After that it reopens on its verdict and replay. Only that guess can raise the best score, and only if the browser has kept it.
+- **Theories are part of the search,** so reopening a case gives back none of them, and none of their points. A theory that's tried while storage is full or refused is like any other move then: it's lost by a reload that comes before there's room.
 - **Two tabs share one search.** A tab that has fallen behind catches up and pauses, in place of its next move or day, and says so. A browser has no lock on its storage, so of two moves that are made within a few milliseconds, one may be lost.
 - **If storage is full or refused,** play goes on, and the logbook says that the search isn't being kept. A reload then goes back to what was last kept. A browser that's killed, and not closed, may also lose the last minute.
 - **A damaged record** starts that case afresh, and harms no other.
