@@ -67,6 +67,7 @@ fn counts(entry: Entry, game: Game) -> Bool {
     :move(:begin_search) => game.stage == :opening
     :move(:toggle_watcher(beach)) => game.stage == :search and game.ocean.currents.is_beach(beach)
     :move(:release_test_ducks(site)) => game.batches_left() > 0 and game.ocean.sites.has(site)
+    :move(:try_theory(site, day)) => game.can_try(site, day)
     :move(:replay) => false
     :day => game.stage == :search and not game.is_out_of_time()
     :guess(site) => game.stage == :search and game.ocean.sites.has(site)

@@ -1,5 +1,5 @@
 // A click on a beach or a site, or some days. Any other number is a place that's neither.
-type Step = begin | watch(Few) | release(Few) | wait(Few) | guess(Few) | replay
+type Step = begin | watch(Few) | release(Few) | theory(Few, Few) | wait(Few) | guess(Few) | replay
 type Few = Int where 0 <= it <= 12
 type Steps = List<Step> where it.size <= 12
 
@@ -14,6 +14,7 @@ fn after_steps(steps: [Step]) -> Casefile {
       :begin => file.make(:begin_search)
       :watch(k) => file.make(:toggle_watcher(beaches.get(k) else 1))
       :release(k) => file.make(:release_test_ducks(sites.get(k) else 1))
+      :theory(k, day) => file.make(:try_theory(sites.get(k) else 1, day))
       :wait(days) => for _ in 0..days { file.pass_a_day() }
       :guess(k) => file.guess(sites.get(k) else 1)
       :replay => file.make(:replay)
@@ -28,6 +29,7 @@ test "the saved text of any search gives that search again" (early: Steps, late:
   var fresh = Casefile(7)
   expect fresh.catch_up(json.decode<Record>(json.encode(left.record)))
   expect fresh.game.mystery == left.game.mystery and fresh.game.verdict() == left.game.verdict()
+  expect fresh.game.theories == left.game.theories
   expect fresh.game.stage == :replay or fresh.game.voyages == left.game.voyages
 }
 
@@ -54,6 +56,9 @@ test "a record of what couldn't have happened is refused whole" {
     [begin, :guess(99_999)],
     [begin, :guess(site), :guess(site)],
     [begin] + List.filled(4, Entry.move(:release_test_ducks(site))),
+    [begin, :move(:try_theory(site, 14))],
+    [begin] + List.filled(2, Entry.move(:try_theory(site, 0))),
+    [begin] + List.filled_by(6, day => Entry.move(:try_theory(site, day))),
     [begin] + List.filled(181, Entry.day),
   )
   expect not file.catch_up(Record { entries })

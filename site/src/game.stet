@@ -7,9 +7,10 @@ import random
 import ./chart/ocean { Ocean }
 import ./rules/calendar { Day }
 import ./rules/currents { Currents, Place }
-import ./rules/deduction { ducks_spilled, is_alibi, spill_days }
+import ./rules/deduction { Report, ducks_spilled, is_alibi, spill_days }
 import ./rules/flotilla { Flotilla, Spill }
-import ./rules/mystery { Mystery, deduced, total_from }
+import ./rules/mystery { Mystery, are_in_order, deduced, total_from }
+import ./rules/theory { Theory, theory_count }
 import ./rules/verdict { Verdict, search_days }
 
 pub const last_search_day = spill_days + search_days
@@ -33,6 +34,7 @@ pub type Game {
   pub readonly mystery: Mystery,
   pub readonly stage: Stage = :opening,
   pub readonly voyages: List<Voyage>,
+  pub readonly theories: List<Theory> = [],
   rng: random.Rng,
 }
   // The mystery is set on the chart that the player sees.
@@ -52,6 +54,16 @@ pub type Game {
   // The replay comes with the guess, and is of the true spill.
   claim @mystery.solution()
     == if @stage == :replay { some(@voyages[0].flotilla.spill) } else { none }
+  // A theory predicts every report that has been made, and no other.
+  claim every theory in @theories { theory.answers(@ocean.currents, @mystery.reports) }
+  // There are at most five, and no two are the same.
+  claim @theories.size <= (if @stage == :opening { 0 } else { theory_count })
+  claim every later in 0..@theories.size {
+    every earlier in 0..later { @theories[earlier].spill != @theories[later].spill }
+  }
+  // A theory keeps its number, site and day, and only the player adds one.
+  claim every method { @has_theories_of(old self) }
+  claim every method except [try_theory] { @theories.size == (old @theories).size }
   // The spill never moves, and each other part of the mystery is changed by just one move.
   claim every method { @mystery.truth() == (old @mystery).truth() }
   claim every method except [pass_a_day] { @mystery.day() == (old @mystery).day() }
@@ -95,7 +107,13 @@ pub spec fn Game.has_same_search(self, other: Game) -> Bool {
   @stage == other.stage
     and identical(@ocean, other.ocean)
     and identical(@mystery, other.mystery)
+    and identical(@theories, other.theories)
     and (@stage != :search or identical(@voyages, other.voyages))
+}
+
+spec fn Game.has_theories_of(self, earlier: Game) -> Bool {
+  @theories.size >= earlier.theories.size
+    and every k, theory in earlier.theories { @theories[k].spill == theory.spill }
 }
 
 pub fn Game.day(self) -> Day {
@@ -127,7 +145,11 @@ pub fn Game.pass_a_day(edit self) {
 
   if @is_out_of_time() { return }
   drift_all(edit @voyages, @ocean.currents)
-  if @stage == :search { @mystery.pass_a_day() }
+  if @stage == :search {
+    @mystery.pass_a_day()
+    keep_all_up(edit @theories, @ocean.currents, @mystery.reports)
+  }
+
   if @stage == :opening and @day() >= last_replay_day {
     @voyages = [earlier_spill(@ocean, 0, edit @rng)]
   }
@@ -144,6 +166,22 @@ fn drift_all(edit voyages: List<Voyage>, currents: Currents) {
   }
 
   for edit voyage in voyages { voyage.flotilla.drift(currents) }
+}
+
+fn keep_all_up(edit theories: List<Theory>, currents: Currents, reports: [Report]) {
+  proved require every theory in theories {
+    theory.predictions.size <= reports.size
+      and theory.answers(currents, reports[..theory.predictions.size])
+  }
+
+  proved require are_in_order(reports)
+    and every report in reports { report.day > spill_days and currents.is_beach(report.beach) }
+  claim theories.size == (old theories).size
+  claim every k, theory in old theories {
+    theories[k].spill == theory.spill and theories[k].answers(currents, reports)
+  }
+
+  for edit theory in theories { theory.keep_up(currents, reports) }
 }
 
 pub fn Game.begin_search(edit self) {
@@ -186,6 +224,41 @@ pub fn Game.release_test_ducks(edit self, site: Place) {
   @voyages.push(Voyage { dye: test_dyes[@voyages.size], flotilla })
 }
 
+pub fn Game.theories_left(self) -> Int {
+  if @stage == :search { theory_count - @theories.size } else { 0 }
+}
+
+pub fn Game.can_try(self, site: Place, day: Day) -> Bool {
+  claim result
+    == (@stage == :search
+      and @theories.size < 5
+      and day < 14
+      and @ocean.sites.has(site)
+      and not @has_alibi(site)
+      and every theory in @theories { theory.spill.site != site or theory.spill.day != day })
+
+  @theories_left() > 0
+    and day < spill_days
+    and @mystery.suspects.any(suspect => suspect.site == site and not suspect.is_ruled_out)
+    and not @theories.any(theory => theory.spill.site == site and theory.spill.day == day)
+}
+
+pub fn Game.try_theory(edit self, site: Place, day: Day) {
+  // A theory changes no report, shading, cross or test duck.
+  claim identical(self, Game { ..old self, theories: @theories })
+  claim if (old self).can_try(site, day) {
+    @theories.size == (old @theories).size + 1
+      and @theories.last()?.spill == some(Spill { site, day, ducks: ducks_spilled })
+  } else {
+    identical(self, old self)
+  }
+
+  if not @can_try(site, day) { return }
+  var theory = Theory(@ocean.currents, site, day)
+  theory.keep_up(@ocean.currents, @mystery.reports)
+  @theories.push(theory)
+}
+
 pub fn Game.guess(edit self, site: Place) {
   claim if old @stage == :search and @ocean.sites.has(site) {
     @mystery.guess == some(site) and some(@day()) == @mystery.solution()?.day
@@ -212,7 +285,13 @@ pub fn Game.replay(edit self) {
 }
 
 // All that the player can do, short of a guess.
-pub type Move = begin_search | toggle_watcher(Place) | release_test_ducks(Place) | replay
+pub type Move =
+  | begin_search
+  | toggle_watcher(Place)
+  | release_test_ducks(Place)
+  | try_theory(site: Place, day: Day)
+  | replay
+
 pub Move is Json
 
 pub fn make(move: Move, edit game: Game) {
@@ -220,6 +299,7 @@ pub fn make(move: Move, edit game: Game) {
     :begin_search => game.begin_search()
     :toggle_watcher(place) => game.toggle_watcher(place)
     :release_test_ducks(place) => game.release_test_ducks(place)
+    :try_theory(site, day) => game.try_theory(site, day)
     :replay => game.replay()
   }
 }

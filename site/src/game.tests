@@ -226,3 +226,94 @@ test "the spill may be anywhere, and the opening's earlier spill is no clue to i
 test "a case number keeps its spill" {
   expect spill_of(Game(3)) == Spill { site: 0, day: 9, ducks: 100_000 }
 }
+
+// ## Theories
+
+// A click on a beach, a wait, and perhaps a theory of one of the sites that are still possible.
+data Hunch { beach: BeachNumber, days: FewDays, theory: (u8, SpillDay)? }
+type SpillDay = Int where 0 <= it < 14
+type Hunches = List<Hunch> where it.size <= 7
+
+// Each theory is compared with an onlooker who has watched its spill with the same watchers.
+fn follow_hunches(take game: Game, hunches: [Hunch]) -> Game {
+  game.begin_search()
+  ocean = copy game.ocean
+  var without_theories = copy game
+  for done, hunch in hunches {
+    game.toggle_watcher(ocean.beaches[hunch.beach].place)
+    without_theories.toggle_watcher(ocean.beaches[hunch.beach].place)
+    pass_days(edit game, hunch.days)
+    pass_days(edit without_theories, hunch.days)
+    if hunch.theory is some((k, day)) {
+      possible = game.leads().filter(lead => not lead.is_ruled_out)
+      game.try_theory(possible[Int(k) % possible.size].site, day)
+    }
+
+    expect game.mystery == without_theories.mystery
+    for theory in game.theories {
+      var onlooker = Onlooker(ocean, theory.spill)
+      for earlier in hunches[..done + 1] {
+        onlooker.click(ocean.beaches[earlier.beach].place)
+        onlooker.wait(earlier.days)
+      }
+
+      expect theory.predictions == onlooker.reports
+    }
+  }
+
+  game
+}
+
+test "a theory predicts what the watchers would have reported, and changes nothing else" (
+  seed: u8,
+  hunches: Hunches,
+) {
+  set_time_limit(5m)
+  _ = follow_hunches(Game(seed), hunches)
+}
+
+test "so it does over a whole search, with days when nobody watches, and after time runs out" {
+  set_time_limit(5m)
+  var hunches =
+    [2, 2, 2, 0, 1, 3, 3, 2, 4, 5, 2, 0, 0].map(beach => Hunch { beach, days: 15, theory: none })
+  for k in [0, 1, 5, 12] { hunches[k].theory = (0, k) }
+  game = follow_hunches(Game(each(3, 7)), hunches)
+  expect game.is_out_of_time() and game.theories.size == 4
+  expect game.theories.all(theory => theory.predictions.count(report => report.ducks > 0) > 20)
+}
+
+test "the true theory predicts every report, whenever it's tried" {
+  set_time_limit(2m)
+  var game = Game(each(3, 7, 8))
+  (spill, tried_on) = (spill_of(game), each(0, 7, 20))
+  game.begin_search()
+  for k in 0..=20 {
+    if k == tried_on { game.try_theory(spill.site, spill.day) }
+    game.toggle_watcher(copy game.ocean.beaches[k % game.ocean.beaches.size].place)
+    pass_days(edit game, 9)
+  }
+
+  expect game.theories.map(theory => theory.predictions) == [game.mystery.reports]
+}
+
+test "there are five theories, apart from the batches, and none can be tried twice" {
+  var game = searching()
+  for day in [0, 0, 13, 1, 13, 2, 3, 4] { game.try_theory(0, day) }
+  expect game.theories.map(theory => theory.spill.day) == [0, 13, 1, 2, 3]
+  expect game.theories_left() == 0 and game.batches_left() == 3
+}
+
+test "a theory needs a search, a day in the fortnight, and a site that isn't ruled out" {
+  var game = Game(3)
+  game.try_theory(0, 0)
+  game.begin_search()
+  game.toggle_watcher(copy game.ocean.beaches[2].place)
+  pass_days(edit game, 10)
+  ruled_out = game.leads().filter(lead => lead.is_ruled_out)[0].site
+  for site in [ruled_out, 1, game.ocean.beaches[0].place, 99_999] { game.try_theory(site, 0) }
+  game.try_theory(0, 14)
+  expect game.theories.is_empty() and game.can_try(0, 0)
+  game.guess(0)
+  game.try_theory(0, 0)
+  expect game.theories.is_empty()
+}

@@ -33,11 +33,13 @@ pub fn no_move_tells_them_apart(edit one: Game, edit other: Game, move: Move) {
   make(move, edit other)
 }
 
-pub proof fn alike_games_answer_alike(one: Game, other: Game, beach: Place, day: Day) {
+pub proof fn alike_games_answer_alike(one: Game, other: Game, beach: Place, site: Place, day: Day) {
   require one.looks_like(other) and one.mystery.guess is none
   claim one.mystery.solution() is none and one.verdict() is none
   claim one.day() == other.day() and one.is_out_of_time() == other.is_out_of_time()
   claim one.batches_left() == other.batches_left()
+  claim one.theories_left() == other.theories_left()
+  claim one.can_try(site, day) == other.can_try(site, day)
   claim one.known_ashore(beach) == other.known_ashore(beach)
   claim one.mystery.reported_at(beach, day) == other.mystery.reported_at(beach, day)
   claim one.mystery.first_sighting(beach) == other.mystery.first_sighting(beach)

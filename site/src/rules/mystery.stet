@@ -22,6 +22,8 @@ pub type Mystery {
   claim every report in @reports {
     report.day <= @unseen.day and is_true_of(@currents, @unseen.spill, report)
   }
+  claim are_in_order(@reports) and @unseen.day >= spill_days
+  claim every report in @reports { report.day > spill_days }
   // No duck is counted twice, so a beach's reports never add up to more than have washed up there.
   claim every place, ducks in @unseen.counts { total_from(@reports, place) <= ducks }
   // Only a beach keeps its ducks. Anywhere else, a day's count could be less than none.
@@ -47,6 +49,10 @@ pub spec fn is_true_of(currents: Currents, spill: Spill, report: Report) -> Bool
   before = voyage_of(currents, spill, report.day - 1)?.counts.get(report.beach) else return false
   after = voyage_of(currents, spill, report.day)?.counts.get(report.beach) else return false
   before + report.ducks == after
+}
+
+pub spec fn are_in_order(reports: [Report]) -> Bool {
+  every k in 1..reports.size { reports[k - 1].day <= reports[k].day }
 }
 
 // All the ducks that these reports count on one beach.
@@ -146,6 +152,7 @@ fn arrivals(yesterday: Flotilla, today: Flotilla, watchers: Watchers) -> List<Re
 
 fn Mystery.file(edit self, report: Report) {
   proved require report.day == @day() and is_true_of(@currents, @unseen.spill, report)
+  proved require report.day > spill_days
   proved require total_from(@reports, report.beach) + report.ducks <= @unseen.counts[report.beach]
   proved require not is_alibi(@currents, report, @unseen.spill.site)
   claim identical(self, Mystery { ..old self, reports: @reports, suspects: @suspects })
