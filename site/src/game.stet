@@ -305,17 +305,20 @@ pub fn make(move: Move, edit game: Game) {
 }
 
 pub fn Game.verdict(self) -> Verdict? {
-  // Every guess is judged, against the true site, and by the days that the search took.
+  // Every guess is judged, against the true site, by the days that the search took, and by every
+  // theory that was tried.
   claim (result is not none) == (@stage == :replay)
   claim if result is some(verdict) and @mystery.guess is some(guess) {
     verdict.miles_out == @ocean.miles_between(guess, @mystery.truth().site)
       and spill_days + verdict.days_spent == @mystery.day()
+      and verdict.theories == @theories.size
   }
 
   (guess, spill) = (try @mystery.guess, try @mystery.solution())
   Verdict {
     miles_out: @ocean.miles_between(guess, spill.site),
     days_spent: @mystery.day() - spill_days,
+    theories: @theories.size,
   }
 }
 

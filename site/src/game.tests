@@ -317,3 +317,10 @@ test "a theory needs a search, a day in the fortnight, and a site that isn't rul
   game.try_theory(0, 0)
   expect game.theories.is_empty()
 }
+
+test "each theory takes 10 points, even the true one" {
+  var game = searching()
+  for day in [9, 0] { game.try_theory(0, day) }
+  game.guess(0)
+  expect game.verdict()?.points() == 980
+}
