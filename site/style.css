@@ -29,7 +29,8 @@ main { position: fixed; inset: 0; display: grid; grid-template: 100% / minmax(0,
 .pin > button:enabled:hover, .pin > button:focus-visible, .pin > [aria-expanded="true"] { outline: 2px solid white; background: none; }
 
 .site { width: 5.5cqmin; height: 5.5cqmin; }
-.site-name { display: block; padding: 0.3rem 0.5rem; color: var(--faded-ink); }
+.site-name, .alibi { display: block; padding: 0.3rem 0.5rem; color: var(--faded-ink); }
+.alibi { max-width: 15rem; padding-top: 0; white-space: normal; color: var(--ink); }
 .beach { --size: clamp(4.5cqmin, 1.5rem, 8cqmin); width: var(--size); height: var(--size); }
 
 /* signs.stet leaves room for 12 by 1.7em, of a font that's at most 3.15cqmin on a small chart and

@@ -81,6 +81,15 @@ pub fn wait_for(tab: BrowserTab, words: Str) {
   expect becomes_true(2m, () => tab.is_visible(words))
 }
 
+// Case 7, paused on Summer 7, when three watchers have reported for 52 days.
+pub fn open_at_summer_7(width: Int = 1366, height: Int = 768) -> BrowserTab {
+  tab = open_in_window(7, width, height)
+  watch(tab, ["Teal Haven", "Gull Sands", "Eider Ness"])
+  wait_for(tab, "128 days left")
+  tab.click("Pause")
+  tab
+}
+
 pub fn open_with_gpu(width: Int = 1140, height: Int = 550, browser: Str = "tab") -> BrowserTab {
   tab = open_blank_tab(browser: browser)
   tab.add_gpu()

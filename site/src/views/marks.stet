@@ -2,8 +2,11 @@
 import shading { Vec2 }
 import widgets/menus
 import ../chart/ocean { Beach }
+import ../evidence
 import ../game { Lead }
 import ../play
+import ../rules/calendar { date_of }
+import ../rules/currents { Place }
 import ./signs
 
 pub view Marks() {
@@ -78,6 +81,7 @@ view SiteMenu(lead: Lead) {
     >
       view label() { "" }
       <small class="site-name">"{name} · {lead.summary()}"</small>
+      if lead.is_ruled_out { <Alibi site={lead.site}/> }
       <menus.MenuItem
         disabled={play.game.batches_left() == 0}
         on.click={play.release_test_ducks(lead.site)}
@@ -87,4 +91,15 @@ view SiteMenu(lead: Lead) {
       <menus.MenuItem on.click={play.guess(lead.site)}><b>"They fell in here"</b></menus.MenuItem>
     </menus.Menu>
   </Pin>
+}
+
+view Alibi(site: Place) {
+  live alibi = evidence.first_alibi(play.game.ocean, play.game.mystery.reports, site)
+
+  report = @alibi else return
+
+  <small class="alibi">
+    "Ruled out by {report.ducks.with_noun("duck", "ducks")} at {play.game.ocean.name_of(report.beach)} on {date_of(report.day)}. "
+    "None from here could have got there in time."
+  </small>
 }

@@ -1,7 +1,7 @@
 // These measure the signs as a browser lays them out. The opening puts figures on them.
 import random
 import test_tabs { BoundingBox, BrowserTab, css }
-import ../looking { open_in_window }
+import ../looking { open_at_summer_7, open_in_window }
 
 with test_tabs
 
@@ -49,6 +49,22 @@ test "a sign that has had to stand aside has a line from its beach" {
   expect line.overlaps(middle_of(tab.bounding_box("Watch Cold Tap"), 0.1))
   expect line.overlaps(middle_of(tab.bounding_box(sign_of("Cold Tap")), 0.1))
   expect tab.bounding_box(css("[aria-label=\"Watch Gull Sands\"] + hr")).width == 0.0
+}
+
+test "a ruled-out site's menu names the first report that it couldn't have sent in time" {
+  set_time_limit(2m)
+  tab = open_at_summer_7()
+  for (site, report) in [
+    ("8°N 127°E", "5 ducks at Gull Sands on Spring 29"),
+    ("27°N 142°E", "2 ducks at Eider Ness on Spring 25"),
+  ] {
+    tab.click(site)
+    expect tab.has_text(css(".alibi"), "Ruled out by {report}, year 1.")
+    tab.press("escape")
+  }
+
+  tab.click("10°N 133°E")
+  expect tab.is_visible("They fell in here") and tab.count(css(".alibi")) == 0
 }
 
 type CaseNumber = Int where 1 <= it <= 9999
