@@ -11,6 +11,7 @@
   --deep: #071c33;
   --duck: #ffd21f;
   --suspicion: #e0407c;
+  --theory: #1a5fd0;
 }
 
 body { margin: 0; background: var(--deep); }
@@ -58,6 +59,21 @@ main { position: fixed; inset: 0; display: grid; grid-template: 100% / minmax(0,
 .beach[aria-pressed="true"] span { color: var(--ink); background: var(--paper); }
 .beach[aria-pressed="true"] b { color: inherit; }
 
+.theory-mark { position: absolute; width: 4.4cqmin; height: 4.4cqmin; translate: -50% -50%; border: 2px solid #7db4ff; border-radius: 22%; pointer-events: none; }
+.theory-mark div { position: absolute; bottom: 85%; left: 50%; translate: -50%; display: flex; font-size: clamp(9px, 1.7cqmin, 13px); }
+.theory-mark i { box-shadow: 0 0 0 1px white; }
+.theory-number { flex: none; width: 1.4em; border-radius: 22%; font: 700 1em / 1.4 var(--font-sans); text-align: center; color: white; background: var(--theory); }
+
+.theory-dialog { width: 23rem; color: var(--ink); background: var(--paper); }
+.theory-dialog :is(h2, p) { margin: 0; }
+.theory-dialog h2 { font: italic 600 1.15rem / 1.3 var(--serif); }
+.theory-dialog fieldset { display: grid; grid-template-columns: repeat(7, 1fr); gap: 0.25rem; }
+.theory-dialog label { position: relative; display: grid; place-content: center; min-height: 2.5rem; margin: 0; border: 1px solid var(--rule); border-radius: 0.4rem; background: #fffaec; }
+.theory-dialog input { position: absolute; inset: 0; width: 100%; height: 100%; margin: 0; opacity: 0 !important; }
+.theory-dialog label:has(:checked) { color: white; background: var(--theory); }
+.theory-dialog label:has(:focus-visible) { outline: 2px solid var(--ink); }
+.theory-dialog label:has(:disabled) { text-decoration: line-through; opacity: 0.45; background: none; }
+
 /* The logbook */
 
 .logbook {
@@ -80,8 +96,10 @@ main { position: fixed; inset: 0; display: grid; grid-template: 100% / minmax(0,
 .logbook h2 span { float: right; }
 .bar { flex: 1; height: 0.5rem; overflow: hidden; border-radius: 1rem; background: #0001; }
 .bar i { display: block; height: 100%; background: var(--suspicion); transition: width 0.3s; }
-.batches div { padding-block: 0.25rem; }
-.batches small { display: block; }
+:is(.batches, .theories) div { padding-block: 0.25rem; }
+:is(.batches, .theories) small { display: block; }
+.fits b { color: #1c6b35; }
+.fails b { color: #a8261c; }
 .dye { flex: none; width: 0.8rem; height: 0.8rem; border: 1px solid var(--ink); border-radius: 50%; }
 .dye.white { background: #f4f8ff; }
 .dye.green { background: #5cf08a; }

@@ -77,6 +77,14 @@ pub fn watch(tab: BrowserTab, beaches: [Str]) {
   for beach in beaches { tab.click("Watch {beach}") }
 }
 
+// `day` is a day of winter, from 1 to 14.
+pub fn try_theory(tab: BrowserTab, site: Str, day: Int) {
+  tab.click(site)
+  tab.click("Try a theory")
+  tab.click("Winter {day}")
+  tab.click("Try it")
+}
+
 pub fn wait_for(tab: BrowserTab, words: Str) {
   expect becomes_true(2m, () => tab.is_visible(words))
 }

@@ -3,6 +3,7 @@ import widgets/toasts
 import ./chart/turn { Turn, tall, wide }
 import ./desk
 import ./game { Move, Stage }
+import ./rules/calendar { Day }
 import ./rules/currents { Place }
 import ./rules/watchers { watcher_count }
 
@@ -110,6 +111,8 @@ pub fn toggle_watcher(beach: Place) {
 pub fn release_test_ducks(site: Place) {
   if make(:release_test_ducks(site)) { @is_paused = false }
 }
+
+pub fn try_theory(site: Place, day: Day) { _ = make(:try_theory(site, day)) }
 
 pub fn guess(site: Place) {
   if not desk.guess(site) { return show_other_tabs_play() }

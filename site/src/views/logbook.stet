@@ -5,6 +5,7 @@ import ../play
 import ../rules/calendar { Season, date_of, days_per_year, season_of }
 import ./replay_page { Ledger, ReplayPage }
 import ./search_page { SearchPage }
+import ./theories { Theories }
 
 pub view Logbook() {
   <aside class="logbook">
@@ -23,6 +24,7 @@ pub view Logbook() {
       :search => <SearchPage/>
       :replay => <ReplayPage/>
     }
+    if play.game.stage != :opening { <Theories/> }
   </aside>
 }
 
@@ -74,6 +76,10 @@ view OpeningPage() {
       <li>
         <b>"Release test ducks"</b>
         " to learn the lanes. The forks shift with the seasons, and a dotted lane is closed."
+      </li>
+      <li>
+        <b>"Try a theory"</b>
+        " of where and when, and compare it with the watchers' graphs."
       </li>
       <li>
         <b>"Name the site."</b>

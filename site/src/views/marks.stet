@@ -8,10 +8,17 @@ import ../play
 import ../rules/calendar { date_of }
 import ../rules/currents { Place }
 import ./signs
+import ./theories { TheoryDialog }
 
 pub view Marks() {
   var when_small = signs.arrange(play.game.ocean, play.turn, :small)
   var when_large = signs.arrange(play.game.ocean, play.turn, :large)
+  var supposed: Place? = none
+
+  fn begin_theory(site: Place) {
+    play.set_paused(true)
+    @supposed = site
+  }
 
   size = play.turn.size()
 
@@ -24,9 +31,13 @@ pub view Marks() {
       <BeachSign beach={beach} when_small={@when_small[k]} when_large={@when_large[k]}/>
     }
     if play.game.stage == :search {
-      for lead in play.leads { <SiteMenu lead={lead}/> }
+      for lead in play.leads { <SiteMenu lead={lead} on.theory={begin_theory(lead.site)}/> }
+    }
+    for site in Set.of(play.game.theories.map(theory => theory.spill.site)) {
+      <TheoryMark site={site}/>
     }
   </div>
+  if @supposed is some(site) { <TheoryDialog site={site} on.close={@supposed = none}/> }
 }
 
 view Pin(at: Vec2, children: view()) {
@@ -69,7 +80,7 @@ view BeachSign(beach: Beach, when_small: signs.Spot, when_large: signs.Spot) {
   </Pin>
 }
 
-view SiteMenu(lead: Lead) {
+view SiteMenu(lead: Lead, on.theory) {
   name = play.game.ocean.name_of(lead.site)
 
   <Pin at={play.game.ocean.position(lead.site)}>
@@ -88,6 +99,11 @@ view SiteMenu(lead: Lead) {
       >
         "Release test ducks"
       </menus.MenuItem>
+      if not lead.is_ruled_out {
+        <menus.MenuItem disabled={play.game.theories_left() == 0} on.click={on.theory()}>
+          "Try a theory"
+        </menus.MenuItem>
+      }
       <menus.MenuItem on.click={play.guess(lead.site)}><b>"They fell in here"</b></menus.MenuItem>
     </menus.Menu>
   </Pin>
@@ -102,4 +118,17 @@ view Alibi(site: Place) {
     "Ruled out by {report.ducks.with_noun("duck", "ducks")} at {play.game.ocean.name_of(report.beach)} on {date_of(report.day)}. "
     "None from here could have got there in time."
   </small>
+}
+
+// It has the number of each theory that was tried there.
+view TheoryMark(site: Place) {
+  <Pin at={play.game.ocean.position(site)}>
+    <div class="theory-mark">
+      <div>
+        for k, theory in play.game.theories key k {
+          if theory.spill.site == site { <i class="theory-number">"{k + 1}"</i> }
+        }
+      </div>
+    </div>
+  </Pin>
 }

@@ -60,11 +60,12 @@ test "a ruled-out site's menu names the first report that it couldn't have sent 
   ] {
     tab.click(site)
     expect tab.has_text(css(".alibi"), "Ruled out by {report}, year 1.")
+    expect not tab.is_visible("Try a theory")
     tab.press("escape")
   }
 
   tab.click("10°N 133°E")
-  expect tab.is_visible("They fell in here") and tab.count(css(".alibi")) == 0
+  expect tab.is_visible("Try a theory") and tab.count(css(".alibi")) == 0
 }
 
 type CaseNumber = Int where 1 <= it <= 9999

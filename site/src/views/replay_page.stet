@@ -4,7 +4,7 @@ import extra/data_table
 import ../desk
 import ../play
 import ../rules/calendar { date_of }
-import ../rules/verdict { headline }
+import ../rules/verdict { Verdict, headline, theory_price }
 
 pub view ReplayPage() {
   verdict = play.game.verdict() else return
@@ -21,6 +21,7 @@ pub view ReplayPage() {
       }
       " after {verdict.days_spent.with_noun("day", "days")}."
     </p>
+    if verdict.theories > 0 { <p class="taken">{what_was_taken(verdict)}</p> }
     <p class="score">
       <b>{verdict.points().with_noun("point", "points")}</b>
       <small>"Your best: {desk.best_score.with_commas()}"</small>
@@ -32,6 +33,14 @@ pub view ReplayPage() {
   </section>
   <Ledger/>
   <Landings/>
+}
+
+fn what_was_taken(verdict: Verdict) -> Text {
+  earned = "That earned {verdict.earned().with_noun("point", "points")}"
+  theories = verdict.theories.with_noun("theory", "theories")
+  price = verdict.theories * theory_price
+  if verdict.taken() == price { return "{earned}, less {price} for {theories}." }
+  "{earned}, so {theories} took {verdict.taken()} and not {price}. A score stops at 0."
 }
 
 pub view Ledger() {

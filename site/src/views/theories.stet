@@ -1,0 +1,92 @@
+// The player's theories: the question that begins one, and their list in the logbook.
+import widgets/dialog
+import ../evidence
+import ../play
+import ../rules/calendar { Day, date_of }
+import ../rules/currents { Place }
+import ../rules/deduction { ducks_spilled, spill_days }
+import ../rules/theory { Theory }
+import ../rules/verdict { theory_price }
+
+pub view TheoryDialog(site: Place, on.close) {
+  var chosen: Day? = none
+
+  fn try_it() {
+    play.try_theory(site, @chosen else return)
+    on.close()
+    Window.scroll_to("theories")
+  }
+
+  <dialog.Dialog class="theory-dialog" aria-label="A new theory" on.close={on.close()}>
+    <form on.submit={try_it()}>
+      <h2>"Suppose they fell in at {play.game.ocean.name_of(site)}"</h2>
+      <p>
+        "See what your watchers would have counted of {ducks_spilled.with_commas()} ducks from there."
+      </p>
+      <fieldset>
+        <legend>"On which day of winter, year 1?"</legend>
+        for day in 0..spill_days {
+          <label>
+            <input
+              type="radio"
+              name="day"
+              aria-label="Winter {day + 1}"
+              disabled={not play.game.can_try(site, day)}
+              checked={@chosen == day}
+              on.change={@chosen = day}
+            />
+            "{day + 1}"
+          </label>
+        }
+      </fieldset>
+      <p class="price">
+        "It takes {theory_price} points off your score. "
+        "You have {play.game.theories_left().with_noun("theory", "theories")} left."
+      </p>
+      <footer>
+        <button type="button" on.click={on.close()}>"Back out"</button>
+        <button class="primary" disabled={@chosen is none}>"Try it"</button>
+      </footer>
+    </form>
+  </dialog.Dialog>
+}
+
+pub view Theories() {
+  live left = play.game.theories_left()
+
+  if play.game.theories.is_empty() and @left == 0 { return }
+
+  <section id="theories">
+    <h2>
+      "Theories" if play.game.stage == :search { <span>"{@left} left"</span> }
+    </h2>
+    <ul class="theories">
+      for k, theory in play.game.theories key k { <TheoryRow index={k} theory={theory}/> }
+      if play.game.theories.is_empty() {
+        <li class="muted">"Choose a site to try one, for {theory_price} points."</li>
+      }
+    </ul>
+  </section>
+}
+
+view TheoryRow(index: Size, theory: Theory) {
+  live miss = evidence.first_miss(play.game.ocean, play.game.mystery.reports, theory.predictions)
+
+  ocean = play.game.ocean
+
+  <li>
+    <i class="theory-number">"{index + 1}"</i>
+    <div>
+      <span>"{ocean.name_of(theory.spill.site)} on {date_of(theory.spill.day)}"</span>
+      if @miss is some(miss) {
+        <small class="fails">
+          <b>"Fails"</b>
+          " at {ocean.name_of(miss.report.beach)} on {date_of(miss.report.day)}, with "
+          "{miss.report.ducks.with_commas()} counted and {miss.predicted.with_commas()} predicted."
+        </small>
+      } else {
+        <small class="fits"><b>"Fits so far"</b></small>
+      }
+    </div>
+  </li>
+}
