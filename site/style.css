@@ -104,7 +104,7 @@ main { position: fixed; inset: 0; display: grid; grid-template: 100% / minmax(0,
 .dye.white { background: #f4f8ff; }
 .dye.green { background: #5cf08a; }
 .dye.violet { background: #b592ff; }
-.watchers svg { flex: 1; min-width: 0; height: 1.4rem; fill: #c98a00; }
+.watchers b { margin-left: auto; }
 .verdict h3 { margin: 0; font: italic 600 1.7rem var(--serif); color: #a8261c; }
 .score { display: flex; justify-content: space-between; align-items: baseline; }
 .score b { font: 600 1.25rem var(--serif); }
@@ -114,6 +114,26 @@ main { position: fixed; inset: 0; display: grid; grid-template: 100% / minmax(0,
 .ledger dd { font: 600 1.2rem var(--serif); }
 .landings { flex: none; --border: var(--rule); }
 .landings :is(th, td) { height: auto; padding: 0.25rem 0.3rem; background: var(--paper); }
+
+.graphs { --counted: #dd9a00; --watched: #fffdf5; font-size: 0.75rem; }
+.graphs .counted { fill: var(--counted); background: var(--counted); }
+.graphs .watched { fill: var(--watched); background: var(--watched); }
+.graphs .unwatched { background: repeating-linear-gradient(135deg, #a89f88 0 1px, #ddd4bc 1px 5px); }
+.key { display: flex; flex-wrap: wrap; gap: 0 0.7rem; }
+:is(.key, .total) i { display: inline-block; width: 0.8em; height: 0.8em; margin-right: 0.35em; box-shadow: 0 0 0 1px #0003; }
+.graph { container-type: inline-size; margin: 0; padding-block: 0.3rem; border-top: 1px solid var(--rule); }
+.graph figcaption { margin: 0; font: italic 600 1rem var(--serif); text-align: end; color: var(--ink); }
+.plot { position: relative; height: 5.5rem; box-shadow: 0 1px var(--ink); cursor: crosshair; touch-action: pan-y; user-select: none; }
+.plot > * { position: absolute; inset: 0; height: 100%; pointer-events: none; }
+.plot svg { width: 100%; overflow: visible; }
+.plot :is(.counted, .watched) { shape-rendering: crispEdges; }
+.plot .cursor { width: 0; border-left: 1px dashed var(--ink); }
+.scale { display: flex; flex-direction: column; justify-content: space-between; }
+.scale span { display: flex; align-items: end; height: 1px; background: #0002; line-height: 1.2; color: var(--faded-ink); text-shadow: 0 0 2px var(--watched), 0 0 2px var(--watched); }
+.dates { position: relative; height: 1.2rem; font-size: min(3.4cqw, 0.75rem); color: var(--faded-ink); }
+.dates span { position: absolute; padding-top: 4px; translate: -50%; white-space: nowrap; background: linear-gradient(var(--ink) 0 0) top / 1px 4px no-repeat; }
+.reading { display: flex; align-items: center; gap: 0.2rem; height: 2.2rem; font-weight: 600; line-height: 1.2; }
+.reading p { flex: 1; text-align: center; }
 
 .logbook button:not(.primary, .plain, .link, th *) { border: 1px solid var(--rule); background: #fffaec; }
 

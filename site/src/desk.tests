@@ -120,7 +120,7 @@ test "play goes on while storage is full, and the logbook says so until there's 
   wait_for(tab, "174 days left")
   expect not tab.is_visible(warning)
   tab.reload()
-  expect tab.is_visible("174 days left") and tab.count(css(".watchers rect")) == 18
+  expect tab.is_visible("174 days left") and tab.count(css(".graph rect")) == 18
 }
 
 test "a damaged record starts its case afresh, and harms no other" {

@@ -3,6 +3,7 @@ import icons { Icon }
 import ../desk
 import ../play
 import ../rules/calendar { Season, date_of, days_per_year, season_of }
+import ./graphs { Graphs }
 import ./replay_page { Ledger, ReplayPage }
 import ./search_page { SearchPage }
 import ./theories { Theories }
@@ -24,7 +25,10 @@ pub view Logbook() {
       :search => <SearchPage/>
       :replay => <ReplayPage/>
     }
-    if play.game.stage != :opening { <Theories/> }
+    if play.game.stage != :opening {
+      <Theories/>
+      <Graphs key={play.case_number}/>
+    }
   </aside>
 }
 

@@ -66,8 +66,7 @@ fn expect_counts(tab: BrowserTab, onlooker: Onlooker) {
   expect tab.texts(css(".watchers span")) == watched.map(beach => ocean.name_of(beach))
   expect tab.texts(css(".watchers b"))
     == watched.map(beach => onlooker.counted_at(beach).with_commas())
-  expect tab.count(css(".watchers rect"))
-    == onlooker.reports.count(report => watched.has(report.beach))
+  expect tab.count(css(".graph rect")) == onlooker.reports.size
 
   // A sign keeps its figure after its watcher has left.
   for beach in ocean.beaches {

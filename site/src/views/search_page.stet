@@ -3,8 +3,6 @@ import widgets/menus
 import ../game { Voyage, last_search_day }
 import ../play
 import ../rules/currents { Place }
-import ../rules/deduction { spill_days }
-import ../rules/verdict { search_days }
 import ../rules/watchers { watcher_count }
 
 live watched = play.game.mystery.watchers.beaches
@@ -41,23 +39,9 @@ fn advice() -> Text {
   "Move watchers downstream of the glow to sharpen it. When you're ready, choose a site and make your guess."
 }
 
-// A bar for each report. Its height goes by the square root, so that a single duck still shows.
 view Watcher(beach: Place) {
-  live reports = play.game.mystery.reports.filter(report => report.beach == beach)
-  live most = max(@reports.map(report => report.ducks).max() else 0, 50)
-
   <li>
     <span>{play.game.ocean.name_of(beach)}</span>
-    <svg
-      viewBox="{spill_days} 0 {search_days + 2} 20"
-      preserveAspectRatio="none"
-      aria-hidden="true"
-    >
-      for report in @reports key report.day {
-        height = 1.0 + 19.0 * (F64(report.ducks) / F64(@most)).sqrt()
-        <rect x={report.day} y={20.0 - height} width="1.3" height={height}/>
-      }
-    </svg>
     <b>{play.game.known_ashore(beach).with_commas()}</b>
   </li>
 }
