@@ -98,6 +98,9 @@ main { position: fixed; inset: 0; display: grid; grid-template: 100% / minmax(0,
 .bar i { display: block; height: 100%; background: var(--suspicion); transition: width 0.3s; }
 :is(.batches, .theories) div { padding-block: 0.25rem; }
 :is(.batches, .theories) small { display: block; }
+.theories label { flex: 1; display: flex; align-items: center; gap: 0.5rem; font-weight: inherit; cursor: pointer; }
+.theories div { flex: 1; }
+.theories input { flex: none; }
 .fits b { color: #1c6b35; }
 .fails b { color: #a8261c; }
 .dye { flex: none; width: 0.8rem; height: 0.8rem; border: 1px solid var(--ink); border-radius: 50%; }
@@ -119,6 +122,10 @@ main { position: fixed; inset: 0; display: grid; grid-template: 100% / minmax(0,
 .graphs .counted { fill: var(--counted); background: var(--counted); }
 .graphs .watched { fill: var(--watched); background: var(--watched); }
 .graphs .unwatched { background: repeating-linear-gradient(135deg, #a89f88 0 1px, #ddd4bc 1px 5px); }
+.graphs .predicted { fill: #1a5fd026; background: #1a5fd026; }
+.graphs i.predicted { box-shadow: inset 0 0 0 1.5px var(--theory); }
+.plot .outline { fill: none; stroke: var(--theory); stroke-width: 1.5px; vector-effect: non-scaling-stroke; }
+.timing { font-weight: 600; color: var(--theory); }
 .key { display: flex; flex-wrap: wrap; gap: 0 0.7rem; }
 :is(.key, .total) i { display: inline-block; width: 0.8em; height: 0.8em; margin-right: 0.35em; box-shadow: 0 0 0 1px #0003; }
 .graph { container-type: inline-size; margin: 0; padding-block: 0.3rem; border-top: 1px solid var(--rule); }

@@ -66,8 +66,6 @@ pub fn Counts.on_day(self, day: Day) -> Size? {
   @days.first_where(report => report.day == day)?.ducks
 }
 
-pub fn Counts.first_ducks(self) -> Day? { @days.first_where(report => report.ducks > 0)?.day }
-
 pub fn Counts.busiest(self) -> Report? {
   claim (result is none) == (every report in @days { report.ducks == 0 })
   claim if result is some(busiest) {
@@ -77,4 +75,13 @@ pub fn Counts.busiest(self) -> Report? {
   }
 
   @days.filter(report => report.ducks > 0).min_by(report => (-report.ducks, report.day))
+}
+
+// The days that show whether a theory runs early or late.
+pub data Landmarks { first: Day, busiest: Day }
+
+// It's none if there are no ducks.
+pub fn Counts.landmarks(self) -> Landmarks? {
+  (first, busiest) = (try @days.first_where(report => report.ducks > 0), try @busiest())
+  Landmarks { first: first.day, busiest: busiest.day }
 }

@@ -7,7 +7,7 @@ fn counts(by_day: [(Int, Int)]) -> Counts {
 
 expect counts([(20, 0), (21, 7), (23, 9), (24, 9)]).busiest()?.day == 23
 expect counts([(20, 0), (21, 7), (23, 9), (24, 9)]).total() == 25
-expect counts([(20, 0), (21, 7)]).first_ducks() == 21
+expect counts([(20, 0), (21, 7), (22, 8)]).landmarks() == Landmarks { first: 21, busiest: 22 }
 expect counts([(20, 0), (21, 0)]).busiest() is none and counts([]).busiest() is none
 expect counts([(20, 0), (22, 4)]).on_day(20) == 0 and counts([(20, 0), (22, 4)]).on_day(21) is none
 

@@ -6,6 +6,7 @@ import ../rules/calendar { Day, date_of }
 import ../rules/currents { Place }
 import ../rules/verdict { search_days }
 import ./axes { Dates, first_day, height_of, top_for }
+import ./theories
 
 // After the guess this stays put, while the replay has a date of its own.
 live today = play.game.mystery.day()
@@ -26,6 +27,7 @@ pub view Graphs() {
     <h2>"Ducks each day"</h2>
     <p class="key">
       <span><i class="counted"></i>"Counted"</span>
+      if theories.overlaid is some(k) { <span><i class="predicted"></i>"Theory {k + 1}"</span> }
       <span><i class="watched"></i>"No ducks"</span>
       <span><i class="unwatched"></i>"Unwatched"</span>
     </p>
@@ -38,8 +40,9 @@ pub view Graphs() {
 view Graph(beach: Place, day: Day, on.pick: Day) {
   live name = play.game.ocean.name_of(beach)
   live counted = counts_at(beach, play.game.mystery.reports)
-  live top = top_for(@counted.busiest()?.ducks else 0)
-  live reading = reading_of(day, @counted)
+  live predicted = theories.overlaid.map(k => counts_at(beach, play.game.theories[k].predictions))
+  live top = top_for(max(@counted.busiest()?.ducks else 0, @predicted?.busiest()?.ducks else 0))
+  live reading = reading_of(day, @counted, @predicted)
 
   fn pick_at(share: F64) { on.pick(@dates.day_at(share)) }
 
@@ -73,6 +76,10 @@ view Graph(beach: Place, day: Day, on.pick: Day) {
           height = height_of(report.ducks, @top)
           <rect class="counted" x={report.day} y={100.0 - height} width="1" height={height}/>
         }
+        if @predicted is some(predicted) {
+          <path class="predicted" d={bars_of(predicted, @top)}/>
+          <path class="outline" d={outline_of(predicted, @top)}/>
+        }
       </svg>
       <div class="scale">
         <span>"{@top.with_commas()} ducks"</span>
@@ -97,6 +104,10 @@ view Graph(beach: Place, day: Day, on.pick: Day) {
       </button>
     </div>
     <p class="total"><i class="counted"></i>"Counted {summary_of(@counted)}"</p>
+    if @predicted is some(predicted) {
+      <p class="total"><i class="predicted"></i>"Predicted {summary_of(predicted)}"</p>
+      <p class="timing">{timing_of(predicted, @counted)}</p>
+    }
   </figure>
 }
 
@@ -111,14 +122,47 @@ table days_for(key: Str) -> Int? {
   else                       => none
 }
 
-fn reading_of(day: Day, counted: Counts) -> Text {
+fn bars_of(counts: Counts, top: Int) -> Text {
+  counts.days.map(report => "M{report.day} 100v{-height_of(report.ducks, top)}h1V100z").join("")
+}
+
+// It runs along the tops of the bars, and breaks off while the beach is unwatched.
+fn outline_of(counts: Counts, top: Int) -> Text {
+  var path = ""
+  for k, report in counts.days {
+    is_joined = k > 0 and counts.days[k - 1].day + 1 == report.day
+    path.add(
+      "{if is_joined { "L" } else { "M" }}{report.day} {100.0 - height_of(report.ducks, top)}h1"
+    )
+  }
+
+  path
+}
+
+fn reading_of(day: Day, counted: Counts, predicted: Counts?) -> Text {
   if day > @today { return "No reports yet" }
   ducks = counted.on_day(day) else return "{date_of(day)}: unwatched"
-  "{date_of(day)}: {ducks.with_commas()} counted"
+  reading = "{date_of(day)}: {ducks.with_commas()} counted"
+  foretold = predicted?.on_day(day) else return reading
+  "{reading}, {foretold.with_commas()} predicted"
 }
 
 fn summary_of(counts: Counts) -> Text {
   total = counts.total().with_commas()
   busiest = counts.busiest() else return "{total}, with no busiest day"
   "{total}, busiest on {date_of(busiest.day)}, with {busiest.ducks.with_commas()}"
+}
+
+fn timing_of(predicted: Counts, counted: Counts) -> Text {
+  match (predicted.landmarks(), counted.landmarks()) {
+    (some(ours), some(theirs)) => "First ducks {lag(ours.first - theirs.first)}, busiest day {lag(ours.busiest - theirs.busiest)}"
+    (some(_), none) => "It predicts ducks, but none were counted"
+    (none, some(_)) => "It predicts none of these ducks"
+    (none, none) => "No ducks, just as it predicts"
+  }
+}
+
+fn lag(days: Int) -> Text {
+  if days == 0 { return "on time" }
+  "{days.abs().with_noun("day", "days")} {if days < 0 { "early" } else { "late" }}"
 }

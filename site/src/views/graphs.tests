@@ -1,5 +1,6 @@
 import test_tabs { BrowserTab, css, wait }
-import ../looking { open_at_summer_7, open_in_window, wait_for, watch }
+import ../looking { open_at_summer_7, open_in_window, try_theory, wait_for, watch }
+import ../rules/deduction { Report }
 
 with test_tabs
 
@@ -87,4 +88,76 @@ test "a graph waits for its first report, and goes if its watcher is recalled be
   expect readings(tab) == ["No reports yet"]
   watch(tab, ["Gull Sands"])
   expect tab.count(css(".graph")) == 0
+}
+
+fn predictions(tab: BrowserTab) -> List<Text> { tab.texts(css(".total:has(.predicted)")) }
+
+test "the newest theory is laid over the graphs, with its figures, and is seen to run early" {
+  set_time_limit(2m)
+  tab = open_at_summer_7()
+  expect tab.count(css(".outline")) == 0
+  try_theory(tab, "10°N 133°E", 1)
+  expect predictions(tab) == [
+    "Predicted 0, with no busiest day",
+    "Predicted 2,756, busiest on Summer 1, year 1, with 368",
+    "Predicted 1,049, busiest on Spring 29, year 1, with 122",
+  ]
+  expect tab.texts(css(".timing"))[..2]
+    == ["No ducks, just as it predicts", "First ducks 10 days early, busiest day 6 days early"]
+
+  // The scale makes room for the theory's peak.
+  plot = tab.bounding_box("Day at Gull Sands")
+  expect tab.texts(part_of("Gull Sands", ".scale span"))[0] == "400 ducks"
+  peak = tab.bounding_box(part_of("Gull Sands", "path.predicted")).height
+  expect (peak / plot.height * 400.0 - 368.0).abs() < 3.0
+  tab.point_at("Day at Gull Sands", plot.width * 33.5 / 60.0, 40.0)
+  expect readings(tab)[1] == "Spring 19, year 1: 0 counted, 1 predicted"
+
+  try_theory(tab, "5°N 133°E", 8)
+  expect predictions(tab).map(words => words.cut_text(", ").0)
+    == ["Predicted 0", "Predicted 2,428", "Predicted 1,654"]
+}
+
+test "another theory can be chosen, before or after the guess, and predicts only what was watched" {
+  set_time_limit(2m)
+  tab = open_at_summer_7()
+  try_theory(tab, "10°N 133°E", 1)
+  try_theory(tab, "5°N 133°E", 8)
+  tab.click("Lay theory 1 over the graphs")
+  try_theory(tab, "5°N 133°E", 14)
+  expect tab.has_text(css(".key"), "Theory 3") and tab.is_checked("Lay theory 3 over the graphs")
+  expect predictions(tab).map(words => words.cut_text(", ").0)
+    == ["Predicted 0", "Predicted 981", "Predicted 833"]
+
+  tab.resize(390, 800)
+  tab.reload()
+  watch(tab, ["Drake's Rest"])
+  tab.click("Play")
+  wait_for(tab, "108 days left")
+  tab.click("Pause")
+  expect predictions(tab)[3].starts_with("Predicted 754, ")
+  expect tab.texts(css(".timing"))[3] == "First ducks on time, busiest day on time"
+  if each(false, true) {
+    tab.click("5°N 133°E")
+    tab.click("They fell in here")
+  }
+
+  tab.click("Lay theory 1 over the graphs")
+  expect predictions(tab)[1].starts_with("Predicted 3,004, ")
+  expect predictions(tab)[3] == "Predicted 516, busiest on Summer 27, year 1, with 97"
+  expect readings(tab)[0] == "Summer 27, year 1: unwatched"
+  for beach in ["Teal Haven", "Drake's Rest"] {
+    (line, watched) =
+      (tab.bounding_box(part_of(beach, ".outline")), tab.bounding_box(part_of(beach, ".watched")))
+    expect (line.x - watched.x).abs() < 1.0 and (line.width - watched.width).abs() < 1.0
+  }
+}
+
+test "a theory's line breaks off while the beach is unwatched, and it may run late" {
+  counts = [[(20, 5), (21, 10), (23, 0)], [(20, 0), (21, 0), (23, 4)]].map(days => Counts {
+    days: days.map(((day, ducks)) => Report { beach: 1, day, ducks }),
+  })
+
+  expect outline_of(counts[0], 10) == "M20 50h1L21 0h1M23 100h1"
+  expect timing_of(counts[1], counts[0]) == "First ducks 3 days late, busiest day 2 days late"
 }

@@ -8,11 +8,23 @@ import ../rules/deduction { ducks_spilled, spill_days }
 import ../rules/theory { Theory }
 import ../rules/verdict { theory_price }
 
+var chosen: Size? = none
+
+// Which theory is laid over the graphs. For a moment, `chosen` may still be of the last case.
+pub live overlaid =
+  Size.of(play.game.theories.size - 1).map(newest => min(@chosen else newest, newest))
+
+task lay_over_the_newest {
+  restart on play.case_number, play.game.theories.size
+
+  @chosen = none
+}
+
 pub view TheoryDialog(site: Place, on.close) {
-  var chosen: Day? = none
+  var spill_day: Day? = none
 
   fn try_it() {
-    play.try_theory(site, @chosen else return)
+    play.try_theory(site, @spill_day else return)
     on.close()
     Window.scroll_to("theories")
   }
@@ -32,8 +44,8 @@ pub view TheoryDialog(site: Place, on.close) {
               name="day"
               aria-label="Winter {day + 1}"
               disabled={not play.game.can_try(site, day)}
-              checked={@chosen == day}
-              on.change={@chosen = day}
+              checked={@spill_day == day}
+              on.change={@spill_day = day}
             />
             "{day + 1}"
           </label>
@@ -45,7 +57,7 @@ pub view TheoryDialog(site: Place, on.close) {
       </p>
       <footer>
         <button type="button" on.click={on.close()}>"Back out"</button>
-        <button class="primary" disabled={@chosen is none}>"Try it"</button>
+        <button class="primary" disabled={@spill_day is none}>"Try it"</button>
       </footer>
     </form>
   </dialog.Dialog>
@@ -75,18 +87,27 @@ view TheoryRow(index: Size, theory: Theory) {
   ocean = play.game.ocean
 
   <li>
-    <i class="theory-number">"{index + 1}"</i>
-    <div>
-      <span>"{ocean.name_of(theory.spill.site)} on {date_of(theory.spill.day)}"</span>
-      if @miss is some(miss) {
-        <small class="fails">
-          <b>"Fails"</b>
-          " at {ocean.name_of(miss.report.beach)} on {date_of(miss.report.day)}, with "
-          "{miss.report.ducks.with_commas()} counted and {miss.predicted.with_commas()} predicted."
-        </small>
-      } else {
-        <small class="fits"><b>"Fits so far"</b></small>
-      }
-    </div>
+    <label>
+      <i class="theory-number">"{index + 1}"</i>
+      <div>
+        <span>"{ocean.name_of(theory.spill.site)} on {date_of(theory.spill.day)}"</span>
+        if @miss is some(miss) {
+          <small class="fails">
+            <b>"Fails"</b>
+            " at {ocean.name_of(miss.report.beach)} on {date_of(miss.report.day)}, with "
+            "{miss.report.ducks.with_commas()} counted and {miss.predicted.with_commas()} predicted."
+          </small>
+        } else {
+          <small class="fits"><b>"Fits so far"</b></small>
+        }
+      </div>
+      <input
+        type="radio"
+        name="overlaid"
+        aria-label="Lay theory {index + 1} over the graphs"
+        checked={@overlaid == index}
+        on.change={@chosen = index}
+      />
+    </label>
   </li>
 }
