@@ -115,8 +115,8 @@ main { position: fixed; inset: 0; display: grid; grid-template: 100% / minmax(0,
 .ledger div { display: block; }
 .ledger dt { font-size: 0.75rem; color: var(--faded-ink); }
 .ledger dd { font: 600 1.2rem var(--serif); }
-.landings { flex: none; --border: var(--rule); }
-.landings :is(th, td) { height: auto; padding: 0.25rem 0.3rem; background: var(--paper); }
+:is(.landings, .lanes) { flex: none; --border: var(--rule); }
+:is(.landings, .lanes) :is(th, td) { height: auto; padding: 0.25rem 0.3rem; background: var(--paper); }
 
 .graphs { --counted: #dd9a00; --watched: #fffdf5; font-size: 0.75rem; }
 .graphs .counted { fill: var(--counted); background: var(--counted); }

@@ -1,6 +1,7 @@
 // Invents an ocean from a seed: its gyres, the lanes between them, its islands and their beaches.
 import random { Rng }
 import shading { Vec2, vec2 }
+import ../rules/calendar { Season }
 import ../rules/currents { Currents, Place, Share }
 import ./curves { Course }
 import ./gyres
@@ -20,7 +21,8 @@ const beach_names: List<Text> = [
   "Sponge Bank", "Waddle Bight", "Cold Tap", "Eider Ness",
 ]
 
-pub data Beach { key place: Place, name: Text }
+// The lane to a beach is closed for one season of the year.
+pub data Beach { key place: Place, name: Text, closed_in: Season }
 
 // `courses` has an entry for each place of `currents`. `sites` are where the spill could have been.
 pub data Ocean {
@@ -90,8 +92,10 @@ fn add_beaches(
     }
 
     place = network.add_beach(landing)
-    network.add_branch(fork, place, from_any_season([22, 12, 0, 8], edit rng))
-    beaches.push(Beach { place, name: names[beaches.size] })
+    shares = from_any_season([22, 12, 0, 8], edit rng)
+    network.add_branch(fork, place, shares)
+    closed_in = Season.all[shares.find(0) else panic("a beach's lane never closes")]
+    beaches.push(Beach { place, name: names[beaches.size], closed_in })
   }
 
   beaches

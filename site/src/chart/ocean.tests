@@ -1,3 +1,4 @@
+import ../rules/calendar { season_of }
 import ../rules/reach
 
 fn any_ocean() -> Ocean { Ocean(each(0..40)) }
@@ -52,4 +53,21 @@ test "the beaches with names are just the places that keep their ducks, and none
   }
 
   expect not ocean.sites.any(site => ocean.currents.is_beach(site))
+}
+
+test "a beach's lane is closed in just the season that it names" {
+  ocean = any_ocean()
+  stations = ocean.currents.stations
+  for beach in ocean.beaches {
+    var first = beach.place
+    while stations.find_where(station => station.ahead == first and not station.is_beach)
+        is some(before) {
+      first = before
+    }
+
+    fork = stations.find_where(station => station.aside == first) else panic("the lane has no fork")
+    for day in 0..120 {
+      expect ocean.currents.can_drift(fork, first, day) == (season_of(day) != beach.closed_in)
+    }
+  }
 }

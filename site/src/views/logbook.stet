@@ -4,6 +4,7 @@ import ../desk
 import ../play
 import ../rules/calendar { Season, date_of, days_per_year, season_of }
 import ./graphs { Graphs }
+import ./lanes { Lanes }
 import ./replay_page { Ledger, ReplayPage }
 import ./search_page { SearchPage }
 import ./theories { Theories }
@@ -28,6 +29,7 @@ pub view Logbook() {
     if play.game.stage != :opening {
       <Theories/>
       <Graphs key={play.case_number}/>
+      <Lanes/>
     }
   </aside>
 }

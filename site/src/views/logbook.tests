@@ -233,3 +233,20 @@ test "on a phone, every beach's sign stays on the chart" {
 test "a browser with no GPU is told what it needs" {
   expect open_without_gpu().is_visible("The chart needs a browser with WebGPU.")
 }
+
+test "the logbook gives the season in which each beach's lane is closed, though none is watched" {
+  tab = open_without_gpu()
+  tab.visit("/?case=7")
+  tab.click("Take the case")
+  cells = tab.texts(css(".lanes td"))
+  rows = cells.chunks(2).map(row => row.join(": "))
+  expect rows.size == 10
+  for row in [
+    "Cold Tap: Winter",
+    "Plughole Bay: Spring",
+    "Teal Haven: Summer",
+    "Gull Sands: Autumn",
+  ] {
+    expect rows.has(row)
+  }
+}
