@@ -77,9 +77,11 @@ main { position: fixed; inset: 0; display: grid; grid-template: 100% / minmax(0,
 /* The logbook */
 
 .logbook {
-  display: flex; flex-direction: column; gap: 1rem; z-index: 1; padding: 1.1rem 1.25rem; overflow-y: auto;
+  --side: 1.25rem; --between: 1rem; --clock: 2.5rem; --likeliest: 9.5rem;
+  display: flex; flex-direction: column; gap: var(--between); z-index: 1; padding: 0 var(--side); overflow-y: auto;
   color: var(--ink); background: var(--paper); box-shadow: 0 0 1.5rem #0008; font-variant-numeric: tabular-nums;
 }
+.logbook::before, .logbook::after { content: ""; }
 .logbook :is(h1, h2, p, ul, ol, dl, dd) { margin: 0; }
 .logbook h1 { font: italic 600 1.35rem / 1.2 var(--serif); }
 .logbook h2, .logbook header small { font: 600 0.7rem var(--font-sans); letter-spacing: 0.12em; text-transform: uppercase; }
@@ -144,9 +146,14 @@ main { position: fixed; inset: 0; display: grid; grid-template: 100% / minmax(0,
 
 .logbook button:not(.primary, .plain, .link, th *) { border: 1px solid var(--rule); background: #fffaec; }
 
-.calendar { display: grid; gap: 0.5rem; --gap: 0.3rem; }
-.calendar time { font-weight: 600; }
-.logbook .calendar button[aria-pressed="true"] { background: var(--duck); }
+/* The clock and the likeliest sites stay in sight as the logbook scrolls. */
+.clock, .likeliest { position: sticky; z-index: 5; flex: none; margin-inline: calc(-1 * var(--side)); padding-inline: var(--side); background: var(--paper); }
+.likeliest { top: var(--clock); bottom: 0; box-shadow: 0 1px var(--rule); }
+.logbook > :not(.clock, .likeliest), .logbook > :not(.clock, .likeliest) * { scroll-margin-top: calc(var(--clock) + var(--below-clock, 0rem) + 0.5rem); }
+.likeliest ~ * { --below-clock: var(--likeliest); }
+.clock { top: 0; flex-wrap: nowrap; height: var(--clock); margin-block: -0.4rem calc(0.35rem - var(--between)); --gap: 0.3rem; }
+.clock time { font-weight: 600; line-height: 1.1; }
+.logbook .clock button[aria-pressed="true"] { background: var(--duck); }
 .year { position: relative; display: flex; font-size: 0.7rem; line-height: 1.25rem; text-align: center; }
 .year span { flex: 1; opacity: 0.55; transition: opacity 0.4s; }
 .year .now { font-weight: 600; opacity: 1; }
@@ -158,9 +165,22 @@ main { position: fixed; inset: 0; display: grid; grid-template: 100% / minmax(0,
 
 @media (orientation: portrait) {
   main { grid-template: minmax(0, 2fr) minmax(0, 1fr) / 100%; }
-  .logbook { gap: 0.7rem; padding: 0.7rem 1rem; }
+  .logbook { --side: 1rem; --between: 0.7rem; }
   .logbook header { display: flex; flex-direction: row-reverse; justify-content: space-between; align-items: baseline; }
   .logbook h1 { font-size: 1.1rem; }
   .logbook .lead { font-size: 0.9rem; }
   .advice { min-height: 0; }
+}
+
+/* Where the logbook is short, the likeliest sites go side by side, to leave room for a graph. */
+@media (orientation: portrait), (max-height: 600px) {
+  .logbook { --likeliest: 3rem; }
+  .logbook .likeliest { gap: 0; padding-top: 0.2rem; font-size: 0.8rem; box-shadow: 0 1px var(--rule), 0 -1px var(--rule); }
+  .likeliest h2 { font-size: 0.6rem; letter-spacing: 0.05em; }
+  .leads { display: flex; gap: 0.5rem; }
+  .logbook .leads li { flex: 0 1 auto; flex-wrap: wrap; gap: 0 0.25rem; min-height: 1.8rem; border: 0; }
+  .logbook .leads li > :is(span, b) { flex: none; }
+  .leads button { font-size: inherit; }
+  .leads .bar { display: none; }
+  .logbook .leads .muted { position: absolute; top: 0.2rem; right: var(--side); min-height: 0; font-size: 0.7rem; line-height: 1.1; }
 }

@@ -38,33 +38,31 @@ view Calendar() {
   live day = play.game.day()
   live is_over = play.game.is_out_of_time()
 
-  <div class="calendar">
-    <div class="row">
-      <time>{date_of(@day)}</time>
-      <button class="small end" disabled={@is_over} on.click={play.set_paused(not play.is_paused)}>
-        if play.is_paused {
-          <Icon name={icons.play}/>"Play"
-        } else {
-          <Icon name={icons.pause}/>"Pause"
-        }
-      </button>
-      <button
-        class="small icon"
-        aria-label="Hurry"
-        data-tip="Hurry"
-        aria-pressed={play.is_hurried}
-        disabled={@is_over}
-        on.click={play.toggle_hurry()}
-      >
-        <Icon name={icons.fast_forward}/>
-      </button>
-    </div>
-    <div class="year" aria-hidden="true">
-      for season in Season.all {
-        <span class={season.name} class.now={season == season_of(@day)}>{season.title}</span>
+  <div class="clock row">
+    <time>{date_of(@day)}</time>
+    <button class="small end" disabled={@is_over} on.click={play.set_paused(not play.is_paused)}>
+      if play.is_paused {
+        <Icon name={icons.play}/>"Play"
+      } else {
+        <Icon name={icons.pause}/>"Pause"
       }
-      <i style.left="{F64(@day % days_per_year) / F64(days_per_year) * 100.0}%"></i>
-    </div>
+    </button>
+    <button
+      class="small icon"
+      aria-label="Hurry"
+      data-tip="Hurry"
+      aria-pressed={play.is_hurried}
+      disabled={@is_over}
+      on.click={play.toggle_hurry()}
+    >
+      <Icon name={icons.fast_forward}/>
+    </button>
+  </div>
+  <div class="year" aria-hidden="true">
+    for season in Season.all {
+      <span class={season.name} class.now={season == season_of(@day)}>{season.title}</span>
+    }
+    <i style.left="{F64(@day % days_per_year) / F64(days_per_year) * 100.0}%"></i>
   </div>
 }
 

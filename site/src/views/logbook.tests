@@ -1,7 +1,8 @@
 // These read what the page says, which needs no GPU. app.tests looks at the picture.
 import test_tabs { BrowserTab, css, open_blank_tab, wait }
 import ../looking {
-  choose, onlooker_after, open_without_gpu, post_watchers, searched_for, true_site,
+  choose, onlooker_after, open_at_summer_7, open_without_gpu, post_watchers, searched_for,
+  true_site,
 }
 import ../onlooker { Onlooker }
 
@@ -249,4 +250,27 @@ test "the logbook gives the season in which each beach's lane is closed, though 
   ] {
     expect rows.has(row)
   }
+}
+
+test "the date, the clock's buttons and the likeliest sites stay in reach as the logbook scrolls" {
+  set_time_limit(3m)
+  (width, height) = each((1366, 768), (390, 800), (700, 360))
+  tab = open_at_summer_7(width, height)
+  tab.reload()
+  logbook = tab.bounding_box(css(".logbook"))
+  for distance in [0.0, 500.0, 5000.0] {
+    tab.scroll_by(css(".clock"), 0.0, distance)
+    wait(1s)
+    for target in [css("time"), "Play", "Hurry", "Show 10°N 133°E", "Show 5°N 133°E"] {
+      box = tab.bounding_box(target)
+      expect logbook.y <= box.y and box.y + box.height <= logbook.y + logbook.height
+      tab.point_at(target, box.width / 2.0, box.height / 2.0)  // This fails if it's covered.
+    }
+  }
+
+  // It has really scrolled, and what stays leaves room for a graph.
+  expect tab.bounding_box(css(".advice")).y < logbook.y - 500.0
+  leads = tab.bounding_box(css(".likeliest"))
+  expect logbook.y + logbook.height - (leads.y + leads.height) > 160.0
+  expect not tab.overflows_horizontally(css(".logbook"))
 }

@@ -49,7 +49,7 @@ view Watcher(beach: Place) {
 view Leads() {
   live open = play.leads.filter(lead => not lead.is_ruled_out).sorted_by(lead => -lead.chance)
 
-  <section>
+  <section class="likeliest">
     <h2>"Likeliest sites"</h2>
     <ul class="leads">
       // Until something stands out, the order would mean nothing.
