@@ -68,7 +68,7 @@ main { position: fixed; inset: 0; display: grid; grid-template: 100% / minmax(0,
 .theory-dialog :is(h2, p) { margin: 0; }
 .theory-dialog h2 { font: italic 600 1.15rem / 1.3 var(--serif); }
 .theory-dialog fieldset { display: grid; grid-template-columns: repeat(7, 1fr); gap: 0.25rem; }
-.theory-dialog label { position: relative; display: grid; place-content: center; min-height: 2.5rem; margin: 0; border: 1px solid var(--rule); border-radius: 0.4rem; background: #fffaec; }
+.theory-dialog label { position: relative; display: flex; justify-content: center; align-items: center; min-height: 2.5rem; margin: 0; border: 1px solid var(--rule); border-radius: 0.4rem; background: #fffaec; }
 .theory-dialog input { position: absolute; inset: 0; width: 100%; height: 100%; margin: 0; opacity: 0 !important; }
 .theory-dialog label:has(:checked) { color: white; background: var(--theory); }
 .theory-dialog label:has(:focus-visible) { outline: 2px solid var(--ink); }

@@ -26,7 +26,7 @@ pub view Graphs() {
   <section class="graphs">
     <h2>"Ducks each day"</h2>
     <p class="key">
-      <span><i class="counted"></i>"Counted"</span>
+      <span><i class="counted"></i>"Reports"</span>
       if theories.overlaid is some(k) { <span><i class="predicted"></i>"Theory {k + 1}"</span> }
       <span><i class="watched"></i>"No ducks"</span>
       <span><i class="unwatched"></i>"Unwatched"</span>
@@ -103,9 +103,9 @@ view Graph(beach: Place, day: Day, on.pick: Day) {
         <Icon name={icons.chevron_right}/>
       </button>
     </div>
-    <p class="total"><i class="counted"></i>"Counted {summary_of(@counted)}"</p>
-    if @predicted is some(predicted) {
-      <p class="total"><i class="predicted"></i>"Predicted {summary_of(predicted)}"</p>
+    <p class="total"><i class="counted"></i>"Reports: {summary_of(@counted)}"</p>
+    if @predicted is some(predicted) and theories.overlaid is some(k) {
+      <p class="total"><i class="predicted"></i>"Theory {k + 1}: {summary_of(predicted)}"</p>
       <p class="timing">{timing_of(predicted, @counted)}</p>
     }
   </figure>
@@ -150,7 +150,7 @@ fn reading_of(day: Day, counted: Counts, predicted: Counts?) -> Text {
 fn summary_of(counts: Counts) -> Text {
   total = counts.total().with_commas()
   busiest = counts.busiest() else return "{total}, with no busiest day"
-  "{total}, busiest on {date_of(busiest.day)}, with {busiest.ducks.with_commas()}"
+  "{total}, busiest {date_of(busiest.day)} ({busiest.ducks.with_commas()})"
 }
 
 fn timing_of(predicted: Counts, counted: Counts) -> Text {

@@ -16,9 +16,9 @@ test "each graph gives its total and its busiest day, with dates and a scale" {
   tab = open_at_summer_7()
   expect tab.texts(css("figcaption")) == ["Teal Haven", "Gull Sands", "Eider Ness"]
   expect tab.texts(css(".total")) == [
-    "Counted 0, with no busiest day",
-    "Counted 981, busiest on Summer 7, year 1, with 242",
-    "Counted 833, busiest on Summer 5, year 1, with 115",
+    "Reports: 0, with no busiest day",
+    "Reports: 981, busiest Summer 7, year 1 (242)",
+    "Reports: 833, busiest Summer 5, year 1 (115)",
   ]
   expect tab.texts(part_of("Gull Sands", ".dates span")) == ["Spring 1", "Spring 16", "Summer 1"]
   expect tab.texts(part_of("Gull Sands", ".scale span")) == ["300 ducks", "150", "0"]
@@ -98,9 +98,9 @@ test "the newest theory is laid over the graphs, with its figures, and is seen t
   expect tab.count(css(".outline")) == 0
   try_theory(tab, "10°N 133°E", 1)
   expect predictions(tab) == [
-    "Predicted 0, with no busiest day",
-    "Predicted 2,756, busiest on Summer 1, year 1, with 368",
-    "Predicted 1,049, busiest on Spring 29, year 1, with 122",
+    "Theory 1: 0, with no busiest day",
+    "Theory 1: 2,756, busiest Summer 1, year 1 (368)",
+    "Theory 1: 1,049, busiest Spring 29, year 1 (122)",
   ]
   expect tab.texts(css(".timing"))[..2]
     == ["No ducks, just as it predicts", "First ducks 10 days early, busiest day 6 days early"]
@@ -115,7 +115,7 @@ test "the newest theory is laid over the graphs, with its figures, and is seen t
 
   try_theory(tab, "5°N 133°E", 8)
   expect predictions(tab).map(words => words.cut_text(", ").0)
-    == ["Predicted 0", "Predicted 2,428", "Predicted 1,654"]
+    == ["Theory 2: 0", "Theory 2: 2,428", "Theory 2: 1,654"]
 }
 
 test "another theory can be chosen, before or after the guess, and predicts only what was watched" {
@@ -127,7 +127,7 @@ test "another theory can be chosen, before or after the guess, and predicts only
   try_theory(tab, "5°N 133°E", 14)
   expect tab.has_text(css(".key"), "Theory 3") and tab.is_checked("Lay theory 3 over the graphs")
   expect predictions(tab).map(words => words.cut_text(", ").0)
-    == ["Predicted 0", "Predicted 981", "Predicted 833"]
+    == ["Theory 3: 0", "Theory 3: 981", "Theory 3: 833"]
 
   tab.resize(390, 800)
   tab.reload()
@@ -135,7 +135,7 @@ test "another theory can be chosen, before or after the guess, and predicts only
   tab.click("Play")
   wait_for(tab, "108 days left")
   tab.click("Pause")
-  expect predictions(tab)[3].starts_with("Predicted 754, ")
+  expect predictions(tab)[3].starts_with("Theory 3: 754, ")
   expect tab.texts(css(".timing"))[3] == "First ducks on time, busiest day on time"
   if each(false, true) {
     tab.click("5°N 133°E")
@@ -143,8 +143,8 @@ test "another theory can be chosen, before or after the guess, and predicts only
   }
 
   tab.click("Lay theory 1 over the graphs")
-  expect predictions(tab)[1].starts_with("Predicted 3,004, ")
-  expect predictions(tab)[3] == "Predicted 516, busiest on Summer 27, year 1, with 97"
+  expect predictions(tab)[1].starts_with("Theory 1: 3,004, ")
+  expect predictions(tab)[3] == "Theory 1: 516, busiest Summer 27, year 1 (97)"
   expect readings(tab)[0] == "Summer 27, year 1: unwatched"
   for beach in ["Teal Haven", "Drake's Rest"] {
     (line, watched) =

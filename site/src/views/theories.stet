@@ -27,6 +27,7 @@ pub view TheoryDialog(site: Place, on.close) {
     play.try_theory(site, @spill_day else return)
     on.close()
     Window.scroll_to("theories")
+    Window.scroll_into_view("theory-{play.game.theories.size}")
   }
 
   <dialog.Dialog class="theory-dialog" aria-label="A new theory" on.close={on.close()}>
@@ -86,7 +87,7 @@ view TheoryRow(index: Size, theory: Theory) {
 
   ocean = play.game.ocean
 
-  <li>
+  <li id="theory-{index + 1}">
     <label>
       <i class="theory-number">"{index + 1}"</i>
       <div>

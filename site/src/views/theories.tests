@@ -138,3 +138,12 @@ test "a theory can be tried once the days have run out" {
   guess(tab, "5°N 133°E")
   expect tab.is_visible("490 points")
 }
+
+test "on a phone, the newest theory's finding is brought into sight" {
+  set_time_limit(2m)
+  tab = open_in_window(7, 390, 800)
+  tab.click("Take the case")
+  for day in 1..=5 { try_theory(tab, "17°N 159°E", day) }
+  (row, leads) = (tab.bounding_box(css("#theory-5")), tab.bounding_box(css(".likeliest")))
+  expect leads.y + leads.height <= row.y and row.y + row.height <= 801.0
+}
