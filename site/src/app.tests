@@ -81,7 +81,7 @@ test "a cross is drawn on just the sites that are ruled out, and stays when its 
   skip_ahead(tab, 4s)
 
   expect 0 < ocean.sites.count(site => onlooker.rules_out(site)) < ocean.sites.size - 1
-  expect ocean.sites.filter(site => color_at(tab, ocean.position(site)).is_slate())
+  expect ocean.sites.filter(site => color_at(tab, ocean.position(site)).is_rust())
     == ocean.sites.filter(site => onlooker.rules_out(site))
   expect ocean.beaches[..4].map(
     beach => color_at(tab, watchers_coat(ocean.courses[beach.place])).is_red()
@@ -100,11 +100,31 @@ test "a search that's reopened is drawn with its crosses and its watchers" {
   wait(two_frames)
   skip_ahead(tab, 4s)
 
-  expect ocean.sites.filter(site => color_at(tab, ocean.position(site)).is_slate())
+  expect ocean.sites.filter(site => color_at(tab, ocean.position(site)).is_rust())
     == ocean.sites.filter(site => onlooker.rules_out(site))
   expect ocean.beaches[..4].map(
     beach => color_at(tab, watchers_coat(ocean.courses[beach.place])).is_red()
   ) == [true, true, true, false]
+}
+
+test "on a phone, a cross is warm and stands on a dark disc, which no stretch of lane does" {
+  set_time_limit(20m)
+  (tab, onlooker) = (open_with_gpu(390, 800), onlooker_after(10))
+  ocean = onlooker.ocean
+  tab.click("Take the case")
+  wait(two_frames)
+  tab.set_gpu_drawing(false)
+  post_watchers(tab)
+  wait(4200ms)
+  tab.click("Pause")
+  skip_ahead(tab, 4s)
+
+  for site in ocean.sites.filter(site => onlooker.rules_out(site)) {
+    at = turned(ocean.position(site))
+    expect color_at(tab, at).is_rust()
+    expect color_at(tab, at + vec2(0, 1.2)).b < 45
+    expect not color_at(tab, turned(ocean.position(site + 1))).is_rust()
+  }
 }
 
 fn watchers_coat(landing: Course) -> Vec2 {
@@ -222,7 +242,7 @@ test "a tall window turns the land, the lanes and the compass rose, but not the 
   tab.click("Pause")
   skip_ahead(tab, 4s)
 
-  expect ocean.sites.filter(site => color_at(tab, turned(ocean.position(site))).is_slate())
+  expect ocean.sites.filter(site => color_at(tab, turned(ocean.position(site))).is_rust())
     == ocean.sites.filter(site => onlooker.rules_out(site))
   for beach in ocean.beaches[..3] {
     landing = ocean.courses[beach.place]

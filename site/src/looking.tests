@@ -148,4 +148,4 @@ pub fn Color.is_white(self) -> Bool { min(@r, min(@g, @b)) > 225 }
 
 pub fn Color.is_hot_pink(self) -> Bool { @r > 200 and @b > @g + 10 }
 
-pub fn Color.is_slate(self) -> Bool { 90 < @r < @g < @b }
+pub fn Color.is_rust(self) -> Bool { @r > 190 and 100 < @g < 140 and @b < 90 }

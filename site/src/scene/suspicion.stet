@@ -1,7 +1,7 @@
 // The shading. A likely site glows, and one that's ruled out is crossed off.
 import gpu
 import graphics { RenderPass }
-import shading { Quad, Rgba, Vec2, exp, mix, noise, saturate, smoothstep, srgb, vec2 }
+import shading { Quad, Rgba, Vec2, clamp, exp, mix, noise, saturate, smoothstep, srgb, vec2 }
 import ../chart/curves { Course }
 import ../chart/ocean { Ocean }
 import ../game { Game }
@@ -10,7 +10,8 @@ import ./sight { Sight }
 const ember = srgb(0xb02a8c)
 const flame = srgb(0xff5a7a)
 const chalk = srgb(0xffe3ea)
-const slate = srgb(0x8aa8bd)
+const rust = srgb(0xe07f3c)
+const tar = srgb(0x04101f)
 
 // `heat` and `crossed` run from 0 to 1, and ease toward what the reports say.
 pub data Buoy { course: Course, heat: F32 = 0, crossed: F32 = 0 }
@@ -83,7 +84,14 @@ fn Buoy.color_at(self, offset: Vec2, sight: Sight) -> Rgba {
   radius = 0.6 + @heat * 0.9
   ring =
     max(sight.line(offset.length() - radius, 0.2), sight.cover(offset.length() - @heat * 0.9 + 0.1))
-  cross =
-    sight.line((offset.x.abs() - offset.y.abs()) * 0.7, 0.22) * sight.cover(offset.length() - 0.8)
-  (chalk.opaque() * (ring * saturate(0.5 + @heat * 2))).mix(slate.opaque() * cross, @crossed)
+  (chalk.opaque() * (ring * saturate(0.5 + @heat * 2))).mix(cross_at(offset, sight), @crossed)
+}
+
+// The lanes' arrows are thin and blue. So a cross is thick and warm, stands on a dark disc that
+// hides them, and is drawn larger on a small chart.
+fn cross_at(offset: Vec2, sight: Sight) -> Rgba {
+  radius = clamp(sight.pixel * 6, 1.5, 2)
+  strokes = sight.line((offset.x.abs() - offset.y.abs()) * 0.7, radius * 0.3)
+    * sight.cover(offset.length() - radius * 0.75)
+  tar.mix(rust, strokes).opaque() * sight.cover(offset.length() - radius)
 }

@@ -31,7 +31,9 @@ pub view Marks() {
       <BeachSign beach={beach} when_small={@when_small[k]} when_large={@when_large[k]}/>
     }
     if play.game.stage == :search {
-      for lead in play.leads { <SiteMenu lead={lead} on.theory={begin_theory(lead.site)}/> }
+      for lead in play.leads {
+        <SiteMenu lead={lead} on.theory={begin_theory(lead.site)}/>
+      }
     }
     for site in Set.of(play.game.theories.map(theory => theory.spill.site)) {
       <TheoryMark site={site}/>
