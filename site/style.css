@@ -15,19 +15,31 @@
 }
 
 body { margin: 0; background: var(--deep); }
-main { position: fixed; inset: 0; display: grid; grid-template: 100% / minmax(0, 1fr) min(21.25rem, 40%); }
+main { position: fixed; inset: 0; display: grid; grid-template: 100% / minmax(0, 1fr) min(21.25rem, 40%); background: var(--deep); }
 .toasts { width: 19rem; }
 
 /* The chart */
 
-.sea { position: relative; container-type: size; display: grid; place-content: center; overflow: clip; }
+.sea { --labels: 14px; position: relative; container-type: size; display: grid; place-content: center; margin: 0 var(--labels) var(--labels) 0; }
 .sea canvas { position: absolute; inset: 0; width: 100%; height: 100%; }
 .sea > p { position: absolute; inset: 0 0 auto; margin: 0; padding: 1rem; text-align: center; color: var(--ink); background: var(--duck); pointer-events: none; }
-.marks { position: relative; container-type: size; isolation: isolate; }
+.edges, .marks { grid-area: 1 / 1; position: relative; container-type: size; isolation: isolate; }
 .pin { position: absolute; display: grid; place-content: center; width: 0; height: 0; }
 .pin > button { position: relative; min-height: 0; padding: 0; border-radius: 50%; opacity: 1; cursor: pointer; }
 .pin > button:disabled { cursor: default; }
 .pin > button:enabled:hover, .pin > button:focus-visible, .pin > [aria-expanded="true"] { outline: 2px solid white; background: none; }
+
+.edges { pointer-events: none; }
+.edges > * { position: absolute; font: 600 clamp(8px, 2.5cqmin, 12px) / 1.2 var(--font-sans); white-space: nowrap; color: var(--paper); }
+.edges svg { inset: 0; width: 100%; height: 100%; overflow: visible; filter: drop-shadow(0 0 1px var(--deep)); }
+.edges path { fill: none; stroke: var(--paper); vector-effect: non-scaling-stroke; }
+.edges span { font-size: clamp(9px, 2.8cqmin, 11px); line-height: var(--labels); padding-inline: 0.3em; border-radius: 3px; background: var(--deep); }
+.edges .bottom { translate: -50%; }
+.edges .right { translate: 0 -50%; writing-mode: vertical-rl; }
+.miles {
+  display: flex; justify-content: space-between; padding-bottom: 0.6em; translate: -50% -50%; box-shadow: 0 0 0 0.3em #071c33b0; border-radius: 1px;
+  background: repeating-linear-gradient(90deg, var(--paper) 0 20%, #4d8fb0 20% 40%) bottom / 100% 0.4em no-repeat #071c33b0;
+}
 
 .site { width: 5.5cqmin; height: 5.5cqmin; }
 .site-name, .alibi { display: block; padding: 0.3rem 0.5rem; color: var(--faded-ink); }

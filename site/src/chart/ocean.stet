@@ -13,7 +13,14 @@ pub const chart_size = vec2(160, 110)
 
 const most_beaches = 10
 const days_between_sites = 3
-const miles_per_unit = 25
+pub const miles_per_unit = 25
+
+// The chart's bottom edge is the equator, and its left edge is this many degrees east.
+pub const western_edge = 110
+pub const degrees_per_unit: F32 = 0.4
+
+// The sea is ruled, and its edges are labeled, at every tenth degree.
+pub const degrees_between_lines = 10
 
 const beach_names: List<Text> = [
   "Gull Sands", "Cape Loofah", "Plughole Bay", "Port Squeak", "Lather Point", "Driftwood Cove",
@@ -141,5 +148,6 @@ pub fn Ocean.miles_between(self, a: Place, b: Place) -> Int {
 pub fn Ocean.name_of(self, place: Place) -> Text {
   if @beaches.first_where(beach => beach.place == place) is some(beach) { return beach.name }
   at = @position(place)
-  "{((chart_size.y - at.y) * 0.4).to_fixed(0)}°N {(at.x * 0.4 + 110).to_fixed(0)}°E"
+  (north, east) = ((chart_size.y - at.y) * degrees_per_unit, at.x * degrees_per_unit + western_edge)
+  "{north.to_fixed(0)}°N {east.to_fixed(0)}°E"
 }

@@ -6,7 +6,10 @@ import shading {
   Rgb, Rgba, Vec2, Vec4, exp, fract, noise, rgba, saturate, sin, smoothstep, srgb, vec2, vec4,
 }
 import ../chart/land { Island }
+import ../chart/ocean { chart_size, degrees_between_lines, degrees_per_unit }
 import ./sight { Sight }
+
+const ruling_gap: F32 = degrees_between_lines / degrees_per_unit
 
 const abyss = srgb(0x071c33)
 const open_sea = srgb(0x0c3452)
@@ -121,7 +124,8 @@ fn Ground.sea_color(self, at: Vec2, compass_rose: Vec2, sight: Sight) -> Rgb {
   band = (@offshore / 3.5).floor()
   deep = open_sea.mix(abyss, saturate(band / 5)).mix(lagoon, exp(min(@inland, 0) * 0.62) * 0.85)
   contour = sight.line((fract(@offshore / 3.5 + 0.5) - 0.5) * 3.5, 0.07)
-  from_ruling = ((at / 20 + 0.5).map(fract) - 0.5).abs() * 20
+  from_ruling =
+    (((at - vec2(0, chart_size.y)) / ruling_gap + 0.5).map(fract) - 0.5).abs() * ruling_gap
   ruled =
     deep.mix(ruling, contour * 0.05 + sight.line(min(from_ruling.x, from_ruling.y), 0.08) * 0.11)
 

@@ -7,12 +7,14 @@ import ../game { Lead }
 import ../play
 import ../rules/calendar { date_of }
 import ../rules/currents { Place }
+import ./edges { Edges, scale_room }
 import ./signs
 import ./theories { TheoryDialog }
 
 pub view Marks() {
   var when_small = signs.arrange(play.game.ocean, play.turn, :small)
   var when_large = signs.arrange(play.game.ocean, play.turn, :large)
+  var scale_at = signs.room_for(scale_room, play.game.ocean, play.turn, @when_small, @when_large)
   var supposed: Place? = none
 
   fn begin_theory(site: Place) {
@@ -22,6 +24,7 @@ pub view Marks() {
 
   size = play.turn.size()
 
+  <Edges scale_at={@scale_at}/>
   <div
     class="marks"
     style.width="min(100cqw, {size.x / size.y * 100}cqh)"

@@ -112,6 +112,44 @@ fn Spot.is_under_a_site(self, chart: Chart, beach: Vec2, screen: Screen) -> Bool
   chart.sites.any(site => (site - site.max(a.min(b)).min(a.max(b))).length() < site_clearance)
 }
 
+// The middle of a place for something else of this half size, once the signs have theirs. It keeps
+// clear of signs first, then of sites and beaches, then of lanes, and then goes near a corner.
+pub fn room_for(
+  half: Vec2,
+  ocean: Ocean,
+  turn: Turn,
+  when_small: [Spot],
+  when_large: [Spot],
+) -> Vec2 {
+  chart = Chart(ocean, turn)
+  margin = half + 2
+  places = List.filled_by(
+    16 * 32,
+    k => margin + (chart.size - margin * 2) * vec2(F32(k % 16) / 15, 1 - F32(k / 16) / 31),
+  )
+  places.min_by(
+    middle => (
+      signs_within(middle, half, chart, when_small, :small)
+        + signs_within(middle, half, chart, when_large, :large),
+      chart.sites.count(at => is_within(at - middle, half + 2))
+        + chart.beaches.count(at => is_within(at - middle, half + 6)),
+      chart.lanes.count(at => is_within(at - middle, half + 1)),
+      -(middle - chart.size / 2).length(),
+    )
+  ) else panic("there are places to choose from")
+}
+
+fn signs_within(middle: Vec2, half: Vec2, chart: Chart, chosen: [Spot], screen: Screen) -> Int {
+  var count = 0
+  for k, spot in chosen {
+    if is_within(spot.center(chart.beaches[k], screen.largest) - middle, screen.largest + half) {
+      count += 1
+    }
+  }
+
+  count
+}
+
 fn best_first(chart: Chart, beach: Vec2, screen: Screen) -> List<Spot> {
   spots.sorted_by(spot => spot.nuisance(chart, beach, screen.usual))
     + spare_spots.sorted_by(spot => spot.nuisance(chart, beach, screen.usual))
