@@ -5,6 +5,7 @@ import ./game as games { Game, Move }
 import ./rules/currents { Place }
 import ./rules/deduction { spill_days }
 import ./rules/flotilla { Spill }
+import ./rules/theory { theory_count }
 
 pub type Entry = move(Move) | day | guess(Place)
 pub Entry is Json
@@ -28,13 +29,17 @@ pub type Casefile {
   // What has happened stays in the record.
   claim every method except [catch_up] { @record.entries.starts_with(old @record.entries) }
 
-// A search never goes back a day, and a guess is never replaced or taken back.
+// A search never goes back a day or gets a theory back, and a guess and its price are never
+// replaced or taken back.
 pub spec fn Casefile.is_as_far_on_as(self, earlier: Casefile) -> Bool {
   match earlier.game.stage {
     :opening => true
-    :search =>
-      @game.stage == :replay or (@game.stage == :search and @game.day() >= earlier.game.day())
+    :search => @game.stage == :replay
+      or (@game.stage == :search
+        and @game.day() >= earlier.game.day()
+        and @game.theories.size >= earlier.game.theories.size)
     :replay => identical(@game.mystery, earlier.game.mystery)
+      and identical(@game.theories, earlier.game.theories)
   }
 }
 
@@ -74,18 +79,50 @@ fn counts(entry: Entry, game: Game) -> Bool {
   }
 }
 
-// Takes up a saved record in place of its own, unless that one is damaged or isn't as far on.
-// Returns whether it did.
+// Takes up a saved record in place of its own, unless that one is damaged or has nothing new. Of
+// two searches that have parted, the one that's further on wins, and keeps the theories of both.
+// Returns whether anything changed.
 pub fn Casefile.catch_up(edit self, saved: Record) -> Bool {
-  claim if result { @record == saved } else { identical(self, old self) }
+  claim if result {
+    @record == saved
+      or @record == saved.with_theories_of(old @record)
+      or @record == (old @record).with_theories_of(saved)
+  } else {
+    identical(self, old self)
+  }
 
   if @game.stage == :replay or @record.entries.starts_with(saved.entries) { return false }
-  game = play_through(@unopened, saved.entries) else return false
-  if game.stage != :replay and game.mystery.day() < @game.mystery.day() { return false }
+  var game = play_through(@unopened, saved.entries) else return false
+  record = if game.stage == :replay {
+    saved
+  } else if game.mystery.day() < @game.mystery.day() {
+    @record.with_theories_of(saved)
+  } else {
+    saved.with_theories_of(@record)
+  }
+
+  if @record.entries.starts_with(record.entries) { return false }
+  if record != saved {
+    game = play_through(@unopened, record.entries) else return false
+  }
+
+  is_behind = game.mystery.day() < @game.mystery.day() or game.theories.size < @game.theories.size
+  if game.stage != :replay and is_behind { return false }
   @game = game
-  @record = saved
+  @record = record
   true
 }
+
+// Those that it lacks go just after the search begins, when no site has been ruled out. A theory
+// predicts the same whenever it was tried.
+fn Record.with_theories_of(self, other: Record) -> Record {
+  var missing = other.entries.filter(entry => entry.is_theory() and not @entries.has(entry))
+  if missing.is_empty() { return self }
+  missing.truncate(theory_count - @entries.count(entry => entry.is_theory()))
+  Record { entries: @entries[..1] + missing + @entries[1..] }
+}
+
+fn Entry.is_theory(self) -> Bool { self is :move(:try_theory(_, _)) }
 
 // It's none if some entry couldn't have been made.
 fn play_through(unopened: Game, entries: [Entry]) -> Game? {
@@ -122,7 +159,7 @@ proof fn a_move_keeps_them_alike(one: Game, other: Game, move: Move) {
 }
 
 // Nothing calls this. A fresh copy of a case that's given the record of another has just its
-// day, watchers, reports, shading, test ducks and guess.
+// day, watchers, reports, shading, test ducks, theories and guess.
 pub fn reopening_loses_nothing(left: Casefile, edit fresh: Casefile) {
   claim if identical(fresh.unopened, left.unopened) and (old fresh).record.entries.is_empty() {
     fresh.game.has_same_search(left.game)

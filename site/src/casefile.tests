@@ -44,6 +44,14 @@ test "a record that this version saved still opens" {
   expect file.game.verdict()?.days_spent == 2
 }
 
+test "so does one with a theory" {
+  var file = Casefile(7)
+  entries = `{"move":"begin_search"},{"move":{"try_theory":[3,7]}}`
+  expect file.catch_up(json.decode<Record>(`{"entries":[` + entries + "]}"))
+  expect file.game.theories.map(theory => theory.spill)
+    == [Spill { site: 3, day: 7, ducks: 100_000 }]
+}
+
 test "a record of what couldn't have happened is refused whole" {
   var file = Casefile(7)
   (beach, site) = (file.game.ocean.beaches[0].place, file.game.ocean.sites[0])
@@ -77,4 +85,30 @@ test "of two searches that have parted, one that has guessed or has reached a la
   )
   var file = after_steps([Step.begin] + ours)
   expect file.catch_up(after_steps([Step.begin] + theirs).record) == is_taken_up
+}
+
+test "whichever of two parted searches wins, it keeps the theories of both, up to five" {
+  five = [2, 3, 4, 5, 6].map(day => Step.theory(0, day))
+  (ours, theirs, days) = each<(List<Step>, List<Step>, List<Int>)>(
+    ([:theory(0, 1)], [:wait(5)], [1]),
+    ([:wait(5)], [:theory(0, 1)], [1]),
+    ([:theory(0, 1), :theory(0, 2)], [:wait(5), :theory(0, 2)], [1, 2]),
+    ([:wait(5), :theory(0, 1)], five, [2, 3, 4, 5, 1]),
+  )
+  var file = after_steps([Step.begin] + ours)
+  saved = after_steps([Step.begin] + theirs).record
+  expect file.catch_up(saved)
+  expect file.game.day() == 19 and file.game.theories.map(theory => theory.spill.day) == days
+
+  // It has then caught up for good, even if its own moves can't be saved.
+  file.make(:toggle_watcher(file.game.ocean.beaches[0].place))
+  expect not file.catch_up(saved)
+}
+
+test "a theory is kept even if the search that wins has ruled its site out" {
+  var ours = after_steps([:begin, :theory(2, 0)])
+  theirs = after_steps([Step.begin, Step.watch(7)] + List.filled(4, Step.wait(12)))
+  expect theirs.game.leads()[2].is_ruled_out
+  expect ours.catch_up(theirs.record)
+  expect ours.game.mystery == theirs.game.mystery and ours.game.theories.size == 1
 }

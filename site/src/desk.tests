@@ -2,7 +2,7 @@
 import random
 import test_tabs { BrowserTab, css, open_blank_tab, wait }
 import ./game { Game }
-import ./looking { open_in_window, wait_for, watch }
+import ./looking { open_in_window, try_theory, wait_for, watch }
 
 with test_tabs
 
@@ -179,6 +179,24 @@ test "when two tabs run the clock at once, one pauses, and no day is given back"
   expect not logbook[0].contains("180 days left")
   one.reload()
   expect one.texts(css(".logbook section")) == logbook
+}
+
+test "a tab that ran ahead while storage was full doesn't save over another's theory" {
+  set_time_limit(2m)
+  ahead = open_in_window(7, 1366, 768)
+  ahead.click("Take the case")
+  behind = open_in_window(7, 1366, 768)
+  ahead.set_storage_full(true)
+  watch(ahead, ["Teal Haven", "Gull Sands", "Eider Ness"])
+  wait_for(ahead, "175 days left")
+  ahead.click("Pause")
+  ahead.set_storage_full(false)
+
+  try_theory(behind, "10°N 133°E", 1)
+  for _ in 0..2 { watch(ahead, ["Cold Tap"]) }
+  behind.reload()
+  expect behind.is_visible("175 days left")
+  expect behind.texts(css(".theories span")) == ["10°N 133°E on Winter 1, year 1"]
 }
 
 // ## One guess
