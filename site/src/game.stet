@@ -56,6 +56,10 @@ pub type Game {
     == if @stage == :replay { some(@voyages[0].flotilla.spill) } else { none }
   // A theory predicts every report that has been made, and no other.
   claim every theory in @theories { theory.answers(@ocean.currents, @mystery.reports) }
+  // So the true one never fails.
+  claim every theory in @theories {
+    if theory.spill == @mystery.truth() { theory.predictions == @mystery.reports }
+  }
   // There are at most five, and no two are the same.
   claim @theories.size <= (if @stage == :opening { 0 } else { theory_count })
   claim every later in 0..@theories.size {

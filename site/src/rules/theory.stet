@@ -58,6 +58,15 @@ pub fn Theory.keep_up(edit self, currents: Currents, reports: [Report]) {
 }
 
 fn Theory.predict(edit self, currents: Currents, beach: Place, day: Day) {
+  proved require @eve.is_on_course(currents) and @morning.is_on_course(currents)
+  proved require @eve.day < day and currents.is_beach(beach)
+  claim @spill == old @spill and @eve.is_on_course(currents) and @morning.is_on_course(currents)
+  claim @predictions.last() is some(latest)
+    and @predictions == old @predictions + [latest]
+    and latest.beach == beach
+    and latest.day == day
+    and is_true_of(currents, @spill, latest)
+
   while @morning.day < day {
     @eve = @morning
     @morning.drift(currents)
