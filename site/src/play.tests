@@ -25,7 +25,7 @@ test "hurrying a clock that waits shows nothing early, and the first sighting co
 // Uses one of the search's controls, or waits. The onlooker is only told of the watchers.
 fn take_a_step(tab: BrowserTab, edit onlooker: Onlooker, edit rng: random.Rng) {
   ocean = copy onlooker.ocean
-  match rng.below(8) {
+  match rng.below(9) {
     0 => tab.click("Hurry")
     1 => tab.click(if tab.is_visible("Play") { "Play" } else { "Pause" })
     2 | 3 => {
@@ -41,6 +41,7 @@ fn take_a_step(tab: BrowserTab, edit onlooker: Onlooker, edit rng: random.Rng) {
         tab.click("Release test ducks")
       }
     }
+    5 => ask_for_a_theory(tab, ocean.name_of(ocean.sites[rng.below(3)]), rng.between(1, 14))
     else => {
       // Days pass only now, and then only if the clock is running.
       is_running = tab.is_visible("Pause")
@@ -50,6 +51,18 @@ fn take_a_step(tab: BrowserTab, edit onlooker: Onlooker, edit rng: random.Rng) {
       onlooker.wait(days)
     }
   }
+}
+
+fn ask_for_a_theory(tab: BrowserTab, site: Str, day: Int) {
+  tab.click(site)
+  if not tab.is_visible("Try a theory") or tab.is_disabled("Try a theory") {
+    return tab.press("escape")
+  }
+
+  tab.click("Try a theory")
+  if tab.is_disabled("Winter {day}") { return tab.click("Back out") }
+  tab.click("Winter {day}")
+  tab.click("Try it")
 }
 
 fn expect_the_same_search(tab: BrowserTab, onlooker: Onlooker) {

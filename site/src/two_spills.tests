@@ -4,7 +4,7 @@
 import test_tabs { BrowserTab, css, wait }
 import ./desk { NothingPlanted, Spills }
 import ./looking {
-  Color, choose, color_at, open_with_gpu, open_without_gpu, opening, skip_ahead, two_frames,
+  Color, choose, color_at, open_with_gpu, open_without_gpu, opening, skip_ahead, try_theory, two_frames,
 }
 import ./rules/flotilla { Spill }
 
@@ -24,7 +24,7 @@ data Seen<T> { alike: List<T>, afterward: T }
 
 fn words_on(tab: BrowserTab) -> List<Text> {
   var words = tab.screen().lines().map(line => "{line}")
-  for k in 1..=tab.count(css(".pin")) {
+  for k in 1..=tab.count(css(".site, .beach")) {
     for name in ["class", "style", "aria-label", "data-tip"] {
       words.push(tab.attribute(css(".pin:nth-child({k}) :is(.site, .beach)"), name) else "")
     }
@@ -38,6 +38,9 @@ fn read_through(spill: Spill) -> Seen<List<Text>> {
   tab = open_without_gpu(browser: "{spill.site}")
   var alike: List<List<Text>> = [words_on(tab)]
   for beach in beaches { tab.click("Watch {beach}") }
+
+  // One of these is true and one is false, but only a report may show which.
+  for guessed in spills { try_theory(tab, opening().ocean.name_of(guessed.site), guessed.day + 1) }
   choose(tab, spills[0].site, "Release test ducks")
   wait(200ms)
   for _ in 0..7 {
@@ -46,6 +49,7 @@ fn read_through(spill: Spill) -> Seen<List<Text>> {
   }
 
   expect tab.texts(css(".watchers b")) == ["69", "0", "0"]
+  expect tab.texts(css(".theories small")) == ["Fits so far", "Fits so far"]
   for each_spill in spills {
     tab.click(opening().ocean.name_of(each_spill.site))
     expect tab.is_visible("They fell in here")
