@@ -144,7 +144,7 @@ main { position: fixed; inset: 0; display: grid; grid-template: 100% / minmax(0,
 :is(.key, .total) i { display: inline-block; width: 0.8em; height: 0.8em; margin-right: 0.35em; box-shadow: 0 0 0 1px #0003; }
 .graph { container-type: inline-size; margin: 0; padding-block: 0.3rem; border-top: 1px solid var(--rule); }
 .graph figcaption { margin: 0; font: italic 600 1rem var(--serif); text-align: end; color: var(--ink); }
-.plot { position: relative; height: 5.5rem; box-shadow: 0 1px var(--ink); cursor: crosshair; touch-action: pan-y; user-select: none; }
+.plot { position: relative; height: 5.5rem; box-shadow: 0 1px var(--ink); cursor: crosshair; touch-action: pan-y; user-select: none; outline-offset: -2px; scroll-margin-bottom: 3.4rem; }
 .plot > * { position: absolute; inset: 0; height: 100%; pointer-events: none; }
 .plot svg { width: 100%; overflow: visible; }
 .plot :is(.counted, .watched) { shape-rendering: crispEdges; }
@@ -195,4 +195,9 @@ main { position: fixed; inset: 0; display: grid; grid-template: 100% / minmax(0,
   .leads button { font-size: inherit; }
   .leads .bar { display: none; }
   .logbook .leads .muted { position: absolute; top: 0.2rem; right: var(--side); min-height: 0; font-size: 0.7rem; line-height: 1.1; }
+}
+
+@media (max-height: 450px) {
+  .theory-dialog { width: 34rem; padding: 0.8rem 1rem; }
+  .theory-dialog form { gap: 0.5rem; }
 }

@@ -10,7 +10,14 @@ import ./search_page { SearchPage }
 import ./theories { Theories }
 
 pub view Logbook() {
-  <aside class="logbook">
+  // A verdict is at the top, and the player may have been far down among the graphs.
+  task turn_the_page {
+    restart on play.game.stage
+
+    Window.scroll("logbook", 0, 0)
+  }
+
+  <aside id="logbook" class="logbook">
     <header>
       <small>"Case {play.case_number}"</small>
       <h1>"Where the Ducks Fell In"</h1>

@@ -147,3 +147,15 @@ test "on a phone, the newest theory's finding is brought into sight" {
   (row, leads) = (tab.bounding_box(css("#theory-5")), tab.bounding_box(css(".likeliest")))
   expect leads.y + leads.height <= row.y and row.y + row.height <= 801.0
 }
+
+test "a guess that's made from among the graphs brings its verdict into sight" {
+  set_time_limit(2m)
+  tab = open_in_window(7, 390, 800)
+  watch(tab, ["Gull Sands", "Eider Ness"])
+  try_theory(tab, "10°N 133°E", 1)
+  tab.focus("Day at Eider Ness")
+  logbook = tab.bounding_box(css(".logbook"))
+  expect tab.bounding_box(css(".advice")).y < logbook.y
+  guess(tab, "5°N 133°E")
+  expect logbook.y < tab.bounding_box(css(".verdict h3")).y < 750.0
+}
