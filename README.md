@@ -24,14 +24,14 @@ A theory says that the ducks fell in at one site, on a day from Winter 1 to Wint
 - **One theory is laid over the graphs.** It's the newest, until the player chooses another. That choice lasts until the next theory or reload. Each graph says how early or late the theory's first ducks and busiest day come.
 - **Ties.** The busiest day is the earliest of those that tie, and with no ducks there's none. Of two reports on one date, the first is the one whose beach comes first in the alphabet.
 
-The logbook also gives the season in which each beach's lane is closed. The date, the clock's buttons and the likeliest sites stay in sight as it scrolls. The chart numbers the theories' sites, has latitude and longitude along its edges, and has a scale of miles.
+The logbook also gives the season in which each beach's lane is closed. The date, the clock's buttons and the likeliest sites stay in sight as it scrolls. The chart numbers the theories' sites, has latitude and longitude along its bottom and right edges, and has a scale of miles wherever there's room.
 
 ## What the browser keeps
 
 Each case keeps its own search, from when it's taken. It reopens paused, on the day that it had reached. An address with no case reopens the search that was last played, if that's unfinished, and else draws a case. Playing means taking a case, making a move or letting a day pass, and not just opening it.
 
 - **A case has one guess.** After that it reopens on its verdict and replay. Only that guess can raise the best score, and only if the browser has kept it.
-- **Theories are part of the search,** so reopening a case gives back none of them, and none of their points. A theory that's tried while storage is full or refused is like any other move then: it's lost by a reload that comes before there's room.
+- **Theories are part of the search,** so reopening a case gives back none of them, and none of their points. If two tabs' searches have parted, the one that wins keeps the theories of both, up to five, which may renumber them. A theory that's tried while storage is full or refused is like any other move then: if there's no room before a reload, or before another tab's guess, it's lost, and so is its price.
 - **Two tabs share one search.** A tab that has fallen behind catches up and pauses, in place of its next move or day, and says so. A browser has no lock on its storage, so of two moves that are made within a few milliseconds, one may be lost.
 - **If storage is full or refused,** play goes on, and the logbook says that the search isn't being kept. A reload then goes back to what was last kept. A browser that's killed, and not closed, may also lose the last minute.
 - **A damaged record** starts that case afresh, and harms no other.
@@ -55,26 +55,32 @@ These are **proved**, for any network of currents. The proofs are about the game
 | A site is ruled out when, and only when, ducks were reported on a beach that no voyage from that site could have reached by then, however early it set out. The true site is never ruled out. | |
 | Only the true site is ever described as "100%". | That a site stops at 99% while another is possible, and gets "100%" once none is, is only tested. |
 | A site that's ruled out has no chance. Just those sites are described as "Ruled out", and just those are due a cross, each at its own position. | Fading a cross in, and drawing it, are only tested. |
-| Until a guess, any two spills on one chart give the same game, as long as the moves and the reports are the same: the same figures, chances and ducks in sight, and no solution or score. In the search, only test ducks are in sight. | It covers the moves and questions that secrecy.stet lists. The case number chooses the spill, so anyone who has played that case knows it. That the opening's earlier spill is chosen independently of it is only tested. |
+| Until a guess, any two spills on one chart give the same game, as long as the moves and the reports are the same: the same figures, chances, theories, predictions and ducks in sight, and no solution or score. In the search, only test ducks are in sight. | It covers the moves and questions that secrecy.stet lists. The case number chooses the spill, so anyone who has played that case knows it. That the opening's earlier spill is chosen independently of it is only tested. |
 | While a batch of test ducks is left, releasing it starts 500 ducks from the chosen site, on that day, and disturbs no other batch. | That three batches are offered is only tested. |
+| A theory has a prediction for each report so far, and no other. Each is just how many of its ducks wash up on that beach that day, by the rule that the real reports keep. The true theory's predictions are the reports. | What the graphs draw and read out is only tested. |
+| A theory fails when, and only when, some prediction differs from its report, and it names the first that does. The report that's named against a site is the first that it couldn't have sent in time, and there's one for just the sites that have such a report. | That "first" means by date and then by alphabet is only tested, and so is that the page passes in the right reports. |
+| A theory can be tried when, and only when, the search is on, fewer than five have been, the day is in the fortnight, the site isn't ruled out, and that site and day are new. Trying one changes nothing else in the game. No move or day removes or renumbers one. | That asking for one pauses the clock, and that backing out is free, are only tested. |
+| The busiest day has the most ducks, and is the earliest that has. There's none just when there are no ducks. | Picking out one beach's reports, its totals, and how early or late a theory runs, are only tested. |
 | The spill never moves. A guess has to be at a marked site, and a second guess doesn't replace the first. | |
 | The replay is of the true spill, from its first day. Day by day, it lands just as many ducks on a beach as were reported there. | That the GPU's ducks follow those counts one for one is only tested. |
-| Every guess is judged against the true site, and by the days that the search took. A score is from 0 to 1,000, and a closer, quicker guess never scores less. Only a right guess on the first day gets 1,000, and one that's 1,000 miles out gets nothing. | Measuring the miles between two sites is only tested, and so is the exact score. |
-| A search's record reads back from the text that's saved. Given to a fresh copy of the case, it gives the same day, watchers, reports, shading, test ducks and guess. | That the page saves after each move and day, and under the right case, is only tested. So is what it does with a damaged record or full storage. |
-| No move, day or catching up with a saved record turns a search's day back, or replaces its guess. | It's about one open case. That desk.stet never swaps that for an earlier copy is only tested. |
+| Every guess is judged against the true site, and by the days that the search took. Each theory takes 10 points off what it earns, down to 0. A score is from 0 to 1,000, and a closer, quicker guess with no more theories never scores less. Only a right guess on the first day, with no theory, gets 1,000, and one that's 1,000 miles out gets nothing. | Measuring the miles between two sites is only tested, and so is just what a guess earns. |
+| A search's record reads back from the text that's saved. Given to a fresh copy of the case, it gives the same day, watchers, reports, shading, test ducks, theories and guess. | That the page saves after each move and day, and under the right case, is only tested. So is what it does with a damaged record or full storage. |
+| No move, day or catching up with a saved record turns a search's day back, or replaces its guess. None leaves a search that's still on with fewer theories, or changes them after the guess. | It's about one open case. That desk.stet never swaps that for an earlier copy is only tested. In catching up, the day and the number of theories are checked on every call. That parted searches keep the theories of both is only tested. |
 | A tab only saves a search after looking for a saved record to catch up with, and only raises the best score after the browser has kept a record. | That the later of two tabs' searches wins, and that the best score is the best of the first guesses, are only tested. |
 
-The **compiler checks** that the page guesses only through `play.guess`, so no view or scene can learn the spill by guessing on a copy. In the same way, only the clock passes a day, and only on the game that desk.stet holds, which no other file can replace. So none can play ahead on a copy, or put back an earlier game. The one other way is to repeat a saved record, and only desk.stet may use storage. Tests may still guess and play ahead, and a player can still read or edit their own browser's data. package.stet limits which modules may make a game or a mystery, and lists the moves and questions that the page may use, so a new one is refused until it's listed. Nothing checks that list against secrecy.stet.
+The **compiler checks** that the page guesses only through `play.guess`, so no view or scene can learn the spill by guessing on a copy. In the same way, only the clock passes a day, and only on the game that desk.stet holds, which no other file can replace. So none can play ahead on a copy, or put back an earlier game. The one other way is to repeat a saved record, and only desk.stet may use storage. Tests may still guess and play ahead, and a player can still read or edit their own browser's data. package.stet limits which modules may make a game, a mystery or a theory, and lists the moves and questions that the page may use, so a new one is refused until it's listed. Nothing checks that list against secrecy.stet.
 
 These are **checked at run time**, and no proof covers a call that panics: that a new chart's lanes and sites are all on it, and any index or sum that the compiler couldn't show to be safe.
 
 These are **only tested**, as well as those in the table:
 
 - While watchers are moved, recalled and sent back, the reports, figures and chances agree with a plain model, in the game and on the page. The model works forward from each site, and shares only the chart and each day's split of the ducks with the game.
+- Whenever a theory is tried, it goes on predicting what that model's watchers report of its spill, and the search goes just as it would have without it.
+- A beach's lane is closed in just the season that the logbook gives.
 - Whatever controls are pressed, days pass only while the clock runs, and no figure or sighting is shown before its day.
 - The likeliest site tends to be near the truth.
 - In the oceans that were tried, every site can reach every beach within 300 days, though not always within the search, and beaches lie on the coast.
-- The page gives nothing away. For one pair of far-apart spills with the same reports, it has the same words, and the same color at every place in the lanes.
+- The page gives nothing away. For one pair of far-apart spills with the same reports, it has the same words, even with a theory of each, and the same color at every place in the lanes.
 - In the cases and windows that were tried, the same moves give the same names, reports, shading and score. The game is never told the window's size.
 - In the cases and windows that were tried, each beach's sign is whole, and clear of the other signs and beaches. A tap on the middle of a sign or a site reaches it, within the limit above.
 - All else that the page shows. Tests read the logbook, and look in the picture for land, lanes, ducks, trails, watchers, shading, each site's cross, sparks and the marks of a guess. They use a software GPU, so the frame rate on a real one hasn't been measured.
@@ -85,14 +91,15 @@ It's all in site/src.
 
 | | |
 |-|-|
-| rules/ | The currents, the ducks and the deduction, with their claims. Start with mystery.stet. |
+| rules/ | The currents, the ducks, the deduction and theories, with their claims. Start with mystery.stet. |
 | chart/ | Invents an ocean from a seed. |
 | game.stet | A case from start to finish. |
+| evidence.stet | A beach's totals, and the first report against a site or a theory. |
 | casefile.stet | A game with the record of its search, and the proof that the record gives it back. |
 | desk.stet, play.stet | The case that's open and its storage, and the player's moves and the clock. |
 | secrecy.stet, two_spills.tests | The proof, and the page's tests, that only the reports give the spill away. |
 | onlooker.tests | The plain model. Keep it apart from the code that it checks. |
 | scene/ | What the GPU moves and draws. routing.stet turns counts into single ducks. |
-| app.stet, views/ | The page, the logbook, and the buttons over the chart. |
+| app.stet, views/ | The page, the logbook and its graphs, and the buttons and labels over the chart. |
 
-The page uses Stet's look, icons, menus, tooltips, toasts and data table. It leaves out extra/zoomable, because the game is played on the whole chart at once, and a zoomed canvas would only be a blurred one.
+The page uses Stet's look, icons, menus, dialog, tooltips, toasts and data table. It leaves out extra/zoomable, because the game is played on the whole chart at once, and a zoomed canvas would only be a blurred one. It leaves out tabs, which would hide the likeliest sites while the graphs show, and widgets/list_keys, which has no paging keys for a row of days.
