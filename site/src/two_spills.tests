@@ -4,7 +4,8 @@
 import test_tabs { BrowserTab, css, wait }
 import ./desk { NothingPlanted, Spills }
 import ./looking {
-  Color, choose, color_at, open_with_gpu, open_without_gpu, opening, skip_ahead, try_theory, two_frames,
+  Color, choose, color_at, open_with_gpu, open_without_gpu, opening, skip_ahead, try_theory,
+  two_frames,
 }
 import ./rules/flotilla { Spill }
 
@@ -40,7 +41,10 @@ fn read_through(spill: Spill) -> Seen<List<Text>> {
   for beach in beaches { tab.click("Watch {beach}") }
 
   // One of these is true and one is false, but only a report may show which.
-  for guessed in spills { try_theory(tab, opening().ocean.name_of(guessed.site), guessed.day + 1) }
+  for guessed in spills {
+    try_theory(tab, opening().ocean.name_of(guessed.site), guessed.day + 1)
+  }
+
   choose(tab, spills[0].site, "Release test ducks")
   wait(200ms)
   for _ in 0..7 {
