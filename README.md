@@ -3,8 +3,8 @@
 Somewhere in an invented ocean, in the first fortnight of winter, a hundred thousand bath ducks went overboard. They're drifting, unseen, round looping lanes whose forks shift with the seasons. You have 180 days to find where they fell in.
 
 - **Click a beach** to post one of your three watchers, who counts the ducks that wash up there. You can move them at any time.
-- **Watch the shading.** Each report is traced backward through the currents. Likely sites glow pink, and impossible ones are crossed off. An empty beach is a clue too.
-- **Click a site** to release one of three batches of test ducks, to try a theory, or to make your guess. A close, quick guess scores most, and then the true voyage is replayed in yellow trails.
+- **Watch the shading.** Each report is traced backward through the currents. Likely sites glow pink, and impossible ones are ruled out with an orange cross. An empty beach is a clue too.
+- **Click a site** to release one of three batches of test ducks, to try a theory, to cross it off, or to make your guess. A close, quick guess scores most, and then the true voyage is replayed in yellow trails.
 
 Each case has its own ocean and spill, and `?case=7` in the address asks for one. It's the same puzzle in every window. One that's tall when the case opens shows the chart turned a quarter, with north on the right, as the compass rose's pale point shows. The page needs a browser with WebGPU.
 
@@ -24,7 +24,16 @@ A theory says that the ducks fell in at one site, on a day from Winter 1 to Wint
 - **One theory is laid over the graphs.** It's the newest, until the player chooses another. That choice lasts until the next theory or reload. Each graph says how early or late the theory's first ducks and busiest day come.
 - **Ties.** The busiest day is the earliest of those that tie, and with no ducks there's none. Of two reports on one date, the first is the one whose beach comes first in the alphabet.
 
-The logbook also gives the season in which each beach's lane is closed. The date, the clock's buttons and the likeliest sites stay in sight as it scrolls. The chart numbers the theories' sites, has latitude and longitude along its bottom and right edges, and has a scale of miles wherever there's room.
+The logbook also gives the season in which each beach's lane is closed. The date, the clock's buttons and the likeliest sites stay in sight as it scrolls. The chart numbers the theories' sites, has latitude and longitude along its bottom and right edges, and has a scale of miles wherever there's room. In the replay, the numbers at the guess stand clear of its flag.
+
+## Crossing a site off
+
+Until the guess, even once the days have run out, a site that isn't ruled out can be crossed off, and then put back. Both are free, have no limit, and leave the clock as it is. Doing one and then the other leaves the search just as it was.
+
+- **It's the player's opinion, and not evidence.** The site gets a white cross, but every chance and the glow still come from the reports alone. So the true site can be crossed off, and the last one left isn't "100%" for that. Its menu still offers test ducks, a theory and the guess.
+- **A site is in the running** while it's neither ruled out nor crossed off. The logbook says how many are. It names the last one and invites the guess, and says so when there's none.
+- **The likeliest sites** are the likeliest three in the running. While nothing is crossed off, the list leaves out any with 3% or less, so it's empty until something stands out.
+- **If a report rules it out later,** it's like any other site that's ruled out. It no longer counts as crossed off, and can't be put back.
 
 ## What the browser keeps
 
@@ -32,6 +41,7 @@ Each case keeps its own search, from when it's taken. It reopens paused, on the 
 
 - **A case has one guess.** After that it reopens on its verdict and replay. Only that guess can raise the best score, and only if the browser has kept it.
 - **Theories are part of the search,** so reopening a case gives back none of them, and none of their points. If two tabs' searches have parted, the one that wins keeps the theories of both, up to five, which may renumber them. A theory that's tried while storage is full or refused is like any other move then: if there's no room before a reload, or before another tab's guess, it's lost, and so is its price.
+- **So is what's crossed off,** and a search reopens with the same sites crossed off. If two tabs' searches have parted, the one that wins keeps just its own, as it does its watchers.
 - **Two tabs share one search.** A tab that has fallen behind catches up and pauses, in place of its next move or day, and says so. A browser has no lock on its storage, so of two moves that are made within a few milliseconds, one may be lost.
 - **If storage is full or refused,** play goes on, and the logbook says that the search isn't being kept. A reload then goes back to what was last kept. A browser that's killed, and not closed, may also lose the last minute.
 - **A damaged record** starts that case afresh, and harms no other.
