@@ -12,7 +12,7 @@ limits site
 
   // Nor can the page use any other move or question of a game. Add a new one to secrecy.stet's
   // proof before you list it here.
-  only site/src/game may use site/src/game.stet except site/src/game.Game.new, site/src/game.Game.guess, site/src/game.make, site/src/game.Game.pass_a_day, site/src/game.Game.day, site/src/game.Game.is_out_of_time, site/src/game.Game.batches_left, site/src/game.Game.theories_left, site/src/game.Game.can_try, site/src/game.Game.known_ashore, site/src/game.Game.leads, site/src/game.Game.verdict, site/src/game.Lead.summary
+  only site/src/game may use site/src/game.stet except site/src/game.Game.new, site/src/game.Game.guess, site/src/game.make, site/src/game.Game.pass_a_day, site/src/game.Game.day, site/src/game.Game.is_out_of_time, site/src/game.Game.batches_left, site/src/game.Game.theories_left, site/src/game.Game.can_try, site/src/game.Game.can_cross_off, site/src/game.Game.can_put_back, site/src/game.Game.known_ashore, site/src/game.Game.leads, site/src/game.Game.verdict, site/src/game.Lead.summary
 
   // A theory that was made anywhere else would be free, and could be asked about any beach or day.
   only site/src/game may use site/src/rules/theory.stet

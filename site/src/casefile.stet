@@ -73,6 +73,8 @@ fn counts(entry: Entry, game: Game) -> Bool {
     :move(:toggle_watcher(beach)) => game.stage == :search and game.ocean.currents.is_beach(beach)
     :move(:release_test_ducks(site)) => game.batches_left() > 0 and game.ocean.sites.has(site)
     :move(:try_theory(site, day)) => game.can_try(site, day)
+    :move(:cross_off(site)) => game.can_cross_off(site)
+    :move(:put_back(site)) => game.can_put_back(site)
     :move(:replay) => false
     :day => game.stage == :search and not game.is_out_of_time()
     :guess(site) => game.stage == :search and game.ocean.sites.has(site)
@@ -159,7 +161,7 @@ proof fn a_move_keeps_them_alike(one: Game, other: Game, move: Move) {
 }
 
 // Nothing calls this. A fresh copy of a case that's given the record of another has just its
-// day, watchers, reports, shading, test ducks, theories and guess.
+// day, watchers, reports, shading, test ducks, theories, crossed-off sites and guess.
 pub fn reopening_loses_nothing(left: Casefile, edit fresh: Casefile) {
   claim if identical(fresh.unopened, left.unopened) and (old fresh).record.entries.is_empty() {
     fresh.game.has_same_search(left.game)

@@ -1,5 +1,15 @@
 // A click on a beach or a site, or some days. Any other number is a place that's neither.
-type Step = begin | watch(Few) | release(Few) | theory(Few, Few) | wait(Few) | guess(Few) | replay
+type Step =
+  | begin
+  | watch(Few)
+  | release(Few)
+  | theory(Few, Few)
+  | cross_off(Few)
+  | put_back(Few)
+  | wait(Few)
+  | guess(Few)
+  | replay
+
 type Few = Int where 0 <= it <= 12
 type Steps = List<Step> where it.size <= 12
 
@@ -15,6 +25,8 @@ fn after_steps(steps: [Step]) -> Casefile {
       :watch(k) => file.make(:toggle_watcher(beaches.get(k) else 1))
       :release(k) => file.make(:release_test_ducks(sites.get(k) else 1))
       :theory(k, day) => file.make(:try_theory(sites.get(k) else 1, day))
+      :cross_off(k) => file.make(:cross_off(sites.get(k) else 1))
+      :put_back(k) => file.make(:put_back(sites.get(k) else 1))
       :wait(days) => for _ in 0..days { file.pass_a_day() }
       :guess(k) => file.guess(sites.get(k) else 1)
       :replay => file.make(:replay)
@@ -29,7 +41,7 @@ test "the saved text of any search gives that search again" (early: Steps, late:
   var fresh = Casefile(7)
   expect fresh.catch_up(json.decode<Record>(json.encode(left.record)))
   expect fresh.game.mystery == left.game.mystery and fresh.game.verdict() == left.game.verdict()
-  expect fresh.game.theories == left.game.theories
+  expect fresh.game.theories == left.game.theories and fresh.game.leads() == left.game.leads()
   expect fresh.game.stage == :replay or fresh.game.voyages == left.game.voyages
 }
 
@@ -52,6 +64,18 @@ test "so does one with a theory" {
     == [Spill { site: 3, day: 7, ducks: 100_000 }]
 }
 
+fn crossed_off(file: Casefile) -> List<Place> {
+  file.game.leads().filter(lead => lead.is_crossed_off).map(lead => lead.site)
+}
+
+test "so does one with sites that were crossed off and put back" {
+  var file = Casefile(7)
+  entries = `{"move":"begin_search"},{"move":{"cross_off":3}},{"move":{"cross_off":0}},`
+    + `{"move":{"put_back":3}}`
+  expect file.catch_up(json.decode<Record>(`{"entries":[` + entries + "]}"))
+  expect crossed_off(file) == [0]
+}
+
 test "a record of what couldn't have happened is refused whole" {
   var file = Casefile(7)
   (beach, site) = (file.game.ocean.beaches[0].place, file.game.ocean.sites[0])
@@ -67,6 +91,9 @@ test "a record of what couldn't have happened is refused whole" {
     [begin, :move(:try_theory(site, 14))],
     [begin] + List.filled(2, Entry.move(:try_theory(site, 0))),
     [begin] + List.filled_by(6, day => Entry.move(:try_theory(site, day))),
+    [begin, :move(:cross_off(beach))],
+    [begin] + List.filled(2, Entry.move(:cross_off(site))),
+    [begin, :move(:put_back(site))],
     [begin] + List.filled(181, Entry.day),
   )
   expect not file.catch_up(Record { entries })
@@ -78,6 +105,8 @@ test "of two searches that have parted, one that has guessed or has reached a la
     ([:wait(5)], [:wait(5)], false),
     ([:wait(5), :watch(0)], [:wait(5)], false),
     ([:wait(5)], [:wait(5), :release(0)], true),
+    ([:cross_off(0)], [:cross_off(0), :put_back(0)], true),
+    ([:cross_off(0), :put_back(0)], [:cross_off(0)], false),
     ([:wait(5)], [:watch(0), :wait(4)], false),
     ([:wait(5)], [:watch(0), :wait(6)], true),
     ([:wait(5)], [:guess(0)], true),
@@ -111,4 +140,13 @@ test "a theory is kept even if the search that wins has ruled its site out" {
   expect theirs.game.leads()[2].is_ruled_out
   expect ours.catch_up(theirs.record)
   expect ours.game.mystery == theirs.game.mystery and ours.game.theories.size == 1
+}
+
+test "whichever of two parted searches wins, it keeps just its own sites crossed off" {
+  further = after_steps([:begin, :cross_off(0), :wait(5), :theory(0, 1)])
+  other = after_steps([:begin, :cross_off(1), :theory(0, 2)])
+  (ours, theirs) = each((further, other), (other, further))
+  var file = copy ours
+  expect file.catch_up(theirs.record)
+  expect crossed_off(file) == [0] and file.game.theories.size == 2
 }

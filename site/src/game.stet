@@ -29,12 +29,14 @@ pub data Voyage { key dye: Dye, flotilla: Flotilla }
 
 pub type Stage = opening | search | replay
 
+// `crossed_off` may still have a site that a report has since ruled out, which `leads` allows for.
 pub type Game {
   pub readonly ocean: Ocean,
   pub readonly mystery: Mystery,
   pub readonly stage: Stage = :opening,
   pub readonly voyages: List<Voyage>,
   pub readonly theories: List<Theory> = [],
+  crossed_off: List<Place> = [],
   rng: random.Rng,
 }
   // The mystery is set on the chart that the player sees.
@@ -112,6 +114,7 @@ pub spec fn Game.has_same_search(self, other: Game) -> Bool {
     and identical(@ocean, other.ocean)
     and identical(@mystery, other.mystery)
     and identical(@theories, other.theories)
+    and identical(@crossed_off, other.crossed_off)
     and (@stage != :search or identical(@voyages, other.voyages))
 }
 
@@ -243,8 +246,12 @@ pub fn Game.can_try(self, site: Place, day: Day) -> Bool {
 
   @theories_left() > 0
     and day < spill_days
-    and @mystery.suspects.any(suspect => suspect.site == site and not suspect.is_ruled_out)
+    and @is_possible(site)
     and not @theories.any(theory => theory.spill.site == site and theory.spill.day == day)
+}
+
+fn Game.is_possible(self, site: Place) -> Bool {
+  @mystery.suspects.any(suspect => suspect.site == site and not suspect.is_ruled_out)
 }
 
 pub fn Game.try_theory(edit self, site: Place, day: Day) {
@@ -261,6 +268,22 @@ pub fn Game.try_theory(edit self, site: Place, day: Day) {
   var theory = Theory(@ocean.currents, site, day)
   theory.keep_up(@ocean.currents, @mystery.reports)
   @theories.push(theory)
+}
+
+pub fn Game.can_cross_off(self, site: Place) -> Bool {
+  @stage == :search and @is_possible(site) and not @crossed_off.has(site)
+}
+
+pub fn Game.can_put_back(self, site: Place) -> Bool {
+  @stage == :search and @is_possible(site) and @crossed_off.has(site)
+}
+
+pub fn Game.cross_off(edit self, site: Place) {
+  if @can_cross_off(site) { @crossed_off.push(site) }
+}
+
+pub fn Game.put_back(edit self, site: Place) {
+  if @can_put_back(site) { @crossed_off.retain(other => other != site) }
 }
 
 pub fn Game.guess(edit self, site: Place) {
@@ -294,6 +317,8 @@ pub type Move =
   | toggle_watcher(Place)
   | release_test_ducks(Place)
   | try_theory(site: Place, day: Day)
+  | cross_off(Place)
+  | put_back(Place)
   | replay
 
 pub Move is Json
@@ -304,6 +329,8 @@ pub fn make(move: Move, edit game: Game) {
     :toggle_watcher(place) => game.toggle_watcher(place)
     :release_test_ducks(place) => game.release_test_ducks(place)
     :try_theory(site, day) => game.try_theory(site, day)
+    :cross_off(site) => game.cross_off(site)
+    :put_back(site) => game.put_back(site)
     :replay => game.replay()
   }
 }
@@ -337,8 +364,15 @@ pub fn Game.known_ashore(self, beach: Place) -> Int {
   }
 }
 
-// A site, and what the reports say of it. It's certain once every other site is ruled out.
-pub data Lead { key site: Place, chance: F64, is_ruled_out: Bool, is_certain: Bool = false }
+// A site, and what the reports say of it. It's certain once every other site is ruled out. Crossing
+// a site off is only the player's opinion, so it has no part in any chance or certainty.
+pub data Lead {
+  key site: Place,
+  chance: F64,
+  is_ruled_out: Bool,
+  is_certain: Bool = false,
+  is_crossed_off: Bool = false,
+}
 
 // Whether some ducks were reported that this site couldn't have sent in time.
 pub spec fn Game.has_alibi(self, site: Place) -> Bool {
@@ -376,6 +410,7 @@ pub fn Game.leads(self) -> List<Lead> {
       chance: chances[k],
       is_ruled_out: suspect.is_ruled_out,
       is_certain: @mystery.suspects.all(other => other.is_ruled_out or other.site == suspect.site),
+      is_crossed_off: not suspect.is_ruled_out and @crossed_off.has(suspect.site),
     }
   })
 }

@@ -324,3 +324,78 @@ test "each theory takes 10 points, even the true one" {
   game.guess(0)
   expect game.verdict()?.points() == 980
 }
+
+// ## Crossing off
+
+fn crossed_off(game: Game) -> List<Place> {
+  game.leads().filter(lead => lead.is_crossed_off).map(lead => lead.site)
+}
+
+// A click on a beach, a wait, and then some sites to cross off, or to put back if they already are.
+data Doubt { beach: BeachNumber, days: FewDays, sites: List<u8> }
+type Doubts = List<Doubt> where it.size <= 6
+
+test "whatever is crossed off, the search goes as it would have, and matches a list on paper" (
+  seed: u8,
+  doubts: Doubts,
+) {
+  set_time_limit(5m)
+  var game = Game(seed), paper = Set<Place>()
+  game.begin_search()
+  ocean = copy game.ocean
+  var undoubting = copy game, onlooker = Onlooker(ocean, spill_of(game))
+  for doubt in doubts {
+    beach = ocean.beaches[doubt.beach].place
+    game.toggle_watcher(beach)
+    undoubting.toggle_watcher(beach)
+    onlooker.click(beach)
+    pass_days(edit game, doubt.days)
+    pass_days(edit undoubting, doubt.days)
+    onlooker.wait(doubt.days)
+    for site in doubt.sites.map(k => ocean.sites[Int(k) % ocean.sites.size]) {
+      if paper.has(site) {
+        _ = paper.swap_remove(site)
+        game.put_back(site)
+      } else {
+        _ = paper.add(site)
+        game.cross_off(site)
+      }
+    }
+
+    expect crossed_off(game)
+      == ocean.sites.filter(site => paper.has(site) and not onlooker.rules_out(site))
+    expect game.leads().map(lead => Lead { ..lead, is_crossed_off: false }) == undoubting.leads()
+  }
+
+  game.guess(ocean.sites[0])
+  undoubting.guess(ocean.sites[0])
+  expect game.verdict() == undoubting.verdict()
+}
+
+test "crossing a site off and putting it back leaves the game as it was, even out of time" {
+  var game = searching()
+  game.cross_off(game.ocean.sites[5])
+  pass_days(edit game, each(0, 180))
+  before = copy game
+  game.cross_off(0)
+  expect crossed_off(game) == [0, game.ocean.sites[5]]
+  game.put_back(0)
+  expect game.crossed_off == before.crossed_off and game.mystery == before.mystery
+}
+
+test "only a marked site that isn't ruled out can be crossed off or put back, and only in the search" {
+  var game = Game(3)
+  game.cross_off(0)
+  game.begin_search()
+  for place in [1, game.ocean.beaches[0].place, 99_999] { game.cross_off(place) }
+  expect game.crossed_off.is_empty()
+
+  for site in copy game.ocean.sites { game.cross_off(site) }
+  game.toggle_watcher(copy game.ocean.beaches[2].place)
+  pass_days(edit game, 10)
+  ruled_out = game.leads().filter(lead => lead.is_ruled_out)[0].site
+  expect not game.can_put_back(ruled_out) and not game.can_cross_off(ruled_out)
+  expect game.can_put_back(0) and not game.can_cross_off(0)
+  game.guess(0)
+  expect not game.can_put_back(0)
+}

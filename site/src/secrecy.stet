@@ -40,6 +40,8 @@ pub proof fn alike_games_answer_alike(one: Game, other: Game, beach: Place, site
   claim one.batches_left() == other.batches_left()
   claim one.theories_left() == other.theories_left()
   claim one.can_try(site, day) == other.can_try(site, day)
+  claim one.can_cross_off(site) == other.can_cross_off(site)
+  claim one.can_put_back(site) == other.can_put_back(site)
   claim one.known_ashore(beach) == other.known_ashore(beach)
   claim one.mystery.reported_at(beach, day) == other.mystery.reported_at(beach, day)
   claim one.mystery.first_sighting(beach) == other.mystery.first_sighting(beach)
