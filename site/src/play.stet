@@ -114,6 +114,10 @@ pub fn release_test_ducks(site: Place) {
 
 pub fn try_theory(site: Place, day: Day) { _ = make(:try_theory(site, day)) }
 
+pub fn cross_off(site: Place) { _ = make(:cross_off(site)) }
+
+pub fn put_back(site: Place) { _ = make(:put_back(site)) }
+
 pub fn guess(site: Place) {
   if not desk.guess(site) { return show_other_tabs_play() }
   reset_clock()

@@ -87,16 +87,17 @@ view BeachSign(beach: Beach, when_small: signs.Spot, when_large: signs.Spot) {
 
 view SiteMenu(lead: Lead, on.theory) {
   name = play.game.ocean.name_of(lead.site)
+  summary = if lead.is_crossed_off { "{lead.summary()} · Crossed off" } else { lead.summary() }
 
   <Pin at={play.game.ocean.position(lead.site)}>
     <menus.Menu
       id="site-{lead.site}"
       class="plain site"
       aria-label={name}
-      data-tip={lead.summary()}
+      data-tip={summary}
     >
       view label() { "" }
-      <small class="site-name">"{name} · {lead.summary()}"</small>
+      <small class="site-name">"{name} · {summary}"</small>
       if lead.is_ruled_out { <Alibi site={lead.site}/> }
       <menus.MenuItem
         disabled={play.game.batches_left() == 0}
@@ -108,6 +109,11 @@ view SiteMenu(lead: Lead, on.theory) {
         <menus.MenuItem disabled={play.game.theories_left() == 0} on.click={on.theory()}>
           "Try a theory"
         </menus.MenuItem>
+        if lead.is_crossed_off {
+          <menus.MenuItem on.click={play.put_back(lead.site)}>"Put it back"</menus.MenuItem>
+        } else {
+          <menus.MenuItem on.click={play.cross_off(lead.site)}>"Cross it off"</menus.MenuItem>
+        }
       }
       <menus.MenuItem on.click={play.guess(lead.site)}><b>"They fell in here"</b></menus.MenuItem>
     </menus.Menu>
