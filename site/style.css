@@ -89,7 +89,7 @@ main { position: fixed; inset: 0; display: grid; grid-template: 100% / minmax(0,
 /* The logbook */
 
 .logbook {
-  --side: 1.25rem; --between: 1rem; --clock: 2.5rem; --likeliest: 9.5rem;
+  --side: 1.25rem; --between: 1rem; --clock: 2.5rem; --likeliest: 11rem;
   display: flex; flex-direction: column; gap: var(--between); z-index: 1; padding: 0 var(--side); overflow-y: auto;
   color: var(--ink); background: var(--paper); box-shadow: 0 0 1.5rem #0008; font-variant-numeric: tabular-nums;
 }
@@ -103,11 +103,12 @@ main { position: fixed; inset: 0; display: grid; grid-template: 100% / minmax(0,
 .logbook ul { padding: 0; list-style: none; }
 .logbook ul li { display: flex; align-items: center; gap: 0.5rem; min-height: 1.9rem; margin: 0; border-top: 1px solid var(--rule); }
 .logbook ul li > span { flex: 0 0 7.2rem; }
-.logbook ul li > b { flex: 0 0 3.2rem; text-align: end; }
+.logbook ul li > b { flex: 0 0 3.2rem; text-align: end; white-space: nowrap; }
 .logbook .lead { margin-bottom: 0.6rem; font: 1.05rem / 1.45 var(--serif); }
 .advice { flex: none; min-height: 6em; padding-left: 0.7rem; border-left: 3px solid var(--duck); font: italic 0.9rem / 1.45 var(--serif); align-content: center; }
 .unkept { font-size: 0.85rem; color: #a8261c; }
 .logbook h2 span { float: right; }
+.logbook .running { margin-block: -0.4rem 0.3rem; font-weight: 600; }
 .bar { flex: 1; height: 0.5rem; overflow: hidden; border-radius: 1rem; background: #0001; }
 .bar i { display: block; height: 100%; background: var(--suspicion); transition: width 0.3s; }
 :is(.batches, .theories) div { padding-block: 0.25rem; }
@@ -186,7 +187,7 @@ main { position: fixed; inset: 0; display: grid; grid-template: 100% / minmax(0,
 
 /* Where the logbook is short, the likeliest sites go side by side, to leave room for a graph. */
 @media (orientation: portrait), (max-height: 600px) {
-  .logbook { --likeliest: 3rem; }
+  .logbook { --likeliest: 3.9rem; }
   .logbook .likeliest { gap: 0; padding-top: 0.2rem; font-size: 0.8rem; box-shadow: 0 1px var(--rule), 0 -1px var(--rule); }
   .likeliest h2 { font-size: 0.6rem; letter-spacing: 0.05em; }
   .leads { display: flex; gap: 0.5rem; }
@@ -194,6 +195,7 @@ main { position: fixed; inset: 0; display: grid; grid-template: 100% / minmax(0,
   .logbook .leads li > :is(span, b) { flex: none; }
   .leads button { font-size: inherit; }
   .leads .bar { display: none; }
+  .logbook .running { margin-block: 0 0.15rem; font-size: 0.7rem; line-height: 1.1; }
   .logbook .leads .muted { position: absolute; top: 0.2rem; right: var(--side); min-height: 0; font-size: 0.7rem; line-height: 1.1; }
 }
 

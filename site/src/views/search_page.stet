@@ -4,6 +4,7 @@ import ../game { Voyage, last_search_day }
 import ../play
 import ../rules/currents { Place }
 import ../rules/watchers { watcher_count }
+import ../shortlist
 
 live watched = play.game.mystery.watchers.beaches
 
@@ -47,13 +48,12 @@ view Watcher(beach: Place) {
 }
 
 view Leads() {
-  live open = play.leads.filter(lead => not lead.is_ruled_out).sorted_by(lead => -lead.chance)
+  live ruled_out = play.leads.count(lead => lead.is_ruled_out)
 
   <section class="likeliest">
     <h2>"Likeliest sites"</h2>
     <ul class="leads">
-      // Until something stands out, the order would mean nothing.
-      for k, lead in @open[..min(@open.size, 3)].filter(lead => lead.chance > 0.03) key k {
+      for k, lead in shortlist.likeliest(play.leads) key k {
         <li>
           <span>
             <button
@@ -68,9 +68,18 @@ view Leads() {
           <b>{lead.summary()}</b>
         </li>
       }
-      <li class="muted">"{play.leads.size - @open.size} of {play.leads.size} sites ruled out"</li>
+      <li class="muted">"{@ruled_out} of {play.leads.size} sites ruled out"</li>
     </ul>
+    <p class="running" role="status">{what_is_left()}</p>
   </section>
+}
+
+fn what_is_left() -> Text {
+  match shortlist.in_the_running(play.leads) {
+    [] => "No site is in the running. Put one back?"
+    [last] => "Only {play.game.ocean.name_of(last.site)} is in the running. Make it your guess?"
+    several => "{several.size} sites still in the running"
+  }
 }
 
 view TestDucks() {
