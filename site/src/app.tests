@@ -1,5 +1,5 @@
 import shading { Vec2, sign, vec2 }
-import test_tabs { css, wait }
+import test_tabs { BrowserTab, css, wait }
 import ./chart/curves { Course }
 import ./chart/ocean { Ocean }
 import ./looking {
@@ -125,6 +125,37 @@ test "on a phone, a cross is warm and stands on a dark disc, which no stretch of
     expect color_at(tab, at + vec2(0, 1.2)).b < 45
     expect not color_at(tab, turned(ocean.position(site + 1))).is_rust()
   }
+}
+
+test "a site that's crossed off has a white cross and keeps its glow, until it's put back or ruled out" {
+  set_time_limit(20m)
+  (tab, onlooker) = (open_with_gpu(), onlooker_after(10))
+  ocean = onlooker.ocean
+  doomed = ocean.sites.first_where(site => onlooker.rules_out(site)) else panic("none is ruled out")
+  (truth, lane) = (ocean.position(true_site()), ocean.courses[true_site()])
+  tab.click("Take the case")
+  wait(two_frames)
+  for site in [true_site(), doomed] { choose(tab, site, "Cross it off") }
+  skip_ahead(tab, 4s)
+  expect ocean.sites.filter(site => has_white_cross(tab, ocean.position(site)))
+    == [true_site(), doomed]
+
+  tab.set_gpu_drawing(false)
+  post_watchers(tab)
+  wait(4200ms)
+  tab.click("Pause")
+  skip_ahead(tab, 4s)
+  expect has_white_cross(tab, truth) and color_at(tab, ocean.position(doomed)).is_rust()
+  expect color_at(tab, truth + lane.heading.perpendicular() * 2.5).is_pink()
+
+  choose(tab, true_site(), "Put it back")
+  skip_ahead(tab, 4s)
+  expect not ocean.sites.any(site => has_white_cross(tab, ocean.position(site)))
+}
+
+// A likely site's buoy has a white middle too, but no dark disc.
+fn has_white_cross(tab: BrowserTab, at: Vec2) -> Bool {
+  color_at(tab, at).is_white() and color_at(tab, at + vec2(0, 1)).b < 45
 }
 
 fn watchers_coat(landing: Course) -> Vec2 {

@@ -1,7 +1,8 @@
-// The shading. A likely site glows, and one that's ruled out is crossed off.
+// The shading. A likely site glows, and one that's ruled out has a cross of rust. One that the
+// player has crossed off has a cross of chalk, and keeps its glow, which only the reports can change.
 import gpu
 import graphics { RenderPass }
-import shading { Quad, Rgba, Vec2, clamp, exp, mix, noise, saturate, smoothstep, srgb, vec2 }
+import shading { Quad, Rgb, Rgba, Vec2, clamp, exp, mix, noise, saturate, smoothstep, srgb, vec2 }
 import ../chart/curves { Course }
 import ../chart/ocean { Ocean }
 import ../game { Game }
@@ -13,8 +14,9 @@ const chalk = srgb(0xffe3ea)
 const rust = srgb(0xe07f3c)
 const tar = srgb(0x04101f)
 
-// `heat` and `crossed` run from 0 to 1, and ease toward what the reports say.
-pub data Buoy { course: Course, heat: F32 = 0, crossed: F32 = 0 }
+// These run from 0 to 1. `heat` and `crossed` ease toward what the reports say, and `chalked` toward
+// what the player says.
+pub data Buoy { course: Course, heat: F32 = 0, crossed: F32 = 0, chalked: F32 = 0 }
 
 pub fn buoys(ocean: Ocean) -> List<Buoy> {
   ocean.sites.map(site => Buoy { course: ocean.courses[site] })
@@ -27,13 +29,14 @@ pub fn follow(edit buoys: List<Buoy>, game: Game, seconds: F32) {
       course: goal.course,
       heat: mix(buoys[k].heat, goal.heat, pull),
       crossed: mix(buoys[k].crossed, goal.crossed, pull),
+      chalked: mix(buoys[k].chalked, goal.chalked, pull),
     }
   }
 }
 
 // What the buoys ease toward.
 fn settled_buoys(game: Game) -> List<Buoy> {
-  // There's a cross just where a site has been ruled out, and so never where the ducks fell in.
+  // There's a cross of rust just where a site has been ruled out, and so never where the ducks fell in.
   claim result.size == game.ocean.sites.size
   claim every k, site in game.ocean.sites {
     identical(some(result[k].course), game.ocean.courses.get(site))
@@ -45,6 +48,7 @@ fn settled_buoys(game: Game) -> List<Buoy> {
     course: game.ocean.courses[lead.site],
     heat: saturate(F32(lead.chance) / 0.35).pow(0.55),
     crossed: if lead.is_ruled_out { 1 } else { 0 },
+    chalked: if lead.is_crossed_off { 1 } else { 0 },
   })
 }
 
@@ -84,14 +88,16 @@ fn Buoy.color_at(self, offset: Vec2, sight: Sight) -> Rgba {
   radius = 0.6 + @heat * 0.9
   ring =
     max(sight.line(offset.length() - radius, 0.2), sight.cover(offset.length() - @heat * 0.9 + 0.1))
-  (chalk.opaque() * (ring * saturate(0.5 + @heat * 2))).mix(cross_at(offset, sight), @crossed)
+  color = rust.mix(chalk, @chalked / max(@chalked + @crossed, 0.001))
+  (chalk.opaque() * (ring * saturate(0.5 + @heat * 2)))
+    .mix(cross_at(offset, color, sight), saturate(@crossed + @chalked))
 }
 
 // The lanes' arrows are thin and blue. So a cross is thick and warm, stands on a dark disc that
 // hides them, and is drawn larger on a small chart.
-fn cross_at(offset: Vec2, sight: Sight) -> Rgba {
+fn cross_at(offset: Vec2, color: Rgb, sight: Sight) -> Rgba {
   radius = clamp(sight.pixel * 6, 1.5, 2)
   strokes = sight.line((offset.x.abs() - offset.y.abs()) * 0.7, radius * 0.3)
     * sight.cover(offset.length() - radius * 0.75)
-  tar.mix(rust, strokes).opaque() * sight.cover(offset.length() - radius)
+  tar.mix(color, strokes).opaque() * sight.cover(offset.length() - radius)
 }
