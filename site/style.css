@@ -73,6 +73,8 @@ main { position: fixed; inset: 0; display: grid; grid-template: 100% / minmax(0,
 
 .theory-mark { position: absolute; width: 4.4cqmin; height: 4.4cqmin; translate: -50% -50%; border: 2px solid #7db4ff; border-radius: 22%; pointer-events: none; }
 .theory-mark div { position: absolute; bottom: 85%; left: 50%; translate: -50%; display: flex; font-size: clamp(9px, 1.7cqmin, 13px); }
+.theory-mark.hung div { top: 85%; bottom: auto; }
+.theory-mark.flagged { border-top-color: transparent; }
 .theory-mark i { box-shadow: 0 0 0 1px white; }
 .theory-number { flex: none; width: 1.4em; border-radius: 22%; font: 700 1em / 1.4 var(--font-sans); text-align: center; color: white; background: var(--theory); }
 

@@ -131,10 +131,14 @@ view Alibi(site: Place) {
   </small>
 }
 
-// It has the number of each theory that was tried there.
+// It has the number of each theory that was tried there. A guess's flag stands just where they go, so
+// its numbers hang below instead. So do those of the sites further down, or they could meet.
 view TheoryMark(site: Place) {
+  guess = play.game.mystery.guess
+  is_hung = guess is some(flagged) and shown_at(site).y >= shown_at(flagged).y
+
   <Pin at={play.game.ocean.position(site)}>
-    <div class="theory-mark">
+    <div class="theory-mark" class.hung={is_hung} class.flagged={guess == site}>
       <div>
         for k, theory in play.game.theories key k {
           if theory.spill.site == site { <i class="theory-number">"{k + 1}"</i> }
@@ -143,3 +147,5 @@ view TheoryMark(site: Place) {
     </div>
   </Pin>
 }
+
+fn shown_at(place: Place) -> Vec2 { play.turn.point(play.game.ocean.position(place)) }
