@@ -68,7 +68,7 @@ view Page() {
         aria-label="A chart of looping ocean currents"
         on.mount={@screen = element}
       ></canvas>
-      <Marks key={play.case_number}/>
+      <Marks key={(play.case_number, play.game.stage == :replay)}/>
       if @has_gpu == false { <p role="alert">"The chart needs a browser with WebGPU."</p> }
     </div>
     <Logbook/>

@@ -12,8 +12,8 @@ import ./signs
 import ./theories { TheoryDialog }
 
 pub view Marks() {
-  var when_small = signs.arrange(play.game.ocean, play.turn, :small)
-  var when_large = signs.arrange(play.game.ocean, play.turn, :large)
+  var when_small = signs.arrange(play.game.ocean, play.turn, :small, play.game.mystery.guess)
+  var when_large = signs.arrange(play.game.ocean, play.turn, :large, play.game.mystery.guess)
   var scale_at = signs.room_for(scale_room, play.game.ocean, play.turn, @when_small, @when_large)
   var supposed: Place? = none
 

@@ -3,6 +3,7 @@ import random
 import shading { Vec2, vec2 }
 import ../chart/ocean { Ocean }
 import ../chart/turn { Turn }
+import ../rules/currents { Place }
 
 // `offset` goes from the beach to a point on the sign. `grip` says which point, from 0 for its left
 // end to 1 for its right.
@@ -67,7 +68,8 @@ const rounds = 100
 // There's an entry for each of the ocean's beaches. In each round, every sign moves to the best
 // spot that's free. If none is, it takes one of the least bad by chance, and a neighbor may make
 // way. If half the rounds haven't made room, it lies under a site sooner than over another sign.
-pub fn arrange(ocean: Ocean, turn: Turn, screen: Screen) -> List<Spot> {
+// Last, a sign that would hide the flag on the guess moves aside, if there's a free spot.
+pub fn arrange(ocean: Ocean, turn: Turn, screen: Screen, guess: Place? = none) -> List<Spot> {
   chart = Chart(ocean, turn)
   choices = chart.beaches.map(at => best_first(chart, at, screen))
   var chosen = choices.map(ranked => ranked[0]), rng = random.new(0)
@@ -87,7 +89,30 @@ pub fn arrange(ocean: Ocean, turn: Turn, screen: Screen) -> List<Spot> {
     }
   }
 
+  if guess is some(site) {
+    make_way_for_flag(edit chosen, chart.lanes[site], chart, screen)
+  }
+
   chosen
+}
+
+// The room that outcome.stet's flag takes, from the site that it stands on.
+const flag_middle = vec2(1.7, -3.2)
+const flag_half = vec2(2.1, 3.2)
+
+// The sites have no buttons after a guess, so a sign may now lie over one.
+fn make_way_for_flag(edit chosen: List<Spot>, site: Vec2, chart: Chart, screen: Screen) {
+  for k, beach in chart.beaches {
+    if not chosen[k].hides_flag(site, beach, screen) { continue }
+    chosen[k] = best_first(chart, beach, screen).first_where(
+      spot => not spot.hides_flag(site, beach, screen)
+        and spot.clashes(k, chart, chosen, screen, 0) == 0
+    ) else continue
+  }
+}
+
+fn Spot.hides_flag(self, site: Vec2, beach: Vec2, screen: Screen) -> Bool {
+  is_within(site + flag_middle - @center(beach, screen.largest), screen.largest + flag_half)
 }
 
 // How badly the sign of beach `k` could clash here. Other signs count for little, since they can

@@ -41,3 +41,19 @@ test "there's room even on the charts with the most crowded corners" {
 test "a sign with no room lies under a site, and not over another sign" {
   expect_no_clashes(each(1575, 3504, 4047, 6852, 8998), each(wide, tall))
 }
+
+test "only a sign that would hide the guess's flag moves, and then to a spot that's free" (
+  case_number: CaseNumber,
+  turn: Turn,
+  nth: u8,
+) {
+  (ocean, screen) = (Ocean(case_number), each(Screen.all))
+  (chart, guess) = (Chart(ocean, turn), ocean.sites[Int(nth) % ocean.sites.size])
+  (before, after) = (arrange(ocean, turn, screen), arrange(ocean, turn, screen, guess))
+  for k, spot in after {
+    expect spot.clashes(k, chart, after, screen, 0) == 0
+    if spot == before[k] { continue }
+    expect before[k].hides_flag(chart.lanes[guess], chart.beaches[k], screen)
+    expect not spot.hides_flag(chart.lanes[guess], chart.beaches[k], screen)
+  }
+}

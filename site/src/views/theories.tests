@@ -173,7 +173,7 @@ fn flag_on(tab: BrowserTab, site: BoundingBox) -> BoundingBox {
 }
 
 // On the laptop 5°N 133°E is just below the guess, and on the phone 12°N 136°E is.
-test "in the replay, the theories' numbers are clear of the guess's flag, and of each other" {
+test "in the replay, no number or sign hides the guess's flag, and no number hides another" {
   set_time_limit(3m)
   (width, height) = each((1366, 768), (390, 800))
   tab = open_in_window(7, width, height)
@@ -186,6 +186,7 @@ test "in the replay, the theories' numbers are clear of the guess's flag, and of
   guess(tab, "10°N 133°E")
   rows = tab.bounding_boxes(css(".theory-mark div"))
   expect rows.size == 3
+  expect not tab.bounding_boxes(css(".beach span")).any(sign => sign.overlaps(flag))
   for row in rows {
     expect not row.overlaps(flag) and rows.count(other => other.overlaps(row)) == 1
   }
