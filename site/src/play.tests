@@ -25,7 +25,7 @@ test "hurrying a clock that waits shows nothing early, and the first sighting co
 // Uses one of the search's controls, or waits. The onlooker is only told of the watchers.
 fn take_a_step(tab: BrowserTab, edit onlooker: Onlooker, edit rng: random.Rng) {
   ocean = copy onlooker.ocean
-  match rng.below(9) {
+  match rng.below(10) {
     0 => tab.click("Hurry")
     1 => tab.click(if tab.is_visible("Play") { "Play" } else { "Pause" })
     2 | 3 => {
@@ -42,6 +42,7 @@ fn take_a_step(tab: BrowserTab, edit onlooker: Onlooker, edit rng: random.Rng) {
       }
     }
     5 => ask_for_a_theory(tab, ocean.name_of(ocean.sites[rng.below(3)]), rng.between(1, 14))
+    6 => think_again(tab, ocean.name_of(ocean.sites[rng.below(3)]))
     else => {
       // Days pass only now, and then only if the clock is running.
       is_running = tab.is_visible("Pause")
@@ -65,6 +66,15 @@ fn ask_for_a_theory(tab: BrowserTab, site: Str, day: Int) {
   tab.click("Try it")
 }
 
+fn think_again(tab: BrowserTab, site: Str) {
+  is_running = tab.is_visible("Pause")
+  tab.click(site)
+  item = ["Cross it off", "Put it back"].first_where(item => tab.is_visible(item))
+    else return tab.press("escape")
+  tab.click(item)
+  expect tab.is_visible("Pause") == is_running
+}
+
 fn expect_the_same_search(tab: BrowserTab, onlooker: Onlooker) {
   expect day_shown(tab) == onlooker.day
   expect tab.texts(css(".watchers span"))
@@ -75,6 +85,10 @@ fn expect_the_same_search(tab: BrowserTab, onlooker: Onlooker) {
       == if ducks > 0 { ducks.with_commas() } else { "" }
     expect ducks > 0 or not tab.is_visible("Ducks ashore at {beach.name}!")
   }
+}
+
+fn tips_on(tab: BrowserTab, onlooker: Onlooker) -> List<Text?> {
+  onlooker.ocean.sites[..3].map(site => tab.attribute(onlooker.ocean.name_of(site), "data-tip"))
 }
 
 fn day_shown(tab: BrowserTab) -> Int {
@@ -101,6 +115,7 @@ test "whenever and however a search is left, it reopens paused, with nothing los
   for _ in 0..5 {
     for _ in 0..rng.below(10) { take_a_step(tab, edit onlooker, edit rng) }
     logbook = tab.texts(css(".logbook section"))
+    tips = tips_on(tab, onlooker)
     match rng.below(4) {
       0 => tab.reload()
       1 => tab.visit("/")
@@ -115,7 +130,7 @@ test "whenever and however a search is left, it reopens paused, with nothing los
       }
     }
 
-    expect tab.texts(css(".logbook section")) == logbook
+    expect tab.texts(css(".logbook section")) == logbook and tips_on(tab, onlooker) == tips
     expect tab.is_visible("Play") and not tab.has_text(css("main"), "Ducks ashore")
     expect_the_same_search(tab, onlooker)
   }

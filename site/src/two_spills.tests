@@ -43,6 +43,7 @@ fn read_through(spill: Spill) -> Seen<List<Text>> {
   // One of these is true and one is false, but only a report may show which.
   for guessed in spills {
     try_theory(tab, opening().ocean.name_of(guessed.site), guessed.day + 1)
+    choose(tab, guessed.site, "Cross it off")
   }
 
   choose(tab, spills[0].site, "Release test ducks")
