@@ -70,6 +70,8 @@ pub type Game {
   // A theory keeps its number, site and day, and only the player adds one.
   claim every method { @has_theories_of(old self) }
   claim every method except [try_theory] { @theories.size == (old @theories).size }
+  // Only the player crosses a site off, or puts one back.
+  claim every method except [cross_off, put_back] { @crossed_off == old @crossed_off }
   // The spill never moves, and each other part of the mystery is changed by just one move.
   claim every method { @mystery.truth() == (old @mystery).truth() }
   claim every method except [pass_a_day] { @mystery.day() == (old @mystery).day() }
@@ -270,20 +272,55 @@ pub fn Game.try_theory(edit self, site: Place, day: Day) {
   @theories.push(theory)
 }
 
+// A site that's ruled out is like any other that is, whatever the player had thought of it.
+pub spec fn Game.has_crossed_off(self, site: Place) -> Bool {
+  @crossed_off.has(site) and not @has_alibi(site)
+}
+
 pub fn Game.can_cross_off(self, site: Place) -> Bool {
+  claim result
+    == (@stage == :search
+      and @ocean.sites.has(site)
+      and not @has_alibi(site)
+      and not @has_crossed_off(site))
+
   @stage == :search and @is_possible(site) and not @crossed_off.has(site)
 }
 
 pub fn Game.can_put_back(self, site: Place) -> Bool {
+  claim result == (@stage == :search and @ocean.sites.has(site) and @has_crossed_off(site))
+
   @stage == :search and @is_possible(site) and @crossed_off.has(site)
 }
 
 pub fn Game.cross_off(edit self, site: Place) {
+  // It changes no day, report, chance, theory or test duck, and no other site.
+  claim identical(self, Game { ..old self, crossed_off: @crossed_off })
+  claim every other: Place {
+    @has_crossed_off(other)
+      == ((old self).has_crossed_off(other) or (other == site and (old self).can_cross_off(site)))
+  }
+
   if @can_cross_off(site) { @crossed_off.push(site) }
 }
 
 pub fn Game.put_back(edit self, site: Place) {
+  claim identical(self, Game { ..old self, crossed_off: @crossed_off })
+  claim every other: Place {
+    @has_crossed_off(other)
+      == ((old self).has_crossed_off(other)
+        and not (other == site and (old self).can_put_back(site)))
+  }
+
   if @can_put_back(site) { @crossed_off.retain(other => other != site) }
+}
+
+// Nothing calls this.
+pub fn thinking_again_leaves_no_trace(edit game: Game, site: Place) {
+  claim if not (old game).has_crossed_off(site) { identical(game, old game) }
+
+  make(:cross_off(site), edit game)
+  make(:put_back(site), edit game)
 }
 
 pub fn Game.guess(edit self, site: Place) {
@@ -384,6 +421,8 @@ pub fn Game.leads(self) -> List<Lead> {
   claim every k, lead in result {
     lead.site == @ocean.sites[k] and lead.is_ruled_out == @has_alibi(lead.site)
   }
+
+  claim every lead in result { lead.is_crossed_off == @has_crossed_off(lead.site) }
 
   // Each chance is just what someone would get who had only the chart and the reports.
   claim every k, chance in deduction.chances(

@@ -3,6 +3,11 @@ import ./game { Lead }
 
 // The likeliest comes first.
 pub fn in_the_running(leads: [Lead]) -> List<Lead> {
+  claim is_permutation(
+    result,
+    leads.filter(lead => not lead.is_ruled_out and not lead.is_crossed_off),
+  )
+
   leads
     .filter(lead => not lead.is_ruled_out and not lead.is_crossed_off)
     .sorted_by(lead => -lead.chance)
@@ -11,6 +16,12 @@ pub fn in_the_running(leads: [Lead]) -> List<Lead> {
 // Until something stands out, the order would mean nothing. But a player who has crossed a site off
 // wants to know what's left, however faint its chances are.
 pub fn likeliest(leads: [Lead]) -> List<Lead> {
+  // The player is never sent back to a site that they've given up on, or to an impossible one.
+  claim every lead in result { not lead.is_crossed_off and not lead.is_ruled_out }
+  claim if any lead in leads { lead.is_crossed_off } {
+    result.size == min(3, leads.count(lead => not lead.is_ruled_out and not lead.is_crossed_off))
+  }
+
   var first = in_the_running(leads)
   first.truncate(3)
   if leads.any(lead => lead.is_crossed_off) { return first }

@@ -1,5 +1,6 @@
 // The shading. A likely site glows, and one that's ruled out has a cross of rust. One that the
-// player has crossed off has a cross of chalk, and keeps its glow, which only the reports can change.
+// player has crossed off has a cross of chalk, and keeps its glow, which only the reports can
+// change.
 import gpu
 import graphics { RenderPass }
 import shading { Quad, Rgb, Rgba, Vec2, clamp, exp, mix, noise, saturate, smoothstep, srgb, vec2 }
@@ -14,8 +15,8 @@ const chalk = srgb(0xffe3ea)
 const rust = srgb(0xe07f3c)
 const tar = srgb(0x04101f)
 
-// These run from 0 to 1. `heat` and `crossed` ease toward what the reports say, and `chalked` toward
-// what the player says.
+// These run from 0 to 1. `heat` and `crossed` ease toward what the reports say, and `chalked`
+// toward what the player says.
 pub data Buoy { course: Course, heat: F32 = 0, crossed: F32 = 0, chalked: F32 = 0 }
 
 pub fn buoys(ocean: Ocean) -> List<Buoy> {
@@ -36,12 +37,14 @@ pub fn follow(edit buoys: List<Buoy>, game: Game, seconds: F32) {
 
 // What the buoys ease toward.
 fn settled_buoys(game: Game) -> List<Buoy> {
-  // There's a cross of rust just where a site has been ruled out, and so never where the ducks fell in.
+  // There's a cross of rust just where a site has been ruled out, and so never where the ducks fell
+  // in.
   claim result.size == game.ocean.sites.size
   claim every k, site in game.ocean.sites {
     identical(some(result[k].course), game.ocean.courses.get(site))
       and result[k].crossed == (if game.has_alibi(site) { 1 } else { 0 })
       and (site != game.mystery.truth().site or result[k].crossed == 0)
+      and result[k].chalked == (if game.has_crossed_off(site) { 1 } else { 0 })
   }
 
   game.leads().map(lead => Buoy {
@@ -89,8 +92,10 @@ fn Buoy.color_at(self, offset: Vec2, sight: Sight) -> Rgba {
   ring =
     max(sight.line(offset.length() - radius, 0.2), sight.cover(offset.length() - @heat * 0.9 + 0.1))
   color = rust.mix(chalk, @chalked / max(@chalked + @crossed, 0.001))
-  (chalk.opaque() * (ring * saturate(0.5 + @heat * 2)))
-    .mix(cross_at(offset, color, sight), saturate(@crossed + @chalked))
+  (chalk.opaque() * (ring * saturate(0.5 + @heat * 2))).mix(
+    cross_at(offset, color, sight),
+    saturate(@crossed + @chalked),
+  )
 }
 
 // The lanes' arrows are thin and blue. So a cross is thick and warm, stands on a dark disc that

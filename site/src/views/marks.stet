@@ -90,12 +90,7 @@ view SiteMenu(lead: Lead, on.theory) {
   summary = if lead.is_crossed_off { "{lead.summary()} · Crossed off" } else { lead.summary() }
 
   <Pin at={play.game.ocean.position(lead.site)}>
-    <menus.Menu
-      id="site-{lead.site}"
-      class="plain site"
-      aria-label={name}
-      data-tip={summary}
-    >
+    <menus.Menu id="site-{lead.site}" class="plain site" aria-label={name} data-tip={summary}>
       view label() { "" }
       <small class="site-name">"{name} · {summary}"</small>
       if lead.is_ruled_out { <Alibi site={lead.site}/> }
@@ -131,8 +126,8 @@ view Alibi(site: Place) {
   </small>
 }
 
-// It has the number of each theory that was tried there. A guess's flag stands just where they go, so
-// its numbers hang below instead. So do those of the sites further down, or they could meet.
+// It has the number of each theory that was tried there. A guess's flag stands just where they go,
+// so its numbers hang below instead. So do those of the sites further down, or they could meet.
 view TheoryMark(site: Place) {
   guess = play.game.mystery.guess
   is_hung = guess is some(flagged) and shown_at(site).y >= shown_at(flagged).y
