@@ -24,7 +24,7 @@ A theory says that the ducks fell in at one site, on a day from Winter 1 to Wint
 - **One theory is laid over the graphs.** It's the newest, until the player chooses another. That choice lasts until the next theory or reload. Each graph says how early or late the theory's first ducks and busiest day come.
 - **Ties.** The busiest day is the earliest of those that tie, and with no ducks there's none. Of two reports on one date, the first is the one whose beach comes first in the alphabet.
 
-The logbook also gives the season in which each beach's lane is closed. The date, the clock's buttons and the likeliest sites stay in sight as it scrolls. The chart numbers the theories' sites, has latitude and longitude along its bottom and right edges, and has a scale of miles wherever there's room. In the replay, the numbers at the guess stand clear of its flag.
+The logbook also gives the season in which each beach's lane is closed. The date, the clock's buttons and the likeliest sites stay in sight as it scrolls. The chart numbers the theories' sites, has latitude and longitude along its bottom and right edges, and has a scale of miles wherever there's room. In the replay, the numbers at the guess and below it hang under their sites, clear of its flag. A sign that would hide the flag moves aside, unless it has nowhere to go, which is so for about one guess in 100.
 
 ## Crossing a site off
 
@@ -61,10 +61,12 @@ These are **proved**, for any network of currents. The proofs are about the game
 | There are at most three watchers, each on a different beach. Posting one anywhere else does nothing. Posting or recalling one moves no other, except that a fourth posting moves whoever has served longest. | That the chart's named beaches are the rules' beaches is only tested. |
 | Each day adds one report for each watched beach, of exactly the ducks that have just washed up there, and no other report. No move changes a report. | |
 | In the search, a beach's figure is the sum of its reports, even after its watcher has left. It's never more than have really washed up there. | |
-| Each site's chance is exactly what you'd get from the chart and the reports alone. Releasing test ducks changes none of it. | The arithmetic is only tested, including that the chances add up to 100%, and that a possible site keeps some. They're cautious estimates, and not exact odds. |
+| Each site's chance is exactly what you'd get from the chart and the reports alone. Releasing test ducks or crossing a site off changes none of it. | The arithmetic is only tested, including that the chances add up to 100%, and that a possible site keeps some. They're cautious estimates, and not exact odds. |
 | A site is ruled out when, and only when, ducks were reported on a beach that no voyage from that site could have reached by then, however early it set out. The true site is never ruled out. | |
-| Only the true site is ever described as "100%". | That a site stops at 99% while another is possible, and gets "100%" once none is, is only tested. |
-| A site that's ruled out has no chance. Just those sites are described as "Ruled out", and just those are due a cross, each at its own position. | Fading a cross in, and drawing it, are only tested. |
+| Only the true site is ever described as "100%", whatever is crossed off. | That a site stops at 99% while another is possible, and gets "100%" once none is, is only tested. |
+| A site that's ruled out has no chance. Just those sites are described as "Ruled out", and just those are due an orange cross, each at its own position. Just those that are crossed off are due a white one. | Fading a cross in, and drawing it, are only tested. |
+| A site can be crossed off when, and only when, the search is on and it's neither ruled out nor crossed off already. It can be put back just while the search is on and it's crossed off, which one that's ruled out never is. Neither changes any other site, or any day, report, chance, theory or test duck. Crossing a site off and putting it back gives the very same game. No other move or day crosses one off or puts one back. | The saved record keeps both moves. That the menu offers the right one, and that the clock is left as it is, are only tested. |
+| The sites in the running are just those that are neither ruled out nor crossed off. The likeliest sites include no other, and while any is crossed off there are three, or as many as are left. | That they're the likeliest, and what the logbook says of those in the running, are only tested. |
 | Until a guess, any two spills on one chart give the same game, as long as the moves and the reports are the same: the same figures, chances, theories, predictions and ducks in sight, and no solution or score. In the search, only test ducks are in sight. | It covers the moves and questions that secrecy.stet lists. The case number chooses the spill, so anyone who has played that case knows it. That the opening's earlier spill is chosen independently of it is only tested. |
 | While a batch of test ducks is left, releasing it starts 500 ducks from the chosen site, on that day, and disturbs no other batch. | That three batches are offered is only tested. |
 | A theory has a prediction for each report so far, and no other. Each is just how many of its ducks wash up on that beach that day, by the rule that the real reports keep. The true theory's predictions are the reports. | What the graphs draw and read out is only tested. |
@@ -74,7 +76,7 @@ These are **proved**, for any network of currents. The proofs are about the game
 | The spill never moves. A guess has to be at a marked site, and a second guess doesn't replace the first. | |
 | The replay is of the true spill, from its first day. Day by day, it lands just as many ducks on a beach as were reported there. | That the GPU's ducks follow those counts one for one is only tested. |
 | Every guess is judged against the true site, and by the days that the search took. Each theory takes 10 points off what it earns, down to 0. A score is from 0 to 1,000, and a closer, quicker guess with no more theories never scores less. Only a right guess on the first day, with no theory, gets 1,000, and one that's 1,000 miles out gets nothing. | Measuring the miles between two sites is only tested, and so is just what a guess earns. |
-| A search's record reads back from the text that's saved. Given to a fresh copy of the case, it gives the same day, watchers, reports, shading, test ducks, theories and guess. | That the page saves after each move and day, and under the right case, is only tested. So is what it does with a damaged record or full storage. |
+| A search's record reads back from the text that's saved. Given to a fresh copy of the case, it gives the same day, watchers, reports, shading, test ducks, theories, crossed-off sites and guess. | That the page saves after each move and day, and under the right case, is only tested. So is what it does with a damaged record or full storage. |
 | No move, day or catching up with a saved record turns a search's day back, or replaces its guess. None leaves a search that's still on with fewer theories, or changes them after the guess. | It's about one open case. That desk.stet never swaps that for an earlier copy is only tested. In catching up, the day and the number of theories are checked on every call. That parted searches keep the theories of both is only tested. |
 | A tab only saves a search after looking for a saved record to catch up with, and only raises the best score after the browser has kept a record. | That the later of two tabs' searches wins, and that the best score is the best of the first guesses, are only tested. |
 
@@ -86,13 +88,15 @@ These are **only tested**, as well as those in the table:
 
 - While watchers are moved, recalled and sent back, the reports, figures and chances agree with a plain model, in the game and on the page. The model works forward from each site, and shares only the chart and each day's split of the ducks with the game.
 - Whenever a theory is tried, it goes on predicting what that model's watchers report of its spill, and the search goes just as it would have without it.
+- Whatever is crossed off and put back, the sites that are crossed off match a plain list, and the score is what it would have been.
 - A beach's lane is closed in just the season that the logbook gives.
 - Whatever controls are pressed, days pass only while the clock runs, and no figure or sighting is shown before its day.
 - The likeliest site tends to be near the truth.
 - In the oceans that were tried, every site can reach every beach within 300 days, though not always within the search, and beaches lie on the coast.
-- The page gives nothing away. For one pair of far-apart spills with the same reports, it has the same words, even with a theory of each, and the same color at every place in the lanes.
+- The page gives nothing away. For one pair of far-apart spills with the same reports, it has the same words, even with a theory of each and both crossed off, and the same color at every place in the lanes.
 - In the cases and windows that were tried, the same moves give the same names, reports, shading and score. The game is never told the window's size.
 - In the cases and windows that were tried, each beach's sign is whole, and clear of the other signs and beaches. A tap on the middle of a sign or a site reaches it, within the limit above.
+- In the windows that were tried, no theory's number or sign hides the flag of one guess in case 7.
 - All else that the page shows. Tests read the logbook, and look in the picture for land, lanes, ducks, trails, watchers, shading, each site's cross, sparks and the marks of a guess. They use a software GPU, so the frame rate on a real one hasn't been measured.
 
 ## The code
@@ -105,6 +109,7 @@ It's all in site/src.
 | chart/ | Invents an ocean from a seed. |
 | game.stet | A case from start to finish. |
 | evidence.stet | A beach's totals, and the first report against a site or a theory. |
+| shortlist.stet | The sites that are still in the running, and the likeliest of them. |
 | casefile.stet | A game with the record of its search, and the proof that the record gives it back. |
 | desk.stet, play.stet | The case that's open and its storage, and the player's moves and the clock. |
 | secrecy.stet, two_spills.tests | The proof, and the page's tests, that only the reports give the spill away. |
