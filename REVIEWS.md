@@ -1,0 +1,53 @@
+# Reviews
+
+## 2027-01-08, after crossing off (db02f68)
+
+I found no fault in SPEC.md's three rules, or in the ticket's two that must hold. I found six smaller bugs in the page.
+
+I played the built page in Chromium, and took pictures with a software GPU. No real GPU or phone was at hand.
+
+- **Random play in 40 cases,** moving watchers and crossing sites off. Putting a site back undid its cross, and a reload gave the same search. The true site was never ruled out, the true theory fitted, and the replay's figures added up.
+- **Storage:** two tabs, a quota that was really full, refused storage, and eleven empty or damaged records.
+- **Edges:** odd case numbers, play after the days run out, and the menu of each of case 7's sites in three windows. A 180-day search with ten graphs and five theories reopened in under 2 s.
+
+### Bugs, worst first
+
+Each is in case 7, in a fresh browser, at 1366x768 unless it says otherwise. "The three watchers" are posted on the first day, at Teal Haven, Gull Sands and Eider Ness.
+
+1. **A click that's aimed at "Cross it off" can spend a batch of test ducks.**
+   - Input: post the three watchers, and leave the clock running. On Spring 24, open the menu of 27°N 142°E and point at "Cross it off". Click on Spring 25, 0.4 s later, without moving the pointer.
+   - Right answer: nothing is spent. The ticket makes crossing off free and meant for a running clock, and a batch can't be had back.
+   - What it did: that day's report ruled the site out, and "Release test ducks" slid under the pointer. The logbook read "500 afloat from 27°N 142°E" and "2 batches left". The same item lands on that spot for all 37 sites that are ruled out that day, and at 390x800 and 800x390 too.
+
+2. **A graph says "No ducks, just as it predicts" of a beach that has never reported.**
+   - Input: post the three watchers, and let all 180 days pass. Try the theory of 5°N 133°E on Winter 14, and then click Drake's Rest.
+   - Right answer: no finding for that beach. README.md says that a theory "says nothing of an unwatched beach or a day to come". This theory is the true one, and 9,098 of its ducks are ashore there.
+   - What it did: the new graph read "Theory 1: 0, with no busiest day" and "No ducks, just as it predicts". It still did in the replay, beside a table that gave the 9,098. The click also posted a watcher, though the logbook said "The watchers have gone home". The same words show in mid-search, whenever a new beach is chosen while paused, as on Summer 7.
+
+3. **The flag of a guess near the chart's top edge is cut off.**
+   - Input: at 1366x650, which is about what a laptop's browser leaves, try a theory at 42°N 142°E and guess that site.
+   - Right answer: the ticket says of the flag and the number that "both should be in plain view".
+   - What it did: the pennant was almost all above the window, which left a bare pole. In cases 1 to 599, about one site in 37 is nearer to the top than a flag is tall.
+
+4. **The numbers of a neighboring site's theories can hide the flag.**
+   - Input: at 390x800, try 10°N 133°E on each of Winter 1 to 5, and guess 5°N 133°E.
+   - Right answer: the flag is in plain view, as the ticket asks when they share a site.
+   - What it did: the number 1 covered the outer half of the pennant.
+
+5. **The logbook says that a search isn't being kept when it is.**
+   - Input: take the case, fill the browser's storage, and let a day pass. Make room, guess in a second tab, and press Play in the first.
+   - Right answer: the verdict with no warning, since there's room and the guess is saved.
+   - What it did: it showed the verdict under "This search isn't being kept, because the browser's storage is full or turned off."
+
+6. **In a very small window the likeliest sites run together.**
+   - Input: at 568x320 with a desktop's scroll bars, post the three watchers, pause on Summer 7, and cross off the leading site 15 times.
+   - Right answer: three names that can be read, since README.md says that they stay in sight.
+   - What it did: it showed "42°N 142°E2°N 140°E" and cut off the third. "45 of 66 sites ruled out" was printed over the heading. It was fine at 320x568 and 667x375.
+
+### For the owner to decide
+
+README.md names each of these gaps. I tried them, and they could hurt a player.
+
+- **Should parted searches keep the crosses of both?** With storage full, let a tab run two days on from Summer 7. Make room, and cross off three sites in a second tab, which saves them and shows 18 in the running. Press Play in the first. Both tabs then have 21, even after a reload, and neither says that anything was lost. Theories survive this.
+- **Should a search that isn't kept be able to lead to a best score?** With storage full, search for 52 days and try a theory. Make room, and guess 5°N 133°E in a second tab. Both tabs say "You found it after 0 days", with no theory and a best score of 1,000. Likewise, a guess that's made while storage is full shows the answer, and after a reload a second guess counts.
+- **Is it enough that a sign usually makes way for the flag?** In case 2 at 390x800, guess 9°N 114°E. The flag is clear at first, but once Soapstone's sign has its figure, it lies over the whole pennant.
