@@ -53,7 +53,7 @@ A record is a list of moves and days, which is played again when its case opens.
 
 Each day a duck dawdles where it is, drifts one place along its lane, or takes a side lane that's open in that season.
 
-These are **proved**, for any network of currents. The proofs are about the game's values, and none says what the page draws from them.
+These are **proved**, for any network of currents. The proofs are about the game's values, so two things are only tested for every rule: that each button makes the move that it names, and what the page draws and says.
 
 | What's proved | Where the proof stops |
 |-|-|
@@ -61,26 +61,34 @@ These are **proved**, for any network of currents. The proofs are about the game
 | There are at most three watchers, each on a different beach. Posting one anywhere else does nothing. Posting or recalling one moves no other, except that a fourth posting moves whoever has served longest. | That the chart's named beaches are the rules' beaches is only tested. |
 | Each day adds one report for each watched beach, of exactly the ducks that have just washed up there, and no other report. No move changes a report. | |
 | In the search, a beach's figure is the sum of its reports, even after its watcher has left. It's never more than have really washed up there. | |
-| Each site's chance is exactly what you'd get from the chart and the reports alone. Releasing test ducks or crossing a site off changes none of it. | The arithmetic is only tested, including that the chances add up to 100%, and that a possible site keeps some. They're cautious estimates, and not exact odds. |
+| Each site's chance depends on the chart and the reports alone. Releasing test ducks or crossing a site off changes none of it. | The chances are cautious estimates, and not exact odds. Their arithmetic is only tested, including that they add up to 100%, and that a possible site keeps some. |
 | A site is ruled out when, and only when, ducks were reported on a beach that no voyage from that site could have reached by then, however early it set out. The true site is never ruled out. | |
 | Only the true site is ever described as "100%", whatever is crossed off. | That a site stops at 99% while another is possible, and gets "100%" once none is, is only tested. |
-| A site that's ruled out has no chance. Just those sites are described as "Ruled out", and just those are due an orange cross, each at its own position. Just those that are crossed off are due a white one. | Fading a cross in, and drawing it, are only tested. |
-| A site can be crossed off when, and only when, the search is on and it's neither ruled out nor crossed off already. It can be put back just while the search is on and it's crossed off, which one that's ruled out never is. Neither changes any other site, or any day, report, chance, theory or test duck. Crossing a site off and putting it back gives the very same game. No other move or day crosses one off or puts one back. | The saved record keeps both moves. That the menu offers the right one, and that the clock is left as it is, are only tested. |
-| The sites in the running are just those that are neither ruled out nor crossed off. The likeliest sites include no other, and while any is crossed off there are three, or as many as are left. | That they're the likeliest, and what the logbook says of those in the running, are only tested. |
-| Until a guess, any two spills on one chart give the same game, as long as the moves and the reports are the same: the same figures, chances, theories, predictions and ducks in sight, and no solution or score. In the search, only test ducks are in sight. | It covers the moves and questions that secrecy.stet lists. The case number chooses the spill, so anyone who has played that case knows it. That the opening's earlier spill is chosen independently of it is only tested. |
+| A site that's ruled out has no chance. Those sites, and no others, are described as "Ruled out" and marked for an orange cross. Those that are crossed off, and no others, are marked for a white one. | |
+| During the search, any site that isn't ruled out can be crossed off, and then put back. After the guess, or once it's ruled out, it can be neither. No other move or day crosses a site off or puts one back. | Catching up with another tab takes that tab's crosses, and may drop this one's. |
+| Crossing a site off or putting it back changes no other site, and no day, report, chance, theory or test duck. Doing one and then the other gives the very same game. | That the clock is left as it is, is only tested. |
+| The sites in the running are just those that are neither ruled out nor crossed off. The list of likeliest sites has no other. While any site is crossed off, that list has three entries, or as many as are left. | That they're different sites, and the likeliest, is only tested. |
+| Only the reports give the spill away. Until a guess, any two spills on one chart that get the same moves and reports have the same figures, chances and theories, and no solution or score. In the search, only test ducks are in sight. | It covers the moves and questions that secrecy.stet lists. The case number chooses the spill, so anyone who has played that case knows it. That the earlier spill on the opening screen gives no hint is only tested. |
 | While a batch of test ducks is left, releasing it starts 500 ducks from the chosen site, on that day, and disturbs no other batch. | That three batches are offered is only tested. |
-| A theory has a prediction for each report so far, and no other. Each is just how many of its ducks wash up on that beach that day, by the rule that the real reports keep. The true theory's predictions are the reports. | What the graphs draw and read out is only tested. |
-| A theory fails when, and only when, some prediction differs from its report, and it names the first that does. The report that's named against a site is the first that it couldn't have sent in time, and there's one for just the sites that have such a report. | That "first" means by date and then by alphabet is only tested, and so is that the page passes in the right reports. |
+| A theory has a prediction for each report so far, and no other. Each is just how many of its ducks would wash up on that beach that day. The true theory predicts every report exactly. | |
+| A theory fails when, and only when, some prediction differs from its report, and it names the first that does. The report that's named against a ruled-out site is the first that it couldn't have sent in time. | That "first" means by date and then by alphabet is only tested, and so is that the page passes in the right reports. |
 | A theory can be tried when, and only when, the search is on, fewer than five have been, the day is in the fortnight, the site isn't ruled out, and that site and day are new. Trying one changes nothing else in the game. No move or day removes or renumbers one. | That asking for one pauses the clock, and that backing out is free, are only tested. |
-| The busiest day has the most ducks, and is the earliest that has. There's none just when there are no ducks. | Picking out one beach's reports, its totals, and how early or late a theory runs, are only tested. |
+| The busiest day has the most ducks, and is the earliest of any that tie. There's one unless there are no ducks. | Picking out one beach's reports, its totals, and how early or late a theory runs, are only tested. |
 | The spill never moves. A guess has to be at a marked site, and a second guess doesn't replace the first. | |
-| The replay is of the true spill, from its first day. Day by day, it lands just as many ducks on a beach as were reported there. | That the GPU's ducks follow those counts one for one is only tested. |
+| The replay is of the true spill, from its first day. On each day that a beach was watched, it lands just as many ducks there as were reported. | That the GPU's ducks follow those counts one for one is only tested. |
 | Every guess is judged against the true site, and by the days that the search took. Each theory takes 10 points off what it earns, down to 0. A score is from 0 to 1,000, and a closer, quicker guess with no more theories never scores less. Only a right guess on the first day, with no theory, gets 1,000, and one that's 1,000 miles out gets nothing. | Measuring the miles between two sites is only tested, and so is just what a guess earns. |
-| A search's record reads back from the text that's saved. Given to a fresh copy of the case, it gives the same day, watchers, reports, shading, test ducks, theories, crossed-off sites and guess. | That the page saves after each move and day, and under the right case, is only tested. So is what it does with a damaged record or full storage. |
-| No move, day or catching up with a saved record turns a search's day back, or replaces its guess. None leaves a search that's still on with fewer theories, or changes them after the guess. | It's about one open case. That desk.stet never swaps that for an earlier copy is only tested. In catching up, the day and the number of theories are checked on every call. That parted searches keep the theories of both is only tested. |
-| A tab only saves a search after looking for a saved record to catch up with, and only raises the best score after the browser has kept a record. | That the later of two tabs' searches wins, and that the best score is the best of the first guesses, are only tested. |
+| A saved search reopens with the same day, watchers, reports, shading, test ducks, theories, crossed-off sites and guess. | That the page saves after each move and day, and under the right case, is only tested. So is what it does with a damaged record or full storage. |
+| While a search is on, it never goes back a day or has fewer theories, even in catching up with another tab. Once it has a guess, that guess and its theories never change. | Catching up with another tab's guess takes that tab's search whole, even if it has fewer days or theories. In any other catching up, the rule is checked on every call. That parted searches keep the theories of both, and that the page never swaps the open case for an earlier copy, are only tested. |
+| A tab tries to catch up before it saves a search, and raises the best score only after a save that reports success. | That those steps really read and write the browser's storage is only tested. So is that the later of two tabs' searches wins, and that the best score is the best of the first guesses. |
 
-The **compiler checks** that the page guesses only through `play.guess`, so no view or scene can learn the spill by guessing on a copy. In the same way, only the clock passes a day, and only on the game that desk.stet holds, which no other file can replace. So none can play ahead on a copy, or put back an earlier game. The one other way is to repeat a saved record, and only desk.stet may use storage. Tests may still guess and play ahead, and a player can still read or edit their own browser's data. package.stet limits which modules may make a game, a mystery or a theory, and lists the moves and questions that the page may use, so a new one is refused until it's listed. Nothing checks that list against secrecy.stet.
+The **compiler checks** that no view or scene can learn the spill by a trick:
+
+- The page guesses only through `play.guess`, so nothing can guess on a copy of the game.
+- Only the clock passes a day, and only on the game that desk.stet holds, which no other file can replace. So nothing can play ahead on a copy, or put back an earlier game.
+- A saved record repeats guesses and days too, so only desk.stet may use storage.
+- package.stet says which modules may make a game, a mystery or a theory. It also lists the moves and questions that the page may use, so a new one is refused until it's listed.
+
+Nothing checks that list against secrecy.stet. Tests may still guess and play ahead, and a player can still read or edit their own browser's data.
 
 These are **checked at run time**, and no proof covers a call that panics: that a new chart's lanes and sites are all on it, and any index or sum that the compiler couldn't show to be safe.
 
