@@ -48,6 +48,6 @@ Each is in case 7, in a fresh browser, at 1366x768 unless it says otherwise. "Th
 
 README.md names each of these gaps. I tried them, and they could hurt a player.
 
-- **Should parted searches keep the crosses of both?** With storage full, let a tab run two days on from Summer 7. Make room, and cross off three sites in a second tab, which saves them and shows 18 in the running. Press Play in the first. Both tabs then have 21, even after a reload, and neither says that anything was lost. Theories survive this.
+- **Should parted searches keep the crosses of both?** With storage full, let a tab run two days on from Summer 7. Make room, and cross off three sites in a second tab, which saves them and shows 18 in the running. Press Play in the first. It has 21, and so does the second after a reload. Neither says that anything was lost. Theories survive this.
 - **Should a search that isn't kept be able to lead to a best score?** With storage full, search for 52 days and try a theory. Make room, and guess 5°N 133°E in a second tab. Both tabs say "You found it after 0 days", with no theory and a best score of 1,000. Likewise, a guess that's made while storage is full shows the answer, and after a reload a second guess counts.
 - **Is it enough that a sign usually makes way for the flag?** In case 2 at 390x800, guess 9°N 114°E. The flag is clear at first, but once Soapstone's sign has its figure, it lies over the whole pennant.
