@@ -51,3 +51,44 @@ README.md names each of these gaps. I tried them, and they could hurt a player.
 - **Should parted searches keep the crosses of both?** With storage full, let a tab run two days on from Summer 7. Make room, and cross off three sites in a second tab, which saves them and shows 18 in the running. Press Play in the first. It has 21, and so does the second after a reload. Neither says that anything was lost. Theories survive this.
 - **Should a search that isn't kept be able to lead to a best score?** With storage full, search for 52 days and try a theory. Make room, and guess 5°N 133°E in a second tab. Both tabs say "You found it after 0 days", with no theory and a best score of 1,000. Likewise, a guess that's made while storage is full shows the answer, and after a reload a second guess counts.
 - **Is it enough that a sign usually makes way for the flag?** In case 2 at 390x800, guess 9°N 114°E. The flag is clear at first, but once Soapstone's sign has its figure, it lies over the whole pennant.
+
+## 2027-01-08, a second look at the same code (8480738)
+
+I looked where the review above didn't, and again found no fault in SPEC.md's three rules. I found four more bugs, all in what the page shows. I played the built page in Chromium, with a software GPU and emulated touch.
+
+- **All 9,999 charts** have nine or ten beaches, and sites that are at sea and have different names.
+- **The chances,** in cases 1 to 1,499, after 60 and 180 days of three fixed watchers. A site above 70% was always the true one, and the true one never fell under 1%.
+- **Input:** the keyboard, touch, double clicks, dark mode and large text. In the 19 crowded cases, every beach's marker could be reached.
+- **The browser:** Back and Forward, resizing from 1x1 to 9000x200 in mid-search, a crash of the GPU's process, and a processor four times slower.
+- **Saved work:** a search that the last version saved, a damaged best score, clearing the data in mid-search, two tabs hurrying at once, and "Next case" from 9999 and into a finished case.
+
+### Bugs, worst first
+
+Each is in a fresh browser. "The three watchers" are as above.
+
+1. **On a phone, a beach's sign can hide a whole site, even the true one.**
+   - Input: in case 3 at 390x800, cross off 11°N 115°E and 7°N 116°E, and watch Gull Sands. Or, in case 236 at 390x800, watch Flannel Strand, look for 31°N 115°E, and then guess 26°N 159°E.
+   - Right answer: each site can be seen. The ticket says that a site "is crossed off on the chart", and a player can't weigh a site that they don't know is there. README.md says only who gets the tap where the two overlap.
+   - What it did: in case 3 the logbook said 64 in the running, but both crosses were under the sign. In case 236 the sign hid the true site's ring, and then hid the lost container in the replay. On the first day of cases 1 to 400, some site lay under a sign in 89 cases at 390x800, 155 at 800x390, and one at 1366x650. An unwatched sign lets a ring show through only faintly.
+
+2. **A site's tooltip goes on giving a chance after the site is ruled out.**
+   - Input: in case 7 at 1366x768, post the three watchers and leave the clock running. On Spring 20, rest the pointer on 27°N 142°E, and keep it there.
+   - Right answer: "Ruled out" from Spring 25. README.md calls it proved that such a site has no chance and is described so, though it leaves what the page says to tests.
+   - What it did: the tooltip still read "3%" on Spring 30. With the GPU on, at 800x500, it showed beside the site's orange cross. It had also missed the rise to 4% on Spring 24.
+
+3. **On a phone, "Ducks ashore" hides the likeliest sites just as they change.**
+   - Input: in case 7 at 390x800 or 800x390, post the three watchers, and look at the logbook on Spring 30.
+   - Right answer: the three sites can be read and tapped, since README.md says that they stay in sight.
+   - What it did: the notice for Eider Ness lay over all three at 800x390, and over all but the first few letters at 390x800. It took the taps too. Unless they were closed, the notices lasted from Spring 25 to Summer 11, which is 16 days of the search. The list was clear at 1366x650 and 1366x768.
+
+4. **A theory's number can be off the edge of a phone.**
+   - Input: in case 9 at 390x800, try 2°N 130°E on each of Winter 1 to 5.
+   - Right answer: five numbers that can be read, since README.md says that the chart numbers the theories' sites.
+   - What it did: most of the number 1 was left of the window, so the row read "2 3 4 5".
+
+### For the owner to decide
+
+Both of these lose saved play, and give a case a second guess that counts.
+
+- **Should a tab that was opened before an update be able to erase a newer search?** This needs the last version too (1f6526e), so I haven't counted it as a bug. Pause case 7 on Summer 7 in that version, and leave the tab open. In a tab of this version, cross off 10°N 133°E and try a theory. Press Play in the old tab, and reload the new one. The cross and the theory are gone, the theory can be had again, and neither tab says so. Now cross the site off again and guess 17°N 159°E, which shows the answer. The old tab can still guess 5°N 133°E, and that replaces the first guess and becomes the best score. README.md doesn't name this gap.
+- **Should a killed browser give back a guess?** README.md says that it may lose the last minute. In case 7, post the three watchers, guess 10°N 133°E on Summer 7 for 602 points, and kill the browser 2 s later. The case reopened on Winter 25 with no guess, and 5°N 133°E then made a best score of 972.
