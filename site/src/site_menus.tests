@@ -1,0 +1,46 @@
+// A site's menu while the clock runs. In case 7, a report rules out 27°N 142°E on Spring 25.
+import test_tabs { BrowserTab, css }
+import ./looking { open_in_window, wait_for, watch }
+
+with test_tabs
+
+fn open_menu_on_spring_24(width: Int, height: Int) -> BrowserTab {
+  tab = open_in_window(7, width, height)
+  watch(tab, ["Teal Haven", "Gull Sands", "Eider Ness"])
+  wait_for(tab, "Spring 24, year 1")
+  tab.click("27°N 142°E")
+  tab
+}
+
+fn expect_no_move(tab: BrowserTab) {
+  expect tab.has_text(css(".batches"), "3 batches left.") and tab.is_visible("5 left")
+  expect tab.texts(css(".watchers span")) == ["Teal Haven", "Gull Sands", "Eider Ness"]
+  expect tab.texts(css(".running")) == ["29 sites still in the running"]
+  expect tab.count(css("dialog")) == 0 and tab.is_visible("Pause")
+}
+
+test "a click on an item that a report has just withdrawn does nothing" {
+  set_time_limit(3m)
+  (width, height) = each((1366, 768), (390, 800), (800, 390))
+  tab = open_menu_on_spring_24(width, height)
+  tab.hover(each("Cross it off", "Try a theory"))
+  wait_for(tab, "Spring 25, year 1")
+  tab.pointer_down()
+  tab.pointer_up()
+  expect_no_move(tab)
+
+  tab.press("escape")
+  tab.click("27°N 142°E")
+  expect tab.has_text(css(".alibi"), "Ruled out by 2 ducks at Eider Ness on Spring 25, year 1.")
+  tab.click("Release test ducks")
+  expect tab.has_text(css(".batches"), "2 batches left.")
+}
+
+test "nor does a key" {
+  set_time_limit(2m)
+  tab = open_menu_on_spring_24(1366, 768)
+  tab.focus(each("Cross it off", "Try a theory"))
+  wait_for(tab, "Spring 25, year 1")
+  tab.press(each("enter", "space"))
+  expect_no_move(tab)
+}
