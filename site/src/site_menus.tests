@@ -1,5 +1,7 @@
 // A site's menu while the clock runs. In case 7, a report rules out 27°N 142°E on Spring 25.
-import test_tabs { BrowserTab, css }
+import random
+import test_tabs { BoundingBox, BrowserTab, css, role, wait }
+import ./chart/ocean { Ocean }
 import ./looking { open_in_window, wait_for, watch }
 
 with test_tabs
@@ -43,4 +45,46 @@ test "nor does a key" {
   wait_for(tab, "Spring 25, year 1")
   tab.press(each("enter", "space"))
   expect_no_move(tab)
+}
+
+// What a click would be aimed at, anywhere in the open menu.
+fn targets(tab: BrowserTab) -> (List<Text>, List<BoundingBox>) {
+  (tab.texts(role(:menuitem)), tab.bounding_boxes(role(:menuitem)))
+}
+
+test "in any case and window, an open menu's items keep their words and places to the last day" {
+  set_time_limit(5m)
+  var rng = random.new(each(0..6))
+  case_number = rng.between(1, 9999)
+  ocean = Ocean(case_number)
+  site = ocean.name_of(ocean.sites[rng.below(ocean.sites.size)])
+  tab = open_in_window(case_number, rng.between(280, 1600), rng.between(280, 1600))
+  watch(tab, rng.sample(ocean.beaches, 3).map(beach => beach.name))
+  tab.click("Hurry")
+  if rng.chance(0.5) {
+    tab.click(site)
+    tab.click("Cross it off")
+  }
+
+  wait(500ms * rng.below(4))
+  tab.press_in(site, "enter")
+  at_first = targets(tab)
+  while not tab.is_visible("0 days left") {
+    wait(1s)
+    expect targets(tab) == at_first
+  }
+}
+
+test "so they do on a day that brings another tab's change of mind" {
+  set_time_limit(2m)
+  tab = open_menu_on_spring_24(1366, 768)
+  tab.hide()
+  other = open_in_window(7, 1366, 768)
+  other.click("27°N 142°E")
+  other.click("Cross it off")
+
+  at_first = targets(tab)
+  tab.show()
+  wait_for(tab, "This case has moved on in another tab.")
+  expect targets(tab) == at_first and tab.is_disabled("Cross it off")
 }
