@@ -42,8 +42,9 @@ main { position: fixed; inset: 0; display: grid; grid-template: 100% / minmax(0,
 }
 
 .site { width: 5.5cqmin; height: 5.5cqmin; }
-.site-name, .alibi { display: block; padding: 0.3rem 0.5rem; color: var(--faded-ink); }
-.alibi { max-width: 15rem; padding-top: 0; white-space: normal; color: var(--ink); }
+.site-name, .alibi { display: block; width: 15rem; padding: 0.3rem 0.5rem; color: var(--faded-ink); }
+.site-name { white-space: nowrap; } /* Its chance changes, but never its size, which would move the items. */
+.alibi { padding-top: 0; white-space: normal; color: var(--ink); }
 .beach { --size: clamp(4.5cqmin, 1.5rem, 8cqmin); width: var(--size); height: var(--size); }
 
 /* signs.stet leaves room for 12 by 1.7em, of a font that's at most 3.15cqmin on a small chart and
