@@ -1,7 +1,7 @@
 // These measure the signs as a browser lays them out. The opening puts figures on them.
 import random
-import test_tabs { BoundingBox, BrowserTab, css }
-import ../looking { open_at_summer_7, open_in_window }
+import test_tabs { BoundingBox, BrowserTab, css, wait }
+import ../looking { open_at_summer_7, open_in_window, watch }
 
 with test_tabs
 
@@ -66,6 +66,59 @@ test "a ruled-out site's menu names the first report that it couldn't have sent 
 
   tab.click("10°N 133°E")
   expect tab.is_visible("Try a theory") and tab.count(css(".alibi")) == 0
+}
+
+// A cross reaches 2 of the chart's units from its site, and a ring less. The container rocks within
+// 3.2 across and 2.5 up or down.
+fn marks_on(tab: BrowserTab, sites: Str, across: F64 = 2.0, up: F64 = 2.0) -> List<BoundingBox> {
+  chart = tab.bounding_box(css(".marks"))
+  unit = max(chart.width, chart.height) / 160.0
+  tab.bounding_boxes(sites).map(site => BoundingBox {
+    x: middle_of(site, 0.0).x - across * unit,
+    y: middle_of(site, 0.0).y - up * unit,
+    width: 2.0 * across * unit,
+    height: 2.0 * up * unit,
+  })
+}
+
+fn container_at(tab: BrowserTab, site: Str) -> List<BoundingBox> { marks_on(tab, site, 3.2, 2.5) }
+
+fn expect_in_view(tab: BrowserTab, marks: [BoundingBox]) {
+  signs = tab.bounding_boxes(css(".beach span"))
+  expect marks.filter(mark => signs.any(sign => sign.overlaps(mark))) == []
+  expect not tab.overflows_horizontally(css(".beach span, .beach span *"))
+}
+
+test "on a phone, a sign doesn't hide the sites that were crossed off beside its beach" {
+  set_time_limit(2m)
+  tab = open_in_window(3, 390, 800)
+  tab.click("Take the case")
+  sites: [Str; _] = ["11°N 115°E", "7°N 116°E"]
+  for site in sites {
+    tab.click(site)
+    tab.click("Cross it off")
+  }
+
+  watch(tab, ["Gull Sands"])
+  expect tab.texts(css(".running")) == ["64 sites still in the running"]
+  for site in sites { expect_in_view(tab, marks_on(tab, site)) }
+}
+
+test "nor the true site, and then the lost container" {
+  set_time_limit(2m)
+  tab = open_in_window(236, 390, 800)
+  watch(tab, ["Flannel Strand"])
+  expect_in_view(tab, marks_on(tab, "31°N 115°E"))
+
+  container = container_at(tab, "31°N 115°E")
+  tab.click("26°N 159°E")
+  tab.click("They fell in here")
+  expect tab.has_text(css(".verdict"), "They fell in at 31°N 115°E")
+  expect tab.has_text(css(".verdict"), "2,782 miles out") and tab.is_visible("0 points")
+  expect_in_view(tab, container)
+  wait(10s)
+  expect tab.is_visible(css("[aria-label=\"Watch Flannel Strand\"] b"))
+  expect_in_view(tab, container)
 }
 
 type CaseNumber = Int where 1 <= it <= 9999
