@@ -1,6 +1,7 @@
 // These measure the signs as a browser lays them out. The opening puts figures on them.
 import random
 import test_tabs { BoundingBox, BrowserTab, css, wait }
+import ../game { Game }
 import ../looking { open_at_summer_7, open_in_window, watch }
 
 with test_tabs
@@ -136,6 +137,29 @@ test "in any case and window, each sign is whole and clear of the other beaches 
   // A phone that's turned keeps its chart, which then has far less room.
   tab.resize(height, width)
   expect_clear_signs(tab)
+}
+
+test "in any case and window, no sign hides any site, or the container after any guess" {
+  set_time_limit(5m)
+  var rng = random.new(each(0..12))
+  (width, height) = (rng.between(280, 900), rng.between(280, 900))
+  case_number = rng.between(1, 9999)
+  tab = open_in_window(case_number, width, height)
+  with_figures = tab.bounding_boxes(css(".beach span"))
+  tab.click("Take the case")
+  sites = marks_on(tab, css(".site"))
+  expect_in_view(tab, sites)
+  expect not sites.any(site => with_figures.any(sign => sign.overlaps(site)))
+
+  var game = Game(case_number)
+  game.begin_search()
+  guess = game.ocean.sites[rng.below(sites.size)]
+  game.guess(guess)
+  truth = game.mystery.solution()?.site else panic("a guess was made")
+  container = container_at(tab, game.ocean.name_of(truth))
+  tab.click(game.ocean.name_of(guess))
+  tab.click("They fell in here")
+  expect_in_view(tab, container)
 }
 
 test "in any case and window, a tap on the middle of a sign or a site reaches it" {

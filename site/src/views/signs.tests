@@ -34,6 +34,20 @@ test "there's room for every sign" (case_number: CaseNumber, turn: Turn) {
   expect_no_clashes(case_number, turn)
 }
 
+test "however long its name and figure, no sign reaches a site's ring or cross" (
+  case_number: CaseNumber,
+  turn: Turn,
+) {
+  (ocean, screen) = (Ocean(case_number), each(Screen.all))
+  for k, spot in arrange(ocean, turn, screen) {
+    middle = spot.center(turn.point(ocean.position(ocean.beaches[k].place)), screen.largest)
+    for site in ocean.sites {
+      gap = (turn.point(ocean.position(site)) - middle).abs() - screen.largest
+      expect max(gap.x, gap.y) >= 1.999
+    }
+  }
+}
+
 test "there's room even on the charts with the most crowded corners" {
   expect_no_clashes(each(5108, 6485, 6886, 6790, 6880, 8967), each(wide, tall))
 }
