@@ -47,23 +47,27 @@ main { position: fixed; inset: 0; display: grid; grid-template: 100% / minmax(0,
 .alibi { padding-top: 0; white-space: normal; color: var(--ink); }
 .beach { --size: clamp(4.5cqmin, 1.5rem, 8cqmin); width: var(--size); height: var(--size); }
 
-/* signs.stet leaves room for 12 by 1.7em, of a font that's at most 3.15cqmin on a small chart and
-   2cqmin on a large one. Signs lie under the other buttons. */
+/* signs.stet gives each sign its width, and leaves room for this height, of a font that's at most
+   3.15cqmin on a small chart and 2cqmin on a large one. Signs lie under the other buttons. */
 .beach span {
   position: absolute; top: 50%; left: 50%; z-index: -1; translate: var(--small-spot);
-  display: flex; align-items: baseline; width: max-content; max-width: 12em; max-height: 1.7em;
-  padding: 0.2em 0.7em; border-radius: 1em; box-shadow: inset 0 0 0 1px #f3ead355;
+  display: flex; align-items: baseline; width: max-content; max-width: var(--small-width); max-height: 1.4em;
+  padding: 0.05em 0.45em; border-radius: 1em; box-shadow: inset 0 0 0 1px #f3ead355;
   font: italic min(clamp(10px, 1.7cqmin, 15px), 3.15cqmin) / 1.3 var(--serif); white-space: nowrap;
   color: var(--paper); background: #071c33d0;
 }
+.beach span::before { content: ""; position: absolute; inset: calc(50% - 0.85em) 0; } /* A slim sign is as easy to tap. */
 .pin > hr {
   position: absolute; z-index: -2; width: var(--small-length); height: 1px; margin: 0; border: 0;
   rotate: var(--small-angle); transform-origin: 0; background: var(--paper); pointer-events: none;
 }
 @container (min-width: 500px) and (min-height: 500px) {
-  .beach span { translate: var(--large-spot); }
+  .beach span { translate: var(--large-spot); max-width: var(--large-width); max-height: 1.7em; padding: 0.2em 0.7em; }
   .pin > hr { width: var(--large-length); rotate: var(--large-angle); }
 }
+/* The ring goes under the signs, so that it hides no letter. */
+.pin > .beach:is(:enabled:hover, :focus-visible) { outline: none; }
+.beach:is(:enabled:hover, :focus-visible)::after { content: ""; position: absolute; inset: 0; z-index: -2; border-radius: 50%; outline: 2px solid white; }
 .beach i { padding-right: 0.1em; overflow: hidden; text-overflow: ellipsis; }
 .beach:enabled:not([aria-pressed="true"], :has(b))::before {
   content: ""; position: absolute; inset: 36%; border: 1px solid var(--ink); rotate: 45deg; background: var(--paper);

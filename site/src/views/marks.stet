@@ -7,13 +7,14 @@ import ../game { Lead }
 import ../play
 import ../rules/calendar { date_of }
 import ../rules/currents { Place }
+import ../scene/outcome { outcome_of }
 import ./edges { Edges, scale_room }
 import ./signs
 import ./theories { TheoryDialog }
 
 pub view Marks() {
-  var when_small = signs.arrange(play.game.ocean, play.turn, :small, play.game.mystery.guess)
-  var when_large = signs.arrange(play.game.ocean, play.turn, :large, play.game.mystery.guess)
+  var when_small = signs.arrange(play.game.ocean, play.turn, :small, outcome_of(play.game))
+  var when_large = signs.arrange(play.game.ocean, play.turn, :large, outcome_of(play.game))
   var scale_at = signs.room_for(scale_room, play.game.ocean, play.turn, @when_small, @when_large)
   var supposed: Place? = none
 
@@ -71,6 +72,8 @@ view BeachSign(beach: Beach, when_small: signs.Spot, when_large: signs.Spot) {
       <span
         style.--small-spot="calc({small.x}cqw - {when_small.grip * 100}%) calc({small.y}cqw - 50%)"
         style.--large-spot="calc({large.x}cqw - {when_large.grip * 100}%) calc({large.y}cqw - 50%)"
+        style.--small-width="{signs.Screen.small.largest(beach).x * percent}cqw"
+        style.--large-width="{signs.Screen.large.largest(beach).x * percent}cqw"
       >
         <i>{beach.name}</i> if @ducks > 0 { <b>{@ducks.with_commas()}</b> }
       </span>

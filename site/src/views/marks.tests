@@ -48,7 +48,13 @@ test "a sign that has had to stand aside has a line from its beach" {
   tab = open_in_window(10, 390, 800)
   line = tab.bounding_box(css("[aria-label=\"Watch Cold Tap\"] + hr"))
   expect line.overlaps(middle_of(tab.bounding_box("Watch Cold Tap"), 0.1))
-  expect line.overlaps(middle_of(tab.bounding_box(sign_of("Cold Tap")), 0.1))
+  sign = tab.bounding_box(sign_of("Cold Tap"))
+  expect line.overlaps(BoundingBox {
+    ..middle_of(sign, 0.1),
+    x: sign.x - 1.0,
+    width: sign.width + 2.0,
+  })
+
   expect tab.bounding_box(css("[aria-label=\"Watch Gull Sands\"] + hr")).width == 0.0
 }
 
