@@ -1,4 +1,4 @@
-import test_tabs { BrowserTab, css, wait }
+import test_tabs { BrowserTab, css, open_blank_tab, wait }
 import ../looking { open_at_summer_7, open_in_window, try_theory, wait_for, watch }
 import ../rules/deduction { Report }
 
@@ -151,6 +151,70 @@ test "another theory can be chosen, before or after the guess, and predicts only
       (tab.bounding_box(part_of(beach, ".outline")), tab.bounding_box(part_of(beach, ".watched")))
     expect (line.x - watched.x).abs() < 1.0 and (line.width - watched.width).abs() < 1.0
   }
+}
+
+fn expect_nothing_said_of(tab: BrowserTab, beach: Str) {
+  expect tab.texts(part_of(beach, ":is(.reading p, .total, .timing)")) == ["No reports yet"]
+}
+
+test "a beach that has never reported has no total and no finding, in the search or the replay" {
+  set_time_limit(2m)
+  tab = open_at_summer_7()
+  try_theory(tab, "5°N 133°E", 14)
+  watch(tab, ["Drake's Rest"])
+  expect_nothing_said_of(tab, "Drake's Rest")
+  expect tab.texts(part_of("Teal Haven", ".timing")) == ["No ducks, just as it predicts"]
+  if each(false, true) {
+    guess_rightly(tab)
+    return expect_nothing_said_of(tab, "Drake's Rest")
+  }
+
+  tab.click("Play")
+  wait_for(tab, "127 days left")
+  expect readings(tab)[3] == "Summer 8, year 1: 90 counted, 90 predicted"
+  expect tab.texts(part_of("Drake's Rest", ".timing"))
+    == ["First ducks on time, busiest day on time"]
+}
+
+fn guess_rightly(tab: BrowserTab) {
+  tab.click("5°N 133°E")
+  tab.click("They fell in here")
+}
+
+test "once the days have run out, a click on a beach posts and recalls nobody" {
+  set_time_limit(2m)
+  tab = open_in_window(7, 1366, 768)
+  watch(tab, ["Teal Haven", "Gull Sands", "Eider Ness"])
+  tab.click("Hurry")
+  wait_for(tab, "0 days left")
+  try_theory(tab, "5°N 133°E", 14)
+  for beach in ["Drake's Rest", "Gull Sands"] {
+    tab.hover("Watch {beach}")
+    tab.pointer_down()
+    tab.pointer_up()
+    expect tab.texts(css(".watchers span")) == ["Teal Haven", "Gull Sands", "Eider Ness"]
+    expect tab.count(css(".graph")) == 3
+  }
+
+  guess_rightly(tab)
+  expect tab.is_visible("490 points")
+}
+
+test "a search that an earlier version saved with such a posting reopens, with no finding for it" {
+  set_time_limit(2m)
+  tab = open_blank_tab()
+  tab.store(
+    :local,
+    "case 7",
+    `{"entries":[{"move":"begin_search"},{"move":{"toggle_watcher":283}},`
+      + `{"move":{"toggle_watcher":299}},{"move":{"toggle_watcher":315}},`
+      + `"day",`.repeat(180)
+      + `{"move":{"try_theory":[179,13]}},{"move":{"toggle_watcher":311}},{"guess":179}]}`,
+  )
+
+  tab.visit("/?case=7")
+  expect tab.is_visible("490 points") and tab.texts(css(".theories small")) == ["Fits so far"]
+  expect_nothing_said_of(tab, "Drake's Rest")
 }
 
 test "a theory's line breaks off while the beach is unwatched, and it may run late" {
