@@ -28,6 +28,10 @@ pub type Casefile {
   }
   // What has happened stays in the record.
   claim every method except [catch_up] { @record.entries.starts_with(old @record.entries) }
+  // Once the days have run out, nobody is posted or recalled.
+  claim every method except [catch_up] {
+    if (old @game).is_out_of_time() { @game.mystery.watchers == (old @game).mystery.watchers }
+  }
 
 // A search never goes back a day or gets a theory back, and a guess and its price are never
 // replaced or taken back.

@@ -1,6 +1,7 @@
 // A search's day never goes back, and no report is shown before its day.
 import random
 import test_tabs { BrowserTab, css, wait }
+import ./chart/ocean { Beach }
 import ./looking { open_in_window, onlooker_after, post_watchers, wait_for, watch }
 import ./onlooker { Onlooker }
 
@@ -84,6 +85,17 @@ fn expect_the_same_search(tab: BrowserTab, onlooker: Onlooker) {
     expect tab.texts(css("[aria-label=\"Watch {beach.name}\"] b")).join("")
       == if ducks > 0 { ducks.with_commas() } else { "" }
     expect ducks > 0 or not tab.is_visible("Ducks ashore at {beach.name}!")
+    expect_no_more_than_was_reported(tab, beach, onlooker)
+  }
+}
+
+// A graph that has reports gives their total. Any other says that it has none, and nothing else.
+fn expect_no_more_than_was_reported(tab: BrowserTab, beach: Beach, onlooker: Onlooker) {
+  words = tab.texts(css(".graph[aria-label=\"{beach.name}\"] p"))
+  if onlooker.reports.any(report => report.beach == beach.place) {
+    expect words[1].starts_with("Reports: {onlooker.counted_at(beach.place).with_commas()}, ")
+  } else {
+    expect words == if onlooker.watched.has(beach.place) { ["No reports yet"] } else { [] }
   }
 }
 
