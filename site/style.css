@@ -69,7 +69,7 @@ main { position: fixed; inset: 0; display: grid; grid-template: 100% / minmax(0,
 .pin > .beach:is(:enabled:hover, :focus-visible) { outline: none; }
 .beach:is(:enabled:hover, :focus-visible)::after { content: ""; position: absolute; inset: 0; z-index: -2; border-radius: 50%; outline: 2px solid white; }
 .beach i { padding-right: 0.1em; overflow: hidden; text-overflow: ellipsis; }
-.beach:enabled:not([aria-pressed="true"], :has(b))::before {
+.beach:not(.replayed, [aria-pressed="true"], :has(b))::before {
   content: ""; position: absolute; inset: 36%; border: 1px solid var(--ink); rotate: 45deg; background: var(--paper);
 }
 .beach b { margin-left: 0.4em; font-family: var(--font-sans); font-style: normal; color: var(--duck); }

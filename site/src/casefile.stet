@@ -53,6 +53,9 @@ pub fn Casefile.new(number: Int, planted: Spill? = none) -> Casefile {
 }
 
 pub fn Casefile.make(edit self, move: Move) {
+  // It's refused here, and not by the game, since older records have such moves and must still
+  // open.
+  if move is :toggle_watcher(_) and @game.is_out_of_time() { return }
   proof a_move_keeps_them_alike(played(@unopened, @record.entries) else @game, @game, move)
   if counts(:move(move), @game) { @record.entries.push(:move(move)) }
   games.make(move, edit @game)

@@ -76,6 +76,12 @@ test "so does one with sites that were crossed off and put back" {
   expect crossed_off(file) == [0]
 }
 
+test "once the days have run out nobody is posted or recalled, and nothing is recorded" {
+  late = [Step.begin, Step.watch(0)] + List.filled(15, Step.wait(12))
+  (before, after) = (after_steps(late), after_steps(late + [Step.watch(each(0, 1))]))
+  expect after.game.mystery == before.game.mystery and after.record == before.record
+}
+
 test "a record of what couldn't have happened is refused whole" {
   var file = Casefile(7)
   (beach, site) = (file.game.ocean.beaches[0].place, file.game.ocean.sites[0])

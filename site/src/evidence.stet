@@ -55,8 +55,12 @@ pub fn first_miss(ocean: Ocean, reports: [Report], predictions: [Report]) -> Mis
 // One beach's reports, or a theory's predictions of them.
 pub data Counts { days: List<Report> }
 
-pub fn counts_at(beach: Place, reports: [Report]) -> Counts {
-  Counts { days: reports.filter(report => report.beach == beach) }
+// It's none until the beach has a report, since knowing nothing isn't the same as counting no ducks.
+pub fn counts_at(beach: Place, reports: [Report]) -> Counts? {
+  claim (result is none) == (every report in reports { report.beach != beach })
+
+  days = reports.filter(report => report.beach == beach)
+  if days.is_empty() { none } else { Counts { days } }
 }
 
 pub fn Counts.total(self) -> Int { @days.sum(report => Int(report.ducks)) }

@@ -40,8 +40,8 @@ pub view Graphs() {
 view Graph(beach: Place, day: Day, on.pick: Day) {
   live name = play.game.ocean.name_of(beach)
   live counted = counts_at(beach, play.game.mystery.reports)
-  live predicted = theories.overlaid.map(k => counts_at(beach, play.game.theories[k].predictions))
-  live top = top_for(max(@counted.busiest()?.ducks else 0, @predicted?.busiest()?.ducks else 0))
+  live predicted = predicted_at(beach)
+  live top = top_for(max(@counted?.busiest()?.ducks else 0, @predicted?.busiest()?.ducks else 0))
   live reading = reading_of(day, @counted, @predicted)
 
   fn pick_at(share: F64) { on.pick(@dates.day_at(share)) }
@@ -68,13 +68,15 @@ view Graph(beach: Place, day: Day, on.pick: Day) {
     >
       <div class="unwatched" style.width="{@dates.percent_at(F64(@today + 1))}%"></div>
       <svg viewBox="{first_day} 0 {@dates.span} 100" preserveAspectRatio="none" aria-hidden="true">
-        <path
-          class="watched"
-          d={@counted.days.map(report => "M{report.day} 0h1v100h-1z").join("")}
-        />
-        for report in @counted.days key report.day {
-          height = height_of(report.ducks, @top)
-          <rect class="counted" x={report.day} y={100.0 - height} width="1" height={height}/>
+        if @counted is some(counted) {
+          <path
+            class="watched"
+            d={counted.days.map(report => "M{report.day} 0h1v100h-1z").join("")}
+          />
+          for report in counted.days key report.day {
+            height = height_of(report.ducks, @top)
+            <rect class="counted" x={report.day} y={100.0 - height} width="1" height={height}/>
+          }
         }
         if @predicted is some(predicted) {
           <path class="predicted" d={bars_of(predicted, @top)}/>
@@ -103,12 +105,18 @@ view Graph(beach: Place, day: Day, on.pick: Day) {
         <Icon name={icons.chevron_right}/>
       </button>
     </div>
-    <p class="total"><i class="counted"></i>"Reports: {summary_of(@counted)}"</p>
-    if @predicted is some(predicted) and theories.overlaid is some(k) {
-      <p class="total"><i class="predicted"></i>"Theory {k + 1}: {summary_of(predicted)}"</p>
-      <p class="timing">{timing_of(predicted, @counted)}</p>
+    if @counted is some(counted) {
+      <p class="total"><i class="counted"></i>"Reports: {summary_of(counted)}"</p>
+      if @predicted is some(predicted) and theories.overlaid is some(k) {
+        <p class="total"><i class="predicted"></i>"Theory {k + 1}: {summary_of(predicted)}"</p>
+        <p class="timing">{timing_of(predicted, counted)}</p>
+      }
     }
   </figure>
+}
+
+fn predicted_at(beach: Place) -> Counts? {
+  counts_at(beach, play.game.theories[try theories.overlaid].predictions)
 }
 
 // These are a slider's usual keys.
@@ -139,9 +147,9 @@ fn outline_of(counts: Counts, top: Int) -> Text {
   path
 }
 
-fn reading_of(day: Day, counted: Counts, predicted: Counts?) -> Text {
-  if day > @today { return "No reports yet" }
-  ducks = counted.on_day(day) else return "{date_of(day)}: unwatched"
+fn reading_of(day: Day, counted: Counts?, predicted: Counts?) -> Text {
+  if counted is none { return "No reports yet" }
+  ducks = counted?.on_day(day) else return "{date_of(day)}: unwatched"
   reading = "{date_of(day)}: {ducks.with_commas()} counted"
   foretold = predicted?.on_day(day) else return reading
   "{reading}, {foretold.with_commas()} predicted"

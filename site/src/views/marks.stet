@@ -66,7 +66,8 @@ view BeachSign(beach: Beach, when_small: signs.Spot, when_large: signs.Spot) {
       class="plain beach"
       aria-label="Watch {beach.name}"
       aria-pressed={@is_watched}
-      disabled={play.game.stage == :replay}
+      class.replayed={play.game.stage == :replay}
+      disabled={play.game.stage == :replay or play.game.is_out_of_time()}
       on.click={play.toggle_watcher(beach.place)}
     >
       <span
