@@ -15,8 +15,16 @@
 }
 
 body { margin: 0; background: var(--deep); }
-main { position: fixed; inset: 0; display: grid; grid-template: 100% / minmax(0, 1fr) min(21.25rem, 40%); background: var(--deep); }
-.toasts { width: 19rem; }
+main { --logbook: min(21.25rem, 40%); position: fixed; inset: 0; display: grid; grid-template: 100% / minmax(0, 1fr) var(--logbook); background: var(--deep); }
+
+/* The clock and the likeliest sites may be anywhere in the logbook as it scrolls. So notices keep
+   off it, in one slim row along the chart's bottom edge, where they hide the least. */
+.toasts {
+  --toasts-inset: auto var(--logbook) 0 0;
+  display: flex; justify-content: center; align-items: end; gap: 2px; width: auto; max-width: none; padding: 0; pointer-events: none;
+}
+.toast { gap: 0; min-width: 0; margin: 0; padding: 0 0 0 0.5em; font-size: clamp(0.7rem, 2vmin, 0.875rem); line-height: 1.1; overflow-wrap: anywhere; pointer-events: auto; }
+.toast button { width: 1.5rem; height: 1.5rem; min-height: 0; margin: 0; padding: 0; }
 
 /* The chart */
 
@@ -184,7 +192,8 @@ main { position: fixed; inset: 0; display: grid; grid-template: 100% / minmax(0,
 .year i { position: absolute; top: -5px; translate: -50%; border: 5px solid transparent; border-top: 8px solid var(--ink); }
 
 @media (orientation: portrait) {
-  main { grid-template: minmax(0, 2fr) minmax(0, 1fr) / 100%; }
+  main { --logbook: calc(100% / 3); grid-template: minmax(0, 1fr) var(--logbook) / 100%; }
+  .toasts { --toasts-inset: auto 0 var(--logbook); }
   .logbook { --side: 1rem; --between: 0.7rem; }
   .logbook header { display: flex; flex-direction: row-reverse; justify-content: space-between; align-items: baseline; }
   .logbook h1 { font-size: 1.1rem; }
