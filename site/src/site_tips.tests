@@ -1,6 +1,7 @@
 // A site's tooltip while the clock runs.
-import test_tabs { css, role, wait }
-import ./looking { open_in_window, wait_for, watch }
+import random
+import test_tabs { BrowserTab, css, role, wait }
+import ./looking { open_in_window, post_watchers, searched_for, wait_for, watch }
 
 with test_tabs
 
@@ -14,4 +15,64 @@ test "a tooltip follows its site's chance while the pointer rests there" {
     wait_for(tab, "Spring {day}, year 1")
     expect tab.texts(role(:tooltip)) == [tip]
   }
+}
+
+test "on any site, by pointer or keyboard, it says each day what the game says of that site" {
+  set_time_limit(5m)
+  var rng = random.new(each(0..4)), game = searched_for(0)
+  k = rng.below(game.ocean.sites.size)
+  site = game.ocean.name_of(game.ocean.sites[k])
+  tab = open_in_window(3, 1366, 768)
+  post_watchers(tab)
+  if rng.chance(0.5) {
+    tab.click(site)
+    tab.click("Cross it off")
+    game.cross_off(copy game.ocean.sites[k])
+  }
+
+  if each(true, false) { tab.hover(site) } else { tab_to(tab, site) }
+  for days in 1..=20 {
+    wait_for(tab, "{180 - days} days left")
+    game.pass_a_day()
+    lead = game.leads()[k]
+    expect tab.texts(role(:tooltip))
+      == [lead.summary() + if lead.is_crossed_off { " · Crossed off" } else { "" }]
+  }
+}
+
+fn tab_to(tab: BrowserTab, target: Str) {
+  tab.press_in(target, "shift+tab")
+  tab.press("tab")
+}
+
+test "a tooltip waits for the pointer to rest, and goes when it leaves, or at a press or a key" {
+  set_time_limit(2m)
+  (target, tip) = each<(Text, Str)>(("27°N 142°E", "2%"), (role(:button, "Hurry"), "Hurry"))
+  tab = open_in_window(7, 1366, 768)
+  tab.click("Take the case")
+  tab.hover(target)
+  wait(200ms)
+  expect not tab.is_visible(role(:tooltip))
+  wait(200ms)
+  expect tab.texts(role(:tooltip)) == [tip]
+  described_by = tab.attribute(target, "aria-describedby") else panic("it has no description")
+  expect tab.texts(css("#{described_by}")) == [tip]
+
+  match each("leave", "press", "key") {
+    "leave" => tab.hover(css("h1"))
+    "press" => tab.click(target)
+    else => tab.press("escape")
+  }
+
+  wait(1s)
+  expect not tab.is_visible(role(:tooltip)) and tab.attribute(target, "aria-describedby") is none
+}
+
+test "a finger brings no tooltip" {
+  set_time_limit(2m)
+  tab = open_in_window(7, 390, 800)
+  tab.click("Take the case")
+  tab.tap(each("27°N 142°E", "Hurry"))
+  wait(1s)
+  expect not tab.is_visible(role(:tooltip))
 }
