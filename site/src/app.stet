@@ -3,13 +3,13 @@ import browser
 import gpu
 import graphics
 import widgets/toasts
-import widgets/tooltips
 import ./desk
 import ./play
 import ./rules/mystery
 import ./scene/scene { Scene }
 import ./views/logbook { Logbook }
 import ./views/marks { Marks }
+import ./views/tips { Tips }
 
 with desk.Spills = desk.NothingPlanted {}
 
@@ -73,6 +73,6 @@ view Page() {
     </div>
     <Logbook/>
     <toasts.ToastList/>
-    <tooltips.Tooltips/>
+    <Tips/>
   </main>
 }

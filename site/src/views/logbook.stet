@@ -55,6 +55,7 @@ view Calendar() {
       }
     </button>
     <button
+      id="hurry"
       class="small icon"
       aria-label="Hurry"
       data-tip="Hurry"

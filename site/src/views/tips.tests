@@ -1,7 +1,7 @@
 // A site's tooltip while the clock runs.
 import random
 import test_tabs { BrowserTab, css, role, wait }
-import ./looking { open_in_window, post_watchers, searched_for, wait_for, watch }
+import ../looking { open_at_summer_7, open_in_window, post_watchers, searched_for, wait_for, watch }
 
 with test_tabs
 
@@ -66,6 +66,20 @@ test "a tooltip waits for the pointer to rest, and goes when it leaves, or at a 
 
   wait(1s)
   expect not tab.is_visible(role(:tooltip)) and tab.attribute(target, "aria-describedby") is none
+}
+
+test "one tooltip shows at a time, and the pointer can move onto it" {
+  set_time_limit(2m)
+  tab = open_at_summer_7()
+  tab.hover("27°N 142°E")
+  wait(400ms)
+  tab.hover("10°N 133°E")
+  expect tab.texts(role(:tooltip)) == ["16%"]
+  (site, tip) = (tab.bounding_box("10°N 133°E"), tab.bounding_box(role(:tooltip)))
+  expect (tip.x + tip.width / 2.0 - site.x - site.width / 2.0).abs() < 1.0
+  tab.hover(role(:tooltip))
+  wait(1s)
+  expect tab.texts(role(:tooltip)) == ["16%"]
 }
 
 test "a finger brings no tooltip" {
