@@ -2,13 +2,17 @@
 
 Somewhere in an invented ocean, in the first fortnight of winter, a hundred thousand bath ducks went overboard. They're drifting, unseen, round looping lanes whose forks shift with the seasons. You have 180 days to find where they fell in.
 
-- **Click a beach** to post one of your three watchers, who counts the ducks that wash up there. You can move them at any time.
+- **Click a beach** to post one of your three watchers, who counts the ducks that wash up there. You can move them at any time, until the days run out.
 - **Watch the shading.** Each report is traced backward through the currents. Likely sites glow pink, and impossible ones are ruled out with an orange cross. An empty beach is a clue too.
 - **Click a site** to release one of three batches of test ducks, to try a theory, to cross it off, or to make your guess. A close, quick guess scores most, and then the true voyage is replayed in yellow trails.
 
 Each case has its own ocean and spill, and `?case=7` in the address asks for one. It's the same puzzle in every window. One that's tall when the case opens shows the chart turned a quarter, with north on the right, as the compass rose's pale point shows. The page needs a browser with WebGPU.
 
-A tap on the middle of a sign posts or recalls its watcher, and one on the middle of a site opens its menu. Where a sign and a site overlap, the site gets the tap. That can reach a sign's middle only on a chart whose shorter side is under 500 pixels, and then for one sign in 19 of the 9,999 cases, which signs.tests lists. The beach's own marker still works there. A sign that has to stand well aside has a line from its beach.
+A tap on the middle of a sign posts or recalls its watcher, and one on the middle of a site opens its menu. No sign covers a site's ring or cross, however long its figure grows. A sign with no room beside its beach stands at the nearest place that has some, with a line from the beach. On a phone that's about one sign in three, and in a crowded corner the line can be a third of the chart long.
+
+The clock runs while a site's menu is open, so what the menu holds is settled as it opens. An item that a passing day withdraws stays in its place, disabled. The menu's heading and the site's tooltip follow the days.
+
+Notices show in a row along the chart's bottom edge, three at most, and never over the logbook. For their few seconds they may cover that edge's labels, and a sign or a site that's close to it.
 
     stet run      # serves it at http://127.0.0.1:8080
     stet prove    # proves the claims
@@ -20,11 +24,11 @@ A theory says that the ducks fell in at one site, on a day from Winter 1 to Wint
 
 - **A case has five,** and each takes 10 points off the score, which stops at 0. They can be tried until the guess, even once the days have run out. Asking for one pauses the clock, which stays paused, and backing out is free.
 - **A site that's ruled out offers none.** Its menu names the first report that it couldn't have sent in time. A site and day can be tried once.
-- **Every beach that has been watched keeps a graph,** even after the guess. A watcher who's recalled before reporting leaves none. The graphs share their dates, and each has its own scale. Point at a day, touch it, or use the arrow keys or buttons, and every graph reads that day.
+- **Every beach that has been watched keeps a graph,** even after the guess. Until its beach has a report, it says "No reports yet", and gives no total or finding. A watcher who's recalled before reporting leaves none. The graphs share their dates, and each has its own scale. Point at a day, touch it, or use the arrow keys or buttons, and every graph reads that day.
 - **One theory is laid over the graphs.** It's the newest, until the player chooses another. That choice lasts until the next theory or reload. Each graph says how early or late the theory's first ducks and busiest day come.
 - **Ties.** The busiest day is the earliest of those that tie, and with no ducks there's none. Of two reports on one date, the first is the one whose beach comes first in the alphabet.
 
-The logbook also gives the season in which each beach's lane is closed. The date, the clock's buttons and the likeliest sites stay in sight as it scrolls. The chart numbers the theories' sites, has latitude and longitude along its bottom and right edges, and has a scale of miles wherever there's room. In the replay, the numbers at the guess and below it hang under their sites, clear of its flag. A sign that would hide the flag moves aside, unless it has nowhere to go, which is so for about one guess in 100.
+The logbook also gives the season in which each beach's lane is closed. The date, the clock's buttons and the likeliest sites stay in sight as it scrolls. The chart numbers the theories' sites, has latitude and longitude along its bottom and right edges, and has a scale of miles wherever there's room. In the replay, the numbers at the guess and below it hang under their sites, clear of its flag. A sign that would hide the flag or the lost container moves aside.
 
 ## Crossing a site off
 
@@ -43,11 +47,12 @@ Each case keeps its own search, from when it's taken. It reopens paused, on the 
 - **Theories are part of the search,** so reopening a case gives back none of them, and none of their points. If two tabs' searches have parted, the one that wins keeps the theories of both, up to five, which may renumber them. A theory that's tried while storage is full or refused is like any other move then: if there's no room before a reload, or before another tab's guess, it's lost, and so is its price.
 - **So is what's crossed off,** and a search reopens with the same sites crossed off. If two tabs' searches have parted, the one that wins keeps just its own, as it does its watchers.
 - **Two tabs share one search.** A tab that has fallen behind catches up and pauses, in place of its next move or day, and says so. A browser has no lock on its storage, so of two moves that are made within a few milliseconds, one may be lost.
-- **If storage is full or refused,** play goes on, and the logbook says that the search isn't being kept. A reload then goes back to what was last kept. A browser that's killed, and not closed, may also lose the last minute.
+- **If storage is full or refused,** play goes on, and the logbook says that the search isn't being kept. A reload then goes back to what was last kept. A browser that's killed, and not closed, may also lose the last minute. A search or a guess that wasn't kept is forgotten, even if that leads to a better score.
+- **A tab that was opened before an update** may overwrite a newer search, guess and all, since it can't read a move that's new to it.
 - **A damaged record** starts that case afresh, and harms no other.
 - **Clearing the browser's data** starts every case afresh. A search that's still open in a tab is saved again at its next move or day.
 
-A record is a list of moves and days, which is played again when its case opens. So a change to the chart or the currents would change the searches that are already saved.
+A record is a list of moves and days, which is played again when its case opens. So a change to the chart or the currents would change the searches that are already saved. An older record may post a watcher after the days have run out, and it reopens with that watcher, who never reports.
 
 ## Its rules
 
@@ -59,6 +64,7 @@ These are **proved**, for any network of currents. The proofs are about the game
 |-|-|
 | The ducks afloat and ashore always add up to the number spilled, for test ducks too. Those ashore are just those on beaches, and a beach's count never falls. | The calendar, and the shares of ducks that dawdle or turn off, are only tested. |
 | There are at most three watchers, each on a different beach. Posting one anywhere else does nothing. Posting or recalling one moves no other, except that a fourth posting moves whoever has served longest. | That the chart's named beaches are the rules' beaches is only tested. |
+| Once the days have run out, no move posts or recalls a watcher. | Reopening or catching up takes a saved search as it is, even one with a late posting. |
 | Each day adds one report for each watched beach, of exactly the ducks that have just washed up there, and no other report. No move changes a report. | |
 | In the search, a beach's figure is the sum of its reports, even after its watcher has left. It's never more than have really washed up there. | |
 | Each site's chance depends on the chart and the reports alone. Releasing test ducks or crossing a site off changes none of it. | The chances are cautious estimates, and not exact odds. Their arithmetic is only tested, including that they add up to 100%, and that a possible site keeps some. |
@@ -73,6 +79,7 @@ These are **proved**, for any network of currents. The proofs are about the game
 | A theory has a prediction for each report so far, and no other. Each is just how many of its ducks would wash up on that beach that day. The true theory predicts every report exactly. | |
 | A theory fails when, and only when, some prediction differs from its report, and it names the first that does. The report that's named against a ruled-out site is the first that it couldn't have sent in time. | That "first" means by date and then by alphabet is only tested, and so is that the page passes in the right reports. |
 | A theory can be tried when, and only when, the search is on, fewer than five have been, the day is in the fortnight, the site isn't ruled out, and that site and day are new. Trying one changes nothing else in the game. No move or day removes or renumbers one. | That asking for one pauses the clock, and that backing out is free, are only tested. |
+| A beach has counts to add up when, and only when, it has a report. | That a graph with none gives no total or finding is only tested. |
 | The busiest day has the most ducks, and is the earliest of any that tie. There's one unless there are no ducks. | Picking out one beach's reports, its totals, and how early or late a theory runs, are only tested. |
 | The spill never moves. A guess has to be at a marked site, and a second guess doesn't replace the first. | |
 | The replay is of the true spill, from its first day. On each day that a beach was watched, it lands just as many ducks there as were reported. | That the GPU's ducks follow those counts one for one is only tested. |
@@ -90,7 +97,7 @@ The **compiler checks** that no view or scene can learn the spill by a trick:
 
 Nothing checks that list against secrecy.stet. Tests may still guess and play ahead, and a player can still read or edit their own browser's data.
 
-These are **checked at run time**, and no proof covers a call that panics: that a new chart's lanes and sites are all on it, and any index or sum that the compiler couldn't show to be safe.
+These are **checked at run time**, and no proof covers a call that panics: that a new chart's lanes and sites are all on it, that each sign finds room (as it did on all 9,999 charts), and any index or sum that the compiler couldn't show to be safe.
 
 These are **only tested**, as well as those in the table:
 
@@ -103,7 +110,8 @@ These are **only tested**, as well as those in the table:
 - In the oceans that were tried, every site can reach every beach within 300 days, though not always within the search, and beaches lie on the coast.
 - The page gives nothing away. For one pair of far-apart spills with the same reports, it has the same words, even with a theory of each and both crossed off, and the same color at every place in the lanes.
 - In the cases and windows that were tried, the same moves give the same names, reports, shading and score. The game is never told the window's size.
-- In the cases and windows that were tried, each beach's sign is whole, and clear of the other signs and beaches. A tap on the middle of a sign or a site reaches it, within the limit above.
+- In the cases and windows that were tried, each beach's sign is whole, and clear of the other signs, the beaches, the sites and the lost container. A tap on the middle of a sign or a site reaches it.
+- In the cases and windows that were tried, no passing day moves or rewords an item of an open menu, a tooltip says each day what's true of its site, and no notice covers the date, the clock's buttons or the likeliest sites.
 - In the windows that were tried, no theory's number or sign hides the flag of one guess in case 7.
 - All else that the page shows. Tests read the logbook, and look in the picture for land, lanes, ducks, trails, watchers, shading, each site's cross, sparks and the marks of a guess. They use a software GPU, so the frame rate on a real one hasn't been measured.
 
@@ -123,6 +131,6 @@ It's all in site/src.
 | secrecy.stet, two_spills.tests | The proof, and the page's tests, that only the reports give the spill away. |
 | onlooker.tests | The plain model. Keep it apart from the code that it checks. |
 | scene/ | What the GPU moves and draws. routing.stet turns counts into single ducks. |
-| app.stet, views/ | The page, the logbook and its graphs, and the buttons and labels over the chart. |
+| app.stet, views/ | The page, the logbook and its graphs, and the buttons, labels and tooltips over the chart. |
 
-The page uses Stet's look, icons, menus, dialog, tooltips, toasts and data table. It leaves out extra/zoomable, because the game is played on the whole chart at once, and a zoomed canvas would only be a blurred one. It leaves out tabs, which would hide the likeliest sites while the graphs show, and widgets/list_keys, which has no paging keys for a row of days.
+The page uses Stet's look, icons, menus, dialog, floating panel, toasts and data table. It leaves out widgets/tooltips, whose tooltip keeps the words that it appeared with, and whose hover card would stay over a site's open menu. It leaves out extra/zoomable, because the game is played on the whole chart at once, and a zoomed canvas would only be a blurred one. It leaves out tabs, which would hide the likeliest sites while the graphs show, and widgets/list_keys, which has no paging keys for a row of days.
