@@ -16,7 +16,7 @@ Notices show in a row along the chart's bottom edge, three at most, and never ov
 
     stet run      # serves it at http://127.0.0.1:8080
     stet prove    # proves the claims
-    stet test     # runs the tests, which takes about ten minutes, since some draw in software
+    stet test     # runs the tests, which takes about a quarter of an hour, since some draw in software
 
 ## Theories and evidence
 

@@ -55,7 +55,8 @@ pub fn first_miss(ocean: Ocean, reports: [Report], predictions: [Report]) -> Mis
 // One beach's reports, or a theory's predictions of them.
 pub data Counts { days: List<Report> }
 
-// It's none until the beach has a report, since knowing nothing isn't the same as counting no ducks.
+// It's none until the beach has a report, since knowing nothing isn't the same as counting no
+// ducks.
 pub fn counts_at(beach: Place, reports: [Report]) -> Counts? {
   claim (result is none) == (every report in reports { report.beach != beach })
 
