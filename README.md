@@ -48,7 +48,6 @@ Each case keeps its own search, from when it's taken. It reopens paused, on the 
 - **So is what's crossed off,** and a search reopens with the same sites crossed off. If two tabs' searches have parted, the one that wins keeps just its own, as it does its watchers.
 - **Two tabs share one search.** A tab that has fallen behind catches up and pauses, in place of its next move or day, and says so. A browser has no lock on its storage, so of two moves that are made within a few milliseconds, one may be lost.
 - **If storage is full or refused,** play goes on, and the logbook says that the search isn't being kept. A reload then goes back to what was last kept. A browser that's killed, and not closed, may also lose the last minute. A search or a guess that wasn't kept is forgotten, even if that leads to a better score.
-- **A tab that was opened before an update** may overwrite a newer search, guess and all, since it can't read a move that's new to it.
 - **A damaged record** starts that case afresh, and harms no other.
 - **Clearing the browser's data** starts every case afresh. A search that's still open in a tab is saved again at its next move or day.
 
@@ -114,6 +113,15 @@ These are **only tested**, as well as those in the table:
 - In the cases and windows that were tried, no passing day moves or rewords an item of an open menu, a tooltip says each day what's true of its site, and no notice covers the date, the clock's buttons or the likeliest sites.
 - In the windows that were tried, no theory's number or sign hides the flag of one guess in case 7.
 - All else that the page shows. Tests read the logbook, and look in the picture for land, lanes, ducks, trails, watchers, shading, each site's cross, sparks and the marks of a guess. They use a software GPU, so the frame rate on a real one hasn't been measured.
+
+## Limits
+
+- A flag near the chart's top edge may be cut off.
+- On a phone, theories' numbers may cover a sign or part of a neighbor's flag, or run off the edge.
+- In a window as small as 568x320, the likeliest sites may run together.
+- "This search isn't being kept" may stay up after catching up with another tab's guess, which is kept.
+- Catching up with that guess also closes an open menu, so a click may land on what's beneath.
+- A tab that was opened before an update may overwrite a newer search, guess and all, since it can't read a move that's new to it.
 
 ## The code
 
