@@ -2,17 +2,17 @@ import shading { Vec2, sign, vec2 }
 import test_tabs { BrowserTab, css, wait }
 import ./chart/curves { Course }
 import ./chart/ocean { Ocean }
-import ./looking {
-  choose, color_at, on_screen, colors_near, open_without_gpu, skip_ahead, true_site, two_frames,
-  onlooker_after, open_with_gpu, opening, post_watchers, replayed_to, searched_for, thickest_raft,
-}
+import ./game { Game }
+import ./helpers/case_3
+import ./helpers/driving { choose, open_without_gpu, watch }
+import ./helpers/picture { color_at, colors_near, on_screen, open_with_gpu, skip_ahead, two_frames }
 import ./rules/deduction
 
 with test_tabs
 
 test "the chart shows land, and lanes that are lighter than the sea beside them" {
   set_time_limit(20m)
-  (tab, ocean) = (open_with_gpu(), opening().ocean)
+  (tab, ocean) = (open_with_gpu(3), case_3.opening().ocean)
   (lane, beach) = (ocean.courses[ocean.sites[0]], ocean.courses[ocean.beaches[0].place])
   expect color_at(tab, beach.at + beach.heading * 4).g > 110
   expect color_at(tab, lane.at).g > color_at(tab, lane.at + lane.heading.perpendicular() * 4).g + 10
@@ -23,8 +23,8 @@ test "the chart shows land, and lanes that are lighter than the sea beside them"
 
 test "the opening shows yellow ducks where they're counted, even after the GPU is lost" {
   set_time_limit(20m)
-  tab = open_with_gpu()
-  var game = opening()
+  tab = open_with_gpu(3)
+  var game = case_3.opening()
   if each(false, true) {
     tab.lose_gpu(missing_for: 1s)
     wait(3s)
@@ -37,13 +37,20 @@ test "the opening shows yellow ducks where they're counted, even after the GPU i
   expect not colors_near(tab, sites[0]).any(color => color.is_yellow())
 }
 
+fn thickest_raft(game: Game) -> Vec2 {
+  counts = game.voyages[0].flotilla.counts
+  game.ocean.position(
+    game.ocean.sites.max_by(site => counts[site]) else panic("there are no sites")
+  )
+}
+
 test "the search shows watchers, their ducks and the shading, but not the ducks at sea" {
   set_time_limit(20m)
-  (tab, game) = (open_with_gpu(), searched_for(10))
+  (tab, game) = (open_with_gpu(3), case_3.searched_for(10))
   (ocean, suspects) = (game.ocean, game.mystery.suspects)
   tab.click("Take the case")
   wait(two_frames)
-  post_watchers(tab)
+  watch(tab, case_3.watched())
   skip_ahead(tab, 4200ms)
   tab.click("Pause")
   skip_ahead(tab, 6s)
@@ -53,7 +60,7 @@ test "the search shows watchers, their ducks and the shading, but not the ducks 
     landing = ocean.courses[beach.place]
     expect color_at(tab, watchers_coat(ocean.courses[beach.place])).is_red() == (k < 3)
     expect colors_near(tab, landing.at - landing.heading).any(color => color.is_yellow())
-      == (onlooker_after(10).counted_at(beach.place) > 0)
+      == (case_3.onlooker_after(10).counted_at(beach.place) > 0)
   }
 
   chances = deduction.chances(suspects)
@@ -63,18 +70,18 @@ test "the search shows watchers, their ducks and the shading, but not the ducks 
   cleared = ocean.position(suspects.filter(suspect => suspect.is_ruled_out)[0].site)
   expect color_at(tab, cleared).r > color_at(tab, cleared + vec2(0.7, 0)).r + 30
   expect not colors_near(tab, cleared, 2.5).any(color => color.is_pink())
-  expect not colors_near(tab, thickest_raft(replayed_to(game.day())))
+  expect not colors_near(tab, thickest_raft(case_3.replayed_to(game.day())))
     .any(color => color.is_yellow())
 }
 
 test "a cross is drawn on just the sites that are ruled out, and stays when its watcher is moved" {
   set_time_limit(20m)
-  (tab, onlooker) = (open_with_gpu(), onlooker_after(10))
+  (tab, onlooker) = (open_with_gpu(3), case_3.onlooker_after(10))
   ocean = onlooker.ocean
   tab.click("Take the case")
   wait(two_frames)  // The opening's trails are only wiped by a frame that's drawn.
   tab.set_gpu_drawing(false)
-  post_watchers(tab)
+  watch(tab, case_3.watched())
   wait(4200ms)
   tab.click("Pause")
   for beach in ocean.beaches[2..4] { tab.click("Watch {beach.name}") }
@@ -90,10 +97,10 @@ test "a cross is drawn on just the sites that are ruled out, and stays when its 
 
 test "a search that's reopened is drawn with its crosses and its watchers" {
   set_time_limit(20m)
-  (tab, onlooker) = (open_with_gpu(), onlooker_after(10))
+  (tab, onlooker) = (open_with_gpu(3), case_3.onlooker_after(10))
   ocean = onlooker.ocean
   tab.set_gpu_drawing(false)
-  post_watchers(tab)
+  watch(tab, case_3.watched())
   wait(4200ms)
   tab.set_gpu_drawing(true)  // The terrain is only drawn once, as the page opens.
   tab.reload()
@@ -109,12 +116,12 @@ test "a search that's reopened is drawn with its crosses and its watchers" {
 
 test "on a phone, a cross is warm and stands on a dark disc, which no stretch of lane does" {
   set_time_limit(20m)
-  (tab, onlooker) = (open_with_gpu(390, 800), onlooker_after(10))
+  (tab, onlooker) = (open_with_gpu(3, 390, 800), case_3.onlooker_after(10))
   ocean = onlooker.ocean
   tab.click("Take the case")
   wait(two_frames)
   tab.set_gpu_drawing(false)
-  post_watchers(tab)
+  watch(tab, case_3.watched())
   wait(4200ms)
   tab.click("Pause")
   skip_ahead(tab, 4s)
@@ -129,26 +136,26 @@ test "on a phone, a cross is warm and stands on a dark disc, which no stretch of
 
 test "a site that's crossed off has a white cross and keeps its glow, until it's put back or ruled out" {
   set_time_limit(20m)
-  (tab, onlooker) = (open_with_gpu(), onlooker_after(10))
+  (tab, onlooker) = (open_with_gpu(3), case_3.onlooker_after(10))
   ocean = onlooker.ocean
   doomed = ocean.sites.first_where(site => onlooker.rules_out(site)) else panic("none is ruled out")
-  (truth, lane) = (ocean.position(true_site()), ocean.courses[true_site()])
+  (truth, lane) = (ocean.position(case_3.true_site()), ocean.courses[case_3.true_site()])
   tab.click("Take the case")
   wait(two_frames)
-  for site in [true_site(), doomed] { choose(tab, site, "Cross it off") }
+  for site in [case_3.true_site(), doomed] { choose(tab, ocean.name_of(site), "Cross it off") }
   skip_ahead(tab, 4s)
   expect ocean.sites.filter(site => has_white_cross(tab, ocean.position(site)))
-    == [true_site(), doomed]
+    == [case_3.true_site(), doomed]
 
   tab.set_gpu_drawing(false)
-  post_watchers(tab)
+  watch(tab, case_3.watched())
   wait(4200ms)
   tab.click("Pause")
   skip_ahead(tab, 4s)
   expect has_white_cross(tab, truth) and color_at(tab, ocean.position(doomed)).is_rust()
   expect color_at(tab, truth + lane.heading.perpendicular() * 2.5).is_pink()
 
-  choose(tab, true_site(), "Put it back")
+  choose(tab, ocean.name_of(case_3.true_site()), "Put it back")
   skip_ahead(tab, 4s)
   expect not ocean.sites.any(site => has_white_cross(tab, ocean.position(site)))
 }
@@ -164,13 +171,13 @@ fn watchers_coat(landing: Course) -> Vec2 {
 
 test "white test ducks appear at the site whose button was chosen" {
   set_time_limit(20m)
-  (tab, ocean) = (open_with_gpu(), opening().ocean)
+  (tab, ocean) = (open_with_gpu(3), case_3.opening().ocean)
   site = ocean.sites[20]
   tab.click("Take the case")
   wait(two_frames)
   expect not colors_near(tab, ocean.position(site), 0.5).any(color => color.is_white())
 
-  choose(tab, site, "Release test ducks")
+  choose(tab, ocean.name_of(site), "Release test ducks")
   tab.click("Pause")
   wait(two_frames)
   expect colors_near(tab, ocean.position(site), 0.5).any(color => color.is_white())
@@ -178,15 +185,15 @@ test "white test ducks appear at the site whose button was chosen" {
 
 test "a guess plants a flag, shows the lost container, and replays the voyage from there" {
   set_time_limit(20m)
-  (tab, ocean) = (open_with_gpu(), opening().ocean)
-  (guess, truth) = (ocean.position(ocean.sites[20]), ocean.position(true_site()))
+  (tab, ocean) = (open_with_gpu(3), case_3.opening().ocean)
+  (guess, truth) = (ocean.position(ocean.sites[20]), ocean.position(case_3.true_site()))
   tab.click("Take the case")
-  choose(tab, ocean.sites[20], "They fell in here")
+  choose(tab, ocean.name_of(ocean.sites[20]), "They fell in here")
   wait(3s)
   expect color_at(tab, guess + vec2(1, -5)).is_white()
   expect colors_near(tab, truth, 0.4).any(color => color.is_red())
 
-  later = replayed_to(replayed_to(0).day() + 22)
+  later = case_3.replayed_to(case_3.replayed_to(0).day() + 22)
   expect colors_near(tab, thickest_raft(later)).any(color => color.is_yellow())
   expect not colors_near(tab, guess).any(color => color.is_yellow())
 
@@ -205,8 +212,8 @@ test "a guess plants a flag, shows the lost container, and replays the voyage fr
 
 test "an arrival sends sparks up the lane from its beach" {
   set_time_limit(20m)
-  (tab, game) = (open_with_gpu(), searched_for(10))
-  post_watchers(tab)
+  (tab, game) = (open_with_gpu(3), case_3.searched_for(10))
+  watch(tab, case_3.watched())
   skip_ahead(tab, 4200ms)
 
   // Only a spark is this pink so near the shore, and none is left a while after the clock stops.
@@ -223,7 +230,7 @@ test "an arrival sends sparks up the lane from its beach" {
 
 test "a side lane is drawn in its strong season, and not while it's closed" {
   set_time_limit(20m)
-  (tab, ocean) = (open_with_gpu(), opening().ocean)
+  (tab, ocean) = (open_with_gpu(3), case_3.opening().ocean)
   lane = ocean.lanes.first_where(lane => lane.shares == [0, 20, 55, 30])
     else panic("no crossing peaks in summer")
   (at, next) = (lane.points[lane.points.size / 2], lane.points[lane.points.size / 2 + 1])
@@ -241,7 +248,7 @@ test "a side lane is drawn in its strong season, and not while it's closed" {
 
 test "the buttons for sites and beaches lie just where those are drawn" {
   set_time_limit(20m)
-  (tab, ocean) = (open_without_gpu(), opening().ocean)
+  (tab, ocean) = (open_without_gpu(3), case_3.opening().ocean)
   sites = ocean.sites.map(site => (ocean.name_of(site), site))
   beaches = ocean.beaches.map(beach => ("Watch {beach.name}", beach.place))
   is_tall = each(false, true)
@@ -263,12 +270,12 @@ fn turned(at: Vec2) -> Vec2 { vec2(110 - at.y, at.x) }
 
 test "a tall window turns the land, the lanes and the compass rose, but not the watchers" {
   set_time_limit(20m)
-  (tab, onlooker) = (open_with_gpu(550, 1200), onlooker_after(10))
+  (tab, onlooker) = (open_with_gpu(3, 550, 1200), case_3.onlooker_after(10))
   ocean = onlooker.ocean
   tab.click("Take the case")
   wait(two_frames)
   tab.set_gpu_drawing(false)
-  post_watchers(tab)
+  watch(tab, case_3.watched())
   wait(4200ms)
   tab.click("Pause")
   skip_ahead(tab, 4s)
@@ -291,18 +298,19 @@ test "a tall window turns the land, the lanes and the compass rose, but not the 
   rose = turned(ocean.compass_rose)
   expect color_at(tab, rose + vec2(2, 0)).r > color_at(tab, rose + vec2(0, -2)).r + 60
 
-  choose(tab, true_site(), "Release test ducks")
+  choose(tab, ocean.name_of(case_3.true_site()), "Release test ducks")
   tab.click("Pause")
   wait(two_frames)
-  expect colors_near(tab, turned(ocean.position(true_site())), 0.5).any(color => color.is_white())
+  expect colors_near(tab, turned(ocean.position(case_3.true_site())), 0.5)
+    .any(color => color.is_white())
 }
 
 test "test ducks leave a trail behind them" {
   set_time_limit(20m)
-  (tab, ocean) = (open_with_gpu(), opening().ocean)
+  (tab, ocean) = (open_with_gpu(3), case_3.opening().ocean)
   tab.click("Take the case")
-  choose(tab, ocean.sites[0], "Release test ducks")
-  choose(tab, ocean.sites[20], "Release test ducks")
+  choose(tab, ocean.name_of(ocean.sites[0]), "Release test ducks")
+  choose(tab, ocean.name_of(ocean.sites[20]), "Release test ducks")
   wait(5s)
 
   // The second batch is green, and by now it's well past the next site.
@@ -313,8 +321,8 @@ test "test ducks leave a trail behind them" {
 
 test "a raft is a solid crowd, and not just the few ducks that are drawn large" {
   set_time_limit(20m)
-  tab = open_with_gpu()
-  var game = opening()
+  tab = open_with_gpu(3)
+  var game = case_3.opening()
   game.pass_a_day()
   expect colors_near(tab, thickest_raft(game), 1.2).all(color => color.r > color.b + 40)
 }

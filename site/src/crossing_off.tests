@@ -1,13 +1,9 @@
 // Crossing sites off on the page, in case 7, whose ducks fell in at 5°N 133°E on Winter 14.
 import test_tabs { BrowserTab, css, role, wait }
-import ./looking { open_at_summer_7, open_in_window, try_theory, wait_for, watch }
+import ./helpers/case_7
+import ./helpers/driving { choose, open_in_window, try_theory, wait_for, watch }
 
 with test_tabs
-
-fn choose(tab: BrowserTab, site: Str, item: Str) {
-  tab.click(site)
-  tab.click(item)
-}
 
 fn menu_of(tab: BrowserTab, site: Str) -> List<Text> {
   tab.click(site)
@@ -32,7 +28,7 @@ fn expect_led_by(tab: BrowserTab, sites: [Str]) {
 
 test "a site that's crossed off leaves the likeliest sites, over a reload and between tabs" {
   set_time_limit(2m)
-  first = open_at_summer_7()
+  first = case_7.paused_on("Summer 7")
   expect_in_the_running(first, 21)
   expect_led_by(first, ["10°N 133°E", "12°N 136°E", "5°N 133°E"])
   expect first.texts(css(".leads b")) == ["16%", "15%", "12%"]
@@ -66,7 +62,7 @@ test "a site that's crossed off leaves the likeliest sites, over a reload and be
 
 test "the list keeps three to the end, and the last site is named, but not promised" {
   set_time_limit(3m)
-  tab = open_at_summer_7()
+  tab = case_7.paused_on("Summer 7")
   for left in reverse 2..=21 {
     expect_in_the_running(tab, left)
     likeliest = tab.texts(css(".leads button"))
@@ -87,7 +83,7 @@ test "the list keeps three to the end, and the last site is named, but not promi
 
 test "a site's menu offers to cross it off and then to put it back, and all else that it did" {
   set_time_limit(2m)
-  tab = open_at_summer_7()
+  tab = case_7.paused_on("Summer 7")
   logbook = tab.texts(css(".logbook"))
   expect menu_of(tab, "10°N 133°E")
     == ["Release test ducks", "Try a theory", "Cross it off", "They fell in here"]
@@ -123,7 +119,7 @@ test "neither stops a clock that's running, and both are offered once the days h
 
 test "a site that's crossed off can still have a theory, and the guess" {
   set_time_limit(2m)
-  tab = open_at_summer_7()
+  tab = case_7.paused_on("Summer 7")
   choose(tab, "10°N 133°E", "Cross it off")
   try_theory(tab, "10°N 133°E", 1)
   expect tab.has_text(css(".theories"), "Fails at Gull Sands on Spring 19, year 1")

@@ -2,14 +2,9 @@
 import random
 import test_tabs { BrowserTab, css, open_blank_tab, wait }
 import ./game { Game }
-import ./looking { open_in_window, try_theory, wait_for, watch }
+import ./helpers/driving { choose, open_in_window, try_theory, wait_for, watch }
 
 with test_tabs
-
-fn choose(tab: BrowserTab, site: Str, item: Str) {
-  tab.click(site)
-  tab.click(item)
-}
 
 // It leaves the clock running.
 fn search_case_7(width: Int = 1366, height: Int = 768) -> BrowserTab {
@@ -57,8 +52,7 @@ test "a search reopens paused where it was, and goes on just as it would have" {
   // However it's reached, the case now shows that verdict, and plays its replay.
   tab.visit("/?case=6")
   tab.click("Take the case")
-  tab.click(css(".pin:last-child .site"))
-  tab.click("They fell in here")
+  choose(tab, css(".pin:last-child .site"), "They fell in here")
   tab.click("Next case")
   expect tab.is_visible("Case 7") and tab.is_visible("563 points") and tab.count(css(".site")) == 0
   expect tab.texts(css("time")) == ["Winter 14, year 1"]

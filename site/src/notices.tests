@@ -1,7 +1,7 @@
 // The notices that come and go, and the parts of the logbook that have to stay in sight.
 import random
 import test_tabs { BrowserTab, css, wait }
-import ./looking { open_in_window, wait_for, watch }
+import ./helpers/driving { choose, open_in_window, wait_for, watch }
 
 with test_tabs
 
@@ -35,8 +35,7 @@ test "on a phone, the likeliest sites can be read and tapped while notices show"
 fn with_notices(count: Int, width: Int, height: Int) -> BrowserTab {
   ahead = open_in_window(7, 1366, 768)
   ahead.click("Take the case")
-  ahead.click("5°N 133°E")
-  ahead.click("Cross it off")
+  choose(ahead, "5°N 133°E", "Cross it off")
   tab = open_in_window(7, width, height)
   for _ in 0..count {
     watch(ahead, ["Cold Tap"])

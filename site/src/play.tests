@@ -2,7 +2,8 @@
 import random
 import test_tabs { BrowserTab, css, wait }
 import ./chart/ocean { Beach }
-import ./looking { open_in_window, onlooker_after, post_watchers, wait_for, watch }
+import ./helpers/case_3
+import ./helpers/driving { open_in_window, wait_for, watch }
 import ./onlooker { Onlooker }
 
 with test_tabs
@@ -109,9 +110,9 @@ fn day_shown(tab: BrowserTab) -> Int {
 
 test "whatever is pressed, the day only goes on with the clock, and the page knows no more than it should" {
   set_time_limit(5m)
-  var rng = random.new(each(0..8)), onlooker = onlooker_after(0)
+  var rng = random.new(each(0..8)), onlooker = case_3.onlooker_after(0)
   tab = open_in_window(3, 1366, 768)
-  post_watchers(tab)
+  watch(tab, case_3.watched())
   tab.click("Pause")
   for _ in 0..40 {
     take_a_step(tab, edit onlooker, edit rng)
@@ -121,9 +122,9 @@ test "whatever is pressed, the day only goes on with the clock, and the page kno
 
 test "whenever and however a search is left, it reopens paused, with nothing lost or given back" {
   set_time_limit(5m)
-  var rng = random.new(each(100..106)), onlooker = onlooker_after(0)
+  var rng = random.new(each(100..106)), onlooker = case_3.onlooker_after(0)
   var tab = open_in_window(3, 1366, 768)
-  post_watchers(tab)
+  watch(tab, case_3.watched())
   for _ in 0..5 {
     for _ in 0..rng.below(10) { take_a_step(tab, edit onlooker, edit rng) }
     logbook = tab.texts(css(".logbook section"))

@@ -2,7 +2,7 @@
 import random
 import test_tabs { BoundingBox, BrowserTab, css, role, wait }
 import ./chart/ocean { Ocean }
-import ./looking { open_in_window, wait_for, watch }
+import ./helpers/driving { choose, open_in_window, wait_for, watch }
 
 with test_tabs
 
@@ -61,10 +61,7 @@ test "in any case and window, an open menu's items keep their words and places t
   tab = open_in_window(case_number, rng.between(280, 1600), rng.between(280, 1600))
   watch(tab, rng.sample(ocean.beaches, 3).map(beach => beach.name))
   tab.click("Hurry")
-  if rng.chance(0.5) {
-    tab.click(site)
-    tab.click("Cross it off")
-  }
+  if rng.chance(0.5) { choose(tab, site, "Cross it off") }
 
   wait(500ms * rng.below(4))
   tab.press_in(site, "enter")
@@ -80,8 +77,7 @@ test "so they do on a day that brings another tab's change of mind" {
   tab = open_menu_on_spring_24(1366, 768)
   tab.hide()
   other = open_in_window(7, 1366, 768)
-  other.click("27°N 142°E")
-  other.click("Cross it off")
+  choose(other, "27°N 142°E", "Cross it off")
 
   at_first = targets(tab)
   tab.show()

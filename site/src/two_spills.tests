@@ -3,10 +3,9 @@
 // search.
 import test_tabs { BrowserTab, css, wait }
 import ./desk { NothingPlanted, Spills }
-import ./looking {
-  Color, choose, color_at, open_with_gpu, open_without_gpu, opening, skip_ahead, try_theory,
-  two_frames,
-}
+import ./helpers/case_3
+import ./helpers/driving { choose, open_without_gpu, try_theory, watch }
+import ./helpers/picture { Color, color_at, open_with_gpu, skip_ahead, two_frames }
 import ./rules/flotilla { Spill }
 
 with test_tabs, Spills = NothingPlanted {}
@@ -23,6 +22,8 @@ const beaches: List<Text> = ["Port Squeak", "Soapstone", "Waddle Bight"]
 // What was seen while the reports agreed, and then once they no longer did.
 data Seen<T> { alike: List<T>, afterward: T }
 
+fn site_of(spill: Spill) -> Text { case_3.opening().ocean.name_of(spill.site) }
+
 fn words_on(tab: BrowserTab) -> List<Text> {
   var words = tab.screen().lines().map(line => "{line}")
   for k in 1..=tab.count(css(".site, .beach")) {
@@ -36,17 +37,17 @@ fn words_on(tab: BrowserTab) -> List<Text> {
 
 fn read_through(spill: Spill) -> Seen<List<Text>> {
   Spills.planted.answer_next(spill)
-  tab = open_without_gpu(browser: "{spill.site}")
+  tab = open_without_gpu(3, browser: "{spill.site}")
   var alike: List<List<Text>> = [words_on(tab)]
-  for beach in beaches { tab.click("Watch {beach}") }
+  watch(tab, beaches)
 
   // One of these is true and one is false, but only a report may show which.
   for guessed in spills {
-    try_theory(tab, opening().ocean.name_of(guessed.site), guessed.day + 1)
-    choose(tab, guessed.site, "Cross it off")
+    try_theory(tab, site_of(guessed), guessed.day + 1)
+    choose(tab, site_of(guessed), "Cross it off")
   }
 
-  choose(tab, spills[0].site, "Release test ducks")
+  choose(tab, site_of(spills[0]), "Release test ducks")
   wait(200ms)
   for _ in 0..7 {
     wait(1200ms)
@@ -56,7 +57,7 @@ fn read_through(spill: Spill) -> Seen<List<Text>> {
   expect tab.texts(css(".watchers b")) == ["69", "0", "0"]
   expect tab.texts(css(".theories small")) == ["Fits so far", "Fits so far"]
   for each_spill in spills {
-    tab.click(opening().ocean.name_of(each_spill.site))
+    tab.click(site_of(each_spill))
     expect tab.is_visible("They fell in here")
     alike.push(words_on(tab))
     tab.press("escape")
@@ -77,16 +78,16 @@ test "two spills read the same, from the opening until their reports differ" {
 
 // The color at every place where a duck could be.
 fn picture_on(tab: BrowserTab) -> List<Color> {
-  opening().ocean.courses.map(course => color_at(tab, course.at))
+  case_3.opening().ocean.courses.map(course => color_at(tab, course.at))
 }
 
 fn look_through(spill: Spill) -> Seen<List<Color>> {
   Spills.planted.answer_next(spill)
-  tab = open_with_gpu(browser: "{spill.site}")
+  tab = open_with_gpu(3, browser: "{spill.site}")
   var alike: List<List<Color>> = [picture_on(tab)]
-  for beach in beaches { tab.click("Watch {beach}") }
+  watch(tab, beaches)
   wait(two_frames)
-  choose(tab, spills[0].site, "Release test ducks")
+  choose(tab, site_of(spills[0]), "Release test ducks")
   skip_ahead(tab, 8200ms)
   tab.click("Pause")
   wait(two_frames)

@@ -1,7 +1,7 @@
 // A link shares a puzzle, so these play one case in windows of different shapes.
 import random
 import test_tabs { BrowserTab, css }
-import ./looking { open_in_window, wait_for, watch }
+import ./helpers/driving { open_in_window, wait_for, watch }
 
 with test_tabs
 

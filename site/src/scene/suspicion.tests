@@ -1,8 +1,8 @@
-import ../looking { onlooker_after, searched_for }
+import ../helpers/case_3
 
 test "the buoys settle into a dark cross on each site that's ruled out, and a glow on the rest" {
   days = each(0, 10, 60)
-  (game, onlooker) = (searched_for(days), onlooker_after(days))
+  (game, onlooker) = (case_3.searched_for(days), case_3.onlooker_after(days))
   var shown = buoys(game.ocean)
   for _ in 0..30 { follow(edit shown, game, 0.2) }
 

@@ -1,5 +1,5 @@
 import test_tabs { BoundingBox, BrowserTab, css }
-import ../looking { open_in_window }
+import ../helpers/driving { open_in_window }
 
 with test_tabs
 

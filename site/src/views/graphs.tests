@@ -1,5 +1,6 @@
 import test_tabs { BrowserTab, css, open_blank_tab, wait }
-import ../looking { open_at_summer_7, open_in_window, try_theory, wait_for, watch }
+import ../helpers/case_7
+import ../helpers/driving { choose, open_in_window, try_theory, wait_for, watch }
 import ../rules/deduction { Report }
 
 with test_tabs
@@ -13,7 +14,7 @@ fn spring_29(tab: BrowserTab) -> F64 { tab.bounding_box("Day at Gull Sands").wid
 
 test "each graph gives its total and its busiest day, with dates and a scale" {
   set_time_limit(2m)
-  tab = open_at_summer_7()
+  tab = case_7.paused_on("Summer 7")
   expect tab.texts(css("figcaption")) == ["Teal Haven", "Gull Sands", "Eider Ness"]
   expect tab.texts(css(".total")) == [
     "Reports: 0, with no busiest day",
@@ -35,7 +36,7 @@ test "each graph gives its total and its busiest day, with dates and a scale" {
 test "any day can be read by pointer, finger or keyboard" {
   set_time_limit(2m)
   (way, width, height) = each(("pointer", 1366, 768), ("finger", 390, 800), ("keys", 1366, 768))
-  tab = open_at_summer_7(width, height)
+  tab = case_7.paused_on("Summer 7", width, height)
   wait(10s)  // The notices go.
   expect readings(tab)[1] == "Summer 7, year 1: 242 counted"
   match way {
@@ -55,7 +56,7 @@ test "any day can be read by pointer, finger or keyboard" {
 
 test "a graph stays when its watcher moves, tells unwatched days from empty ones, and outlasts the guess" {
   set_time_limit(2m)
-  tab = open_at_summer_7(390, 800)
+  tab = case_7.paused_on("Summer 7", 390, 800)
   tab.reload()
   watch(tab, ["Drake's Rest"])
   tab.click("Play")
@@ -94,7 +95,7 @@ fn predictions(tab: BrowserTab) -> List<Text> { tab.texts(css(".total:has(.predi
 
 test "the newest theory is laid over the graphs, with its figures, and is seen to run early" {
   set_time_limit(2m)
-  tab = open_at_summer_7()
+  tab = case_7.paused_on("Summer 7")
   expect tab.count(css(".outline")) == 0
   try_theory(tab, "10°N 133°E", 1)
   expect predictions(tab) == [
@@ -120,7 +121,7 @@ test "the newest theory is laid over the graphs, with its figures, and is seen t
 
 test "another theory can be chosen, before or after the guess, and predicts only what was watched" {
   set_time_limit(2m)
-  tab = open_at_summer_7()
+  tab = case_7.paused_on("Summer 7")
   try_theory(tab, "10°N 133°E", 1)
   try_theory(tab, "5°N 133°E", 8)
   tab.click("Lay theory 1 over the graphs")
@@ -137,10 +138,7 @@ test "another theory can be chosen, before or after the guess, and predicts only
   tab.click("Pause")
   expect predictions(tab)[3].starts_with("Theory 3: 754, ")
   expect tab.texts(css(".timing"))[3] == "First ducks on time, busiest day on time"
-  if each(false, true) {
-    tab.click("5°N 133°E")
-    tab.click("They fell in here")
-  }
+  if each(false, true) { choose(tab, "5°N 133°E", "They fell in here") }
 
   tab.click("Lay theory 1 over the graphs")
   expect predictions(tab)[1].starts_with("Theory 1: 3,004, ")
@@ -159,13 +157,13 @@ fn expect_nothing_said_of(tab: BrowserTab, beach: Str) {
 
 test "a beach that has never reported has no total and no finding, in the search or the replay" {
   set_time_limit(2m)
-  tab = open_at_summer_7()
+  tab = case_7.paused_on("Summer 7")
   try_theory(tab, "5°N 133°E", 14)
   watch(tab, ["Drake's Rest"])
   expect_nothing_said_of(tab, "Drake's Rest")
   expect tab.texts(part_of("Teal Haven", ".timing")) == ["No ducks, just as it predicts"]
   if each(false, true) {
-    guess_rightly(tab)
+    choose(tab, "5°N 133°E", "They fell in here")
     return expect_nothing_said_of(tab, "Drake's Rest")
   }
 
@@ -174,11 +172,6 @@ test "a beach that has never reported has no total and no finding, in the search
   expect readings(tab)[3] == "Summer 8, year 1: 90 counted, 90 predicted"
   expect tab.texts(part_of("Drake's Rest", ".timing"))
     == ["First ducks on time, busiest day on time"]
-}
-
-fn guess_rightly(tab: BrowserTab) {
-  tab.click("5°N 133°E")
-  tab.click("They fell in here")
 }
 
 test "once the days have run out, a click on a beach posts and recalls nobody" {
@@ -196,7 +189,7 @@ test "once the days have run out, a click on a beach posts and recalls nobody" {
     expect tab.count(css(".graph")) == 3
   }
 
-  guess_rightly(tab)
+  choose(tab, "5°N 133°E", "They fell in here")
   expect tab.is_visible("490 points")
 }
 

@@ -1,21 +1,20 @@
 // These read what the page says, which needs no GPU. app.tests looks at the picture.
 import test_tabs { BrowserTab, css, open_blank_tab, wait }
-import ../looking {
-  choose, onlooker_after, open_at_summer_7, open_without_gpu, post_watchers, searched_for,
-  true_site,
-}
+import ../helpers/case_3
+import ../helpers/case_7
+import ../helpers/driving { choose, open_without_gpu, watch }
 import ../onlooker { Onlooker }
 
 with test_tabs
 
 test "the clock waits for three watchers, and can then be hurried or paused" {
-  tab = open_without_gpu()
+  tab = open_without_gpu(3)
   tab.click("Take the case")
   wait(3s)
   expect tab.texts(css("time")) == ["Winter 15, year 1"]
   expect tab.has_text(css(".advice"), "Choose 3 beaches to watch.")
 
-  post_watchers(tab)
+  watch(tab, case_3.watched())
   wait(4200ms)
   expect tab.texts(css("time")) == ["Winter 25, year 1"]
   tab.click("Hurry")
@@ -26,8 +25,8 @@ test "the clock waits for three watchers, and can then be hurried or paused" {
 }
 
 test "the logbook and the chart show what each watcher has counted" {
-  (tab, onlooker) = (open_without_gpu(), onlooker_after(60))
-  post_watchers(tab)
+  (tab, onlooker) = (open_without_gpu(3), case_3.onlooker_after(60))
+  watch(tab, case_3.watched())
   wait(24_200ms)
 
   watched = onlooker.watched
@@ -40,9 +39,9 @@ test "the logbook and the chart show what each watcher has counted" {
 
 test "the counts and the shading follow watchers who are moved, recalled and sent back" {
   set_time_limit(5m)
-  tab = open_without_gpu()
-  var onlooker = onlooker_after(5)
-  post_watchers(tab)
+  tab = open_without_gpu(3)
+  var onlooker = case_3.onlooker_after(5)
+  watch(tab, case_3.watched())
   wait(2200ms)
 
   // Beach 2 is left for five days while its ducks are coming in. Each later click moves whoever has
@@ -104,8 +103,8 @@ fn expect_shading(tab: BrowserTab, onlooker: Onlooker) {
 }
 
 test "the likeliest sites are listed, and each leads to its menu" {
-  (tab, game) = (open_without_gpu(), searched_for(10))
-  post_watchers(tab)
+  (tab, game) = (open_without_gpu(3), case_3.searched_for(10))
+  watch(tab, case_3.watched())
   wait(4200ms)
   expect tab.is_visible("Ducks ashore at Bubble Reach!")
 
@@ -120,43 +119,47 @@ test "the likeliest sites are listed, and each leads to its menu" {
 }
 
 test "test ducks are followed to their beaches, until there are none left to release" {
-  tab = open_without_gpu()
-  var game = searched_for(0)
-  name = game.ocean.name_of(true_site())
-  game.release_test_ducks(true_site())
+  tab = open_without_gpu(3)
+  var game = case_3.searched_for(0)
+  name = game.ocean.name_of(case_3.true_site())
+  game.release_test_ducks(case_3.true_site())
   for _ in 0..15 { game.pass_a_day() }
   afloat = game.voyages[0].flotilla.tally(game.ocean.currents).afloat
 
   tab.click("Take the case")
-  choose(tab, true_site(), "Release test ducks")
+  choose(tab, name, "Release test ducks")
   wait(6200ms)
   expect tab.has_text(css(".batches"), "{afloat} afloat from {name}")
   expect tab.texts(css(".batches small")) == ["{500 - afloat} at Bubble Reach"]
 
-  for _ in 0..2 { choose(tab, true_site(), "Release test ducks") }
+  for _ in 0..2 { choose(tab, name, "Release test ducks") }
   tab.click(name)
   expect tab.is_disabled("Release test ducks")
 }
 
 test "a guess is scored, and the replay's ledger adds up" {
   set_time_limit(2m)
-  (tab, ocean) = (open_without_gpu(), searched_for(0).ocean)
-  post_watchers(tab)
+  (tab, ocean) = (open_without_gpu(3), case_3.opening().ocean)
+  watch(tab, case_3.watched())
   wait(7400ms)
-  choose(tab, true_site(), "They fell in here")
+  choose(tab, ocean.name_of(case_3.true_site()), "They fell in here")
   expect tab.is_visible("Spot on!") and tab.is_visible("950 points")
-  expect tab.has_text(css(".verdict"), "They fell in at {ocean.name_of(true_site())} on Winter")
+  expect tab.has_text(
+    css(".verdict"),
+    "They fell in at {ocean.name_of(case_3.true_site())} on Winter",
+  )
   expect tab.has_text(css(".verdict"), "You found it after 18 days.")
 
   wait(1m)
-  ended = onlooker_after(300 - 14)
+  ended = case_3.onlooker_after(300 - 14)
   ashore = ocean.beaches.sum(beach => ended.ducks[beach.place])
   expect tab.texts(css(".ledger dd"))
     == [(100_000 - ashore).with_commas(), ashore.with_commas(), "100,000"]
 
   busiest = ocean.beaches[2].place
-  figures =
-    [ended.ducks[busiest], onlooker_after(18).counted_at(busiest)].map(ducks => ducks.with_commas())
+  figures = [ended.ducks[busiest], case_3.onlooker_after(18).counted_at(busiest)].map(
+    ducks => ducks.with_commas()
+  )
   expect tab.texts(css(".landings td"))[..3] == ["Bubble Reach", figures[0], figures[1]]
 
   tab.click("Watch again")
@@ -164,17 +167,15 @@ test "a guess is scored, and the replay's ledger adds up" {
 }
 
 test "a wild guess scores nothing, the best score is kept, and the next case starts afresh" {
-  (tab, ocean) = (open_without_gpu(), searched_for(0).ocean)
-  tab.visit("/?case=7")
+  (tab, ocean) = (open_without_gpu(7), case_3.opening().ocean)
   tab.click("Take the case")
-  tab.click("5°N 133°E")
-  tab.click("They fell in here")
+  choose(tab, "5°N 133°E", "They fell in here")
 
   tab.visit("/?case=3")
   tab.click("Take the case")
-  choose(tab, ocean.sites[20], "They fell in here")
+  choose(tab, ocean.name_of(ocean.sites[20]), "They fell in here")
 
-  miles = ocean.miles_between(true_site(), ocean.sites[20])
+  miles = ocean.miles_between(case_3.true_site(), ocean.sites[20])
   expect tab.has_text(css(".verdict"), "You were {miles.with_commas()} miles out after 0 days.")
   expect tab.is_visible("A wild duck chase") and tab.is_visible("0 points")
   expect tab.is_visible("Your best: 1,000")
@@ -187,13 +188,11 @@ test "a wild guess scores nothing, the best score is kept, and the next case sta
 // Case 3's true site is place 0, which would hide a mix-up. Case 7's is at (58.18, 97.42), and this
 // guess is at (78.00, 92.60). That's 20.4 units of 25 miles, which earn 490 × 350 / 360 points.
 test "after a wrong guess, the logbook names the true site and day, and scores the miss" {
-  tab = open_without_gpu()
-  tab.visit("/?case=7")
+  tab = open_without_gpu(7)
   tab.click("Take the case")
   tab.click("Play")
   wait(4200ms)
-  tab.click("7°N 141°E")
-  tab.click("They fell in here")
+  choose(tab, "7°N 141°E", "They fell in here")
   expect tab.texts(css(".verdict [role=status]"))
     == ["They fell in at 5°N 133°E on Winter 14, year 1. You were 510 miles out after 10 days."]
   expect tab.is_visible("The right waters") and tab.is_visible("476 points")
@@ -201,19 +200,19 @@ test "after a wrong guess, the logbook names the true site and day, and scores t
 
 test "clicking at random breaks nothing" {
   set_time_limit(2m)
-  open_without_gpu().run_random_steps(60)
+  open_without_gpu(3).run_random_steps(60)
 }
 
 test "when time runs out the clock stops, and a guess can still be made" {
   set_time_limit(8m)
-  tab = open_without_gpu()
-  post_watchers(tab)
+  (tab, ocean) = (open_without_gpu(3), case_3.opening().ocean)
+  watch(tab, case_3.watched())
   tab.click("Hurry")
   wait(25s)
   expect tab.is_visible("0 days left") and tab.is_disabled("Pause")
   expect tab.has_text(css(".advice"), "The watchers have gone home.")
 
-  choose(tab, true_site(), "They fell in here")
+  choose(tab, ocean.name_of(case_3.true_site()), "They fell in here")
   wait(5s)
   expect tab.is_visible("500 points") and tab.has_text(css("time"), "Spring")
 }
@@ -232,12 +231,11 @@ test "on a phone, every beach's sign stays on the chart" {
 }
 
 test "a browser with no GPU is told what it needs" {
-  expect open_without_gpu().is_visible("The chart needs a browser with WebGPU.")
+  expect open_without_gpu(3).is_visible("The chart needs a browser with WebGPU.")
 }
 
 test "the logbook gives the season in which each beach's lane is closed, though none is watched" {
-  tab = open_without_gpu()
-  tab.visit("/?case=7")
+  tab = open_without_gpu(7)
   tab.click("Take the case")
   cells = tab.texts(css(".lanes td"))
   rows = cells.chunks(2).map(row => row.join(": "))
@@ -255,7 +253,7 @@ test "the logbook gives the season in which each beach's lane is closed, though 
 test "the date, the clock's buttons and the likeliest sites stay in reach as the logbook scrolls" {
   set_time_limit(3m)
   (width, height) = each((1366, 768), (390, 800), (700, 360))
-  tab = open_at_summer_7(width, height)
+  tab = case_7.paused_on("Summer 7", width, height)
   tab.reload()
   logbook = tab.bounding_box(css(".logbook"))
   for distance in [0.0, 500.0, 5000.0] {

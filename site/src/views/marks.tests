@@ -2,7 +2,8 @@
 import random
 import test_tabs { BoundingBox, BrowserTab, css, wait }
 import ../game { Game }
-import ../looking { open_at_summer_7, open_in_window, watch }
+import ../helpers/case_7
+import ../helpers/driving { choose, open_in_window, watch }
 
 with test_tabs
 
@@ -60,7 +61,7 @@ test "a sign that has had to stand aside has a line from its beach" {
 
 test "a ruled-out site's menu names the first report that it couldn't have sent in time" {
   set_time_limit(2m)
-  tab = open_at_summer_7()
+  tab = case_7.paused_on("Summer 7")
   for (site, report) in [
     ("8°N 127°E", "5 ducks at Gull Sands on Spring 29"),
     ("27°N 142°E", "2 ducks at Eider Ness on Spring 25"),
@@ -101,10 +102,7 @@ test "on a phone, a sign doesn't hide the sites that were crossed off beside its
   tab = open_in_window(3, 390, 800)
   tab.click("Take the case")
   sites: [Str; _] = ["11°N 115°E", "7°N 116°E"]
-  for site in sites {
-    tab.click(site)
-    tab.click("Cross it off")
-  }
+  for site in sites { choose(tab, site, "Cross it off") }
 
   watch(tab, ["Gull Sands"])
   expect tab.texts(css(".running")) == ["64 sites still in the running"]
@@ -118,8 +116,7 @@ test "nor the true site, and then the lost container" {
   expect_in_view(tab, marks_on(tab, "31°N 115°E"))
 
   container = container_at(tab, "31°N 115°E")
-  tab.click("26°N 159°E")
-  tab.click("They fell in here")
+  choose(tab, "26°N 159°E", "They fell in here")
   expect tab.has_text(css(".verdict"), "They fell in at 31°N 115°E")
   expect tab.has_text(css(".verdict"), "2,782 miles out") and tab.is_visible("0 points")
   expect_in_view(tab, container)
@@ -163,8 +160,7 @@ test "in any case and window, no sign hides any site, or the container after any
   game.guess(guess)
   truth = game.mystery.solution()?.site else panic("a guess was made")
   container = container_at(tab, game.ocean.name_of(truth))
-  tab.click(game.ocean.name_of(guess))
-  tab.click("They fell in here")
+  choose(tab, game.ocean.name_of(guess), "They fell in here")
   expect_in_view(tab, container)
 }
 

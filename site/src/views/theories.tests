@@ -1,6 +1,7 @@
 // The ticket's examples, in case 7, whose ducks fell in at 5°N 133°E on Winter 14.
 import test_tabs { BoundingBox, BrowserTab, css, wait }
-import ../looking { open_at_summer_7, open_in_window, try_theory, wait_for, watch }
+import ../helpers/case_7
+import ../helpers/driving { choose, open_in_window, try_theory, wait_for, watch }
 
 with test_tabs
 
@@ -11,19 +12,13 @@ fn findings(tab: BrowserTab) -> List<Text> { tab.texts(css(".theories small")) }
 
 fn theories_left(tab: BrowserTab) -> List<Text> { tab.texts(css("#theories h2 span")) }
 
-fn guess(tab: BrowserTab, site: Str) {
-  tab.click(site)
-  tab.click("They fell in here")
-}
-
 test "a theory that fails names its first miss, can't be tried again, and changes nothing else" {
   set_time_limit(2m)
-  tab = open_at_summer_7()
+  tab = case_7.paused_on("Summer 7")
   try_theory(tab, "10°N 133°E", 1)
   expect findings(tab) == [first_fails]
 
-  tab.click("10°N 133°E")
-  tab.click("Try a theory")
+  choose(tab, "10°N 133°E", "Try a theory")
   expect tab.texts(css(".price"))
     == ["It takes 10 points off your score. You have 4 theories left."]
   expect tab.count(css("dialog input")) == 14 and tab.count(css("dialog input:disabled")) == 1
@@ -42,7 +37,7 @@ test "a theory that fails names its first miss, can't be tried again, and change
 
 test "theories are listed, marked, kept over a reload and paid for" {
   set_time_limit(3m)
-  tab = open_at_summer_7()
+  tab = case_7.paused_on("Summer 7")
   try_theory(tab, "10°N 133°E", 1)
   try_theory(tab, "5°N 133°E", 8)
   try_theory(tab, "5°N 133°E", 14)
@@ -64,7 +59,7 @@ test "theories are listed, marked, kept over a reload and paid for" {
   watch(tab, ["Drake's Rest"])
   tab.click("Play")
   wait_for(tab, "108 days left")
-  guess(tab, "5°N 133°E")
+  choose(tab, "5°N 133°E", "They fell in here")
   for _ in 0..2 {
     expect tab.is_visible("That earned 800 points, less 30 for 3 theories.")
     expect tab.texts(css(".score > *")) == ["770 points", "Your best: 770"]
@@ -95,8 +90,7 @@ test "asking for a theory pauses the clock" {
   tab = open_in_window(7, 1366, 768)
   watch(tab, ["Teal Haven", "Gull Sands", "Eider Ness"])
   wait_for(tab, "178 days left")
-  tab.click("10°N 133°E")
-  tab.click("Try a theory")
+  choose(tab, "10°N 133°E", "Try a theory")
   wait(3s)
   tab.click("Back out")
   expect tab.is_visible("178 days left") and tab.is_visible("Play")
@@ -122,7 +116,7 @@ test "there's no sixth theory, after a reload or in a second tab, and the score 
     ("17°N 159°E", "0 points, so 5 theories took 0 and not 50. A score stops at 0.", "0 points"),
     ("5°N 133°E", "1,000 points, less 50 for 5 theories.", "950 points"),
   )
-  guess(second, site)
+  choose(second, site, "They fell in here")
   expect second.is_visible("That earned {taken}") and second.texts(css(".score b")) == [score]
 }
 
@@ -135,7 +129,7 @@ test "a theory can be tried once the days have run out" {
   wait_for(tab, "0 days left")
   try_theory(tab, "5°N 133°E", 14)
   expect findings(tab) == ["Fits so far"]
-  guess(tab, "5°N 133°E")
+  choose(tab, "5°N 133°E", "They fell in here")
   expect tab.is_visible("490 points")
 }
 
@@ -156,7 +150,7 @@ test "a guess that's made from among the graphs brings its verdict into sight" {
   tab.focus("Day at Eider Ness")
   logbook = tab.bounding_box(css(".logbook"))
   expect tab.bounding_box(css(".advice")).y < logbook.y
-  guess(tab, "5°N 133°E")
+  choose(tab, "5°N 133°E", "They fell in here")
   expect logbook.y < tab.bounding_box(css(".verdict h3")).y < 750.0
 }
 
@@ -183,7 +177,7 @@ test "in the replay, no number or sign hides the guess's flag, and no number hid
   flag = flag_on(tab, tab.bounding_box("10°N 133°E"))
   expect tab.bounding_boxes(css(".theory-mark i")).any(number => number.overlaps(flag))
 
-  guess(tab, "10°N 133°E")
+  choose(tab, "10°N 133°E", "They fell in here")
   rows = tab.bounding_boxes(css(".theory-mark div"))
   expect rows.size == 3
   expect not tab.bounding_boxes(css(".beach span")).any(sign => sign.overlaps(flag))

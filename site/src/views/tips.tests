@@ -1,7 +1,9 @@
 // A site's tooltip while the clock runs.
 import random
 import test_tabs { BrowserTab, css, role, wait }
-import ../looking { open_at_summer_7, open_in_window, post_watchers, searched_for, wait_for, watch }
+import ../helpers/case_3
+import ../helpers/case_7
+import ../helpers/driving { choose, open_in_window, wait_for, watch }
 
 with test_tabs
 
@@ -19,14 +21,13 @@ test "a tooltip follows its site's chance while the pointer rests there" {
 
 test "on any site, by pointer or keyboard, it says each day what the game says of that site" {
   set_time_limit(5m)
-  var rng = random.new(each(0..4)), game = searched_for(0)
+  var rng = random.new(each(0..4)), game = case_3.searched_for(0)
   k = rng.below(game.ocean.sites.size)
   site = game.ocean.name_of(game.ocean.sites[k])
   tab = open_in_window(3, 1366, 768)
-  post_watchers(tab)
+  watch(tab, case_3.watched())
   if rng.chance(0.5) {
-    tab.click(site)
-    tab.click("Cross it off")
+    choose(tab, site, "Cross it off")
     game.cross_off(copy game.ocean.sites[k])
   }
 
@@ -70,7 +71,7 @@ test "a tooltip waits for the pointer to rest, and goes when it leaves, or at a 
 
 test "one tooltip shows at a time, and the pointer can move onto it" {
   set_time_limit(2m)
-  tab = open_at_summer_7()
+  tab = case_7.paused_on("Summer 7")
   tab.hover("27°N 142°E")
   wait(400ms)
   tab.hover("10°N 133°E")
