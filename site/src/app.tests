@@ -1,14 +1,26 @@
+// These look at what the GPU draws, in case 3.
 import shading { Vec2, sign, vec2 }
 import test_tabs { BrowserTab, css, wait }
 import ./chart/curves { Course }
 import ./chart/ocean { Ocean }
 import ./game { Game }
 import ./helpers/case_3
-import ./helpers/driving { choose, open_without_gpu, watch }
+import ./helpers/driving { choose, open_without_gpu, time_to_search, watch }
 import ./helpers/picture { color_at, colors_near, on_screen, open_with_gpu, skip_ahead, two_frames }
 import ./rules/deduction
 
 with test_tabs
+
+fn take_the_case(tab: BrowserTab) {
+  tab.click("Take the case")
+  wait(two_frames)  // The opening's trails are only wiped by a frame that's drawn.
+}
+
+// Plays the search that `case_3.searched_for` gives, and leaves the clock running.
+fn search_for(tab: BrowserTab, days: Int) {
+  watch(tab, case_3.watched())
+  skip_ahead(tab, time_to_search(days))
+}
 
 test "the chart shows land, and lanes that are lighter than the sea beside them" {
   set_time_limit(20m)
@@ -48,10 +60,8 @@ test "the search shows watchers, their ducks and the shading, but not the ducks 
   set_time_limit(20m)
   (tab, game) = (open_with_gpu(3), case_3.searched_for(10))
   (ocean, suspects) = (game.ocean, game.mystery.suspects)
-  tab.click("Take the case")
-  wait(two_frames)
-  watch(tab, case_3.watched())
-  skip_ahead(tab, 4200ms)
+  take_the_case(tab)
+  search_for(tab, 10)
   tab.click("Pause")
   skip_ahead(tab, 6s)
 
@@ -78,11 +88,8 @@ test "a cross is drawn on just the sites that are ruled out, and stays when its 
   set_time_limit(20m)
   (tab, onlooker) = (open_with_gpu(3), case_3.onlooker_after(10))
   ocean = onlooker.ocean
-  tab.click("Take the case")
-  wait(two_frames)  // The opening's trails are only wiped by a frame that's drawn.
-  tab.set_gpu_drawing(false)
-  watch(tab, case_3.watched())
-  wait(4200ms)
+  take_the_case(tab)
+  search_for(tab, 10)
   tab.click("Pause")
   for beach in ocean.beaches[2..4] { tab.click("Watch {beach.name}") }
   skip_ahead(tab, 4s)
@@ -99,10 +106,7 @@ test "a search that's reopened is drawn with its crosses and its watchers" {
   set_time_limit(20m)
   (tab, onlooker) = (open_with_gpu(3), case_3.onlooker_after(10))
   ocean = onlooker.ocean
-  tab.set_gpu_drawing(false)
-  watch(tab, case_3.watched())
-  wait(4200ms)
-  tab.set_gpu_drawing(true)  // The terrain is only drawn once, as the page opens.
+  search_for(tab, 10)
   tab.reload()
   wait(two_frames)
   skip_ahead(tab, 4s)
@@ -118,11 +122,8 @@ test "on a phone, a cross is warm and stands on a dark disc, which no stretch of
   set_time_limit(20m)
   (tab, onlooker) = (open_with_gpu(3, 390, 800), case_3.onlooker_after(10))
   ocean = onlooker.ocean
-  tab.click("Take the case")
-  wait(two_frames)
-  tab.set_gpu_drawing(false)
-  watch(tab, case_3.watched())
-  wait(4200ms)
+  take_the_case(tab)
+  search_for(tab, 10)
   tab.click("Pause")
   skip_ahead(tab, 4s)
 
@@ -140,16 +141,13 @@ test "a site that's crossed off has a white cross and keeps its glow, until it's
   ocean = onlooker.ocean
   doomed = ocean.sites.first_where(site => onlooker.rules_out(site)) else panic("none is ruled out")
   (truth, lane) = (ocean.position(case_3.true_site()), ocean.courses[case_3.true_site()])
-  tab.click("Take the case")
-  wait(two_frames)
+  take_the_case(tab)
   for site in [case_3.true_site(), doomed] { choose(tab, ocean.name_of(site), "Cross it off") }
   skip_ahead(tab, 4s)
   expect ocean.sites.filter(site => has_white_cross(tab, ocean.position(site)))
     == [case_3.true_site(), doomed]
 
-  tab.set_gpu_drawing(false)
-  watch(tab, case_3.watched())
-  wait(4200ms)
+  search_for(tab, 10)
   tab.click("Pause")
   skip_ahead(tab, 4s)
   expect has_white_cross(tab, truth) and color_at(tab, ocean.position(doomed)).is_rust()
@@ -173,8 +171,7 @@ test "white test ducks appear at the site whose button was chosen" {
   set_time_limit(20m)
   (tab, ocean) = (open_with_gpu(3), case_3.opening().ocean)
   site = ocean.sites[20]
-  tab.click("Take the case")
-  wait(two_frames)
+  take_the_case(tab)
   expect not colors_near(tab, ocean.position(site), 0.5).any(color => color.is_white())
 
   choose(tab, ocean.name_of(site), "Release test ducks")
@@ -213,8 +210,7 @@ test "a guess plants a flag, shows the lost container, and replays the voyage fr
 test "an arrival sends sparks up the lane from its beach" {
   set_time_limit(20m)
   (tab, game) = (open_with_gpu(3), case_3.searched_for(10))
-  watch(tab, case_3.watched())
-  skip_ahead(tab, 4200ms)
+  search_for(tab, 10)
 
   // Only a spark is this pink so near the shore, and none is left a while after the clock stops.
   landing = game.ocean.courses[game.ocean.beaches[2].place]
@@ -235,8 +231,7 @@ test "a side lane is drawn in its strong season, and not while it's closed" {
     else panic("no crossing peaks in summer")
   (at, next) = (lane.points[lane.points.size / 2], lane.points[lane.points.size / 2 + 1])
   beside_the_dots = at + (next - at).perpendicular() * 0.7
-  tab.click("Take the case")
-  wait(two_frames)
+  take_the_case(tab)
   in_winter = color_at(tab, beside_the_dots)
 
   tab.click("Play")
@@ -272,11 +267,8 @@ test "a tall window turns the land, the lanes and the compass rose, but not the 
   set_time_limit(20m)
   (tab, onlooker) = (open_with_gpu(3, 550, 1200), case_3.onlooker_after(10))
   ocean = onlooker.ocean
-  tab.click("Take the case")
-  wait(two_frames)
-  tab.set_gpu_drawing(false)
-  watch(tab, case_3.watched())
-  wait(4200ms)
+  take_the_case(tab)
+  search_for(tab, 10)
   tab.click("Pause")
   skip_ahead(tab, 4s)
 

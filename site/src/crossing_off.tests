@@ -135,7 +135,7 @@ test "once a report rules it out, it's like any other that's ruled out" {
   tab = take_the_case()
   for site in ["27°N 142°E", "8°N 127°E"] { choose(tab, site, "Cross it off") }
   expect_in_the_running(tab, 64)
-  watch(tab, ["Teal Haven", "Gull Sands", "Eider Ness"])
+  watch(tab, case_7.watched)
   for (day, count) in [(24, 64), (25, 28), (29, 21)] {
     wait_for(tab, "Spring {day}, year 1")
     expect_in_the_running(tab, count)

@@ -2,15 +2,14 @@
 import random
 import test_tabs { BrowserTab, css, open_blank_tab, wait }
 import ./game { Game }
+import ./helpers/case_7
 import ./helpers/driving { choose, open_in_window, try_theory, wait_for, watch }
 
 with test_tabs
 
-// It leaves the clock running.
-fn search_case_7(width: Int = 1366, height: Int = 768) -> BrowserTab {
-  tab = open_in_window(7, width, height)
-  tab.click("Take the case")
-  watch(tab, ["Teal Haven", "Gull Sands", "Eider Ness"])
+// They're released on the first day. It leaves the clock running, on Summer 7.
+fn search_with_test_ducks(width: Int = 1366, height: Int = 768) -> BrowserTab {
+  tab = case_7.with_watchers(width, height)
   choose(tab, "33°N 147°E", "Release test ducks")
   wait_for(tab, "128 days left")
   tab
@@ -20,7 +19,7 @@ fn expect_case_7_as_it_was_left(tab: BrowserTab) {
   wait(1s)
   expect tab.is_visible("Case 7") and tab.is_visible("Play") and tab.is_visible("128 days left")
   expect tab.texts(css("time")) == ["Summer 7, year 1"]
-  expect tab.texts(css(".watchers span")) == ["Teal Haven", "Gull Sands", "Eider Ness"]
+  expect tab.texts(css(".watchers span")) == case_7.watched
   expect tab.texts(css(".watchers b")) == ["0", "981", "833"]
   expect tab.is_visible("45 of 66 sites ruled out")
   expect (tab.texts(css(".leads button"))[0], tab.texts(css(".leads b"))[0])
@@ -32,7 +31,7 @@ fn expect_case_7_as_it_was_left(tab: BrowserTab) {
 
 test "a search reopens paused where it was, and goes on just as it would have" {
   set_time_limit(2m)
-  tab = search_case_7()
+  tab = search_with_test_ducks()
   expect tab.has_text(css("main"), "Ducks ashore")
   if each(true, false) {
     tab.reload()
@@ -66,7 +65,7 @@ fn is_chart_tall(tab: BrowserTab) -> Bool {
 
 test "a search that was begun on a phone reopens in a wide window" {
   set_time_limit(2m)
-  tab = search_case_7(390, 800)
+  tab = search_with_test_ducks(390, 800)
   tab.click("Pause")
   for _ in 0..tab.count("Dismiss") { tab.click(css(".toasts > :first-child button")) }
   expect is_chart_tall(tab)
@@ -80,7 +79,7 @@ test "a search that was begun on a phone reopens in a wide window" {
 
 test "each case keeps its own search, and an address with no case reopens the last one played" {
   set_time_limit(2m)
-  tab = search_case_7()
+  tab = search_with_test_ducks()
   tab.visit("/?case=8")
   tab.click("Take the case")
   watch(tab, ["Cold Tap"])
@@ -106,7 +105,7 @@ test "play goes on while storage is full, and the logbook says so until there's 
   warning = "This search isn't being kept, because the browser's storage is full or turned off."
   tab = open_in_window(7, 1366, 768)
   tab.set_storage_full(true)
-  watch(tab, ["Teal Haven", "Gull Sands", "Eider Ness"])
+  watch(tab, case_7.watched)
   wait_for(tab, "175 days left")
   expect tab.is_visible(warning)
 
@@ -161,8 +160,7 @@ test "a tab that has fallen behind catches up and pauses, in place of its next m
 
 test "when two tabs run the clock at once, one pauses, and no day is given back" {
   set_time_limit(2m)
-  one = open_in_window(7, 1366, 768)
-  watch(one, ["Teal Haven", "Gull Sands", "Eider Ness"])
+  one = case_7.with_watchers()
   other = open_in_window(7, 1366, 768)
   other.click("Play")
   other.click("Hurry")
@@ -181,7 +179,7 @@ test "a tab that ran ahead while storage was full doesn't save over another's th
   ahead.click("Take the case")
   behind = open_in_window(7, 1366, 768)
   ahead.set_storage_full(true)
-  watch(ahead, ["Teal Haven", "Gull Sands", "Eider Ness"])
+  watch(ahead, case_7.watched)
   wait_for(ahead, "175 days left")
   ahead.click("Pause")
   ahead.set_storage_full(false)

@@ -1,7 +1,8 @@
 // The notices that come and go, and the parts of the logbook that have to stay in sight.
 import random
 import test_tabs { BrowserTab, css, wait }
-import ./helpers/driving { choose, open_in_window, wait_for, watch }
+import ./helpers/case_7
+import ./helpers/driving { choose, open_in_window, watch }
 
 with test_tabs
 
@@ -14,10 +15,7 @@ fn expect_clear_of_notices(tab: BrowserTab, targets: Str) {
 test "on a phone, the likeliest sites can be read and tapped while notices show" {
   set_time_limit(3m)
   (width, height) = each((390, 800), (800, 390))
-  tab = open_in_window(7, width, height)
-  watch(tab, ["Teal Haven", "Gull Sands", "Eider Ness"])
-  wait_for(tab, "Spring 30, year 1")
-  tab.click("Pause")
+  tab = case_7.paused_on("Spring 30", width, height)
   expect tab.texts(css(".leads button")) == ["33°N 147°E", "37°N 147°E", "20°N 158°E"]
   expect tab.texts(css(".leads b")) == ["11%", "10%", "10%"]
   for target in [css(".leads li"), css("time"), "Play"] { expect_clear_of_notices(tab, target) }

@@ -2,21 +2,14 @@
 import random
 import test_tabs { BoundingBox, BrowserTab, css, role, wait }
 import ./chart/ocean { Ocean }
+import ./helpers/case_7
 import ./helpers/driving { choose, open_in_window, wait_for, watch }
 
 with test_tabs
 
-fn open_menu_on_spring_24(width: Int, height: Int) -> BrowserTab {
-  tab = open_in_window(7, width, height)
-  watch(tab, ["Teal Haven", "Gull Sands", "Eider Ness"])
-  wait_for(tab, "Spring 24, year 1")
-  tab.click("27°N 142°E")
-  tab
-}
-
 fn expect_no_move(tab: BrowserTab) {
   expect tab.has_text(css(".batches"), "3 batches left.") and tab.is_visible("5 left")
-  expect tab.texts(css(".watchers span")) == ["Teal Haven", "Gull Sands", "Eider Ness"]
+  expect tab.texts(css(".watchers span")) == case_7.watched
   expect tab.texts(css(".running")) == ["29 sites still in the running"]
   expect tab.count(css("dialog")) == 0 and tab.is_visible("Pause")
 }
@@ -24,7 +17,8 @@ fn expect_no_move(tab: BrowserTab) {
 test "a click on an item that a report has just withdrawn does nothing" {
   set_time_limit(3m)
   (width, height) = each((1366, 768), (390, 800), (800, 390))
-  tab = open_menu_on_spring_24(width, height)
+  tab = case_7.running_on("Spring 24", width, height)
+  tab.click("27°N 142°E")
   tab.hover(each("Cross it off", "Try a theory"))
   wait_for(tab, "Spring 25, year 1")
   tab.pointer_down()
@@ -40,7 +34,8 @@ test "a click on an item that a report has just withdrawn does nothing" {
 
 test "nor does a key" {
   set_time_limit(2m)
-  tab = open_menu_on_spring_24(1366, 768)
+  tab = case_7.running_on("Spring 24")
+  tab.click("27°N 142°E")
   tab.focus(each("Cross it off", "Try a theory"))
   wait_for(tab, "Spring 25, year 1")
   tab.press(each("enter", "space"))
@@ -74,7 +69,8 @@ test "in any case and window, an open menu's items keep their words and places t
 
 test "so they do on a day that brings another tab's change of mind" {
   set_time_limit(2m)
-  tab = open_menu_on_spring_24(1366, 768)
+  tab = case_7.running_on("Spring 24")
+  tab.click("27°N 142°E")
   tab.hide()
   other = open_in_window(7, 1366, 768)
   choose(other, "27°N 142°E", "Cross it off")

@@ -4,7 +4,7 @@
 import test_tabs { BrowserTab, css, wait }
 import ./desk { NothingPlanted, Spills }
 import ./helpers/case_3
-import ./helpers/driving { choose, open_without_gpu, try_theory, watch }
+import ./helpers/driving { choose, open_without_gpu, time_to_search, try_theory, watch }
 import ./helpers/picture { Color, color_at, open_with_gpu, skip_ahead, two_frames }
 import ./rules/flotilla { Spill }
 
@@ -88,7 +88,7 @@ fn look_through(spill: Spill) -> Seen<List<Color>> {
   watch(tab, beaches)
   wait(two_frames)
   choose(tab, site_of(spills[0]), "Release test ducks")
-  skip_ahead(tab, 8200ms)
+  skip_ahead(tab, time_to_search(20))
   tab.click("Pause")
   wait(two_frames)
   expect tab.texts(css(".watchers b")) == ["69", "0", "0"]

@@ -43,3 +43,7 @@ pub fn try_theory(tab: BrowserTab, site: Str, day: Int) {
 pub fn wait_for(tab: BrowserTab, words: Str) {
   expect becomes_true(2m, () => tab.is_visible(words))
 }
+
+// How long the search's clock takes to pass these days, at 400ms each. Half a day is added, so that
+// a frame more or less doesn't change the date.
+pub fn time_to_search(days: Int) -> Duration { 400ms * days + 200ms }

@@ -15,7 +15,7 @@ fn spring_29(tab: BrowserTab) -> F64 { tab.bounding_box("Day at Gull Sands").wid
 test "each graph gives its total and its busiest day, with dates and a scale" {
   set_time_limit(2m)
   tab = case_7.paused_on("Summer 7")
-  expect tab.texts(css("figcaption")) == ["Teal Haven", "Gull Sands", "Eider Ness"]
+  expect tab.texts(css("figcaption")) == case_7.watched
   expect tab.texts(css(".total")) == [
     "Reports: 0, with no busiest day",
     "Reports: 981, busiest Summer 7, year 1 (242)",
@@ -176,8 +176,7 @@ test "a beach that has never reported has no total and no finding, in the search
 
 test "once the days have run out, a click on a beach posts and recalls nobody" {
   set_time_limit(2m)
-  tab = open_in_window(7, 1366, 768)
-  watch(tab, ["Teal Haven", "Gull Sands", "Eider Ness"])
+  tab = case_7.with_watchers()
   tab.click("Hurry")
   wait_for(tab, "0 days left")
   try_theory(tab, "5°N 133°E", 14)
@@ -185,7 +184,7 @@ test "once the days have run out, a click on a beach posts and recalls nobody" {
     tab.hover("Watch {beach}")
     tab.pointer_down()
     tab.pointer_up()
-    expect tab.texts(css(".watchers span")) == ["Teal Haven", "Gull Sands", "Eider Ness"]
+    expect tab.texts(css(".watchers span")) == case_7.watched
     expect tab.count(css(".graph")) == 3
   }
 

@@ -2,7 +2,7 @@
 import test_tabs { BrowserTab, css, open_blank_tab, wait }
 import ../helpers/case_3
 import ../helpers/case_7
-import ../helpers/driving { choose, open_without_gpu, watch }
+import ../helpers/driving { choose, open_without_gpu, time_to_search, watch }
 import ../onlooker { Onlooker }
 
 with test_tabs
@@ -15,7 +15,7 @@ test "the clock waits for three watchers, and can then be hurried or paused" {
   expect tab.has_text(css(".advice"), "Choose 3 beaches to watch.")
 
   watch(tab, case_3.watched())
-  wait(4200ms)
+  wait(time_to_search(10))
   expect tab.texts(css("time")) == ["Winter 25, year 1"]
   tab.click("Hurry")
   wait(1s)
@@ -27,7 +27,7 @@ test "the clock waits for three watchers, and can then be hurried or paused" {
 test "the logbook and the chart show what each watcher has counted" {
   (tab, onlooker) = (open_without_gpu(3), case_3.onlooker_after(60))
   watch(tab, case_3.watched())
-  wait(24_200ms)
+  wait(time_to_search(60))
 
   watched = onlooker.watched
   counts = watched.map(beach => onlooker.counted_at(beach).with_commas())
@@ -42,7 +42,7 @@ test "the counts and the shading follow watchers who are moved, recalled and sen
   tab = open_without_gpu(3)
   var onlooker = case_3.onlooker_after(5)
   watch(tab, case_3.watched())
-  wait(2200ms)
+  wait(time_to_search(5))
 
   // Beach 2 is left for five days while its ducks are coming in. Each later click moves whoever has
   // served longest, and beaches 8 and 6 are only watched after their first ducks have landed.
@@ -105,7 +105,7 @@ fn expect_shading(tab: BrowserTab, onlooker: Onlooker) {
 test "the likeliest sites are listed, and each leads to its menu" {
   (tab, game) = (open_without_gpu(3), case_3.searched_for(10))
   watch(tab, case_3.watched())
-  wait(4200ms)
+  wait(time_to_search(10))
   expect tab.is_visible("Ducks ashore at Bubble Reach!")
 
   best = game.leads().max_by(lead => lead.chance) else panic("there are no sites")
@@ -128,7 +128,7 @@ test "test ducks are followed to their beaches, until there are none left to rel
 
   tab.click("Take the case")
   choose(tab, name, "Release test ducks")
-  wait(6200ms)
+  wait(time_to_search(15))
   expect tab.has_text(css(".batches"), "{afloat} afloat from {name}")
   expect tab.texts(css(".batches small")) == ["{500 - afloat} at Bubble Reach"]
 
@@ -141,7 +141,7 @@ test "a guess is scored, and the replay's ledger adds up" {
   set_time_limit(2m)
   (tab, ocean) = (open_without_gpu(3), case_3.opening().ocean)
   watch(tab, case_3.watched())
-  wait(7400ms)
+  wait(time_to_search(18))
   choose(tab, ocean.name_of(case_3.true_site()), "They fell in here")
   expect tab.is_visible("Spot on!") and tab.is_visible("950 points")
   expect tab.has_text(
@@ -191,7 +191,7 @@ test "after a wrong guess, the logbook names the true site and day, and scores t
   tab = open_without_gpu(7)
   tab.click("Take the case")
   tab.click("Play")
-  wait(4200ms)
+  wait(time_to_search(10))
   choose(tab, "7°N 141°E", "They fell in here")
   expect tab.texts(css(".verdict [role=status]"))
     == ["They fell in at 5°N 133°E on Winter 14, year 1. You were 510 miles out after 10 days."]

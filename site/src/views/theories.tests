@@ -78,7 +78,7 @@ test "a theory keeps up as reports come in" {
   tab.click("Take the case")
   try_theory(tab, "10°N 133°E", 1)
   expect findings(tab) == ["Fits so far"]
-  watch(tab, ["Teal Haven", "Gull Sands", "Eider Ness"])
+  watch(tab, case_7.watched)
   wait_for(tab, "Spring 18, year 1")
   expect findings(tab) == ["Fits so far"]
   wait_for(tab, "Spring 19, year 1")
@@ -87,8 +87,7 @@ test "a theory keeps up as reports come in" {
 
 test "asking for a theory pauses the clock" {
   set_time_limit(2m)
-  tab = open_in_window(7, 1366, 768)
-  watch(tab, ["Teal Haven", "Gull Sands", "Eider Ness"])
+  tab = case_7.with_watchers()
   wait_for(tab, "178 days left")
   choose(tab, "10°N 133°E", "Try a theory")
   wait(3s)

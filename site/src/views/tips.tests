@@ -9,9 +9,7 @@ with test_tabs
 
 test "a tooltip follows its site's chance while the pointer rests there" {
   set_time_limit(2m)
-  tab = open_in_window(7, 1366, 768)
-  watch(tab, ["Teal Haven", "Gull Sands", "Eider Ness"])
-  wait_for(tab, "Spring 20, year 1")
+  tab = case_7.running_on("Spring 20")
   tab.hover("27°N 142°E")
   for (day, tip) in [(21, "3%"), (23, "3%"), (24, "4%"), (25, "Ruled out"), (30, "Ruled out")] {
     wait_for(tab, "Spring {day}, year 1")
