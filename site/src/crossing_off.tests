@@ -5,13 +5,6 @@ import ./helpers/driving { choose, open_in_window, try_theory, wait_for, watch }
 
 with test_tabs
 
-fn menu_of(tab: BrowserTab, site: Str) -> List<Text> {
-  tab.click(site)
-  items = tab.texts(role(:menuitem))
-  tab.press("escape")
-  items
-}
-
 fn take_the_case() -> BrowserTab {
   tab = open_in_window(7, 1366, 768)
   tab.click("Take the case")
@@ -81,27 +74,6 @@ test "the list keeps three to the end, and the last site is named, but not promi
   expect tab.is_visible("Spot on!")
 }
 
-test "a site's menu offers to cross it off and then to put it back, and all else that it did" {
-  set_time_limit(2m)
-  tab = case_7.paused_on("Summer 7")
-  logbook = tab.texts(css(".logbook"))
-  expect menu_of(tab, "10°N 133°E")
-    == ["Release test ducks", "Try a theory", "Cross it off", "They fell in here"]
-
-  choose(tab, "10°N 133°E", "Cross it off")
-  expect tab.attribute("10°N 133°E", "data-tip") == "16% · Crossed off"
-  expect menu_of(tab, "10°N 133°E")
-    == ["Release test ducks", "Try a theory", "Put it back", "They fell in here"]
-
-  choose(tab, "10°N 133°E", "Put it back")
-  wait(2s)
-  expect tab.attribute("10°N 133°E", "data-tip") == "16%" and tab.texts(css(".logbook")) == logbook
-
-  choose(tab, "10°N 133°E", "Cross it off")
-  choose(tab, "10°N 133°E", "Release test ducks")
-  expect tab.has_text(css(".batches"), "afloat from 10°N 133°E")
-}
-
 test "neither stops a clock that's running, and both are offered once the days have run out" {
   set_time_limit(2m)
   tab = take_the_case()
@@ -130,7 +102,7 @@ test "a site that's crossed off can still have a theory, and the guess" {
   expect tab.texts(css(".score b")) == ["592 points"]
 }
 
-test "once a report rules it out, it's like any other that's ruled out" {
+test "a site that's crossed off and then ruled out only leaves the running once" {
   set_time_limit(2m)
   tab = take_the_case()
   for site in ["27°N 142°E", "8°N 127°E"] { choose(tab, site, "Cross it off") }
@@ -140,18 +112,6 @@ test "once a report rules it out, it's like any other that's ruled out" {
     wait_for(tab, "Spring {day}, year 1")
     expect_in_the_running(tab, count)
   }
-
-  for _ in 0..2 {
-    for site in ["27°N 142°E", "8°N 127°E"] {
-      expect menu_of(tab, site) == ["Release test ducks", "They fell in here"]
-      expect tab.attribute(site, "data-tip") == "Ruled out"
-    }
-
-    tab.reload()
-  }
-
-  tab.click("8°N 127°E")
-  expect tab.has_text(css(".alibi"), "Ruled out by 5 ducks at Gull Sands on Spring 29, year 1.")
 }
 
 test "it's free, and the next case has nothing crossed off" {

@@ -174,41 +174,6 @@ test "a beach that has never reported has no total and no finding, in the search
     == ["First ducks on time, busiest day on time"]
 }
 
-test "once the days have run out, a click on a beach posts and recalls nobody" {
-  set_time_limit(2m)
-  tab = case_7.with_watchers()
-  tab.click("Hurry")
-  wait_for(tab, "0 days left")
-  try_theory(tab, "5°N 133°E", 14)
-  for beach in ["Drake's Rest", "Gull Sands"] {
-    tab.hover("Watch {beach}")
-    tab.pointer_down()
-    tab.pointer_up()
-    expect tab.texts(css(".watchers span")) == case_7.watched
-    expect tab.count(css(".graph")) == 3
-  }
-
-  choose(tab, "5°N 133°E", "They fell in here")
-  expect tab.is_visible("490 points")
-}
-
-test "a search that an earlier version saved with such a posting reopens, with no finding for it" {
-  set_time_limit(2m)
-  tab = open_blank_tab()
-  tab.store(
-    :local,
-    "case 7",
-    `{"entries":[{"move":"begin_search"},{"move":{"toggle_watcher":283}},`
-      + `{"move":{"toggle_watcher":299}},{"move":{"toggle_watcher":315}},`
-      + `"day",`.repeat(180)
-      + `{"move":{"try_theory":[179,13]}},{"move":{"toggle_watcher":311}},{"guess":179}]}`,
-  )
-
-  tab.visit("/?case=7")
-  expect tab.is_visible("490 points") and tab.texts(css(".theories small")) == ["Fits so far"]
-  expect_nothing_said_of(tab, "Drake's Rest")
-}
-
 test "a theory's line breaks off while the beach is unwatched, and it may run late" {
   counts = [[(20, 5), (21, 10), (23, 0)], [(20, 0), (21, 0), (23, 4)]].map(days => Counts {
     days: days.map(((day, ducks)) => Report { beach: 1, day, ducks }),

@@ -2,7 +2,9 @@
 import test_tabs { BrowserTab, css, open_blank_tab, wait }
 import ../helpers/case_3
 import ../helpers/case_7
-import ../helpers/driving { choose, open_without_gpu, time_to_search, watch }
+import ../helpers/driving {
+  choose, open_in_window, open_without_gpu, time_to_search, try_theory, watch,
+}
 import ../onlooker { Onlooker }
 
 with test_tabs
@@ -217,19 +219,6 @@ test "when time runs out the clock stops, and a guess can still be made" {
   expect tab.is_visible("500 points") and tab.has_text(css("time"), "Spring")
 }
 
-test "on a phone, every beach's sign stays on the chart" {
-  set_time_limit(2m)
-  tab = open_blank_tab()
-  tab.resize(390, 800)
-  tab.visit("/?case={each(1..=3)}")
-  chart = tab.bounding_box(css(".sea"))
-  for k in 1..=tab.count(css(".beach")) {
-    sign = tab.bounding_box(css(".pin:nth-child({k}) span"))
-    expect sign.x >= 0.0 and sign.x + sign.width <= chart.width
-    expect sign.y >= 0.0 and sign.y + sign.height <= chart.height
-  }
-}
-
 test "a browser with no GPU is told what it needs" {
   expect open_without_gpu(3).is_visible("The chart needs a browser with WebGPU.")
 }
@@ -271,4 +260,16 @@ test "the date, the clock's buttons and the likeliest sites stay in reach as the
   leads = tab.bounding_box(css(".likeliest"))
   expect logbook.y + logbook.height - (leads.y + leads.height) > 160.0
   expect not tab.overflows_horizontally(css(".logbook"))
+}
+
+test "a guess that's made from among the graphs brings its verdict into sight" {
+  set_time_limit(2m)
+  tab = open_in_window(7, 390, 800)
+  watch(tab, ["Gull Sands", "Eider Ness"])
+  try_theory(tab, "10°N 133°E", 1)
+  tab.focus("Day at Eider Ness")
+  logbook = tab.bounding_box(css(".logbook"))
+  expect tab.bounding_box(css(".advice")).y < logbook.y
+  choose(tab, "5°N 133°E", "They fell in here")
+  expect logbook.y < tab.bounding_box(css(".verdict h3")).y < 750.0
 }

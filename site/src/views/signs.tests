@@ -1,4 +1,4 @@
-// marks.tests measures real signs. These try far more charts, with every sign at its largest.
+// beach_signs.tests measures real signs. These try far more charts, with every sign at its largest.
 import ../chart/turn { tall, wide }
 
 type CaseNumber = Int where 1 <= it <= 9999

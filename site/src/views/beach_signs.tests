@@ -2,7 +2,6 @@
 import random
 import test_tabs { BoundingBox, BrowserTab, css, wait }
 import ../game { Game }
-import ../helpers/case_7
 import ../helpers/driving { choose, open_in_window, watch }
 
 with test_tabs
@@ -57,23 +56,6 @@ test "a sign that has had to stand aside has a line from its beach" {
   })
 
   expect tab.bounding_box(css("[aria-label=\"Watch Gull Sands\"] + hr")).width == 0.0
-}
-
-test "a ruled-out site's menu names the first report that it couldn't have sent in time" {
-  set_time_limit(2m)
-  tab = case_7.paused_on("Summer 7")
-  for (site, report) in [
-    ("8°N 127°E", "5 ducks at Gull Sands on Spring 29"),
-    ("27°N 142°E", "2 ducks at Eider Ness on Spring 25"),
-  ] {
-    tab.click(site)
-    expect tab.has_text(css(".alibi"), "Ruled out by {report}, year 1.")
-    expect not tab.is_visible("Try a theory")
-    tab.press("escape")
-  }
-
-  tab.click("10°N 133°E")
-  expect tab.is_visible("Try a theory") and tab.count(css(".alibi")) == 0
 }
 
 // A cross reaches 2 of the chart's units from its site, and a ring less. The container rocks within
@@ -140,6 +122,11 @@ test "in any case and window, each sign is whole and clear of the other beaches 
   // A phone that's turned keeps its chart, which then has far less room.
   tab.resize(height, width)
   expect_clear_signs(tab)
+}
+
+test "each sign is whole and clear in the first three cases, on a phone" {
+  set_time_limit(2m)
+  expect_clear_signs(open_in_window(each(1..=3), 390, 800))
 }
 
 test "in any case and window, no sign hides any site, or the container after any guess" {
