@@ -3,6 +3,7 @@ import random
 import test_tabs { BoundingBox, BrowserTab, css, wait }
 import ../game { Game }
 import ../helpers/driving { choose, open_in_window, watch }
+import ../helpers/measures { middle_of, pixels_per_unit, shrunk }
 
 with test_tabs
 
@@ -47,10 +48,10 @@ test "a sign that has had to stand aside has a line from its beach" {
   set_time_limit(2m)
   tab = open_in_window(10, 390, 800)
   line = tab.bounding_box(css("[aria-label=\"Watch Cold Tap\"] + hr"))
-  expect line.overlaps(middle_of(tab.bounding_box("Watch Cold Tap"), 0.1))
+  expect line.overlaps(shrunk(tab.bounding_box("Watch Cold Tap"), 0.1))
   sign = tab.bounding_box(sign_of("Cold Tap"))
   expect line.overlaps(BoundingBox {
-    ..middle_of(sign, 0.1),
+    ..shrunk(sign, 0.1),
     x: sign.x - 1.0,
     width: sign.width + 2.0,
   })
@@ -61,11 +62,10 @@ test "a sign that has had to stand aside has a line from its beach" {
 // A cross reaches 2 of the chart's units from its site, and a ring less. The container rocks within
 // 3.2 across and 2.5 up or down.
 fn marks_on(tab: BrowserTab, sites: Str, across: F64 = 2.0, up: F64 = 2.0) -> List<BoundingBox> {
-  chart = tab.bounding_box(css(".marks"))
-  unit = max(chart.width, chart.height) / 160.0
+  unit = pixels_per_unit(tab)
   tab.bounding_boxes(sites).map(site => BoundingBox {
-    x: middle_of(site, 0.0).x - across * unit,
-    y: middle_of(site, 0.0).y - up * unit,
+    x: middle_of(site).x - across * unit,
+    y: middle_of(site).y - up * unit,
     width: 2.0 * across * unit,
     height: 2.0 * up * unit,
   })
@@ -175,20 +175,20 @@ fn expect_clear_middles(tab: BrowserTab) {
   // These fail if anything else is on top. A site could only be hidden by a sign or a beach.
   beaches = tab.bounding_boxes(css(".beach"))
   for k, beach in beaches {
-    middle = middle_of(signs[k], 0.0)
+    middle = middle_of(signs[k])
     tab.point_at(css(".pin:nth-child({k + 1}) .beach"), middle.x - beach.x, middle.y - beach.y)
   }
 
   others = signs + beaches
   for k, site in sites {
-    if not others.any(other => other.overlaps(middle_of(site, 0.05))) { continue }
+    if not others.any(other => other.overlaps(shrunk(site, 0.05))) { continue }
     button = css(".pin:nth-child({signs.size + k + 1}) .site")
     tab.point_at(button, site.width / 2.0, site.height / 2.0)
   }
 }
 
 fn is_middle_in(box: BoundingBox, circle: BoundingBox) -> Bool {
-  (middle, center) = (middle_of(box, 0.0), middle_of(circle, 0.0))
+  (middle, center) = (middle_of(box), middle_of(circle))
   (middle.x - center.x).hypot(middle.y - center.y) <= circle.width / 2.0
 }
 
@@ -203,18 +203,8 @@ fn expect_clear_signs(tab: BrowserTab) {
     for other in 0..signs.size {
       if other == k { continue }
       expect not sign.overlaps(signs[other])
-      expect not sign.overlaps(middle_of(beaches[other], 0.28))  // That's the beach's marker.
-      expect not middle_of(sign, 0.05).overlaps(beaches[other])
+      expect not sign.overlaps(shrunk(beaches[other], 0.28))  // That's the beach's marker.
+      expect not shrunk(sign, 0.05).overlaps(beaches[other])
     }
-  }
-}
-
-fn middle_of(box: BoundingBox, share: F64) -> BoundingBox {
-  (width, height) = (box.width * share, box.height * share)
-  BoundingBox {
-    x: box.x + (box.width - width) / 2.0,
-    y: box.y + (box.height - height) / 2.0,
-    width,
-    height,
   }
 }

@@ -1,15 +1,14 @@
 import test_tabs { BoundingBox, BrowserTab, css }
 import ../helpers/driving { open_in_window }
+import ../helpers/measures { middle_of }
 
 with test_tabs
-
-fn middle_of(box: BoundingBox) -> (F64, F64) { (box.x + box.width / 2.0, box.y + box.height / 2.0) }
 
 // Reads a position off one edge, between two of its labels, as a player would.
 fn degrees_at(tab: BrowserTab, site: Str, side: Str, from: Str, to: Str) -> F64 {
   [a, b, at] = [css(".edges .{side}", text: from), css(".edges .{side}", text: to), "{site}"]
       .map(target => middle_of(tab.bounding_box(target)))
-      .map(((x, y)) => if side == "top" or side == "bottom" { x } else { y })
+      .map(middle => if side == "top" or side == "bottom" { middle.x } else { middle.y })
     else panic("there are three")
   (at - a) / (b - a) * 10.0
 }

@@ -2,9 +2,7 @@
 import test_tabs { BrowserTab, css, open_blank_tab, wait }
 import ../helpers/case_3
 import ../helpers/case_7
-import ../helpers/driving {
-  choose, open_in_window, open_without_gpu, time_to_search, try_theory, watch,
-}
+import ../helpers/driving { choose, open_in_window, open_without_gpu, time_to_search, try_theory, watch }
 import ../onlooker { Onlooker }
 
 with test_tabs

@@ -1,15 +1,15 @@
 import test_tabs { BoundingBox, BrowserTab, css }
 import ../helpers/driving { choose, open_in_window, try_theory }
+import ../helpers/measures { middle_of, pixels_per_unit }
 
 with test_tabs
 
 // The flag is 6.4 of the chart's units high, and flies 3.8 to the right of its site.
 fn flag_on(tab: BrowserTab, site: BoundingBox) -> BoundingBox {
-  chart = tab.bounding_box(css(".marks"))
-  unit = max(chart.width, chart.height) / 160.0
+  unit = pixels_per_unit(tab)
   BoundingBox {
-    x: site.x + site.width / 2.0 - 0.4 * unit,
-    y: site.y + site.height / 2.0 - 6.4 * unit,
+    x: middle_of(site).x - 0.4 * unit,
+    y: middle_of(site).y - 6.4 * unit,
     width: 4.2 * unit,
     height: 6.4 * unit,
   }
