@@ -1,11 +1,12 @@
-// These look at what the GPU draws, in case 3.
+// The page with a GPU, and what that draws.
 import shading { Vec2, sign, vec2 }
 import test_tabs { BrowserTab, css, wait }
 import ./chart/curves { Course }
 import ./chart/ocean { Ocean }
 import ./game { Game }
 import ./helpers/case_3
-import ./helpers/driving { choose, open_without_gpu, time_to_search, watch }
+import ./helpers/case_7
+import ./helpers/driving { choose, open_without_gpu, time_to_search, wait_for, watch }
 import ./helpers/picture { color_at, colors_near, on_screen, open_with_gpu, skip_ahead, two_frames }
 import ./rules/deduction
 
@@ -116,6 +117,22 @@ test "a search that's reopened is drawn with its crosses and its watchers" {
   expect ocean.beaches[..4].map(
     beach => color_at(tab, watchers_coat(ocean.courses[beach.place])).is_red()
   ) == [true, true, true, false]
+}
+
+test "losing the GPU pauses the search, which then goes on as it would have" {
+  set_time_limit(20m)
+  tab = open_with_gpu(7, 1366, 768)
+  tab.set_gpu_drawing(false)
+  watch(tab, case_7.watched)
+  wait_for(tab, "Spring 1, year 1")
+  tab.lose_gpu(missing_for: 1s)
+  wait(5s)
+  expect tab.is_visible("Play") and tab.texts(css("time")) == ["Spring 1, year 1"]
+  expect tab.texts(css(".watchers span")) == case_7.watched
+
+  tab.click("Play")
+  wait_for(tab, "Summer 7, year 1")
+  expect tab.texts(css(".watchers b")) == ["0", "981", "833"]
 }
 
 test "on a phone, a cross is warm and stands on a dark disc, which no stretch of lane does" {

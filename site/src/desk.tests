@@ -100,6 +100,18 @@ test "with no search to reopen, a case is drawn, and the address names it" {
   expect tab.texts(css(".logbook header small")) == [tab.address().replace("/?case=", "Case ")]
 }
 
+test "the case after the last is the first" {
+  set_time_limit(2m)
+  tab = open_in_window(9999, 1366, 768)
+  tab.click("Take the case")
+  choose(tab, css(".pin:last-child .site"), "They fell in here")
+  tab.click("Next case")
+  wait(2s)
+  expect tab.is_visible("Case 1") and tab.address() == "/?case=1"
+  expect tab.is_visible("Play") and tab.texts(css("time")) == ["Winter 15, year 1"]
+  expect tab.is_visible("180 days left") and tab.is_visible("66 sites still in the running")
+}
+
 test "play goes on while storage is full, and the logbook says so until there's room" {
   set_time_limit(2m)
   warning = "This search isn't being kept, because the browser's storage is full or turned off."

@@ -151,6 +151,27 @@ test "another theory can be chosen, before or after the guess, and predicts only
   }
 }
 
+test "a graph says so when a theory predicts none of the ducks that were counted" {
+  set_time_limit(2m)
+  tab = case_7.paused_on("Summer 7")
+  try_theory(tab, "42°N 142°E", 14)
+  expect tab.texts(css(".theories small"))
+    == ["Fails at Eider Ness on Spring 25, year 1, with 2 counted and 0 predicted."]
+  for beach in ["Gull Sands", "Eider Ness"] {
+    expect tab.texts(part_of(beach, ".timing")) == ["It predicts none of these ducks"]
+  }
+}
+
+test "a graph says so when a theory predicts ducks where none were counted" {
+  set_time_limit(2m)
+  tab = case_7.paused_on("Spring 1")
+  try_theory(tab, "17°N 159°E", 1)
+  expect tab.texts(css(".theories small"))
+    == ["Fails at Gull Sands on Winter 17, year 1, with 0 counted and 38 predicted."]
+  expect predictions(tab)[1] == "Theory 1: 3,975, busiest Winter 20, year 1 (593)"
+  expect tab.texts(part_of("Gull Sands", ".timing")) == ["It predicts ducks, but none were counted"]
+}
+
 fn expect_nothing_said_of(tab: BrowserTab, beach: Str) {
   expect tab.texts(part_of(beach, ":is(.reading p, .total, .timing)")) == ["No reports yet"]
 }

@@ -2,7 +2,9 @@
 import test_tabs { BrowserTab, css, open_blank_tab, wait }
 import ../helpers/case_3
 import ../helpers/case_7
-import ../helpers/driving { choose, open_in_window, open_without_gpu, time_to_search, try_theory, watch }
+import ../helpers/driving {
+  choose, open_in_window, open_without_gpu, time_to_search, try_theory, wait_for, watch,
+}
 import ../onlooker { Onlooker }
 
 with test_tabs
@@ -23,6 +25,28 @@ test "the clock waits for three watchers, and can then be hurried or paused" {
   wait(3s)
   expect tab.texts(css("time")) == ["Spring 5, year 1"]
 }
+
+test "the advice asks for the last watcher, and changes on the day that the first ducks are counted" {
+  set_time_limit(2m)
+  tab = open_in_window(7, 1366, 768)
+  watch(tab, ["Teal Haven", "Gull Sands"])
+  wait(2s)
+  expect tab.texts(css("time")) == ["Winter 15, year 1"]
+  expect tab.texts(css(".watchers .muted")) == ["Waiting for a beach"]
+  expect advice_on(tab).starts_with("Choose 1 beach to watch.")
+
+  watch(tab, ["Eider Ness"])
+  for days_left in reverse 141..=180 {
+    wait_for(tab, "{days_left} days left")
+    expect advice_on(tab).starts_with("No ducks yet")
+  }
+
+  expect tab.texts(css("time")) == ["Spring 24, year 1"]
+  wait_for(tab, "Spring 25, year 1")
+  expect advice_on(tab).starts_with("Move watchers downstream")
+}
+
+fn advice_on(tab: BrowserTab) -> Text { tab.texts(css(".advice"))[0] }
 
 test "the logbook and the chart show what each watcher has counted" {
   (tab, onlooker) = (open_without_gpu(3), case_3.onlooker_after(60))
@@ -137,6 +161,38 @@ test "test ducks are followed to their beaches, until there are none left to rel
   expect tab.is_disabled("Release test ducks")
 }
 
+// README.md walks through this one.
+test "in case 7, a guess at the likeliest site on Summer 7 is within a quack" {
+  set_time_limit(2m)
+  tab = case_7.paused_on("Summer 7")
+  expect tab.texts(css(".watchers b")) == ["0", "981", "833"]
+  expect (tab.texts(css(".leads button"))[0], tab.texts(css(".leads b"))[0])
+    == ("10°N 133°E", "16%")
+
+  choose(tab, "Show 10°N 133°E", "They fell in here")
+  expect tab.texts(css(".verdict h3")) == ["Within a quack"]
+  expect tab.texts(css(".verdict [role=status]"))
+    == ["They fell in at 5°N 133°E on Winter 14, year 1. You were 296 miles out after 52 days."]
+  expect tab.texts(css(".score b")) == ["602 points"]
+}
+
+test "the replay opens on the day of the spill with none ashore, and stops in year 3" {
+  set_time_limit(2m)
+  tab = open_in_window(7, 1366, 768)
+  tab.click("Take the case")
+  choose(tab, "3°N 136°E", "They fell in here")
+  expect tab.has_text(css(".verdict"), "You were 242 miles out") and tab.is_visible("758 points")
+  expect tab.texts(css("time")) == ["Winter 14, year 1"]
+  expect tab.is_visible("None has washed up yet.")
+
+  wait_for(tab, "Summer 1, year 3")
+  wait(2s)
+  expect tab.texts(css("time")) == ["Summer 1, year 3"]
+  expect tab.is_disabled("Pause") and tab.is_disabled("Hurry")
+  expect tab.texts(css(".ledger dd")) == ["41,652", "58,348", "100,000"]
+  expect tab.texts(css(".landings td"))[..3] == ["Drake's Rest", "10,038", "0"]
+}
+
 test "a guess is scored, and the replay's ledger adds up" {
   set_time_limit(2m)
   (tab, ocean) = (open_without_gpu(3), case_3.opening().ocean)
@@ -201,6 +257,20 @@ test "after a wrong guess, the logbook names the true site and day, and scores t
 test "clicking at random breaks nothing" {
   set_time_limit(2m)
   open_without_gpu(3).run_random_steps(60)
+}
+
+test "test ducks are offered until the days run out, and theories and crosses even then" {
+  set_time_limit(3m)
+  tab = case_7.running_on("Autumn 30")
+  wait_for(tab, "Summer 14, year 2")
+  expect tab.is_visible("1 day left") and tab.has_text(css(".batches"), "3 batches left.")
+
+  wait_for(tab, "Summer 15, year 2")
+  expect tab.count(css(".batches li")) == 0
+  expect tab.texts(css(".watchers b")) == ["781", "5,563", "1,995"]
+  tab.click("5°N 133°E")
+  expect tab.is_disabled("Release test ducks")
+  expect tab.is_enabled("Try a theory") and tab.is_enabled("Cross it off")
 }
 
 test "when time runs out the clock stops, and a guess can still be made" {
