@@ -45,7 +45,7 @@ test "the saved text of any search gives that search again" (early: Steps, late:
   expect fresh.game.stage == :replay or fresh.game.voyages == left.game.voyages
 }
 
-test "a record that this version saved still opens" {
+test "saved text with a watcher, days, test ducks and a guess still opens" {
   var file = Casefile(7)
   entries = `{"move":"begin_search"},{"move":{"toggle_watcher":283}},"day","day",`
     + `{"move":{"release_test_ducks":0}},{"guess":0}`
@@ -56,7 +56,7 @@ test "a record that this version saved still opens" {
   expect file.game.verdict()?.days_spent == 2
 }
 
-test "so does one with a theory" {
+test "saved text with a theory still opens" {
   var file = Casefile(7)
   entries = `{"move":"begin_search"},{"move":{"try_theory":[3,7]}}`
   expect file.catch_up(json.decode<Record>(`{"entries":[` + entries + "]}"))
@@ -68,7 +68,7 @@ fn crossed_off(file: Casefile) -> List<Place> {
   file.game.leads().filter(lead => lead.is_crossed_off).map(lead => lead.site)
 }
 
-test "so does one with sites that were crossed off and put back" {
+test "saved text with sites that were crossed off and put back still opens" {
   var file = Casefile(7)
   entries = `{"move":"begin_search"},{"move":{"cross_off":3}},{"move":{"cross_off":0}},`
     + `{"move":{"put_back":3}}`

@@ -74,7 +74,7 @@ test "the list keeps three to the end, and the last site is named, but not promi
   expect tab.is_visible("Spot on!")
 }
 
-test "neither stops a clock that's running, and both are offered once the days have run out" {
+test "crossing off and putting back leave the clock running, and are offered once the days run out" {
   set_time_limit(2m)
   tab = take_the_case()
   tab.click("Play")
@@ -114,7 +114,7 @@ test "a site that's crossed off and then ruled out only leaves the running once"
   }
 }
 
-test "it's free, and the next case has nothing crossed off" {
+test "crossing off is free, and the next case has nothing crossed off" {
   set_time_limit(2m)
   tab = take_the_case()
   for item in ["Cross it off", "Put it back", "Cross it off"] { choose(tab, "17°N 159°E", item) }

@@ -221,7 +221,7 @@ test "a reload doesn't give a second guess" {
   expect tab.count(css(".site")) == 0 and not tab.is_visible("Take the case")
 }
 
-test "nor does a second tab" {
+test "a second tab doesn't give a second guess" {
   set_time_limit(2m)
   (first, second) = (open_in_window(7, 1366, 768), open_in_window(7, 1366, 768))
   for tab in [first, second] { tab.click("Take the case") }

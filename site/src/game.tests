@@ -199,7 +199,7 @@ test "however the watchers are moved, the counts and the shading agree with an o
   _ = compare_with_an_onlooker(Game(seed), turns)
 }
 
-test "they still agree when watchers are moved, recalled and sent back until time runs out" {
+test "the game agrees with an onlooker while watchers are moved, recalled and sent back to the last day" {
   set_time_limit(5m)
   turns = [2, 0, 1, 3, 3, 2, 4, 5, 2, 0, 0, 1, 3, 2].map(beach => Turn { beach, days: 15 })
   onlooker = compare_with_an_onlooker(Game(each(3, 7)), turns)
@@ -272,7 +272,7 @@ test "a theory predicts what the watchers would have reported, and changes nothi
   _ = follow_hunches(Game(seed), hunches)
 }
 
-test "so it does over a whole search, with days when nobody watches, and after time runs out" {
+test "a theory predicts a whole search's reports, with days when nobody watches, and after time runs out" {
   set_time_limit(5m)
   var hunches =
     [2, 2, 2, 0, 1, 3, 3, 2, 4, 5, 2, 0, 0].map(beach => Hunch { beach, days: 15, theory: none })

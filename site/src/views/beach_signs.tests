@@ -91,7 +91,7 @@ test "on a phone, a sign doesn't hide the sites that were crossed off beside its
   for site in sites { expect_in_view(tab, marks_on(tab, site)) }
 }
 
-test "nor the true site, and then the lost container" {
+test "on a phone, a sign doesn't hide the true site, or the lost container in the replay" {
   set_time_limit(2m)
   tab = open_in_window(236, 390, 800)
   watch(tab, ["Flannel Strand"])
@@ -158,7 +158,7 @@ test "in any case and window, a tap on the middle of a sign or a site reaches it
   expect_clear_middles(open_in_window(rng.between(1, 9999), width, height))
 }
 
-test "so it does in the first twenty cases, on a laptop and on a phone" {
+test "in the first twenty cases, on a laptop and a phone, a tap on the middle of a sign or a site reaches it" {
   set_time_limit(5m)
   (width, height) = each((1366, 768), (390, 800))
   expect_clear_middles(open_in_window(each(1..=20), width, height))

@@ -38,7 +38,7 @@ test "there's room for every sign, and however long its figure, none reaches a s
   expect_every_site_in_view(case_number, turn)
 }
 
-test "there's room even on the charts with the most crowded corners" {
+test "there's room for every sign even on the charts with the most crowded corners" {
   expect_every_site_in_view(
     each(5108, 6485, 6886, 6790, 6880, 8967, 1575, 3504, 4047, 6852, 8998, 6292, 9886),
     each(wide, tall),

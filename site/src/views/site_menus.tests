@@ -99,7 +99,7 @@ test "a click on an item that a report has just withdrawn does nothing" {
   expect tab.has_text(css(".batches"), "2 batches left.")
 }
 
-test "nor does a key" {
+test "a key that's pressed on an item that a report has just withdrawn does nothing" {
   set_time_limit(2m)
   tab = case_7.running_on("Spring 24")
   tab.click("27°N 142°E")
@@ -134,7 +134,7 @@ test "in any case and window, an open menu's items keep their words and places t
   }
 }
 
-test "so they do on a day that brings another tab's change of mind" {
+test "an open menu's items keep their words and places when another tab crosses its site off" {
   set_time_limit(2m)
   tab = case_7.running_on("Spring 24")
   tab.click("27°N 142°E")

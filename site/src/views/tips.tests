@@ -17,7 +17,7 @@ test "a tooltip follows its site's chance while the pointer rests there" {
   }
 }
 
-test "on any site, by pointer or keyboard, it says each day what the game says of that site" {
+test "on any site, by pointer or keyboard, a tooltip says each day what the game says of that site" {
   set_time_limit(5m)
   var rng = random.new(each(0..4)), game = case_3.searched_for(0)
   k = rng.below(game.ocean.sites.size)
