@@ -57,24 +57,24 @@ pub fn Casefile.make(edit self, move: Move) {
   // open.
   if move is :toggle_watcher(_) and @game.is_out_of_time() { return }
   proof a_move_keeps_them_alike(played(@unopened, @record.entries) else @game, @game, move)
-  if counts(:move(move), @game) { @record.entries.push(:move(move)) }
+  if changes_the_search(:move(move), @game) { @record.entries.push(:move(move)) }
   games.make(move, edit @game)
 }
 
 pub fn Casefile.pass_a_day(edit self) {
   claim @game.mystery.day() <= (old @game).mystery.day() + 1
 
-  if counts(:day, @game) { @record.entries.push(:day) }
+  if changes_the_search(:day, @game) { @record.entries.push(:day) }
   @game.pass_a_day()
 }
 
 pub fn Casefile.guess(edit self, site: Place) {
-  if counts(:guess(site), @game) { @record.entries.push(:guess(site)) }
+  if changes_the_search(:guess(site), @game) { @record.entries.push(:guess(site)) }
   @game.guess(site)
 }
 
-// Whether it would change the search. The opening's days and the replay's don't.
-fn counts(entry: Entry, game: Game) -> Bool {
+// Only such an entry is recorded. The opening's days and the replay's are no part of the search.
+fn changes_the_search(entry: Entry, game: Game) -> Bool {
   match entry {
     :move(:begin_search) => game.stage == :opening
     :move(:toggle_watcher(beach)) => game.stage == :search and game.ocean.currents.is_beach(beach)
@@ -148,7 +148,7 @@ spec fn played(unopened: Game, entries: [Entry]) -> Game? {
 }
 
 fn after(entry: Entry, take game: Game) -> Game? {
-  if not counts(entry, game) { return none }
+  if not changes_the_search(entry, game) { return none }
   match entry {
     :move(move) => games.make(move, edit game)
     :day => game.pass_a_day()
@@ -160,15 +160,16 @@ fn after(entry: Entry, take game: Game) -> Game? {
 
 proof fn a_move_keeps_them_alike(one: Game, other: Game, move: Move) {
   require one.has_same_search(other)
-  claim counts(:move(move), one) == counts(:move(move), other)
+  claim changes_the_search(:move(move), one) == changes_the_search(:move(move), other)
   claim if after(:move(move), one) returns some(next)
       and after(:move(move), other) returns some(twin) {
     next.has_same_search(twin)
   }
 }
 
-// Nothing calls this. A fresh copy of a case that's given the record of another has just its
-// day, watchers, reports, shading, test ducks, theories, crossed-off sites and guess.
+// Proves that a fresh copy of a case that's given the record of another has just its day, watchers,
+// reports, shading, test ducks, theories, crossed-off sites and guess. It's only here for its
+// claim, and nothing calls it.
 pub fn reopening_loses_nothing(left: Casefile, edit fresh: Casefile) {
   claim if identical(fresh.unopened, left.unopened) and (old fresh).record.entries.is_empty() {
     fresh.game.has_same_search(left.game)

@@ -315,7 +315,8 @@ pub fn Game.put_back(edit self, site: Place) {
   if @can_put_back(site) { @crossed_off.retain(other => other != site) }
 }
 
-// Nothing calls this.
+// Proves that crossing a site off and putting it back gives the very same game. A claim is about
+// one call, so this makes both moves in one. It's only here for its claim, and nothing calls it.
 pub fn thinking_again_leaves_no_trace(edit game: Game, site: Place) {
   claim if not (old game).has_crossed_off(site) { identical(game, old game) }
 

@@ -153,21 +153,21 @@ fn spill_of(game: Game) -> Spill {
 }
 
 // A click on one of the first six beaches, perhaps some test ducks, and then a wait.
-data Turn { beach: BeachNumber, days: FewDays, has_test_ducks: Bool = false }
+data Stint { beach: BeachNumber, days: FewDays, has_test_ducks: Bool = false }
 type BeachNumber = Int where 0 <= it < 6
 type FewDays = Int where 0 <= it <= 15
-type Turns = List<Turn> where it.size <= 8
+type Stints = List<Stint> where it.size <= 8
 
-fn compare_with_an_onlooker(take game: Game, turns: [Turn]) -> Onlooker {
+fn compare_with_an_onlooker(take game: Game, stints: [Stint]) -> Onlooker {
   ocean = copy game.ocean
   var onlooker = Onlooker(ocean, spill_of(game))
   game.begin_search()
-  for turn in turns {
-    game.toggle_watcher(ocean.beaches[turn.beach].place)
-    onlooker.click(ocean.beaches[turn.beach].place)
-    if turn.has_test_ducks { game.release_test_ducks(spill_of(game).site) }
-    pass_days(edit game, turn.days)
-    onlooker.wait(turn.days)
+  for stint in stints {
+    game.toggle_watcher(ocean.beaches[stint.beach].place)
+    onlooker.click(ocean.beaches[stint.beach].place)
+    if stint.has_test_ducks { game.release_test_ducks(spill_of(game).site) }
+    pass_days(edit game, stint.days)
+    onlooker.wait(stint.days)
 
     expect game.mystery.watchers.beaches == onlooker.watched
     expect game.mystery.reports == onlooker.reports
@@ -193,16 +193,16 @@ fn compare_with_an_onlooker(take game: Game, turns: [Turn]) -> Onlooker {
 
 test "however the watchers are moved, the counts and the shading agree with an onlooker's" (
   seed: u8,
-  turns: Turns,
+  stints: Stints,
 ) {
   set_time_limit(5m)
-  _ = compare_with_an_onlooker(Game(seed), turns)
+  _ = compare_with_an_onlooker(Game(seed), stints)
 }
 
 test "the game agrees with an onlooker while watchers are moved, recalled and sent back to the last day" {
   set_time_limit(5m)
-  turns = [2, 0, 1, 3, 3, 2, 4, 5, 2, 0, 0, 1, 3, 2].map(beach => Turn { beach, days: 15 })
-  onlooker = compare_with_an_onlooker(Game(each(3, 7)), turns)
+  stints = [2, 0, 1, 3, 3, 2, 4, 5, 2, 0, 0, 1, 3, 2].map(beach => Stint { beach, days: 15 })
+  onlooker = compare_with_an_onlooker(Game(each(3, 7)), stints)
   expect onlooker.reports.last()?.day == 194
   expect onlooker.reports.count(report => report.ducks > 0) > 50
 }

@@ -15,9 +15,9 @@ const chalk = srgb(0xffe3ea)
 const rust = srgb(0xe07f3c)
 const tar = srgb(0x04101f)
 
-// These run from 0 to 1. `heat` and `crossed` ease toward what the reports say, and `chalked`
-// toward what the player says.
-pub data Buoy { course: Course, heat: F32 = 0, crossed: F32 = 0, chalked: F32 = 0 }
+// These run from 0 to 1. `heat` and `ruled_out` ease toward what the reports say, and
+// `crossed_off` toward what the player says.
+pub data Buoy { course: Course, heat: F32 = 0, ruled_out: F32 = 0, crossed_off: F32 = 0 }
 
 pub fn buoys(ocean: Ocean) -> List<Buoy> {
   ocean.sites.map(site => Buoy { course: ocean.courses[site] })
@@ -29,8 +29,8 @@ pub fn follow(edit buoys: List<Buoy>, game: Game, seconds: F32) {
     buoys[k] = Buoy {
       course: goal.course,
       heat: mix(buoys[k].heat, goal.heat, pull),
-      crossed: mix(buoys[k].crossed, goal.crossed, pull),
-      chalked: mix(buoys[k].chalked, goal.chalked, pull),
+      ruled_out: mix(buoys[k].ruled_out, goal.ruled_out, pull),
+      crossed_off: mix(buoys[k].crossed_off, goal.crossed_off, pull),
     }
   }
 }
@@ -42,16 +42,16 @@ fn settled_buoys(game: Game) -> List<Buoy> {
   claim result.size == game.ocean.sites.size
   claim every k, site in game.ocean.sites {
     identical(some(result[k].course), game.ocean.courses.get(site))
-      and result[k].crossed == (if game.has_alibi(site) { 1 } else { 0 })
-      and (site != game.mystery.truth().site or result[k].crossed == 0)
-      and result[k].chalked == (if game.has_crossed_off(site) { 1 } else { 0 })
+      and result[k].ruled_out == (if game.has_alibi(site) { 1 } else { 0 })
+      and (site != game.mystery.truth().site or result[k].ruled_out == 0)
+      and result[k].crossed_off == (if game.has_crossed_off(site) { 1 } else { 0 })
   }
 
   game.leads().map(lead => Buoy {
     course: game.ocean.courses[lead.site],
     heat: saturate(F32(lead.chance) / 0.35).pow(0.55),
-    crossed: if lead.is_ruled_out { 1 } else { 0 },
-    chalked: if lead.is_crossed_off { 1 } else { 0 },
+    ruled_out: if lead.is_ruled_out { 1 } else { 0 },
+    crossed_off: if lead.is_crossed_off { 1 } else { 0 },
   })
 }
 
@@ -91,10 +91,10 @@ fn Buoy.color_at(self, offset: Vec2, sight: Sight) -> Rgba {
   radius = 0.6 + @heat * 0.9
   ring =
     max(sight.line(offset.length() - radius, 0.2), sight.cover(offset.length() - @heat * 0.9 + 0.1))
-  color = rust.mix(chalk, @chalked / max(@chalked + @crossed, 0.001))
+  color = rust.mix(chalk, @crossed_off / max(@crossed_off + @ruled_out, 0.001))
   (chalk.opaque() * (ring * saturate(0.5 + @heat * 2))).mix(
     cross_at(offset, color, sight),
-    saturate(@crossed + @chalked),
+    saturate(@ruled_out + @crossed_off),
   )
 }
 
