@@ -88,9 +88,9 @@ fn changes_the_search(entry: Entry, game: Game) -> Bool {
   }
 }
 
-// Takes up a saved record in place of its own, unless that one is damaged or has nothing new. Of
-// two searches that have parted, the one that's further on wins, and keeps the theories of both.
-// Returns whether anything changed.
+// Takes up a saved record, unless this case already has its guess, or the record has nothing new or
+// is damaged. One with a guess is taken whole, and any other is merged with this search. Returns
+// whether anything changed.
 pub fn Casefile.catch_up(edit self, saved: Record) -> Bool {
   claim if result {
     @record == saved
@@ -100,27 +100,53 @@ pub fn Casefile.catch_up(edit self, saved: Record) -> Bool {
     identical(self, old self)
   }
 
-  if @game.stage == :replay or @record.entries.starts_with(saved.entries) { return false }
-  var game = play_through(@unopened, saved.entries) else return false
-  record = if game.stage == :replay {
-    saved
-  } else if game.mystery.day() < @game.mystery.day() {
-    @record.with_theories_of(saved)
+  if @game.stage == :replay or @record.starts_with(saved) { return false }
+  theirs = Search.of(saved, @unopened) else return false
+  winner = if theirs.game.stage == :replay {
+    theirs
   } else {
-    saved.with_theories_of(@record)
+    @merged_with(theirs) else return false
   }
 
-  if @record.entries.starts_with(record.entries) { return false }
-  if record != saved {
-    game = play_through(@unopened, record.entries) else return false
-  }
-
-  is_behind = game.mystery.day() < @game.mystery.day() or game.theories.size < @game.theories.size
-  if game.stage != :replay and is_behind { return false }
-  @game = game
-  @record = record
+  Search { record, game } = take winner
+  (@record, @game) = (record, game)
   true
 }
+
+// A record, and the game that playing it gives.
+data Search { record: Record, game: Game }
+
+// It's none if the record is damaged.
+fn Search.of(take record: Record, unopened: Game) -> Search? {
+  game = try play_through(unopened, record.entries)
+  Search { record, game }
+}
+
+// Of two searches with no guess, the one on the later day wins, or theirs in a tie. It gains the
+// other's theories. The answer is none if that would bring nothing new.
+fn Casefile.merged_with(self, take theirs: Search) -> Search? {
+  record = if theirs.game.mystery.day() < @game.mystery.day() {
+    @record.with_theories_of(theirs.record)
+  } else {
+    theirs.record.with_theories_of(@record)
+  }
+
+  if @record.starts_with(record) { return none }
+
+  // Playing a record is slow, and theirs has just been played.
+  merged = if record == theirs.record { theirs } else { try Search.of(record, @unopened) }
+
+  // Only a bug in the merging could leave it behind, since it has the later day, and takes our
+  // theories until it has five. But that's only tested, so the proof of `is_as_far_on_as` rests on
+  // this check.
+  if is_behind(merged.game, @game) { none } else { merged }
+}
+
+fn is_behind(game: Game, other: Game) -> Bool {
+  game.mystery.day() < other.mystery.day() or game.theories.size < other.theories.size
+}
+
+fn Record.starts_with(self, other: Record) -> Bool { @entries.starts_with(other.entries) }
 
 // Those that it lacks go just after the search begins, when no site has been ruled out. A theory
 // predicts the same whenever it was tried.

@@ -140,6 +140,24 @@ test "whichever of two parted searches wins, it keeps the theories of both, up t
   expect not file.catch_up(saved)
 }
 
+// So `is_behind` never has to refuse one.
+test "any two searches with no guess merge into the later day and the theories of both, up to five" (
+  ours: Steps,
+  theirs: Steps,
+) {
+  var file = searched_by(ours)
+  other = searched_by(theirs)
+  day = max(file.game.day(), other.game.day())
+  spills = Set.of((file.game.theories + other.game.theories).map(theory => theory.spill))
+  _ = file.catch_up(other.record)
+  expect file.game.day() == day and file.game.theories.size == min(spills.size, 5)
+  expect file.game.theories.all(theory => spills.has(theory.spill))
+}
+
+fn searched_by(steps: [Step]) -> Casefile {
+  after_steps([Step.begin] + steps.filter(step => step is not :guess(_)))
+}
+
 test "a theory is kept even if the search that wins has ruled its site out" {
   var ours = after_steps([:begin, :theory(2, 0)])
   theirs = after_steps([Step.begin, Step.watch(7)] + List.filled(4, Step.wait(12)))
