@@ -4,14 +4,14 @@ import ../play
 import ./pin { Pin }
 import ./signs
 
-// style.css chooses between the two spots, so a sign follows the window as it's resized.
-pub view BeachSign(beach: Beach, when_small: signs.Spot, when_large: signs.Spot) {
+pub view BeachSign(beach: Beach, placement: signs.Placement) {
   live is_watched = play.game.mystery.watchers.beaches.has(beach.place)
   live ducks = play.game.known_ashore(beach.place)
 
   percent = 100 / play.turn.size().x
-  (small, large) = (when_small.offset * percent, when_large.offset * percent)
-  (small_line, large_line) = (when_small.tether() * percent, when_large.tether() * percent)
+  (small, large) = (placement.small.offset * percent, placement.large.offset * percent)
+  (small_grip, large_grip) = (placement.small.grip * 100, placement.large.grip * 100)
+  (small_line, large_line) = (placement.small.tether() * percent, placement.large.tether() * percent)
 
   <Pin at={play.game.ocean.position(beach.place)}>
     <button
@@ -23,8 +23,8 @@ pub view BeachSign(beach: Beach, when_small: signs.Spot, when_large: signs.Spot)
       on.click={play.toggle_watcher(beach.place)}
     >
       <span
-        style.--small-spot="calc({small.x}cqw - {when_small.grip * 100}%) calc({small.y}cqw - 50%)"
-        style.--large-spot="calc({large.x}cqw - {when_large.grip * 100}%) calc({large.y}cqw - 50%)"
+        style.--small-spot="calc({small.x}cqw - {small_grip}%) calc({small.y}cqw - 50%)"
+        style.--large-spot="calc({large.x}cqw - {large_grip}%) calc({large.y}cqw - 50%)"
         style.--small-width="{signs.Screen.small.largest(beach).x * percent}cqw"
         style.--large-width="{signs.Screen.large.largest(beach).x * percent}cqw"
       >

@@ -1,17 +1,10 @@
 // The latitudes and longitudes along the chart's edges, and its scale of miles. The labels are in a
 // margin below the chart and to its right, where no sign can hide them.
 import shading { Vec2, vec2 }
-import ../chart/ocean {
-  chart_size, degrees_between_lines, degrees_per_unit, miles_per_unit, western_edge,
-}
+import ../chart/ocean { chart_size, degrees_between_lines, degrees_per_unit, western_edge }
 import ../chart/turn { Turn }
 import ../play
-
-const scale_miles = 500
-const scale_length = F32(scale_miles) / miles_per_unit
-
-// Half of the room that the scale takes, with its words, on a small chart.
-pub const scale_room = vec2(scale_length / 2 + 1, 3.5)
+import ./scale
 
 // A whole degree, where it meets an edge of the chart as that's shown.
 data Notch { at: Vec2, inward: Vec2, degrees: Int, name: Text }
@@ -75,12 +68,12 @@ pub view Edges(scale_at: Vec2) {
     <div
       class="miles"
       role="img"
-      aria-label="A scale of {scale_miles} miles"
+      aria-label="A scale of {scale.miles} miles"
       style.left="{scale_at.x / size.x * 100}%"
       style.top="{scale_at.y / size.y * 100}%"
-      style.width="{scale_length / size.x * 100}%"
+      style.width="{scale.length / size.x * 100}%"
     >
-      <b>"0"</b><b>"{scale_miles} miles"</b>
+      <b>"0"</b><b>"{scale.miles} miles"</b>
     </div>
   </div>
 }

@@ -3,16 +3,16 @@ import ../play
 import ../rules/currents { Place }
 import ../scene/outcome { outcome_of }
 import ./beach_signs { BeachSign }
-import ./edges { Edges, scale_room }
+import ./edges { Edges }
+import ./scale
 import ./signs
 import ./site_menus { SiteMenu }
 import ./theories { TheoryDialog }
 import ./theory_marks { TheoryMark }
 
 pub view Marks() {
-  var when_small = signs.arrange(play.game.ocean, play.turn, :small, outcome_of(play.game))
-  var when_large = signs.arrange(play.game.ocean, play.turn, :large, outcome_of(play.game))
-  var scale_at = signs.room_for(scale_room, play.game.ocean, play.turn, @when_small, @when_large)
+  var placements = signs.place(play.game.ocean, play.turn, outcome_of(play.game))
+  var scale_at = scale.place(play.game.ocean, play.turn, @placements)
   var supposed: Place? = none
 
   fn begin_theory(site: Place) {
@@ -29,7 +29,7 @@ pub view Marks() {
     style.aspect-ratio="{size.x / size.y}"
   >
     for k, beach in play.game.ocean.beaches {
-      <BeachSign beach={beach} when_small={@when_small[k]} when_large={@when_large[k]}/>
+      <BeachSign beach={beach} placement={@placements[k]}/>
     }
     if play.game.stage == :search {
       for lead in play.leads {

@@ -4,6 +4,7 @@ import shading { Vec2, saturate, vec2 }
 import ../chart/ocean { Beach, Ocean }
 import ../chart/turn { Turn }
 import ../scene/outcome { Outcome }
+import ./patches { Chart, Patch }
 
 // `offset` goes from the beach to a point on the sign. `grip` says which point, from 0 for its left
 // end to 1 for its right. A sign that stands aside could be taken for another beach's, so a line
@@ -38,15 +39,6 @@ pub fn Screen.largest(self, beach: Beach) -> Vec2 {
   vec2(F32(beach.name.size) * @letter + @rest, @height)
 }
 
-// The room that something takes on the chart, once that has been turned.
-data Patch { middle: Vec2, half: Vec2 }
-
-fn Patch.overlaps(self, other: Patch) -> Bool {
-  is_within(other.middle - @middle, @half + other.half)
-}
-
-fn Patch.is_clear_of(self, others: [Patch]) -> Bool { not others.any(other => @overlaps(other)) }
-
 // A beach has enough room that its button takes no tap from a sign's middle. The others go by the
 // drawings in suspicion.stet and outcome.stet.
 const beach_half = vec2(2.1, 2.1)
@@ -54,23 +46,6 @@ const site_half = vec2(2, 2)
 const container_half = vec2(3.2, 2.5)
 const flag_middle = vec2(1.7, -3.2)
 const flag_half = vec2(2.1, 3.2)
-
-// Where things are shown, once the chart has been turned.
-data Chart { size: Vec2, beaches: List<Vec2>, sites: List<Vec2>, lanes: List<Vec2> }
-
-fn Chart.new(ocean: Ocean, turn: Turn) -> Chart {
-  lanes = ocean.courses.map(course => turn.point(course.at))
-  Chart {
-    size: turn.size(),
-    beaches: ocean.beaches.map(beach => lanes[beach.place]),
-    sites: ocean.sites.map(site => lanes[site]),
-    lanes,
-  }
-}
-
-fn Chart.has_room(self, patch: Patch, taken: [Patch]) -> Bool {
-  is_within(patch.middle - @size / 2, @size / 2 - patch.half) and patch.is_clear_of(taken)
-}
 
 // `half` is half its largest size.
 data Sign { beach: Vec2, half: Vec2 }
@@ -86,17 +61,61 @@ fn Sign.at(self, spot: Spot) -> Patch {
   Patch { middle: @beach + spot.offset + vec2(@half.x * (1 - 2 * spot.grip), 0), half: @half }
 }
 
+// ## All the signs
+
+// A sign's spot on each kind of screen. style.css chooses between them, so a sign follows the
+// window as it's resized.
+pub data Placement { small: Spot, large: Spot }
+
+// There's an entry for each of the ocean's beaches.
+pub fn place(ocean: Ocean, turn: Turn, outcome: Outcome?) -> List<Placement> {
+  (small, large) = (arrange(ocean, turn, :small, outcome), arrange(ocean, turn, :large, outcome))
+  List.filled_by(small.size, k => Placement { small: small[k], large: large[k] })
+}
+
+// All the room that they may take, on either kind of screen.
+pub fn room_taken(placements: [Placement], ocean: Ocean, turn: Turn) -> List<Patch> {
+  patches_of(placements.map(placement => placement.small), ocean, turn, :small)
+    + patches_of(placements.map(placement => placement.large), ocean, turn, :large)
+}
+
+fn patches_of(chosen: [Spot], ocean: Ocean, turn: Turn, screen: Screen) -> List<Patch> {
+  signs = signs_of(ocean, turn, screen)
+  List.filled_by(signs.size, k => signs[k].at(chosen[k]))
+}
+
+fn arrange(ocean: Ocean, turn: Turn, screen: Screen, outcome: Outcome? = none) -> List<Spot> {
+  (chart, signs) = (Chart(ocean, turn), signs_of(ocean, turn, screen))
+  var chosen = best_round(signs, chart, marks_in_search(chart))
+  if outcome is some(settled) {
+    make_way(edit chosen, signs, chart, marks_in_replay(chart, turn, settled))
+  }
+
+  chosen
+}
+
+// A mark is something that no sign may hide.
+fn marks_in_search(chart: Chart) -> List<Patch> {
+  beach_marks(chart) + chart.sites.map(middle => Patch { middle, half: site_half })
+}
+
+// After a guess the sites aren't drawn, but the lost container and the flag are.
+fn marks_in_replay(chart: Chart, turn: Turn, outcome: Outcome) -> List<Patch> {
+  beach_marks(chart) + [
+    Patch { middle: turn.point(outcome.truth), half: container_half },
+    Patch { middle: turn.point(outcome.guess) + flag_middle, half: flag_half },
+  ]
+}
+
+fn beach_marks(chart: Chart) -> List<Patch> {
+  chart.beaches.map(middle => Patch { middle, half: beach_half })
+}
+
 const rounds = 20
 
-// There's an entry for each of the ocean's beaches. In each round the signs choose in another
-// order, and the round with the shortest lines wins. After a guess the sites aren't drawn, and only
-// a sign that would hide the container or the flag moves.
-pub fn arrange(ocean: Ocean, turn: Turn, screen: Screen, outcome: Outcome? = none) -> List<Spot> {
-  (chart, signs) = (Chart(ocean, turn), signs_of(ocean, turn, screen))
-  beaches = chart.beaches.map(middle => Patch { middle, half: beach_half })
-  marks = beaches + chart.sites.map(middle => Patch { middle, half: site_half })
+// In each round the signs choose in another order, and the round with the shortest lines wins.
+fn best_round(signs: [Sign], chart: Chart, marks: List<Patch>) -> List<Spot> {
   choices = signs.map(sign => sign.best_first(chart, marks))
-
   var order = List.filled_by(signs.size, k => k), rng = random.new(0)
   tried = List.filled_by(rounds, _ => {
     var round = List.filled(signs.size, spots[0]), taken = copy marks
@@ -109,31 +128,29 @@ pub fn arrange(ocean: Ocean, turn: Turn, screen: Screen, outcome: Outcome? = non
     round
   })
 
-  var chosen = tried.min_by(round => round.sum(spot => spot.tether().length_squared()))
+  tried.min_by(round => round.sum(spot => spot.tether().length_squared()))
     else panic("there are rounds")
-  settled = outcome else return chosen
-  ending = beaches + [
-    Patch { middle: turn.point(settled.truth), half: container_half },
-    Patch { middle: turn.point(settled.guess) + flag_middle, half: flag_half },
-  ]
-
-  for k, sign in signs {
-    var placed = List.filled_by(signs.size, j => signs[j].at(chosen[j]))
-    if placed.remove(k).is_clear_of(ending) { continue }
-    placed.extend(ending)
-    chosen[k] = sign.choose(sign.best_first(chart, ending), chart, placed)
-  }
-
-  chosen
 }
+
+// Moves just the signs that would hide one of these marks.
+fn make_way(edit chosen: List<Spot>, signs: [Sign], chart: Chart, marks: [Patch]) {
+  for k, sign in signs {
+    if sign.at(chosen[k]).is_clear_of(marks) { continue }
+    var taken = List.filled_by(signs.size, j => signs[j].at(chosen[j]))
+    _ = taken.remove(k)  // It isn't in its own way.
+    taken.extend(marks)
+    chosen[k] = sign.choose(sign.best_first(chart, marks), chart, taken)
+  }
+}
+
+// ## One sign's spot
 
 // The spots beside its beach that hide none of the marks. Those that hide the least lane come
 // first.
 fn Sign.best_first(self, chart: Chart, marks: [Patch]) -> List<Spot> {
-  spots.filter(spot => chart.has_room(@at(spot), marks)).sorted_by(spot => {
-    middle = @at(spot).middle
-    chart.lanes.count(at => is_within(at - middle, @half + 1))
-  })
+  spots
+    .filter(spot => chart.has_room(@at(spot), marks))
+    .sorted_by(spot => chart.lane_under(@at(spot)))
 }
 
 fn Sign.choose(self, choices: [Spot], chart: Chart, taken: [Patch]) -> Spot {
@@ -144,17 +161,29 @@ fn Sign.choose(self, choices: [Spot], chart: Chart, taken: [Patch]) -> Spot {
 
 const row_gap: F32 = 0.5
 
-// It tries rows ever further above and below its beach. In a row, the nearest room is level with
-// the beach, or else just beside something that's in the way.
+// How far a row is below its beach. The first is level with it, and the rest go outward by turns:
+// one below, one above, two below, two above, and so on.
+fn depth_of(row: Int) -> F32 {
+  (steps, is_below) = ((row + 1) / 2, row % 2 == 1)
+  F32(if is_below { steps } else { -steps }) * row_gap
+}
+
+// A sign that was set exactly against something, or against the chart's edge, could be rounded into
+// overlapping it, and so be refused. So the search takes it to be this much larger.
+const rounding_slack: F32 = 0.01
+
+// It tries row after row, until no further one could be nearer. In a row, the nearest room is
+// straight above or below the beach, or else just beside an edge or something that's in the way.
 fn Sign.nearest_room(self, chart: Chart, taken: [Patch]) -> Spot? {
   var nearest: Spot? = none
   for row in 0..(chart.size.y * 2 / row_gap).to_int_clamped() {
-    y = F32(if row % 2 == 0 { -row / 2 } else { row / 2 + 1 }) * row_gap
+    y = depth_of(row)
     if nearest is some(found) and found.offset.length() <= y.abs() { break }
-    in_the_way =
-      taken.filter(patch => (patch.middle.y - @beach.y - y).abs() < patch.half.y + @half.y + 0.01)
+    in_the_way = taken.filter(
+      patch => (patch.middle.y - @beach.y - y).abs() < patch.half.y + @half.y + rounding_slack
+    )
 
-    reach = @half.x + 0.01
+    reach = @half.x + rounding_slack
     middles = [@beach.x, reach, chart.size.x - reach] + in_the_way.flat_map(patch => [
       patch.middle.x - patch.half.x - reach,
       patch.middle.x + patch.half.x + reach,
@@ -174,40 +203,4 @@ fn Sign.nearest_room(self, chart: Chart, taken: [Patch]) -> Spot? {
 fn Sign.tethered(self, to_middle: Vec2) -> Spot {
   grip = saturate(0.5 - to_middle.x / (@half.x * 2))
   Spot { offset: to_middle + vec2(@half.x * (2 * grip - 1), 0), grip, has_tether: true }
-}
-
-// The middle of a place for something else of this half size, once the signs have theirs. It keeps
-// clear of signs first, then of sites and beaches, then of lanes, and then goes near a corner.
-pub fn room_for(
-  half: Vec2,
-  ocean: Ocean,
-  turn: Turn,
-  when_small: [Spot],
-  when_large: [Spot],
-) -> Vec2 {
-  chart = Chart(ocean, turn)
-  signs = patches_of(when_small, ocean, turn, :small) + patches_of(when_large, ocean, turn, :large)
-  margin = half + 2
-  places = List.filled_by(
-    16 * 32,
-    k => margin + (chart.size - margin * 2) * vec2(F32(k % 16) / 15, 1 - F32(k / 16) / 31),
-  )
-  places.min_by(
-    middle => (
-      signs.count(sign => sign.overlaps(Patch { middle, half })),
-      chart.sites.count(at => is_within(at - middle, half + 2))
-        + chart.beaches.count(at => is_within(at - middle, half + 6)),
-      chart.lanes.count(at => is_within(at - middle, half + 1)),
-      -(middle - chart.size / 2).length(),
-    )
-  ) else panic("there are places to choose from")
-}
-
-fn patches_of(chosen: [Spot], ocean: Ocean, turn: Turn, screen: Screen) -> List<Patch> {
-  signs = signs_of(ocean, turn, screen)
-  List.filled_by(signs.size, k => signs[k].at(chosen[k]))
-}
-
-fn is_within(offset: Vec2, half: Vec2) -> Bool {
-  offset.x.abs() < half.x and offset.y.abs() < half.y
 }

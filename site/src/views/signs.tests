@@ -1,5 +1,6 @@
 // beach_signs.tests measures real signs. These try far more charts, with every sign at its largest.
 import ../chart/turn { tall, wide }
+import ./patches { is_within }
 
 type CaseNumber = Int where 1 <= it <= 9999
 
