@@ -1,73 +1,55 @@
 # Where the Ducks Fell In
 
-Somewhere in an invented ocean, in the first fortnight of winter, a hundred thousand bath ducks went overboard. They're drifting, unseen, round looping lanes whose forks shift with the seasons. You have 180 days to find where they fell in.
+This is a game of deduction for one player, in a browser. Somewhere in an invented ocean, in the first fortnight of winter, a hundred thousand bath ducks went overboard. They're drifting, unseen, round looping lanes whose forks shift with the seasons. You have 180 days to work out where they fell in, from the ducks that your watchers count on the beaches.
 
-- **Click a beach** to post one of your three watchers, who counts the ducks that wash up there. You can move them at any time, until the days run out.
-- **Watch the shading.** Each report is traced backward through the currents. Likely sites glow pink, and impossible ones are ruled out with an orange cross. An empty beach is a clue too.
-- **Click a site** to release one of three batches of test ducks, to try a theory, to cross it off, or to make your guess. A close, quick guess scores most, and then the true voyage is replayed in yellow trails.
+## Starting it
 
-Each case has its own ocean and spill, and `?case=7` in the address asks for one. It's the same puzzle in every window. One that's tall when the case opens shows the chart turned a quarter, with north on the right, as the compass rose's pale point shows. The page needs a browser with WebGPU.
+You need Stet, and a browser with WebGPU. Run this in the project's folder, and open http://127.0.0.1:8080.
 
-A tap on the middle of a sign posts or recalls its watcher, and one on the middle of a site opens its menu. No sign covers a site's ring or cross, however long its figure grows. A sign with no room beside its beach stands at the nearest place that has some, with a line from the beach. On a phone that's about one sign in three, and in a crowded corner the line can be a third of the chart long.
+    stet run
 
-The clock runs while a site's menu is open, so what the menu holds is settled as it opens. An item that a passing day withdraws stays in its place, disabled. The menu's heading and the site's tooltip follow the days.
+## Playing a case
 
-Notices show in a row along the chart's bottom edge, three at most, and never over the logbook. For their few seconds they may cover that edge's labels, and a sign or a site that's close to it.
+Each case has its own ocean and spill, and is the same puzzle in every window. Here is case 7, from start to verdict.
 
-    stet run      # serves it at http://127.0.0.1:8080
-    stet prove    # proves the claims
-    stet test     # runs the tests, which takes about a quarter of an hour, since some draw in software
+1. Open http://127.0.0.1:8080/?case=7, and press "Take the case". A case has one guess, so use a private window if you've played this one.
+2. Click the signs of Teal Haven, Gull Sands and Eider Ness. Each click posts a watcher, who counts the ducks that wash up there, and the third starts the clock.
+3. Watch the chart as each report is traced backward through the currents. Likely sites glow pink, and impossible ones are ruled out with an orange cross. An empty beach is a clue too.
+4. Press "Pause" on Summer 7, which comes after about 21 seconds. The logbook shows that the watchers have counted 0, 981 and 833 ducks, and that 10°N 133°E leads at 16%. On another day the figures will differ.
+5. Click 10°N 133°E in that list, and choose "They fell in here".
 
-## Theories and evidence
+The verdict is "Within a quack". You were 296 miles out after 52 days, which scores 602 points. The true voyage is then replayed in yellow trails.
 
-A theory says that the ducks fell in at one site, on a day from Winter 1 to Winter 14 of year 1. It predicts every report, in the case's own winds, and says nothing of an unwatched beach or a day to come. It fits so far while it matches them all exactly, and else it fails, and names the first that it gets wrong.
+You can do better by moving your watchers, which a click on a beach does until the days run out. A site's menu also lets you release one of three batches of test ducks to learn the lanes, try a theory against the reports, or cross the site off.
 
-- **A case has five,** and each takes 10 points off the score, which stops at 0. They can be tried until the guess, even once the days have run out. Asking for one pauses the clock, which stays paused, and backing out is free.
-- **A site that's ruled out offers none.** Its menu names the first report that it couldn't have sent in time. A site and day can be tried once.
-- **Every beach that has been watched keeps a graph,** even after the guess. Until its beach has a report, it says "No reports yet", and gives no total or finding. A watcher who's recalled before reporting leaves none. The graphs share their dates, and each has its own scale. Point at a day, touch it, or use the arrow keys or buttons, and every graph reads that day.
-- **One theory is laid over the graphs.** It's the newest, until the player chooses another. That choice lasts until the next theory or reload. Each graph says how early or late the theory's first ducks and busiest day come.
-- **Ties.** The busiest day is the earliest of those that tie, and with no ducks there's none. Of two reports on one date, the first is the one whose beach comes first in the alphabet.
+### The score
 
-The logbook also gives the season in which each beach's lane is closed. The date, the clock's buttons and the likeliest sites stay in sight as it scrolls. The chart numbers the theories' sites, has latitude and longitude along its bottom and right edges, and has a scale of miles wherever there's room. In the replay, the numbers at the guess and below it hang under their sites, clear of its flag. A sign that would hide the flag or the lost container moves aside.
+A guess starts with 1,000 points, and loses one for each mile that it's out. Each day of the search takes a 360th of that figure, so a search of all 180 days halves it. The result is rounded down, and each theory then takes 10 points. A score stops at 0.
 
-## Crossing a site off
+    (1,000 − miles) × (360 − days) / 360 − 10 × theories
 
-Until the guess, even once the days have run out, a site that isn't ruled out can be crossed off, and then put back. Both are free, have no limit, and leave the clock as it is. Doing one and then the other leaves the search just as it was.
+In the example, that's 704 × 308 / 360 with no theory, which rounds down to 602.
 
-- **It's the player's opinion, and not evidence.** The site gets a white cross, but every chance and the glow still come from the reports alone. So the true site can be crossed off, and the last one left isn't "100%" for that. Its menu still offers test ducks, a theory and the guess.
-- **A site is in the running** while it's neither ruled out nor crossed off. The logbook says how many are. It names the last one and invites the guess, and says so when there's none.
-- **The likeliest sites** are the likeliest three in the running. While nothing is crossed off, the list leaves out any with 3% or less, so it's empty until something stands out.
-- **If a report rules it out later,** it's like any other site that's ruled out. It no longer counts as crossed off, and can't be put back.
+## What's proved, and what's only tested
 
-## What the browser keeps
+`stet prove` proves the claims. `stet test` runs the tests, which takes ten minutes or more, since some draw in software.
 
-Each case keeps its own search, from when it's taken. It reopens paused, on the day that it had reached. An address with no case reopens the search that was last played, if that's unfinished, and else draws a case. Playing means taking a case, making a move or letting a day pass, and not just opening it.
+The proofs hold for any network of currents. They're about the game's values, so two things are only tested for every rule: that each button makes the move that it names, and what the page draws and says.
 
-- **A case has one guess.** After that it reopens on its verdict and replay. Only that guess can raise the best score, and only if the browser has kept it.
-- **Theories are part of the search,** so reopening a case gives back none of them, and none of their points. If two tabs' searches have parted, the one that wins keeps the theories of both, up to five, which may renumber them. A theory that's tried while storage is full or refused is like any other move then: if there's no room before a reload, or before another tab's guess, it's lost, and so is its price.
-- **So is what's crossed off,** and a search reopens with the same sites crossed off. If two tabs' searches have parted, the one that wins keeps just its own, as it does its watchers.
-- **Two tabs share one search.** A tab that has fallen behind catches up and pauses, in place of its next move or day, and says so. A browser has no lock on its storage, so of two moves that are made within a few milliseconds, one may be lost.
-- **If storage is full or refused,** play goes on, and the logbook says that the search isn't being kept. A reload then goes back to what was last kept. A browser that's killed, and not closed, may also lose the last minute. A search or a guess that wasn't kept is forgotten, even if that leads to a better score.
-- **A damaged record** starts that case afresh, and harms no other.
-- **Clearing the browser's data** starts every case afresh. A search that's still open in a tab is saved again at its next move or day.
+SPEC.md gives three rules, and each is proved.
 
-A record is a list of moves and days, which is played again when its case opens. So a change to the chart or the currents would change the searches that are already saved. An older record may post a watcher after the days have run out, and it reopens with that watcher, who never reports.
+1. **The ducks afloat and ashore always add up to the number spilled,** for test ducks too. Those ashore are just those on beaches, and a beach's count never falls. The calendar, and the shares of ducks that dawdle or turn off, are only tested.
+2. **The shading uses only what the watchers have reported.** Each site's chance depends on the chart and the reports alone, and releasing test ducks changes none of it. The chances are cautious estimates, and not exact odds. Their arithmetic is only tested, including that they add up to 100%, and that a possible site keeps some.
+3. **A site is ruled out when, and only when, its ducks couldn't have come in time.** That is, ducks were reported on a beach that no voyage from that site could have reached by then, however early it set out. The true site is never ruled out.
 
-## Its rules
-
-Each day a duck dawdles where it is, drifts one place along its lane, or takes a side lane that's open in that season.
-
-These are **proved**, for any network of currents. The proofs are about the game's values, so two things are only tested for every rule: that each button makes the move that it names, and what the page draws and says.
+### What else is proved
 
 | What's proved | Where the proof stops |
 |-|-|
-| The ducks afloat and ashore always add up to the number spilled, for test ducks too. Those ashore are just those on beaches, and a beach's count never falls. | The calendar, and the shares of ducks that dawdle or turn off, are only tested. |
 | There are at most three watchers, each on a different beach. Posting one anywhere else does nothing. Posting or recalling one moves no other, except that a fourth posting moves whoever has served longest. | That the chart's named beaches are the rules' beaches is only tested. |
 | Once the days have run out, no move posts or recalls a watcher. | Reopening or catching up takes a saved search as it is, even one with a late posting. |
 | Each day adds one report for each watched beach, of exactly the ducks that have just washed up there, and no other report. No move changes a report. | |
 | In the search, a beach's figure is the sum of its reports, even after its watcher has left. It's never more than have really washed up there. | |
-| Each site's chance depends on the chart and the reports alone. Releasing test ducks or crossing a site off changes none of it. | The chances are cautious estimates, and not exact odds. Their arithmetic is only tested, including that they add up to 100%, and that a possible site keeps some. |
-| A site is ruled out when, and only when, ducks were reported on a beach that no voyage from that site could have reached by then, however early it set out. The true site is never ruled out. | |
 | Only the true site is ever described as "100%", whatever is crossed off. | That a site stops at 99% while another is possible, and gets "100%" once none is, is only tested. |
 | A site that's ruled out has no chance. Those sites, and no others, are described as "Ruled out" and marked for an orange cross. Those that are crossed off, and no others, are marked for a white one. | |
 | During the search, any site that isn't ruled out can be crossed off, and then put back. After the guess, or once it's ruled out, it can be neither. No other move or day crosses a site off or puts one back. | Catching up with another tab takes that tab's crosses, and may drop this one's. |
@@ -87,7 +69,9 @@ These are **proved**, for any network of currents. The proofs are about the game
 | While a search is on, it never goes back a day or has fewer theories, even in catching up with another tab. Once it has a guess, that guess and its theories never change. | Catching up with another tab's guess takes that tab's search whole, even if it has fewer days or theories. In any other catching up, the rule is checked on every call. That parted searches keep the theories of both, and that the page never swaps the open case for an earlier copy, are only tested. |
 | A tab tries to catch up before it saves a search, and raises the best score only after a save that reports success. | That those steps really read and write the browser's storage is only tested. So is that the later of two tabs' searches wins, and that the best score is the best of the first guesses. |
 
-The **compiler checks** that no view or scene can learn the spill by a trick:
+### What's checked
+
+The compiler checks that no view or scene can learn the spill by a trick:
 
 - The page guesses only through `play.guess`, so nothing can guess on a copy of the game.
 - Only the clock passes a day, and only on the game that desk.stet holds, which no other file can replace. So nothing can play ahead on a copy, or put back an earlier game.
@@ -96,9 +80,9 @@ The **compiler checks** that no view or scene can learn the spill by a trick:
 
 Nothing checks that list against secrecy.stet. Tests may still guess and play ahead, and a player can still read or edit their own browser's data.
 
-These are **checked at run time**, and no proof covers a call that panics: that a new chart's lanes and sites are all on it, that each sign finds room (as it did on all 9,999 charts), and any index or sum that the compiler couldn't show to be safe.
+These are checked at run time, and no proof covers a call that panics: that a new chart's lanes and sites are all on it, that each sign finds room (as it did on all 9,999 charts), and any index or sum that the compiler couldn't show to be safe.
 
-These are **only tested**, as well as those in the table:
+### What else is only tested
 
 - While watchers are moved, recalled and sent back, the reports, figures and chances agree with a plain model, in the game and on the page. The model works forward from each site, and shares only the chart and each day's split of the ducks with the game.
 - Whenever a theory is tried, it goes on predicting what that model's watchers report of its spill, and the search goes just as it would have without it.
@@ -114,18 +98,70 @@ These are **only tested**, as well as those in the table:
 - In the windows that were tried, no theory's number or sign hides the flag of one guess in case 7.
 - All else that the page shows. Tests read the logbook, and look in the picture for land, lanes, ducks, trails, watchers, shading, each site's cross, sparks and the marks of a guess. They use a software GPU, so the frame rate on a real one hasn't been measured.
 
+## The finer rules
+
+### The chart and the logbook
+
+Each day a duck dawdles where it is, drifts one place along its lane, or takes a side lane that's open in that season. The logbook gives the season in which each beach's lane is closed. The date, the clock's buttons and the likeliest sites stay in sight as it scrolls.
+
+A window that's tall when the case opens shows the chart turned a quarter, with north on the right, as the compass rose's pale point shows. The chart has latitude and longitude along its bottom and right edges, and a scale of miles wherever there's room.
+
+A tap on the middle of a sign posts or recalls its watcher, and one on the middle of a site opens its menu. No sign covers a site's ring or cross, however long its figure grows. A sign with no room beside its beach stands at the nearest place that has some, with a line from the beach. On a phone that's about one sign in three, and in a crowded corner the line can be a third of the chart long. In the replay, a sign that would hide the guess's flag or the lost container moves aside.
+
+The clock runs while a site's menu is open, so what the menu holds is settled as it opens. An item that a passing day withdraws stays in its place, disabled. The menu's heading and the site's tooltip follow the days.
+
+Notices show in a row along the chart's bottom edge, three at most, and never over the logbook.
+
+### Theories and evidence
+
+A theory says that the ducks fell in at one site, on a day from Winter 1 to Winter 14 of year 1. It predicts every report, in the case's own winds, and says nothing of an unwatched beach or a day to come. It fits so far while it matches them all exactly, and else it fails, and names the first that it gets wrong.
+
+- **A case has five.** They can be tried until the guess, even once the days have run out. Asking for one pauses the clock, which stays paused, and backing out is free.
+- **A site that's ruled out offers none.** Its menu names the first report that it couldn't have sent in time. A site and day can be tried once.
+- **Every beach that has been watched keeps a graph,** even after the guess. Until its beach has a report, it says "No reports yet", and gives no total or finding. A watcher who's recalled before reporting leaves none. The graphs share their dates, and each has its own scale. Point at a day, touch it, or use the arrow keys or buttons, and every graph reads that day.
+- **One theory is laid over the graphs.** It's the newest, until the player chooses another. That choice lasts until the next theory or reload. Each graph says how early or late the theory's first ducks and busiest day come.
+- **The busiest day is the earliest of those that tie,** and with no ducks there's none. Of two reports on one date, the first is the one whose beach comes first in the alphabet.
+
+The chart numbers the theories' sites. In the replay, the numbers at the guess and below it hang under their sites, clear of its flag.
+
+### Crossing a site off
+
+Until the guess, even once the days have run out, a site that isn't ruled out can be crossed off, and then put back. Both are free, have no limit, and leave the clock as it is. Doing one and then the other leaves the search just as it was.
+
+- **It's the player's opinion, and not evidence.** The site gets a white cross, but every chance and the glow still come from the reports alone. So the true site can be crossed off, and the last one left isn't "100%" for that. Its menu still offers test ducks, a theory and the guess.
+- **A site is in the running** while it's neither ruled out nor crossed off. The logbook says how many are. It names the last one and invites the guess, and says so when there's none.
+- **The likeliest sites** are the likeliest three in the running. While nothing is crossed off, the list leaves out any with 3% or less, so it's empty until something stands out.
+- **If a report rules it out later,** it's like any other site that's ruled out. It no longer counts as crossed off, and can't be put back.
+
+### What the browser keeps
+
+Each case keeps its own search, from when it's taken. It reopens paused, on the day that it had reached. An address with no case reopens the search that was last played, if that's unfinished, and else draws a case. Playing means taking a case, making a move or letting a day pass, and not just opening it.
+
+- **After its guess, a case reopens on its verdict and replay.** Only that guess can raise the best score, and only if the browser has kept it.
+- **Theories are part of the search,** so reopening a case gives back none of them, and none of their points. If two tabs' searches have parted, the one that wins keeps the theories of both, up to five, which may renumber them. A theory that's tried while storage is full or refused is like any other move then: if there's no room before a reload, or before another tab's guess, it's lost, and so is its price.
+- **A search reopens with the same sites crossed off.** If two tabs' searches have parted, the one that wins keeps just its own, as it does its watchers.
+- **Two tabs share one search.** A tab that has fallen behind catches up and pauses, in place of its next move or day, and says so.
+- **If storage is full or refused,** play goes on, and the logbook says that the search isn't being kept. A reload then goes back to what was last kept. A search or a guess that wasn't kept is forgotten, even if that leads to a better score.
+- **A damaged record** starts that case afresh, and harms no other.
+- **Clearing the browser's data** starts every case afresh. A search that's still open in a tab is saved again at its next move or day.
+
+A record is a list of moves and days, which is played again when its case opens. So a change to the chart or the currents would change the searches that are already saved. An older record may post a watcher after the days have run out, and it reopens with that watcher, who never reports.
+
 ## Limits
 
 - A flag near the chart's top edge may be cut off.
 - On a phone, theories' numbers may cover a sign or part of a neighbor's flag, or run off the edge.
+- For its few seconds, a notice may cover the bottom edge's labels, and a sign or a site that's close to them.
 - In a window as small as 568x320, the likeliest sites may run together.
 - "This search isn't being kept" may stay up after catching up with another tab's guess, which is kept.
 - Catching up with that guess also closes an open menu, so a click may land on what's beneath.
 - A tab that was opened before an update may overwrite a newer search, guess and all, since it can't read a move that's new to it.
+- A browser has no lock on its storage, so of two tabs' moves that are made within a few milliseconds, one may be lost.
+- A browser that's killed, and not closed, may lose the last minute of play, even a guess.
 
 ## The code
 
-It's all in site/src.
+It's all in site/src, where x.tests has the tests of x.stet.
 
 | | |
 |-|-|
@@ -139,6 +175,8 @@ It's all in site/src.
 | secrecy.stet, two_spills.tests | The proof, and the page's tests, that only the reports give the spill away. |
 | onlooker.tests | The plain model. Keep it apart from the code that it checks. |
 | scene/ | What the GPU moves and draws. routing.stet turns counts into single ducks. |
-| app.stet, views/ | The page, the logbook and its graphs, and the buttons, labels and tooltips over the chart. |
+| app.stet, views/ | The page, the logbook and its graphs, and the buttons, labels and tooltips over the chart. marks.stet gathers those, and signs.stet and scale.stet find them room. |
+| crossing_off.tests, notices.tests, posting.tests, windows.tests | The page's tests of rules that span several files. |
+| helpers/ | What the page's tests share: driving it, reading its picture, measuring it, and cases 3 and 7. |
 
 The page uses Stet's look, icons, menus, dialog, floating panel, toasts and data table. It leaves out widgets/tooltips, whose tooltip keeps the words that it appeared with, and whose hover card would stay over a site's open menu. It leaves out extra/zoomable, because the game is played on the whole chart at once, and a zoomed canvas would only be a blurred one. It leaves out tabs, which would hide the likeliest sites while the graphs show, and widgets/list_keys, which has no paging keys for a row of days.
