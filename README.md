@@ -58,8 +58,8 @@ SPEC.md gives three rules, and each is proved.
 | Only the reports give the spill away. Until a guess, any two spills on one chart that get the same moves and reports have the same figures, chances and theories, and no solution or score. In the search, only test ducks are in sight. | It covers the moves and questions that secrecy.stet lists. The case number chooses the spill, so anyone who has played that case knows it. That the earlier spill on the opening screen gives no hint is only tested. |
 | While a batch of test ducks is left, releasing it starts 500 ducks from the chosen site, on that day, and disturbs no other batch. | That three batches are offered is only tested. |
 | A theory has a prediction for each report so far, and no other. Each is just how many of its ducks would wash up on that beach that day. The true theory predicts every report exactly. | |
-| A theory fails when, and only when, some prediction differs from its report, and it names the first that does. The report that's named against a ruled-out site is the first that it couldn't have sent in time. | That "first" means by date and then by alphabet is only tested, and so is that the page passes in the right reports. |
-| A theory can be tried when, and only when, the search is on, fewer than five have been, the day is in the fortnight, the site isn't ruled out, and that site and day are new. Trying one changes nothing else in the game. No move or day removes or renumbers one. | That asking for one pauses the clock, and that backing out is free, are only tested. |
+| A theory fails when, and only when, some prediction differs from its report, and it names the first that does. The report that a ruled-out site's menu names is the first that it couldn't have sent in time. | That "first" means by date, and then by the beaches' alphabetical order, is only tested, and so is that the page passes in the right reports. |
+| A theory can be tried when, and only when, the search is on, fewer than five have been, the day is in the fortnight, the site isn't ruled out, and that site and day are new. Trying one changes nothing else in the game. No move or day removes or renumbers one. | The dialog that asks for one is only tested. |
 | A beach has counts to add up when, and only when, it has a report. | That a graph with none gives no total or finding is only tested. |
 | The busiest day has the most ducks, and is the earliest of any that tie. There's one unless there are no ducks. | Picking out one beach's reports, its totals, and how early or late a theory runs, are only tested. |
 | The spill never moves. A guess has to be at a marked site, and a second guess doesn't replace the first. | |
@@ -93,12 +93,13 @@ These are checked at run time, and no proof covers a call that panics: that a ne
 - In the oceans that were tried, every site can reach every beach within 300 days, though not always within the search, and beaches lie on the coast.
 - The page gives nothing away. For one pair of far-apart spills with the same reports, it has the same words, even with a theory of each and both crossed off, and the same color at every place in the lanes.
 - In the cases and windows that were tried, the same moves give the same names, reports, shading and score. The game is never told the window's size.
-- In the cases and windows that were tried, each beach's sign is whole, and clear of the other signs, the beaches, the sites and the lost container. A tap on the middle of a sign or a site reaches it.
-- In the cases and windows that were tried, no passing day moves or rewords an item of an open menu, a tooltip says each day what's true of its site, and no notice covers the date, the clock's buttons or the likeliest sites.
+- The rules for signs, menus, tooltips and notices, which are given below, hold in the cases and windows that were tried.
 - In the windows that were tried, no theory's number or sign hides the flag of one guess in case 7.
 - All else that the page shows. Tests read the logbook, and look in the picture for land, lanes, ducks, trails, watchers, shading, each site's cross, sparks and the marks of a guess. They use a software GPU, so the frame rate on a real one hasn't been measured.
 
 ## The finer rules
+
+These add to the rules above.
 
 ### The chart and the logbook
 
@@ -106,7 +107,7 @@ Each day a duck dawdles where it is, drifts one place along its lane, or takes a
 
 A window that's tall when the case opens shows the chart turned a quarter, with north on the right, as the compass rose's pale point shows. The chart has latitude and longitude along its bottom and right edges, and a scale of miles wherever there's room.
 
-A tap on the middle of a sign posts or recalls its watcher, and one on the middle of a site opens its menu. No sign covers a site's ring or cross, however long its figure grows. A sign with no room beside its beach stands at the nearest place that has some, with a line from the beach. On a phone that's about one sign in three, and in a crowded corner the line can be a third of the chart long. In the replay, a sign that would hide the guess's flag or the lost container moves aside.
+A tap on the middle of a sign posts or recalls its watcher, and one on the middle of a site opens its menu. Each sign is whole, and covers no other sign, no beach, and no site's ring or cross, however long its figure grows. A sign with no room beside its beach stands at the nearest place that has some, with a line from the beach. On a phone that's about one sign in three, and in a crowded corner the line can be a third of the chart long. In the replay, a sign that would hide the guess's flag or the lost container moves aside.
 
 The clock runs while a site's menu is open, so what the menu holds is settled as it opens. An item that a passing day withdraws stays in its place, disabled. The menu's heading and the site's tooltip follow the days.
 
@@ -114,34 +115,31 @@ Notices show in a row along the chart's bottom edge, three at most, and never ov
 
 ### Theories and evidence
 
-A theory says that the ducks fell in at one site, on a day from Winter 1 to Winter 14 of year 1. It predicts every report, in the case's own winds, and says nothing of an unwatched beach or a day to come. It fits so far while it matches them all exactly, and else it fails, and names the first that it gets wrong.
+A theory says that the ducks fell in at one site, on a day from Winter 1 to Winter 14 of year 1. It's worked out in the case's own winds, and "Fits so far" until it fails.
 
-- **A case has five.** They can be tried until the guess, even once the days have run out. Asking for one pauses the clock, which stays paused, and backing out is free.
-- **A site that's ruled out offers none.** Its menu names the first report that it couldn't have sent in time. A site and day can be tried once.
+- **Asking for one pauses the clock,** which stays paused, and backing out is free. One can be tried even once the days have run out.
 - **Every beach that has been watched keeps a graph,** even after the guess. Until its beach has a report, it says "No reports yet", and gives no total or finding. A watcher who's recalled before reporting leaves none. The graphs share their dates, and each has its own scale. Point at a day, touch it, or use the arrow keys or buttons, and every graph reads that day.
 - **One theory is laid over the graphs.** It's the newest, until the player chooses another. That choice lasts until the next theory or reload. Each graph says how early or late the theory's first ducks and busiest day come.
-- **The busiest day is the earliest of those that tie,** and with no ducks there's none. Of two reports on one date, the first is the one whose beach comes first in the alphabet.
 
 The chart numbers the theories' sites. In the replay, the numbers at the guess and below it hang under their sites, clear of its flag.
 
 ### Crossing a site off
 
-Until the guess, even once the days have run out, a site that isn't ruled out can be crossed off, and then put back. Both are free, have no limit, and leave the clock as it is. Doing one and then the other leaves the search just as it was.
+Crossing a site off and putting it back are free, have no limit, and are offered even once the days have run out.
 
-- **It's the player's opinion, and not evidence.** The site gets a white cross, but every chance and the glow still come from the reports alone. So the true site can be crossed off, and the last one left isn't "100%" for that. Its menu still offers test ducks, a theory and the guess.
-- **A site is in the running** while it's neither ruled out nor crossed off. The logbook says how many are. It names the last one and invites the guess, and says so when there's none.
+- **A white cross is the player's opinion, and not evidence.** So the site keeps its glow, and the true site can be crossed off. Its menu still offers test ducks, a theory and the guess.
+- **The logbook says how many sites are in the running.** It names the last one and invites the guess, and says so when there's none.
 - **The likeliest sites** are the likeliest three in the running. While nothing is crossed off, the list leaves out any with 3% or less, so it's empty until something stands out.
-- **If a report rules it out later,** it's like any other site that's ruled out. It no longer counts as crossed off, and can't be put back.
+- **If a report rules it out later,** it's like any other site that's ruled out.
 
 ### What the browser keeps
 
 Each case keeps its own search, from when it's taken. It reopens paused, on the day that it had reached. An address with no case reopens the search that was last played, if that's unfinished, and else draws a case. Playing means taking a case, making a move or letting a day pass, and not just opening it.
 
 - **After its guess, a case reopens on its verdict and replay.** Only that guess can raise the best score, and only if the browser has kept it.
-- **Theories are part of the search,** so reopening a case gives back none of them, and none of their points. If two tabs' searches have parted, the one that wins keeps the theories of both, up to five, which may renumber them. A theory that's tried while storage is full or refused is like any other move then: if there's no room before a reload, or before another tab's guess, it's lost, and so is its price.
-- **A search reopens with the same sites crossed off.** If two tabs' searches have parted, the one that wins keeps just its own, as it does its watchers.
 - **Two tabs share one search.** A tab that has fallen behind catches up and pauses, in place of its next move or day, and says so.
-- **If storage is full or refused,** play goes on, and the logbook says that the search isn't being kept. A reload then goes back to what was last kept. A search or a guess that wasn't kept is forgotten, even if that leads to a better score.
+- **If two tabs' searches have parted,** the one on the later day wins, or the saved one in a tie. It keeps its own watchers and crosses, and the theories of both, up to five, which may renumber them.
+- **If storage is full or refused,** play goes on, and the logbook says that the search isn't being kept. Whatever wasn't kept is forgotten at a reload, or on catching up with another tab's guess, even if that gives back a theory or leads to a better score.
 - **A damaged record** starts that case afresh, and harms no other.
 - **Clearing the browser's data** starts every case afresh. A search that's still open in a tab is saved again at its next move or day.
 
