@@ -11,7 +11,8 @@ pub view BeachSign(beach: Beach, placement: signs.Placement) {
   percent = 100 / play.turn.size().x
   (small, large) = (placement.small.offset * percent, placement.large.offset * percent)
   (small_grip, large_grip) = (placement.small.grip * 100, placement.large.grip * 100)
-  (small_line, large_line) = (placement.small.tether() * percent, placement.large.tether() * percent)
+  (small_line, large_line) =
+    (placement.small.tether() * percent, placement.large.tether() * percent)
 
   <Pin at={play.game.ocean.position(beach.place)}>
     <button

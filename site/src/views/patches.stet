@@ -10,7 +10,9 @@ pub fn Patch.overlaps(self, other: Patch) -> Bool {
   is_within(other.middle - @middle, @half + other.half)
 }
 
-pub fn Patch.is_clear_of(self, others: [Patch]) -> Bool { not others.any(other => @overlaps(other)) }
+pub fn Patch.is_clear_of(self, others: [Patch]) -> Bool {
+  not others.any(other => @overlaps(other))
+}
 
 pub fn Patch.count_near(self, points: [Vec2], margin: F32) -> Int {
   reach = @half + margin
